@@ -23,8 +23,6 @@ pub fn Drift.new() -> Drift {
   Drift { piles: List.filled(pile_count, 0), tones: List.filled(pile_count * row_count, F32(0.55)) }
 }
 
-pub fn Drift.grain_count(self) -> Int { @piles.sum() }
-
 // A pile is a wedge that leans on the cliff, so it takes four times the sand to be twice as high.
 pub fn height_of(grains: Size) -> F32 { F32(grains).sqrt() * row_height }
 
@@ -34,7 +32,7 @@ fn pile_at(x: F32) -> Pile { (x + margin).to_int_clamped(0, pile_count - 1) }
 
 // Takes in a grain that lands at `x`. One that has flown past the last pile joins that pile.
 pub fn Drift.add(edit self, x: F32, tone: F32) {
-  claim @grain_count() == old @grain_count() + 1
+  claim @piles.sum() == old @piles.sum() + 1
 
   pile = @resting_place(pile_at(x))
   row = min(@piles[pile].isqrt(), row_count - 1)

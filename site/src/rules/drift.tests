@@ -1,7 +1,7 @@
 test "sand poured on one spot makes a cone that's never too steep" {
   var drift = Drift()
   for _ in 0..20_000 { drift.add(100, 0.3) }
-  expect drift.grain_count() == 20_000
+  expect drift.piles.sum() == 20_000
   expect 11 < ground - drift.surface_at(100) < 16
   expect drift.surface_at(80).is_near(drift.surface_at(120), 1)
   expect drift.surface_at(150) == ground
@@ -21,5 +21,5 @@ test "later sand lies on top of earlier sand" {
 test "a grain that lands far away is still kept" {
   var drift = Drift()
   drift.add(each(F32(-1e9), F32(1e9), F32.nan()), 0.5)
-  expect drift.grain_count() == 1
+  expect drift.piles.sum() == 1
 }

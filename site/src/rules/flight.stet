@@ -9,8 +9,8 @@ import ./wear
 pub const step_seconds: F32 = 1.0 / 60
 
 // Gravity over drag is the fastest that a grain can fall, which is too slow to chip anything.
-const gravity: F32 = 140
-const drag: F32 = 1.6
+pub const gravity: F32 = 140
+pub const drag: F32 = 1.6
 
 // A grain that meets rock at less than this speed trickles off it, and doesn't bounce.
 const trickle_speed: F32 = 26

@@ -1,0 +1,106 @@
+// The cliff, the sand in the air and the sand on the ground. Other modules can move the shields and
+// blow grit, but can't touch the rest, so the rules here hold whatever they do.
+import ./cliff { Bit, Cliff }
+import ./dice { Dice }
+import ./drift { Drift }
+import ./flight { Flight }
+import ./nozzle { Nozzle }
+import ./shield { Shield }
+import ./slab { Cell }
+import ./strata { Strata }
+
+// The nozzle's own grit is so fine that it blows away after this long.
+pub const grit_seconds: F32 = 0.9
+
+// A grain is either a bit of the cliff or a speck of the nozzle's grit. Both strike the same blows.
+pub data Grain { flight: Flight, is_rock: Bool, tone: F32 = 1, age: F32 = 0 }
+
+fn rock_among(grains: [Grain]) -> Int { grains.count(grain => grain.is_rock) }
+
+// `whole` is how many bits the cliff had before it was carved.
+pub type Quarry {
+  pub readonly cliff: Cliff,
+  pub readonly grains: List<Grain> = [],
+  pub readonly drift: Drift,
+  pub shields: List<Shield> = [],
+  whole: Int,
+  dice: Dice,
+}
+  // Every bit that has left the cliff is exactly one loose grain, in the air or in the drift.
+  claim @whole - @cliff.bit_count() == rock_among(@grains) + @drift.piles.sum()
+
+pub fn Quarry.new(beds: Strata) -> Quarry {
+  claim result.carved() == 0
+
+  cliff = Cliff(beds)
+  Quarry { whole: cliff.bit_count(), cliff, drift: Drift(), dice: Dice(beds.seed) }
+}
+
+pub fn Quarry.carved(self) -> Int { @whole - @cliff.bit_count() }
+
+pub fn Quarry.airborne(self) -> Int { rock_among(@grains) }
+
+// Adds one step's worth of grit to the air.
+pub fn Quarry.blow(edit self, nozzle: Nozzle) {
+  claim identical(@cliff, old @cliff)
+
+  for puffed in nozzle.puff(edit @dice) { @grains.push(Grain { flight: puffed, is_rock: false }) }
+}
+
+pub fn Quarry.step(edit self) {
+  // Rock that a shield covers is never chipped, even by a grain that gets behind the rubber.
+  claim every cell: Cell {
+    if cliff.is_shielded(old @shields, cell) { @cliff.cores[cell] == (old @cliff).cores[cell] }
+  }
+
+  // Rock never grows back, and the wall behind the carving is never holed.
+  claim every bit: Bit {
+    if @cliff.has(bit) != (old @cliff).has(bit) {
+      not @cliff.has(bit) and bit.layer != slab.bedrock
+    }
+  }
+
+  var freed = List<Grain>()
+  for edit grain in @grains {
+    invariant @whole - @cliff.bit_count()
+      == rock_among(@grains) + rock_among(freed) + @drift.piles.sum()
+
+    grain.age += flight.step_seconds
+    blow = grain.flight.advance(@cliff, @shields, edit @dice) else continue
+    if @cliff.strike(blow, @shields) {
+      tone = strata.tone_of(@cliff.level_at(blow.bit))
+      freed.push(Grain { flight: knocked_on(grain.flight, edit @dice), is_rock: true, tone })
+    }
+  }
+
+  @grains.append(freed)
+  settle(edit @grains, edit @drift)
+}
+
+// A freed bit joins the stream behind the grain that freed it, and may go on to chip more.
+fn knocked_on(striker: Flight, edit dice: Dice) -> Flight {
+  scatter = dice.jitter() * (striker.velocity.length() * 0.12)
+  Flight { at: striker.at, velocity: (striker.velocity + scatter) * (0.1 + dice.roll() * 0.5) }
+}
+
+// Takes the grains that have finished flying out of the air.
+fn settle(edit grains: List<Grain>, edit sand: Drift) {
+  claim rock_among(grains) + sand.piles.sum() == old (rock_among(grains) + sand.piles.sum())
+
+  var index = 0
+  while index < grains.size {
+    invariant rock_among(grains) + sand.piles.sum() == old (rock_among(grains) + sand.piles.sum())
+
+    if not grains[index].has_settled(sand) {
+      index += 1
+      continue
+    }
+
+    grain = grains.swap_remove(index)
+    if grain.is_rock { sand.add(grain.flight.at.x, grain.tone) }
+  }
+}
+
+fn Grain.has_settled(self, sand: Drift) -> Bool {
+  @flight.at.y >= sand.surface_at(@flight.at.x) or (not @is_rock and @age >= grit_seconds)
+}

@@ -1,0 +1,90 @@
+import shading { Vec2, Vec3, vec2 }
+import ./contact
+import ./nozzle { Jet }
+import ./wear { Band }
+
+const beds = Strata { seed: 1 }
+const middle = vec2(192, 120)
+
+fn blast(edit quarry: Quarry, nozzle: Nozzle, steps: Int) {
+  for _ in 0..steps {
+    quarry.blow(nozzle)
+    quarry.step()
+  }
+}
+
+// The bits that are missing from around the middle, which was solid to begin with.
+fn missing_bits(quarry: Quarry) -> List<Bit> {
+  var missing = List<Bit>()
+  for cell in 0..slab.cell_count {
+    if (slab.center_of(cell) - middle).length() > 70 { continue }
+    for layer in 0..slab.depth {
+      if not quarry.cliff.has(Bit { cell, layer }) { missing.push(Bit { cell, layer }) }
+    }
+  }
+
+  missing
+}
+
+fn is_hidden_from(rock: Cliff, bit: Bit, eye: Vec3) -> Bool {
+  start = Vec3.of(slab.center_of(bit.cell), F32(bit.layer) + 0.5)
+  for k in 1..100 {
+    at = start + (eye - start).normalize_or_zero() * (F32(k) / 2)
+    layer = at.z.floor().to_int(0, slab.bedrock) else break
+    if contact.cell_under(at) is some(cell) and rock.has(Bit { cell, layer }) { return true }
+  }
+
+  false
+}
+
+test "the jet digs where it's aimed, and all that it frees ends up in the drift" {
+  var quarry = Quarry(beds)
+  blast(edit quarry, Nozzle { aim: middle }, 30)
+  expect quarry.airborne() > 200
+
+  for _ in 0..360 { quarry.step() }
+  missing = missing_bits(quarry)
+  expect quarry.grains.is_empty()
+  expect missing.size == quarry.carved() == quarry.drift.piles.sum()
+  expect missing.count(bit => (slab.center_of(bit.cell) - middle).length() < 12)
+    > missing.size * 9 / 10
+}
+
+// Sweeps the jet down across several beds, and returns how deep it cuts a band on average.
+fn depth_cut(tilt: nozzle.Tilt, band: Band) -> F64 {
+  var quarry = Quarry(beds)
+  for y in 50..190 {
+    blast(edit quarry, Nozzle { aim: vec2(192, F32(y)), heading: vec2(1, 0), jet: Jet { tilt } }, 1)
+  }
+
+  line = List.filled_by(110, y => Bit { cell: (y + 55) * slab.width + 192, layer: 0 })
+  rows = line.count(bit => quarry.cliff.band_at(bit) == band)
+  F64(missing_bits(quarry).count(bit => quarry.cliff.band_at(bit) == band)) / F64(rows)
+}
+
+test "a square jet cuts brittle bands deepest, and a glancing one soft bands" {
+  expect depth_cut(85, :brittle) > depth_cut(85, :soft) * 1.5
+  expect depth_cut(25, :soft) > depth_cut(25, :brittle) * 1.5
+}
+
+test "ricochets hollow out rock that the nozzle can't see" {
+  var quarry = Quarry(beds)
+  held = Nozzle { aim: middle, jet: Jet { pressure: 100, spread: 5 } }
+  blast(edit quarry, held, 180)
+  expect missing_bits(quarry).count(bit => is_hidden_from(quarry.cliff, bit, held.mouth())) > 200
+}
+
+test "freed rock flies on fast enough to chip more" {
+  var quarry = Quarry(beds)
+  blast(edit quarry, Nozzle { aim: middle, jet: Jet { pressure: 100 } }, 30)
+  expect quarry.grains.count(grain => grain.is_rock and grain.flight.velocity.length() > 110) > 10
+}
+
+test "the rock under a shield stands while all around it is cut away" {
+  var quarry = Quarry(beds)
+  quarry.shields = [Shield { shape: :disc, center: middle, half: vec2(5, 5) }]
+  blast(edit quarry, Nozzle { aim: middle, jet: Jet { pressure: 100 } }, 120)
+  distances = missing_bits(quarry).map(bit => (slab.center_of(bit.cell) - middle).length())
+  expect distances.all(distance => distance > 5)
+  expect distances.count(distance => distance < 7) > 200
+}
