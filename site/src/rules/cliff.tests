@@ -15,7 +15,7 @@ fn blows_to_free(edit cliff: Cliff, bit: Bit, angle: Angle, shields: [Shield]) -
 
 test "damage adds up until the bit comes free" {
   (band, angle, expected) =
-    each((Band.brittle, 90, 2), (Band.brittle, 25, 6), (Band.soft, 90, 6), (Band.soft, 25, 2))
+    each((Band.brittle, 90, 2), (Band.brittle, 25, 4), (Band.soft, 90, 4), (Band.soft, 25, 2))
   var cliff = Cliff(Strata { seed: 1 })
   (bit, before) = (bit_in(cliff, band), cliff.bit_count())
   expect blows_to_free(edit cliff, bit, angle, []) == expected

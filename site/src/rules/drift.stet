@@ -13,7 +13,7 @@ pub const row_height: F32 = 0.5
 
 const steepest_slope: F32 = 0.4
 
-type Pile = Int where 0 <= it < pile_count
+pub type Pile = Int where 0 <= it < pile_count
 
 // `tones` has the color of each pile's rows, with the bottom row first.
 pub type Drift { pub readonly piles: List<Size>, pub readonly tones: List<F32> }
@@ -28,7 +28,7 @@ pub fn height_of(grains: Size) -> F32 { F32(grains).sqrt() * row_height }
 
 pub fn Drift.surface_at(self, x: F32) -> F32 { ground - height_of(@piles[pile_at(x)]) }
 
-fn pile_at(x: F32) -> Pile { (x + margin).to_int_clamped(0, pile_count - 1) }
+pub fn pile_at(x: F32) -> Pile { (x + margin).to_int_clamped(0, pile_count - 1) }
 
 // Takes in a grain that lands at `x`. One that has flown past the last pile joins that pile.
 pub fn Drift.add(edit self, x: F32, tone: F32) {

@@ -32,7 +32,7 @@ pub fn Nozzle.mouth(self) -> Vec3 { Vec3.of(@aim, 0) - @axis() * standoff }
 // One step's worth of grit.
 pub fn Nozzle.puff(self, edit dice: Dice) -> List<Flight> {
   mouth = @mouth()
-  List.filled_by(30 + @jet.pressure * (4 + @jet.spread) / 14, _ => @fire(mouth, edit dice))
+  List.filled_by(20 + @jet.pressure * min(@jet.spread, 10) / 5, _ => @fire(mouth, edit dice))
 }
 
 fn Nozzle.fire(self, mouth: Vec3, edit dice: Dice) -> Flight {

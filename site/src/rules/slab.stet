@@ -1,6 +1,5 @@
 // The size of the slab, and its shape before anyone has carved it.
-import math { tau }
-import shading { Vec2, Vec3, abs, noise, saturate, vec2 }
+import shading { Vec2, abs, noise, saturate, smoothstep, vec2 }
 import ./strata { Strata }
 
 pub const width = 384
@@ -24,20 +23,26 @@ pub fn cell_at(x: Int, y: Int) -> Cell? {
 
 pub fn center_of(cell: Cell) -> Vec2 { vec2(F32(cell % width) + 0.5, F32(cell / width) + 0.5) }
 
-// About how far a place is inside the slab's skyline. The wind has worn its soft bands back.
+// About how far a place is inside the slab's skyline.
 pub fn distance_inside(beds: Strata, at: Vec2) -> F32 {
-  offset = F32(beds.seed) * 3.7
-  from_side = width / 2 - abs(at.x - width / 2) - (height - at.y) * 0.06
-  corner = vec2(max(34 - from_side, 0), max(34 - at.y, 0))
-  crags = noise(at / 47 + offset) * 13 + noise(at / 11 + offset) * 3
-  ledge = (beds.level_at(Vec3.of(at, 16)) * tau + 0.5).sin() * 2.2
-  31 - corner.length() - crags + ledge
+  shifted = at + F32(beds.seed) * 173
+  from_side = width / 2 - abs(at.x - width / 2) - (height - at.y) * 0.09
+  corner = vec2(max(52 - from_side, 0), max(52 - at.y, 0))
+  ledges = smoothstep(0.42, 0.58, noise(shifted / vec2(31, 23))) * 5
+  50 - corner.length() - ledges - noise(shifted / 59) * 7 - noise(shifted / 5) * 1.8
 }
 
-// How deep the weathered face lies, or none where there's only sky. It's flat, and rounds off
-// toward the skyline.
+// Rounded lumps that meet in sharp creases, from 0 on a lump to 1 in a crease.
+pub fn creases(at: Vec2) -> F32 { 1 - abs(noise(at) * 2 - 1) }
+
+// How deep the weathered face lies, or none where there's only sky. It's flat in the middle, and
+// breaks into crags toward the skyline.
 pub fn first_layer(beds: Strata, at: Vec2) -> Layer? {
   inside = distance_inside(beds, at)
   if inside < 0 { return none }
-  (saturate(1 - inside / 13).powi(3) * 20).to_int_clamped(0, bedrock)
+
+  shifted = at + F32(beds.seed) * 173 + noise(at / 9) * 4
+  crags = creases(shifted / vec2(17, 64)).powi(2) * 11 + creases(shifted / vec2(21, 9)) * 4
+  shoulder = saturate(1 - inside / 16).powi(3) * 12
+  (shoulder + crags * smoothstep(36, 6, inside)).to_int_clamped(0, bedrock)
 }

@@ -27,7 +27,7 @@ pub fn band_of(level: F32) -> Band {
   if fract(level) < cap_share { :brittle } else { :soft }
 }
 
-// How pale the rock is, from 0 for plum through rose to 1 for ivory. Brittle rock is always paler
+// How pale the rock is, from 0 for plum through rose to 1 for buff. Brittle rock is always paler
 // than soft, so that a carver can tell them apart.
 pub fn tone_of(level: F32) -> F32 {
   chance = random(floor(level).to_int_clamped(0, 10_000))

@@ -11,7 +11,7 @@ pub type Speed = Int where 0 <= it <= top_speed
 pub type Angle = Int where 0 <= it <= 90
 
 // A bit of rock comes free once it has taken this much damage.
-pub const toughness = 240
+pub const toughness = 160
 
 // A grain that's only falling never goes faster than this, so spilled sand doesn't mar a carving.
 pub const harmless_speed = 90

@@ -8,7 +8,7 @@ test "a glancing hit does the opposite" {
   expect damage(300, 25, :soft) == 136
 }
 
-test "only the hardest blow frees a fresh bit at once" {
-  expect damage(top_speed, 90, :brittle) >= toughness
-  expect damage(380, 90, :brittle) < toughness
+test "only a very hard blow frees a fresh bit at once" {
+  expect damage(330, 90, :brittle) >= toughness
+  expect damage(320, 90, :brittle) < toughness
 }

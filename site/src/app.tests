@@ -1,0 +1,99 @@
+import test_tabs { BrowserTab, TestColor, css, open_blank_tab, open_tab, wait }
+
+with test_tabs
+
+// The GPU is drawn in software here, so the window is small, and is only drawn on by `look`.
+fn open_page() -> BrowserTab {
+  tab = open_blank_tab()
+  tab.add_gpu()
+  tab.resize(720, 480)
+  tab.set_frame_rate(20)
+  tab.visit("/")
+  tab.set_gpu_drawing(false)
+  wait(100ms)
+  tab
+}
+
+fn look(tab: BrowserTab) {
+  tab.set_gpu_drawing(true)
+  wait(100ms)
+  tab.set_gpu_drawing(false)
+}
+
+// Where a place on the slab should be on the canvas. It's worked out here, and not by the page's
+// camera: a wide canvas shows the rows from -8 to 264, with the slab in the middle.
+fn pixel_of(tab: BrowserTab, x: F64, y: F64) -> (F64, F64) {
+  box = tab.bounding_box(css("#cliff"))
+  scale = box.height / 272.0
+  (box.width / 2.0 + (x - 192.0) * scale, (y + 8.0) * scale)
+}
+
+fn color_at(tab: BrowserTab, x: F64, y: F64) -> TestColor {
+  (left, top) = pixel_of(tab, x, y)
+  tab.color_at(css("#cliff"), left, top)
+}
+
+fn point_at(tab: BrowserTab, x: F64, y: F64) {
+  (left, top) = pixel_of(tab, x, y)
+  tab.point_at(css("#cliff"), left, top)
+}
+
+fn blast(tab: BrowserTab, x: F64, y: F64, time: Duration) {
+  point_at(tab, x, y)
+  tab.pointer_down()
+  wait(time)
+  tab.pointer_up()
+}
+
+fn brightness(color: TestColor) -> Int { (color.r + color.g + color.b) / 3 }
+
+fn difference(a: TestColor, b: TestColor) -> Int {
+  (a.r - b.r).abs() + (a.g - b.g).abs() + (a.b - b.b).abs()
+}
+
+fn is_sunlit_stone(color: TestColor) -> Bool {
+  color.r > 130 and color.r > color.g + 15 and color.g >= color.b
+}
+
+test "a striped cliff stands on sand, under a blue sky" {
+  set_time_limit(3m)
+  tab = open_page()
+  look(tab)
+  sky = color_at(tab, 5, 0)
+  expect sky.b > sky.r + 20
+  expect is_sunlit_stone(color_at(tab, 20, 258))
+
+  stripes = List.filled_by(20, k => color_at(tab, 62, 110.0 + F64(k) * 5.0))
+  expect stripes.all(is_sunlit_stone)
+  expect stripes.count(color => color.g > 145) >= 3 and stripes.count(color => color.g < 125) >= 3
+}
+
+test "the jet digs a dark hollow where it's held, and a drift gathers below" {
+  set_time_limit(3m)
+  tab = open_page()
+  look(tab)
+  bare_ground = color_at(tab, 92, 252)
+  blast(tab, 100, 150, 3s)
+  point_at(tab, 350, 60)
+  wait(3s)
+  look(tab)
+  expect brightness(color_at(tab, 98, 148)) < 70
+  expect is_sunlit_stone(color_at(tab, 62, 150))
+  expect difference(color_at(tab, 92, 252), bare_ground) > 15
+}
+
+test "the carving outlasts the loss of the GPU" {
+  set_time_limit(3m)
+  tab = open_page()
+  blast(tab, 100, 150, 2s)
+  point_at(tab, 350, 60)
+  tab.lose_gpu(missing_for: 1s)
+  wait(5s)
+  look(tab)
+  expect brightness(color_at(tab, 98, 148)) < 70
+  expect is_sunlit_stone(color_at(tab, 62, 150))
+}
+
+test "a browser with no GPU is told so" {
+  expect open_tab("/").is_visible("This page needs WebGPU.")
+}

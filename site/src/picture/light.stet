@@ -1,0 +1,25 @@
+// The light that everything is seen by.
+import shading { Rgb, Vec2, Vec3, direction, exp, mix, rgb }
+
+// `toward` points at the sun. `dusk` runs from 0, in the light that suits work, to 1.
+pub data Light { toward: Vec3, sun: Rgb, sky: Rgb, dusk: F32 }
+
+// `bearing` is the way across the face that the sun lies. At dusk it sinks toward the plane of the
+// face, so that its light rakes the carving.
+pub fn Light.new(bearing: F32, dusk: F32) -> Light {
+  height = direction(mix(0.72, 0.33, dusk))
+  Light {
+    toward: Vec3.of(direction(bearing) * height.x, -height.y),
+    sun: rgb(1.55, 1.38, 1.15).mix(rgb(3.3, 2, 0.95), dusk),
+    sky: rgb(0.42, 0.37, 0.42).mix(rgb(0.13, 0.11, 0.22), dusk),
+    dusk,
+  }
+}
+
+// The light that falls on a surface with nothing to shade it.
+pub fn Light.on(self, normal: Vec3) -> Rgb { @sky + @sun * max(normal.dot(@toward), 0) }
+
+// Lets bright colors fade gently to white, as they do on film.
+pub fn expose(color: Rgb) -> Rgb {
+  color.map(amount => (1 - exp(max(amount, 0) * -1.7)).pow(1.25))
+}

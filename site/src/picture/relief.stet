@@ -1,0 +1,117 @@
+// Turns the cliff's bits into a smooth surface, and works out where that lies in shadow.
+import gpu
+import graphics { Frame, Texture }
+import shading {
+  Rgb, Vec2, Vec3, abs, direction, floor, rgb, saturate, sign, transparent, vec2, vec3,
+}
+import ../rules/slab
+import ./light { Light }
+import ./stage { slab_uv }
+
+pub type Relief { surface: Texture, shade: Texture }
+
+// `zoom` is how many of the window's pixels there are across a cell.
+pub fn Relief.new(edit frame: Frame, cores: gpu.Buffer<u32>, lighting: Light, zoom: F32) -> Relief {
+  depths = frame.render_to_texture(slab.width, slab.height, transparent, (edit pass) => {
+    pass.fill(pixel => rgb(polished_depth(cores.items(), pixel.position_2d()), 0, 0))
+  })
+
+  detail = zoom.to_int_clamped(1, 3)
+  (width, height) = (slab.width * detail, slab.height * detail)
+  surface = frame.render_to_texture(width, height, transparent, (edit pass) => pass.fill(pixel => {
+    Rgb.of(smoothed(depths, pixel.position_2d() / F32(detail)))
+  }))
+
+  shade = frame.render_to_texture(width, height, transparent, (edit pass) => pass.fill(pixel => {
+    at = pixel.position_2d() / F32(detail)
+    rgb(sunshine(surface, at, lighting.toward), openness(surface, at), 0)
+  }))
+
+  Relief { surface, shade }
+}
+
+pub fn Relief.depth_at(self, at: Vec2) -> F32 { depth_in(@surface, at) }
+
+// How much deeper the surface gets for each cell to the right, and for each cell down.
+pub fn Relief.slope_at(self, at: Vec2) -> Vec2 { @surface.sample(slab_uv(at)).gb() }
+
+// The shares of the sun's light and of the sky's that reach a place.
+pub fn Relief.exposure_at(self, at: Vec2) -> (F32, F32) {
+  shade = @shade.sample(slab_uv(at))
+  (shade.r, shade.g)
+}
+
+fn depth_in(surface: Texture, at: Vec2) -> F32 { surface.sample(slab_uv(at)).r }
+
+// The depth of the nearest bit that's standing.
+fn first_depth(cores: [u32], at: Vec2) -> F32 {
+  (x, y) = (at.x.to_int_clamped(0, slab.width - 1), at.y.to_int_clamped(0, slab.height - 1))
+  F32(cores[y * slab.width + x].trailing_zeros())
+}
+
+// Averages a cell with those near it that are about as deep. That hides the steps between one layer
+// and the next, and leaves a shield's edge sharp.
+fn polished_depth(cores: [u32], at: Vec2) -> F32 {
+  own = first_depth(cores, at)
+  var sum = Vec2.zero()
+  for down in -2..=2 {
+    for right in -2..=2 {
+      offset = vec2(F32(right), F32(down))
+      depth = first_depth(cores, at + offset)
+      sum += vec2(depth, 1)
+        * (saturate(1.7 - abs(depth - own) * 0.7) / (3 + offset.length_squared()))
+    }
+  }
+
+  sum.x / sum.y
+}
+
+// The depth and its two slopes, from a quadratic B-spline through the nine nearest cells.
+fn smoothed(depths: Texture, at: Vec2) -> Vec3 {
+  var sum = Vec3.zero()
+  for down in -1..=1 {
+    for right in -1..=1 {
+      center = at.map(floor) + vec2(F32(right), F32(down)) + 0.5
+      (across, along) = (spline(at.x - center.x), spline(at.y - center.y))
+      sum += vec3(across.x * along.x, across.y * along.x, across.x * along.y)
+        * depth_in(depths, center)
+    }
+  }
+
+  sum
+}
+
+// The weight of a cell that's this far off, and how fast that weight changes.
+fn spline(offset: F32) -> Vec2 {
+  if abs(offset) < 0.5 { return vec2(0.75 - offset * offset, -2 * offset) }
+  rest = 1.5 - abs(offset)
+  vec2(rest * rest / 2, -rest * sign(offset))
+}
+
+// Walks toward the sun. The closer that the path comes to other rock, the deeper the shadow.
+fn sunshine(surface: Texture, at: Vec2, toward: Vec3) -> F32 {
+  start = Vec3.of(at, depth_in(surface, at) - 0.5)
+  var share: F32 = 1
+  for stride in 1..=26 {
+    distance = F32(stride) * (0.7 + F32(stride) * 0.1)
+    probe = start + toward * distance
+    share = min(share, 0.5 + (depth_in(surface, probe.xy()) - probe.z) / (0.5 + distance * 0.07))
+    if probe.z < -3 or share <= 0 { break }
+  }
+
+  saturate(share)
+}
+
+// Looks around in a spiral for rock that stands above this place and hides the sky.
+fn openness(surface: Texture, at: Vec2) -> F32 {
+  depth = depth_in(surface, at)
+  if depth < 0.01 { return 1 }
+  var hidden: F32 = 0
+  for turn in 1..=16 {
+    distance = F32(turn) * (0.6 + F32(turn) * 0.04)
+    rise = max(depth - depth_in(surface, at + direction(F32(turn) * 2.4) * distance), 0)
+    hidden += rise / (rise + distance + 2)
+  }
+
+  saturate(1 - hidden / 11)
+}

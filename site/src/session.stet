@@ -1,0 +1,55 @@
+// Runs the workshop 60 times a second, and draws it on each frame.
+import browser
+import gpu
+import graphics
+import ./picture/scene
+import ./rules/flight { step_seconds }
+import ./workshop { Order, Workshop }
+
+pub var has_gpu: Bool? = none
+var screen: HTMLCanvasElement? = none
+
+// The workshop is too large and too busy to be a var, so the page leaves its orders here.
+var orders: List<Order> = []
+
+pub fn give(order: Order) { @orders.push(order) }
+
+pub fn draw_on(canvas: HTMLCanvasElement) { @screen = canvas }
+
+// A browser may take its GPU away, as after a long sleep, and then have none for a while.
+task find_gpu {
+  loop {
+    @has_gpu = await gpu.start()
+    if @has_gpu == true {
+      await gpu.lost()
+      @has_gpu = none
+    }
+
+    await sleep(2s)
+  }
+}
+
+// Nothing that matters is kept on the GPU, so this waits out its loss and the carving is unharmed.
+task play {
+  var shop = Workshop(1)
+  var last_frame = await Window.next_frame(), unspent = step_seconds / 4
+  loop {
+    now = await Window.next_frame()
+
+    // A hidden tab gets no frames, and a slow machine few, so the gap is limited.
+    unspent = min(unspent + F32(now - last_frame) / 1000, 3.25 * step_seconds)
+    last_frame = now
+    for order in replace(edit @orders, []) { shop.obey(order) }
+    if @has_gpu != true { continue }
+
+    while unspent >= step_seconds {
+      shop.step()
+      unspent -= step_seconds
+    }
+
+    if @screen is some(canvas) {
+      graphics.resize_to_display(canvas, most_pixels: 2_500_000)
+      scene.draw(shop, canvas)
+    }
+  }
+}
