@@ -82,6 +82,25 @@ test "the jet digs a dark hollow where it's held, and a drift gathers below" {
   expect difference(color_at(tab, 92, 252), bare_ground) > 15
 }
 
+test "the nozzle blows a pale jet, and chips rain down from where it lands" {
+  set_time_limit(3m)
+  tab = open_page()
+
+  // A long pull to the right leaves the mouth 46 cells to the left of the aim.
+  for x in 0..=12 { point_at(tab, F64(x) * 25.0, 100) }
+  look(tab)
+  expect brightness(color_at(tab, 236, 101.5)) < 90  // This is the grip, below its glint.
+  clear_air = color_at(tab, 262, 100)
+  clear_face = List.filled_by(30, k => color_at(tab, 295.0 + F64(k), 165))
+
+  tab.pointer_down()
+  wait(1.5s)
+  look(tab)
+  expect brightness(color_at(tab, 262, 100)) > max(brightness(clear_air) + 25, 200)
+  rained_on = List.filled_by(30, k => difference(color_at(tab, 295.0 + F64(k), 165), clear_face[k]))
+  expect rained_on.count(change => change > 25) >= 4
+}
+
 test "the carving outlasts the loss of the GPU" {
   set_time_limit(3m)
   tab = open_page()

@@ -37,11 +37,12 @@ task play {
     now = await Window.next_frame()
 
     // A hidden tab gets no frames, and a slow machine few, so the gap is limited.
-    unspent = min(unspent + F32(now - last_frame) / 1000, 3.25 * step_seconds)
+    elapsed = min(F32(now - last_frame) / 1000, 3 * step_seconds)
     last_frame = now
     for order in replace(edit @orders, []) { shop.obey(order) }
     if @has_gpu != true { continue }
 
+    unspent += elapsed
     while unspent >= step_seconds {
       shop.step()
       unspent -= step_seconds
@@ -49,7 +50,7 @@ task play {
 
     if @screen is some(canvas) {
       graphics.resize_to_display(canvas, most_pixels: 2_500_000)
-      scene.draw(shop, canvas)
+      scene.draw(shop, canvas, elapsed)
     }
   }
 }

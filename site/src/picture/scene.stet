@@ -1,30 +1,44 @@
 // Draws the whole picture, from far to near.
 import browser
 import gpu
-import graphics { Frame }
+import graphics { Frame, RenderPass, Texture }
 import shading { Rgb, Rgba, black, smoothstep }
 import ../rules/slab
 import ../workshop { Workshop }
 import ./desert
 import ./ground { Dune }
+import ./gun
 import ./light { Light }
 import ./relief { Relief }
+import ./sand
 import ./sandstone
 import ./stage
 
-pub fn draw(shop: Workshop, canvas: HTMLCanvasElement) {
+// `elapsed` is the time since the last frame, in seconds.
+pub fn draw(shop: Workshop, canvas: HTMLCanvasElement, elapsed: F32) {
   var frame = Frame(canvas)
   camera = stage.camera(F32(frame.width) / F32(frame.height))
   zoom = F32(frame.width) / camera.size.x
   lighting = Light(-2.3, 0)
   carving = Relief(edit frame, gpu.Buffer.of(shop.quarry.cliff.cores), lighting, zoom)
+  grains = gpu.Buffer.of(shop.quarry.grains)
+  dust = sand.raise_dust(edit frame, camera, grains, shop.seconds(), elapsed)
   frame.render_to_screen(black, (edit pass) => {
     pass.camera = camera
-    draw_land(edit pass, shop, carving, lighting)
+    draw_land(edit pass, shop, carving, dust, lighting)
+    sand.draw_grains(edit pass, grains, :inside, carving, lighting)
+    sand.draw_grains(edit pass, grains, :in_front, carving, lighting)
+    gun.draw(edit pass, shop.nozzle, lighting)
   })
 }
 
-fn draw_land(edit pass: graphics.RenderPass, shop: Workshop, carving: Relief, lighting: Light) {
+fn draw_land(
+  edit pass: RenderPass,
+  shop: Workshop,
+  carving: Relief,
+  dust: Texture,
+  lighting: Light,
+) {
   (beds, time, dune) = (shop.quarry.cliff.beds, shop.seconds(), Dune(shop.quarry.drift))
   pass.fill(pixel => {
     at = pixel.position_2d()
@@ -36,7 +50,8 @@ fn draw_land(edit pass: graphics.RenderPass, shop: Workshop, carving: Relief, li
     }
 
     color = under(color, ground.floor_at(at, lighting))
-    light.expose(under(color, dune.color_at(at, lighting)))
+    color = under(color, dune.color_at(at, lighting))
+    light.expose(under(color, sand.haze_at(dust, pixel.uv, lighting)))
   })
 }
 
