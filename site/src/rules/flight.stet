@@ -18,7 +18,7 @@ const trickle_speed: F32 = 26
 // The shares of its speed that a grain keeps, away from a surface and along it.
 data Surface { spring: F32, slip: F32 }
 
-const stone = Surface { spring: 0.52, slip: 0.8 }
+const stone = Surface { spring: 0.66, slip: 0.86 }
 const rubber = Surface { spring: 0.2, slip: 0.3 }
 
 pub data Flight { at: Vec3, velocity: Vec3 }

@@ -16,7 +16,7 @@ test "a grain that's fired straight in strikes the face head on, and comes back 
   var grain = Flight { at: vec3(200.5, 100.5, -2), velocity: vec3(0, 0, 300) }
   bit = Bit { cell: 100 * 384 + 200, layer: 0 }
   expect follow(edit grain, [], 1) == [Blow { bit, speed: 292, angle: 90 }]
-  expect grain.velocity.z < 0 and 140 < grain.velocity.length() < 160
+  expect grain.velocity.z < 0 and 185 < grain.velocity.length() < 200
 }
 
 test "a glancing grain strikes at a shallow angle, and skips onward" {
@@ -48,5 +48,5 @@ fn vector(parts: (i8, i8, i8)) -> Vec3 { vec3(F32(parts.0), F32(parts.1), F32(pa
 test "every bounce loses energy" (velocity: (i8, i8, i8), facing: (i8, i8, i8), seed: u32) {
   var grain = Flight { at: Vec3.zero(), velocity: vector(velocity) }, dice = Dice(seed)
   grain.bounce(vector(facing).normalize_or_zero(), each(stone, rubber), dice.jitter())
-  expect grain.velocity.length_squared() <= vector(velocity).length_squared() * 0.65
+  expect grain.velocity.length_squared() <= vector(velocity).length_squared() * 0.75
 }

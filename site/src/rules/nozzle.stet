@@ -8,7 +8,7 @@ pub type Pressure = Int where 10 <= it <= 100  // This is a percentage.
 pub type Tilt = Int where 20 <= it <= 85  // This is in degrees from the face.
 pub type Spread = Int where 2 <= it <= 20  // This is the radius of the spot that's hit, in cells.
 
-pub data Jet { pressure: Pressure = 70, tilt: Tilt = 55, spread: Spread = 9 }
+pub data Jet { pressure: Pressure = 80, tilt: Tilt = 55, spread: Spread = 9 }
 
 // The mouth is held this many cells from the spot that it's aimed at.
 const standoff: F32 = 80
