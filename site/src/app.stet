@@ -1,6 +1,7 @@
 // The page.
 import browser
 import shading { Vec2, vec2 }
+import ./bench { Bench }
 import ./picture/stage
 import ./session { give }
 
@@ -12,11 +13,19 @@ fn place_of(event: PointerEvent) -> Vec2 {
 }
 
 view Page() {
-  <main>
+  <main class="dark">
+    <Stage/>
+    <Bench/>
+  </main>
+}
+
+view Stage() {
+  <div class="stage">
     <canvas
       id="cliff"
       role="img"
       aria-label="A cliff of striped rose sandstone"
+      data-tool={session.status.tool.name}
       on.mount={session.draw_on(element)}
       on.pointerdown={if event.button == 0 { give(:press(place_of(event))) }}
       on.pointermove={give(:point(place_of(event)))}
@@ -24,5 +33,5 @@ view Page() {
       on.pointercancel={give(:release)}
     ></canvas>
     if session.has_gpu == false { <p role="alert">"This page needs WebGPU."</p> }
-  </main>
+  </div>
 }

@@ -101,6 +101,55 @@ test "the nozzle blows a pale jet, and chips rain down from where it lands" {
   expect rained_on.count(change => change > 25) >= 4
 }
 
+fn is_rubber(color: TestColor) -> Bool { color.r < 70 and color.g > color.r + 20 }
+
+// An order takes effect on the next frame.
+fn click(tab: BrowserTab, target: Str) {
+  tab.click(target)
+  wait(100ms)
+}
+
+fn drag(tab: BrowserTab, from: (F64, F64), to: (F64, F64)) {
+  point_at(tab, from.0, from.1)
+  tab.pointer_down()
+  point_at(tab, to.0, to.1)
+  tab.pointer_up()
+}
+
+test "a shield is drawn where it's dragged, with its knobs, and can become a stencil" {
+  set_time_limit(3m)
+  tab = open_page()
+  for target in ["Shields", "Add a shield", "Disc"] { click(tab, target) }
+  expect tab.has_text(css(".hint"), "1 of 10 laid.")
+  drag(tab, (192, 120), (100, 150))
+  look(tab)
+  expect is_rubber(color_at(tab, 100, 150)) and is_rubber(color_at(tab, 117, 150))
+  expect is_sunlit_stone(color_at(tab, 72, 150)) and is_sunlit_stone(color_at(tab, 192, 120))
+  expect brightness(color_at(tab, 125, 175)) > 250 and brightness(color_at(tab, 100, 120)) > 250
+
+  click(tab, "Invert")
+  look(tab)
+  expect is_sunlit_stone(color_at(tab, 100, 150)) and is_rubber(color_at(tab, 72, 150))
+}
+
+test "the rock that a shield was seen to cover is unmarked when it's peeled off" {
+  set_time_limit(3m)
+  tab = open_page()
+  click(tab, "Shields")
+  look(tab)
+  before = color_at(tab, 208, 120)
+  for target in ["Add a shield", "Disc", "Nozzle"] { click(tab, target) }
+  tab.type("Angle", "85")
+  expect tab.texts(css(".bench label")) == ["Pressure 80%", "Width 18", "Angle 85°"]
+  expect tab.texts(css(".hint")) == ["A direct jet shatters the pale, brittle bands."]
+  blast(tab, 211, 120, 2s)
+  wait(1s)
+  for target in ["Shields", "Peel off"] { click(tab, target) }
+  look(tab)
+  expect difference(color_at(tab, 208, 120), before) < 6
+  expect brightness(color_at(tab, 216, 120)) < 70
+}
+
 test "the carving outlasts the loss of the GPU" {
   set_time_limit(3m)
   tab = open_page()

@@ -4,9 +4,10 @@ import gpu
 import graphics
 import ./picture/scene
 import ./rules/flight { step_seconds }
-import ./workshop { Order, Workshop }
+import ./workshop { Order, Status, Workshop }
 
 pub var has_gpu: Bool? = none
+pub var status = Status {}
 var screen: HTMLCanvasElement? = none
 
 // The workshop is too large and too busy to be a var, so the page leaves its orders here.
@@ -40,6 +41,7 @@ task play {
     elapsed = min(F32(now - last_frame) / 1000, 3 * step_seconds)
     last_frame = now
     for order in replace(edit @orders, []) { shop.obey(order) }
+    if shop.status() != @status { @status = shop.status() }
     if @has_gpu != true { continue }
 
     unspent += elapsed

@@ -1,17 +1,34 @@
 // Everything that a person can do, and what it does. There's no page or GPU in here.
 import shading { Vec2, vec2 }
+import ./arranging { Change, Grip }
 import ./rules/flight
-import ./rules/nozzle { Nozzle }
+import ./rules/nozzle { Jet, Nozzle }
 import ./rules/quarry { Quarry }
 import ./rules/strata { Strata }
 
+// What the pointer holds.
+pub table Tool | label: Str {
+  nozzle       | "Nozzle"
+  shields      | "Shields"
+}
+
 // Places are in the slab's cells.
-pub type Order = point(at: Vec2) | press(at: Vec2) | release
+pub type Order =
+  | point(at: Vec2)
+  | press(at: Vec2)
+  | release
+  | pick(Tool)
+  | set_jet(Jet)
+  | arrange(Change)
+
+// What the pointer is doing while it's pressed.
+type Hand = resting | blowing | holding(Grip)
 
 pub type Workshop {
   pub readonly quarry: Quarry,
   pub readonly nozzle: Nozzle = Nozzle { aim: vec2(192, 120) },
-  is_pressed: Bool = false,
+  pub readonly tool: Tool = :nozzle,
+  hand: Hand = :resting,
   steps: Int = 0,
 }
 
@@ -21,14 +38,45 @@ pub fn Workshop.seconds(self) -> F32 { F32(@steps) * flight.step_seconds }
 
 pub fn Workshop.obey(edit self, order: Order) {
   match order {
-    :point(at) => @nozzle.pull_to(at)
-    :press(at) => (@nozzle.aim, @is_pressed) = (at, true)
-    :release => @is_pressed = false
+    :point(at) => @point(at)
+    :press(at) => @press(at)
+    :release => @hand = :resting
+    :pick(tool) => (@tool, @hand) = (tool, :resting)
+    :set_jet(jet) => @nozzle.jet = jet
+    :arrange(change) => {
+      @hand = :resting
+      arranging.apply(edit @quarry.shields, change)
+    }
+  }
+}
+
+fn Workshop.point(edit self, at: Vec2) {
+  @nozzle.pull_to(at)
+  if @hand is :holding(grip) { arranging.drag(edit @quarry.shields, grip, at) }
+}
+
+fn Workshop.press(edit self, at: Vec2) {
+  // A finger that lands somewhere new hasn't pulled the nozzle there, so its heading stays.
+  @nozzle.aim = at
+  @hand = match @tool {
+    :nozzle => :blowing
+    :shields => if arranging.grab(edit @quarry.shields, at) is some(grip) {
+      :holding(grip)
+    } else {
+      :resting
+    }
   }
 }
 
 pub fn Workshop.step(edit self) {
   @steps += 1
-  if @is_pressed { @quarry.blow(@nozzle) }
+  if @hand is :blowing { @quarry.blow(@nozzle) }
   @quarry.step()
+}
+
+// What the page's controls need to know.
+pub data Status { tool: Tool = :nozzle, shield_count: Int = 0 }
+
+pub fn Workshop.status(self) -> Status {
+  Status { tool: @tool, shield_count: @quarry.shields.size }
 }

@@ -10,6 +10,7 @@ import ./ground { Dune }
 import ./gun
 import ./light { Light }
 import ./relief { Relief }
+import ./rubber
 import ./sand
 import ./sandstone
 import ./stage
@@ -27,8 +28,12 @@ pub fn draw(shop: Workshop, canvas: HTMLCanvasElement, elapsed: F32) {
     pass.camera = camera
     draw_land(edit pass, shop, carving, dust, lighting)
     sand.draw_grains(edit pass, grains, :inside, carving, lighting)
+    rubber.draw(edit pass, shop.quarry.shields, lighting)
     sand.draw_grains(edit pass, grains, :in_front, carving, lighting)
-    gun.draw(edit pass, shop.nozzle, lighting)
+    match shop.tool {
+      :nozzle => gun.draw(edit pass, shop.nozzle, lighting)
+      :shields => if shop.quarry.shields.last() is some(top) { rubber.draw_handles(edit pass, top) }
+    }
   })
 }
 

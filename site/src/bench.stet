@@ -1,0 +1,83 @@
+// The bench of tools below the picture.
+import icons { Icon }
+import widgets/menus
+import widgets/tabs
+import ./arranging { most_shields }
+import ./rules/nozzle { Jet }
+import ./rules/shapes { Shape }
+import ./session { give }
+import ./workshop { Tool }
+
+var jet = Jet {}
+
+task follow_sliders {
+  restart on @jet
+
+  give(:set_jet(@jet))
+}
+
+pub view Bench() {
+  <footer class="bench">
+    <tabs.Tabs
+      id="tools"
+      aria-label="Tools"
+      items={Tool.all}
+      selected={session.status.tool}
+      on.select={give(:pick(value))}
+    >
+      view label(tool) { {tool.label} }
+    </tabs.Tabs>
+    <tabs.Panel id="tools" class="row">
+      match session.status.tool {
+        :nozzle => <NozzleTools/>
+        :shields => <ShieldTools count={session.status.shield_count}/>
+      }
+    </tabs.Panel>
+  </footer>
+}
+
+table advice_on(tilt: Int) -> Str {
+  0..=45  => "A glancing jet gouges the soft red bands."
+  46..=69 => "This angle cuts both kinds of band about evenly."
+  else    => "A direct jet shatters the pale, brittle bands."
+}
+
+view NozzleTools() {
+  <label>
+    "Pressure {@jet.pressure}%"
+    <input type="range" aria-label="Pressure" min="10" max="100" value={edit @jet.pressure}/>
+  </label>
+  <label>
+    "Width {@jet.spread * 2}"
+    <input type="range" aria-label="Width" min="2" max="20" value={edit @jet.spread}/>
+  </label>
+  <label>
+    "Angle {@jet.tilt}°"
+    <input type="range" aria-label="Angle" min="20" max="85" value={edit @jet.tilt}/>
+  </label>
+  <p class="muted hint">{advice_on(@jet.tilt)}</p>
+}
+
+view ShieldTools(count: Int) {
+  <menus.Menu disabled={count >= most_shields}>
+    view label() { <Icon name={icons.plus}/>"Add a shield" }
+    for shape in Shape.all {
+      <menus.MenuItem on.click={give(:arrange(:add(shape)))}>{shape.label}</menus.MenuItem>
+    }
+  </menus.Menu>
+  <button class="ghost" disabled={count == 0} on.click={give(:arrange(:invert))}>"Invert"</button>
+  <button
+    class="ghost"
+    disabled={count == 0 or count >= most_shields}
+    on.click={give(:arrange(:duplicate))}
+  >
+    "Copy"
+  </button>
+  <button class="ghost" disabled={count == 0} on.click={give(:arrange(:remove))}>"Peel off"</button>
+  <button class="ghost" disabled={count == 0} on.click={give(:arrange(:remove_all))}>
+    "Peel all"
+  </button>
+  <p class="muted hint">
+    "{count} of {most_shields} laid. Drag one to move it, or its knobs to stretch and turn it."
+  </p>
+}
