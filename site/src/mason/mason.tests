@@ -1,0 +1,43 @@
+import ../arranging
+import ../rules/cliff
+import ../rules/strata { Strata }
+
+const beds = Strata { seed: 1 }
+
+// Lets the mason finish, which should never take more than four minutes.
+fn carve(design: Design) -> Quarry {
+  var site = Quarry(beds), worker = Mason(design)
+  for _ in 0..4 * 60 * 60 {
+    worker.step(edit site)
+    site.step()
+    expect site.shields.size <= arranging.most_shields
+    if worker.doing() is none { return site }
+  }
+
+  panic("the mason never finished")
+}
+
+test "the mason finishes each design, and only the odd ricochet marks rock outside its stencils" {
+  set_time_limit(2m)
+  design = each(Design.treasury, Design.arcade, Design.rose_gate)
+  (site, untouched, cuts) = (carve(design), Cliff(beds), design.cuts())
+  expect site.carved() > 150_000 and site.shields.is_empty()
+  var strays = 0
+  for cell in 0..slab.cell_count {
+    if site.cliff.cores[cell] == untouched.cores[cell] { continue }
+    at = slab.center_of(cell)
+    was_bared =
+      cuts.any(cut => is_framed(at, cut.shields) and not cliff.is_shielded(cut.shields, cell))
+    if not was_bared { strays += 1 }
+  }
+
+  expect strays < 20
+}
+
+test "the treasury has columns that stand proud, a wall behind them and a deep doorway" {
+  set_time_limit(2m)
+  site = carve(:treasury)
+  expect [108, 138, 168, 216, 246, 276].all(x => depth_at(site.cliff, vec2(F32(x), 190)) == 0)
+  expect [153, 231].all(x => 8 <= depth_at(site.cliff, vec2(F32(x), 190)) <= 18)
+  expect depth_at(site.cliff, vec2(192, 200)) >= 26
+}
