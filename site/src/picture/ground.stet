@@ -37,8 +37,8 @@ pub fn Dune.color_at(self, at: Vec2, lighting: Light) -> Rgba {
   height = (@height_at(at.x - 1) + @height_at(at.x) + @height_at(at.x + 1)) / 3
 
   // The higher a pile is, the farther its foot spreads toward the viewer.
-  foot = drift.ground + height * 0.45
-  rise = (foot - at.y) / 1.45 + (noise(at * 2) - 0.5) * 0.7
+  foot = drift.ground + height * 0.3
+  rise = (foot - at.y) / 1.3 + (noise(at * 2) - 0.5) * 0.7
   cover = smoothstep(-0.8, 0.8, rise) * smoothstep(0.25, -0.25, rise - height)
     * smoothstep(0.3, 1.6, height)
   if cover == 0 { return transparent }

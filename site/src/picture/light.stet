@@ -11,7 +11,7 @@ pub fn Light.new(bearing: F32, dusk: F32) -> Light {
   Light {
     toward: Vec3.of(direction(bearing) * height.x, -height.y),
     sun: rgb(1.55, 1.38, 1.15).mix(rgb(3.3, 2, 0.95), dusk),
-    sky: rgb(0.42, 0.37, 0.42).mix(rgb(0.13, 0.11, 0.22), dusk),
+    sky: rgb(0.46, 0.42, 0.52).mix(rgb(0.13, 0.11, 0.22), dusk),
     dusk,
   }
 }

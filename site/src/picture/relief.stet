@@ -2,7 +2,7 @@
 import gpu
 import graphics { Frame, Texture }
 import shading {
-  Rgb, Vec2, Vec3, abs, direction, floor, rgb, saturate, sign, transparent, vec2, vec3,
+  Rgb, Vec2, Vec3, abs, direction, exp, floor, rgb, saturate, sign, transparent, vec2, vec3,
 }
 import ../rules/slab
 import ./light { Light }
@@ -13,7 +13,10 @@ pub type Relief { surface: Texture, shade: Texture }
 // `zoom` is how many of the window's pixels there are across a cell.
 pub fn Relief.new(edit frame: Frame, cores: gpu.Buffer<u32>, lighting: Light, zoom: F32) -> Relief {
   depths = frame.render_to_texture(slab.width, slab.height, transparent, (edit pass) => {
-    pass.fill(pixel => rgb(polished_depth(cores.items(), pixel.position_2d()), 0, 0))
+    pass.fill(pixel => {
+      trend = broad_slope(cores.items(), pixel.position_2d())
+      rgb(polished_depth(cores.items(), pixel.position_2d()), trend.x, trend.y)
+    })
   })
 
   detail = zoom.to_int_clamped(1, 3)
@@ -66,6 +69,19 @@ fn polished_depth(cores: [u32], at: Vec2) -> F32 {
   sum.x / sum.y
 }
 
+// The slope of the surface over a few cells each way.
+fn broad_slope(cores: [u32], at: Vec2) -> Vec2 {
+  var sum = Vec2.zero()
+  for down in -3..=3 {
+    for right in -3..=3 {
+      offset = vec2(F32(right), F32(down))
+      sum += offset * (first_depth(cores, at + offset) * exp(offset.length_squared() / -4.5))
+    }
+  }
+
+  sum / 28
+}
+
 // The depth and its two slopes, from a quadratic B-spline through the nine nearest cells.
 fn smoothed(depths: Texture, at: Vec2) -> Vec3 {
   var sum = Vec3.zero()
@@ -78,7 +94,11 @@ fn smoothed(depths: Texture, at: Vec2) -> Vec3 {
     }
   }
 
-  sum
+  // A slanting edge is a staircase of cells. Taking its direction from the broad slope lights it as
+  // one line, and adding a little of that slope rounds it off.
+  trend = depths.sample(slab_uv(at)).gb()
+  slope = trend.normalize_or_zero() * vec2(sum.y, sum.z).length() * 0.7 + trend * 0.45
+  vec3(sum.x, slope.x, slope.y)
 }
 
 // The weight of a cell that's this far off, and how fast that weight changes.

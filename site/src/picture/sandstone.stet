@@ -1,5 +1,5 @@
 // The look of the cliff itself.
-import shading { Rgb, Vec2, Vec3, floor, mix, noise, rgb, smoothstep, vec2 }
+import shading { Rgb, Vec2, Vec3, exp, floor, mix, noise, rgb, smoothstep, vec2 }
 import ../rules/slab
 import ../rules/strata { Strata }
 import ./light { Light }
@@ -8,8 +8,8 @@ import ./relief { Relief }
 const plum = rgb(0.17, 0.075, 0.085)
 const brick = rgb(0.32, 0.115, 0.085)
 const rose = rgb(0.42, 0.18, 0.135)
-const ochre = rgb(0.5, 0.27, 0.155)
-const buff = rgb(0.6, 0.41, 0.29)
+const ochre = rgb(0.5, 0.255, 0.16)
+const buff = rgb(0.58, 0.37, 0.265)
 
 pub fn color_of(tone: F32) -> Rgb {
   plum
@@ -39,26 +39,27 @@ fn roughness(at: Vec2) -> F32 {
 pub fn face_at(at: Vec2, beds: Strata, carving: Relief, lighting: Light) -> Rgb {
   depth = carving.depth_at(at)
 
+  // The crags along the skyline lie deep too, but they're in the open.
+  enclosure = smoothstep(8, 22, slab.distance_inside(beds, at))
+
   // The old face is rough, and streaked by rain. The first touch of the jet cleans it.
   age = smoothstep(1.5, 0, depth)
   streaks = noise(at * vec2(0.07, 0.009)) * 0.75 + noise(at * vec2(0.6, 0.03)) * 0.25
   stain = smoothstep(0.4, 0.95, streaks) * smoothstep(220, 0, at.y) * age
   bumps = (vec2(roughness(at + vec2(0.2, 0)), roughness(at + vec2(0, 0.2))) - roughness(at)) / 0.2
   normal = Vec3.of(carving.slope_at(at) + bumps * mix(0.4, 1, age), -1).normalize_or_zero()
-  color_within(beds, Vec3.of(at, depth)) * light_at(at, normal, carving, lighting)
+  color_within(beds, Vec3.of(at, depth)) * light_at(at, normal, enclosure, carving, lighting)
     * (1 - stain * 0.4)
 }
 
 // The sunlit sand throws warm light up under each ledge, and little of any light gets far inside.
-fn light_at(at: Vec2, normal: Vec3, carving: Relief, lighting: Light) -> Rgb {
+fn light_at(at: Vec2, normal: Vec3, enclosure: F32, carving: Relief, lighting: Light) -> Rgb {
   (sunshine, openness) = carving.exposure_at(at)
-  reach = mix(
-    1,
-    0.14,
-    smoothstep(4, slab.bedrock, carving.depth_at(at)) * smoothstep(0.95, 0.6, openness),
-  )
+  depth = carving.depth_at(at) * mix(0.3, 1, enclosure)
+  reach =
+    (rgb(0.028, 0.04, 0.044) * -depth).map(exp) * mix(1, 0.25, smoothstep(17, slab.bedrock, depth))
   bounce = lighting.sun * rgb(0.1, 0.06, 0.04) * (0.7 + normal.y * 0.7)
   scattered = (lighting.sky * (0.85 - normal.y * 0.3) + bounce) * openness
-  direct = lighting.sun * (max(normal.dot(lighting.toward), 0) * sunshine * mix(0.4, 1, openness))
+  direct = lighting.sun * (max(normal.dot(lighting.toward), 0) * sunshine * mix(0.55, 1, openness))
   (scattered + direct) * reach
 }

@@ -8,7 +8,7 @@ pub const pile_count = slab.width + 2 * margin
 pub const row_count = 96
 
 // The ground lies a little below the slab, since the sand falls in front of it.
-pub const ground: F32 = slab.height + 12
+pub const ground: F32 = slab.height + 14
 pub const row_height: F32 = 0.5
 
 const steepest_slope: F32 = 0.4

@@ -32,7 +32,7 @@ pub fn band_of(level: F32) -> Band {
 pub fn tone_of(level: F32) -> F32 {
   chance = random(floor(level).to_int_clamped(0, 10_000))
   match band_of(level) {
-    :brittle => 0.72 + chance * 0.2
-    :soft => 0.2 + chance * 0.28
+    :brittle => 0.72 + chance * 0.16
+    :soft => 0.27 + chance * 0.22
   }
 }
