@@ -150,6 +150,33 @@ test "the rock that a shield was seen to cover is unmarked when it's peeled off"
   expect brightness(color_at(tab, 216, 120)) < 70
 }
 
+test "raking light brings night, lanterns and firelight, and follows a drag" {
+  set_time_limit(3m)
+  tab = open_page()
+  tab.type("Angle", "85")
+  tab.type("Pressure", "100")
+  blast(tab, 100, 150, 3s)
+  for target in ["Shields", "Add a shield", "Disc", "Raking light"] { click(tab, target) }
+  drag(tab, (192, 100), (20, 220))
+  wait(3s)
+  look(tab)
+  expect brightness(color_at(tab, 5, 0)) < 70
+  expect is_sunlit_stone(color_at(tab, 192, 120))  // The shield has faded.
+  fire = color_at(tab, 100, 152)
+  expect fire.r > 220 and fire.r > fire.b + 140
+  expect List
+    .filled_by(60, k => color_at(tab, 250.0 + F64(k) * 1.5, 258))
+    .any(color => color.r > 190)
+
+  // The cliff's shoulders face left and right, so they show where the sun is.
+  shoulders = (brightness(color_at(tab, 25, 180)), brightness(color_at(tab, 359, 180)))
+  drag(tab, (192, 100), (364, 220))
+  wait(1s)
+  look(tab)
+  expect brightness(color_at(tab, 25, 180)) < shoulders.0 - 50
+  expect brightness(color_at(tab, 359, 180)) > shoulders.1 + 50
+}
+
 test "the carving outlasts the loss of the GPU" {
   set_time_limit(3m)
   tab = open_page()

@@ -31,6 +31,9 @@ pub view Bench() {
       match session.status.tool {
         :nozzle => <NozzleTools/>
         :shields => <ShieldTools count={session.status.shield_count}/>
+        :light => <p class="muted hint">
+          "Drag to move the sun. A fire burns in each deep doorway."
+        </p>
       }
     </tabs.Panel>
   </footer>

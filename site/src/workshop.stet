@@ -5,11 +5,13 @@ import ./rules/flight
 import ./rules/nozzle { Jet, Nozzle }
 import ./rules/quarry { Quarry }
 import ./rules/strata { Strata }
+import ./sun { Sun }
 
 // What the pointer holds.
 pub table Tool | label: Str {
   nozzle       | "Nozzle"
   shields      | "Shields"
+  light        | "Raking light"
 }
 
 // Places are in the slab's cells.
@@ -22,12 +24,13 @@ pub type Order =
   | arrange(Change)
 
 // What the pointer is doing while it's pressed.
-type Hand = resting | blowing | holding(Grip)
+type Hand = resting | blowing | holding(Grip) | leading_the_sun
 
 pub type Workshop {
   pub readonly quarry: Quarry,
   pub readonly nozzle: Nozzle = Nozzle { aim: vec2(192, 120) },
   pub readonly tool: Tool = :nozzle,
+  pub readonly sun: Sun = Sun(),
   hand: Hand = :resting,
   steps: Int = 0,
 }
@@ -53,6 +56,7 @@ pub fn Workshop.obey(edit self, order: Order) {
 fn Workshop.point(edit self, at: Vec2) {
   @nozzle.pull_to(at)
   if @hand is :holding(grip) { arranging.drag(edit @quarry.shields, grip, at) }
+  if @hand is :leading_the_sun { @sun.hold(at) }
 }
 
 fn Workshop.press(edit self, at: Vec2) {
@@ -65,6 +69,10 @@ fn Workshop.press(edit self, at: Vec2) {
     } else {
       :resting
     }
+    :light => {
+      @sun.hold(at)
+      :leading_the_sun
+    }
   }
 }
 
@@ -72,6 +80,7 @@ pub fn Workshop.step(edit self) {
   @steps += 1
   if @hand is :blowing { @quarry.blow(@nozzle) }
   @quarry.step()
+  @sun.step(@tool == :light)
 }
 
 // What the page's controls need to know.

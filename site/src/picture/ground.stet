@@ -1,12 +1,17 @@
 // The desert floor, and the drift of carved sand that lies on it.
 import gpu
 import shading {
-  Rgb, Rgba, Vec2, floor, fract, mix, noise, rgb, smoothstep, transparent, vec2, vec3,
+  Rgb, Rgba, Vec2, Vec3, fract, mix, noise, rgb, smoothstep, transparent, vec2, vec3,
 }
 import ../rules/drift { Drift, pile_at, pile_count, row_count }
 import ../rules/slab
 import ./light { Light }
 import ./sandstone
+
+// At dusk the sun has all but left the ground.
+fn light_on_sand(normal: Vec3, lighting: Light) -> Rgb {
+  lighting.on(normal).mix(lighting.sky, lighting.dusk * 0.88)
+}
 
 pub fn floor_at(at: Vec2, lighting: Light) -> Rgba {
   below = at.y - (slab.height - 4 + noise(vec2(at.x / 37, 0)) * 3)
@@ -17,8 +22,8 @@ pub fn floor_at(at: Vec2, lighting: Light) -> Rgba {
   ripple = (on_plain.y + noise(on_plain * vec2(1, 0.12)) * 9).sin()
   normal = vec3(ripple * 0.05, -0.75, -0.6 + ripple * 0.2).normalize_or_zero()
   sand = rgb(0.5, 0.26, 0.155) * (0.9 + noise(at * 2.1) * 0.14 + ripple * 0.05)
-  shade = mix(0.55, 0.8, smoothstep(0, 7, below)) * (1 - lighting.dusk * 0.82)
-  (sand * lighting.on(normal) * shade).with_alpha(smoothstep(-0.3, 0.3, below))
+  shade = mix(0.55, 0.8, smoothstep(0, 7, below))
+  (sand * light_on_sand(normal, lighting) * shade).with_alpha(smoothstep(-0.3, 0.3, below))
 }
 
 // The drift, as the GPU holds it.
@@ -47,6 +52,6 @@ pub fn Dune.color_at(self, at: Vec2, lighting: Light) -> Rgba {
   sand =
     sandstone.color_of(@tones.items()[row * pile_count + pile_at(at.x + noise(at * 3) * 3 - 1.5)])
   slope = (@height_at(at.x - 5) - @height_at(at.x + 5)) / 10
-  lit = lighting.on(vec3(slope, -0.35, -0.9).normalize_or_zero()) * (0.9 - lighting.dusk * 0.55)
+  lit = light_on_sand(vec3(slope, -0.45, -0.9).normalize_or_zero(), lighting)
   (sand * lit * (0.85 + noise(at * 2.7) * 0.3)).with_alpha(cover)
 }

@@ -1,5 +1,6 @@
 // The light that everything is seen by.
-import shading { Rgb, Vec2, Vec3, direction, exp, mix, rgb }
+import shading { Rgb, Vec2, Vec3, direction, exp, mix, rgb, vec2 }
+import ../rules/slab
 
 // `toward` points at the sun. `dusk` runs from 0, in the light that suits work, to 1.
 pub data Light { toward: Vec3, sun: Rgb, sky: Rgb, dusk: F32 }
@@ -10,10 +11,16 @@ pub fn Light.new(bearing: F32, dusk: F32) -> Light {
   height = direction(mix(0.72, 0.33, dusk))
   Light {
     toward: Vec3.of(direction(bearing) * height.x, -height.y),
-    sun: rgb(1.55, 1.38, 1.15).mix(rgb(3.3, 2, 0.95), dusk),
-    sky: rgb(0.46, 0.42, 0.52).mix(rgb(0.13, 0.11, 0.22), dusk),
+    sun: rgb(1.55, 1.38, 1.15).mix(rgb(2.9, 1.9, 1.05), dusk),
+    sky: rgb(0.46, 0.42, 0.52).mix(rgb(0.14, 0.14, 0.3), dusk),
     dusk,
   }
+}
+
+// A low sun's light dies away across the face.
+pub fn Light.sun_at(self, at: Vec2) -> Rgb {
+  sunward = (at - vec2(slab.width, slab.height) / 2).dot(@toward.xy())
+  @sun * exp(sunward * @dusk / 230)
 }
 
 // The light that falls on a surface with nothing to shade it.

@@ -1,11 +1,10 @@
 // Turns the cliff's bits into a smooth surface, and works out where that lies in shadow.
 import gpu
 import graphics { Frame, Texture }
-import shading {
-  Rgb, Vec2, Vec3, abs, direction, exp, floor, rgb, saturate, sign, transparent, vec2, vec3,
-}
+import shading { Rgb, Vec2, Vec3, abs, exp, floor, rgb, saturate, sign, transparent, vec2, vec3 }
 import ../rules/slab
 import ./light { Light }
+import ./shadows { depth_in }
 import ./stage { slab_uv }
 
 pub type Relief { surface: Texture, shade: Texture }
@@ -27,7 +26,8 @@ pub fn Relief.new(edit frame: Frame, cores: gpu.Buffer<u32>, lighting: Light, zo
 
   shade = frame.render_to_texture(width, height, transparent, (edit pass) => pass.fill(pixel => {
     at = pixel.position_2d() / F32(detail)
-    rgb(sunshine(surface, at, lighting.toward), openness(surface, at), 0)
+    fire = if lighting.dusk > 0 { shadows.fire_glow(surface, at) * lighting.dusk } else { 0 }
+    rgb(shadows.sunshine(surface, at, lighting.toward), shadows.openness(surface, at), fire)
   }))
 
   Relief { surface, shade }
@@ -38,13 +38,13 @@ pub fn Relief.depth_at(self, at: Vec2) -> F32 { depth_in(@surface, at) }
 // How much deeper the surface gets for each cell to the right, and for each cell down.
 pub fn Relief.slope_at(self, at: Vec2) -> Vec2 { @surface.sample(slab_uv(at)).gb() }
 
-// The shares of the sun's light and of the sky's that reach a place.
-pub fn Relief.exposure_at(self, at: Vec2) -> (F32, F32) {
-  shade = @shade.sample(slab_uv(at))
-  (shade.r, shade.g)
-}
+// The share of each kind of light that reaches a place.
+pub data Exposure { sun: F32, sky: F32, fire: F32 }
 
-fn depth_in(surface: Texture, at: Vec2) -> F32 { surface.sample(slab_uv(at)).r }
+pub fn Relief.exposure_at(self, at: Vec2) -> Exposure {
+  shade = @shade.sample(slab_uv(at))
+  Exposure { sun: shade.r, sky: shade.g, fire: shade.b }
+}
 
 // The depth of the nearest bit that's standing.
 fn first_depth(cores: [u32], at: Vec2) -> F32 {
@@ -106,32 +106,4 @@ fn spline(offset: F32) -> Vec2 {
   if abs(offset) < 0.5 { return vec2(0.75 - offset * offset, -2 * offset) }
   rest = 1.5 - abs(offset)
   vec2(rest * rest / 2, -rest * sign(offset))
-}
-
-// Walks toward the sun. The closer that the path comes to other rock, the deeper the shadow.
-fn sunshine(surface: Texture, at: Vec2, toward: Vec3) -> F32 {
-  start = Vec3.of(at, depth_in(surface, at) - 0.5)
-  var share: F32 = 1
-  for stride in 1..=26 {
-    distance = F32(stride) * (0.7 + F32(stride) * 0.1)
-    probe = start + toward * distance
-    share = min(share, 0.5 + (depth_in(surface, probe.xy()) - probe.z) / (0.5 + distance * 0.07))
-    if probe.z < -3 or share <= 0 { break }
-  }
-
-  saturate(share)
-}
-
-// Looks around in a spiral for rock that stands above this place and hides the sky.
-fn openness(surface: Texture, at: Vec2) -> F32 {
-  depth = depth_in(surface, at)
-  if depth < 0.01 { return 1 }
-  var hidden: F32 = 0
-  for turn in 1..=16 {
-    distance = F32(turn) * (0.6 + F32(turn) * 0.04)
-    rise = max(depth - depth_in(surface, at + direction(F32(turn) * 2.4) * distance), 0)
-    hidden += rise / (rise + distance + 2)
-  }
-
-  saturate(1 - hidden / 11)
 }

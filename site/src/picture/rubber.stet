@@ -34,7 +34,9 @@ fn color_at(piece: Shield, at: Vec2, lighting: Light) -> Rgba {
   lit = light.expose(
     teal * lighting.on(Vec3.of(Vec2.zero(), -1)) * (mottle + max(bevel * 1.6, -0.5))
   )
-  black.mix(lit, cover).with_alpha(max(cover, shadow))
+
+  // The shields fade at dusk, to show the carving bare.
+  black.mix(lit, cover).with_alpha(max(cover, shadow) * (1 - lighting.dusk))
 }
 
 pub fn draw_handles(edit pass: RenderPass, chosen: Shield) {

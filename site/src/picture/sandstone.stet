@@ -2,6 +2,7 @@
 import shading { Rgb, Vec2, Vec3, exp, floor, mix, noise, rgb, smoothstep, vec2 }
 import ../rules/slab
 import ../rules/strata { Strata }
+import ./lanterns
 import ./light { Light }
 import ./relief { Relief }
 
@@ -36,7 +37,7 @@ fn roughness(at: Vec2) -> F32 {
     + noise(at.rotate(vec2(0.7, 0.9))) * 0.08
 }
 
-pub fn face_at(at: Vec2, beds: Strata, carving: Relief, lighting: Light) -> Rgb {
+pub fn face_at(at: Vec2, beds: Strata, carving: Relief, lighting: Light, time: F32) -> Rgb {
   depth = carving.depth_at(at)
 
   // The crags along the skyline lie deep too, but they're in the open.
@@ -48,18 +49,20 @@ pub fn face_at(at: Vec2, beds: Strata, carving: Relief, lighting: Light) -> Rgb 
   stain = smoothstep(0.4, 0.95, streaks) * smoothstep(220, 0, at.y) * age
   bumps = (vec2(roughness(at + vec2(0.2, 0)), roughness(at + vec2(0, 0.2))) - roughness(at)) / 0.2
   normal = Vec3.of(carving.slope_at(at) + bumps * mix(0.4, 1, age), -1).normalize_or_zero()
-  color_within(beds, Vec3.of(at, depth)) * light_at(at, normal, enclosure, carving, lighting)
-    * (1 - stain * 0.4)
+  fire = lanterns.firelight(at, time) * (carving.exposure_at(at).fire * enclosure)
+  lit = light_at(at, normal, enclosure, carving, lighting) + fire
+  color_within(beds, Vec3.of(at, depth)) * lit * (1 - stain * 0.4)
 }
 
 // The sunlit sand throws warm light up under each ledge, and little of any light gets far inside.
 fn light_at(at: Vec2, normal: Vec3, enclosure: F32, carving: Relief, lighting: Light) -> Rgb {
-  (sunshine, openness) = carving.exposure_at(at)
+  exposure = carving.exposure_at(at)
   depth = carving.depth_at(at) * mix(0.3, 1, enclosure)
   reach =
     (rgb(0.028, 0.04, 0.044) * -depth).map(exp) * mix(1, 0.25, smoothstep(17, slab.bedrock, depth))
   bounce = lighting.sun * rgb(0.1, 0.06, 0.04) * (0.7 + normal.y * 0.7)
-  scattered = (lighting.sky * (0.85 - normal.y * 0.3) + bounce) * openness
-  direct = lighting.sun * (max(normal.dot(lighting.toward), 0) * sunshine * mix(0.55, 1, openness))
+  scattered = (lighting.sky * (0.85 - normal.y * 0.3) + bounce) * exposure.sky
+  direct = lighting.sun_at(at)
+    * (max(normal.dot(lighting.toward), 0) * exposure.sun * mix(0.55, 1, exposure.sky))
   (scattered + direct) * reach
 }

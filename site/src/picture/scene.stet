@@ -8,6 +8,7 @@ import ../workshop { Workshop }
 import ./desert
 import ./ground { Dune }
 import ./gun
+import ./lanterns
 import ./light { Light }
 import ./relief { Relief }
 import ./rubber
@@ -20,7 +21,7 @@ pub fn draw(shop: Workshop, canvas: HTMLCanvasElement, elapsed: F32) {
   var frame = Frame(canvas)
   camera = stage.camera(F32(frame.width) / F32(frame.height))
   zoom = F32(frame.width) / camera.size.x
-  lighting = Light(-2.3, 0)
+  lighting = Light(shop.sun.bearing, shop.sun.dusk())
   carving = Relief(edit frame, gpu.Buffer.of(shop.quarry.cliff.cores), lighting, zoom)
   grains = gpu.Buffer.of(shop.quarry.grains)
   dust = sand.raise_dust(edit frame, camera, grains, shop.seconds(), elapsed)
@@ -30,9 +31,11 @@ pub fn draw(shop: Workshop, canvas: HTMLCanvasElement, elapsed: F32) {
     sand.draw_grains(edit pass, grains, :inside, carving, lighting)
     rubber.draw(edit pass, shop.quarry.shields, lighting)
     sand.draw_grains(edit pass, grains, :in_front, carving, lighting)
+    lanterns.draw(edit pass, lighting.dusk, shop.seconds())
     match shop.tool {
       :nozzle => gun.draw(edit pass, shop.nozzle, lighting)
       :shields => if shop.quarry.shields.last() is some(top) { rubber.draw_handles(edit pass, top) }
+      :light => {}
     }
   })
 }
@@ -51,7 +54,7 @@ fn draw_land(
     var color = black
     if rock < 1 { color = desert.backdrop_at(at, lighting, time) }
     if rock > 0 {
-      color = color.mix(sandstone.face_at(at, beds, carving, lighting), rock)
+      color = color.mix(sandstone.face_at(at, beds, carving, lighting, time), rock)
     }
 
     color = under(color, ground.floor_at(at, lighting))

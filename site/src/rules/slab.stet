@@ -28,7 +28,7 @@ pub fn distance_inside(beds: Strata, at: Vec2) -> F32 {
   shifted = at + F32(beds.seed) * 173
   from_side = width / 2 - abs(at.x - width / 2) - (height - at.y) * 0.09
   corner = vec2(max(52 - from_side, 0), max(52 - at.y, 0))
-  ledges = smoothstep(0.42, 0.58, noise(shifted / vec2(31, 23))) * 5
+  ledges = smoothstep(0.3, 0.7, noise(shifted / 27)) * 4
   50 - corner.length() - ledges - noise(shifted / 59) * 7 - noise(shifted / 5) * 1.8
 }
 
