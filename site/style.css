@@ -13,10 +13,19 @@ main { position: fixed; inset: 0; display: grid; grid-template: minmax(0, 1fr) a
 #cliff:not([data-tool="nozzle"]) { cursor: grab; }
 .stage > [role="alert"] { inset: 40% 0 auto; text-align: center; }
 
+.caption, .ledger { margin: 0; padding: 0.5rem 0.75rem; border-radius: var(--radius); color: #fff6ec; background: #1c110c99; pointer-events: none; user-select: none; }
+.caption { top: 0.75rem; left: 0.75rem; width: 11.5rem; }
+.caption h1 { margin: 0 0 0.25rem; font: 1rem/1.3 var(--font-heading); }
+.caption p { margin: 0; font-size: 0.8125rem; line-height: 1.3; }
+.ledger { right: 0.75rem; bottom: 0.75rem; width: 10rem; font-size: 0.75rem; font-variant-numeric: tabular-nums; }
+.ledger div { display: flex; justify-content: space-between; }
+.ledger :is(dt, dd) { margin: 0; font: inherit; color: inherit; }
+
 /* The panel keeps one height for every tool, so that the picture doesn't jump. */
 .bench { display: grid; grid-template-columns: auto 1fr; align-items: center; gap: 0 1rem; padding: 0.25rem 1rem; user-select: none; }
 .bench [role="tablist"] { margin: 0; border: 0; box-shadow: none; }
 .bench [role="tabpanel"] { grid-column: 1 / -1; grid-row: 2; height: 3.25rem; margin: 0; padding: 0; align-content: center; gap: 0.25rem 1rem; }
+.actions { justify-content: end; gap: 0.25rem; }
 .bench label { flex: 0 1 9rem; gap: 0; font-variant-numeric: tabular-nums; }
 .bench input { width: 100%; min-width: 0; }
 .hint { flex: 1 1 10rem; margin: 0; line-height: 1.2; }

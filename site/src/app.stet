@@ -2,6 +2,7 @@
 import browser
 import shading { Vec2, vec2 }
 import ./bench { Bench }
+import ./caption { Caption, Ledger }
 import ./picture/stage
 import ./session { give }
 
@@ -32,6 +33,8 @@ view Stage() {
       on.pointerup={give(:release)}
       on.pointercancel={give(:release)}
     ></canvas>
+    <Caption/>
+    <Ledger/>
     if session.has_gpu == false { <p role="alert">"This page needs WebGPU."</p> }
   </div>
 }

@@ -3,7 +3,7 @@ import test_tabs { BrowserTab, TestColor, css, open_blank_tab, open_tab, wait }
 with test_tabs
 
 // The GPU is drawn in software here, so the window is small, and is only drawn on by `look`.
-fn open_page() -> BrowserTab {
+fn open_first_screen() -> BrowserTab {
   tab = open_blank_tab()
   tab.add_gpu()
   tab.resize(720, 480)
@@ -11,6 +11,13 @@ fn open_page() -> BrowserTab {
   tab.visit("/")
   tab.set_gpu_drawing(false)
   wait(100ms)
+  tab
+}
+
+// A bare cliff, with the mason gone.
+fn open_page() -> BrowserTab {
+  tab = open_first_screen()
+  click(tab, "New cliff")
   tab
 }
 
@@ -150,6 +157,11 @@ test "the rock that a shield was seen to cover is unmarked when it's peeled off"
   expect brightness(color_at(tab, 216, 120)) < 70
 }
 
+// This is an average, since any one place may lie in a crease that the sun never finds.
+fn shoulder(tab: BrowserTab, x: F64) -> Int {
+  List.filled_by(10, k => brightness(color_at(tab, x + F64(k) * 2.0 - 9.0, 210))).sum() / 10
+}
+
 test "raking light brings night, lanterns and firelight, and follows a drag" {
   set_time_limit(3m)
   tab = open_page()
@@ -169,12 +181,39 @@ test "raking light brings night, lanterns and firelight, and follows a drag" {
     .any(color => color.r > 190)
 
   // The cliff's shoulders face left and right, so they show where the sun is.
-  shoulders = (brightness(color_at(tab, 25, 180)), brightness(color_at(tab, 359, 180)))
+  shoulders = (shoulder(tab, 25), shoulder(tab, 359))
   drag(tab, (192, 100), (364, 220))
   wait(1s)
   look(tab)
-  expect brightness(color_at(tab, 25, 180)) < shoulders.0 - 50
-  expect brightness(color_at(tab, 359, 180)) > shoulders.1 + 50
+  expect shoulder(tab, 25) < shoulders.0 - 50
+  expect shoulder(tab, 359) > shoulders.1 + 50
+}
+
+// The figures for bits carved, grains in the air and grains in the drift.
+fn ledger(tab: BrowserTab) -> List<Int> {
+  tab.texts(css(".ledger dd")).filter_map(figure => figure.replace(",", "").to_int())
+}
+
+test "the mason is at work on the first screen, and the ledger accounts for every bit" {
+  set_time_limit(3m)
+  tab = open_first_screen()
+  wait(2.5s)
+  look(tab)
+  expect is_rubber(color_at(tab, 108, 190)) and is_rubber(color_at(tab, 276, 140))
+  expect tab.texts(css(".caption p"))
+    == ["The Treasury: the mason is freeing six columns. Press on the rock to take over."]
+  expect tab.texts(css(".ledger dt")) == ["Bits carved", "In the air", "In the drift"]
+  expect ledger(tab) is [carved, airborne, settled]
+    and carved == airborne + settled
+    and airborne > 0
+
+  click(tab, "Shields")
+  wait(4s)
+  expect ledger(tab) is [total, 0, fallen] and total == fallen and fallen > 1000
+  for target in ["Ask the mason", "Carry on with The Treasury"] { click(tab, target) }
+  expect tab.has_text(css(".caption"), "The Treasury: the mason is freeing six columns.")
+  for target in ["Ask the mason", "Start The Rose Gate"] { click(tab, target) }
+  expect tab.has_text(css(".caption"), "The Rose Gate: the mason is gouging out the soft bands.")
 }
 
 test "the carving outlasts the loss of the GPU" {

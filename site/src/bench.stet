@@ -3,6 +3,7 @@ import icons { Icon }
 import widgets/menus
 import widgets/tabs
 import ./arranging { most_shields }
+import ./mason/designs { Design }
 import ./rules/nozzle { Jet }
 import ./rules/shapes { Shape }
 import ./session { give }
@@ -27,6 +28,10 @@ pub view Bench() {
     >
       view label(tool) { {tool.label} }
     </tabs.Tabs>
+    <div class="row actions">
+      <MasonMenu/>
+      <button class="ghost" on.click={give(:new_cliff)}>"New cliff"</button>
+    </div>
     <tabs.Panel id="tools" class="row">
       match session.status.tool {
         :nozzle => <NozzleTools/>
@@ -37,6 +42,18 @@ pub view Bench() {
       }
     </tabs.Panel>
   </footer>
+}
+
+view MasonMenu() {
+  <menus.Menu class="ghost">
+    view label() { "Ask the mason" }
+    if session.status.mason is :waiting(design) {
+      <menus.MenuItem on.click={give(:recall_mason)}>"Carry on with {design.title}"</menus.MenuItem>
+    }
+    for design in Design.all {
+      <menus.MenuItem on.click={give(:commission(design))}>"Start {design.title}"</menus.MenuItem>
+    }
+  </menus.Menu>
 }
 
 table advice_on(tilt: Int) -> Str {

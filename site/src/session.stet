@@ -4,10 +4,12 @@ import gpu
 import graphics
 import ./picture/scene
 import ./rules/flight { step_seconds }
+import ./rules/quarry { Tally }
 import ./workshop { Order, Status, Workshop }
 
 pub var has_gpu: Bool? = none
 pub var status = Status {}
+pub var tally = Tally {}
 var screen: HTMLCanvasElement? = none
 
 // The workshop is too large and too busy to be a var, so the page leaves its orders here.
@@ -34,6 +36,7 @@ task find_gpu {
 task play {
   var shop = Workshop(1)
   var last_frame = await Window.next_frame(), unspent = step_seconds / 4
+  var last_tally = last_frame
   loop {
     now = await Window.next_frame()
 
@@ -50,6 +53,7 @@ task play {
       unspent -= step_seconds
     }
 
+    if now - last_tally >= 200.0 { (@tally, last_tally) = (shop.quarry.tally(), now) }
     if @screen is some(canvas) {
       graphics.resize_to_display(canvas, most_pixels: 2_500_000)
       scene.draw(shop, canvas, elapsed)

@@ -1,11 +1,16 @@
 // Everything that a person can do, and what it does. There's no page or GPU in here.
 import shading { Vec2, vec2 }
 import ./arranging { Change, Grip }
+import ./mason/designs { Design }
+import ./mason/mason { Mason }
 import ./rules/flight
 import ./rules/nozzle { Jet, Nozzle }
 import ./rules/quarry { Quarry }
 import ./rules/strata { Strata }
 import ./sun { Sun }
+
+// The mason's finished work is shown for half a minute.
+const showing_steps = 30 * 60
 
 // What the pointer holds.
 pub table Tool | label: Str {
@@ -22,70 +27,132 @@ pub type Order =
   | pick(Tool)
   | set_jet(Jet)
   | arrange(Change)
+  | new_cliff
+  | commission(Design)
+  | recall_mason
 
-// What the pointer is doing while it's pressed.
-type Hand = resting | blowing | holding(Grip) | leading_the_sun
+type Activity =
+  | idle
+  | blowing
+  | holding(Grip)
+  | leading_the_sun
+  | watching_the_mason
+  | admiring(until: Int, next: Design)
 
+// `mason` is whoever has a design to finish on this cliff. `is_own_work` is true once the person
+// has carved some of it.
 pub type Workshop {
   pub readonly quarry: Quarry,
-  pub readonly nozzle: Nozzle = Nozzle { aim: vec2(192, 120) },
   pub readonly tool: Tool = :nozzle,
   pub readonly sun: Sun = Sun(),
-  hand: Hand = :resting,
+  own_nozzle: Nozzle = Nozzle { aim: vec2(192, 120) },
+  mason: Mason?,
+  is_own_work: Bool = false,
+  activity: Activity = :watching_the_mason,
   steps: Int = 0,
 }
 
-pub fn Workshop.new(seed: u8) -> Workshop { Workshop { quarry: Quarry(Strata { seed }) } }
+pub fn Workshop.new(seed: u8) -> Workshop {
+  Workshop { quarry: Quarry(Strata { seed }), mason: Mason(:treasury) }
+}
 
 pub fn Workshop.seconds(self) -> F32 { F32(@steps) * flight.step_seconds }
+
+// The nozzle that's in use.
+pub fn Workshop.nozzle(self) -> Nozzle {
+  if @activity is :watching_the_mason and @mason is some(worker) {
+    worker.nozzle
+  } else {
+    @own_nozzle
+  }
+}
 
 pub fn Workshop.obey(edit self, order: Order) {
   match order {
     :point(at) => @point(at)
     :press(at) => @press(at)
-    :release => @hand = :resting
-    :pick(tool) => (@tool, @hand) = (tool, :resting)
-    :set_jet(jet) => @nozzle.jet = jet
+    :release => if @activity is :blowing | :holding(_) | :leading_the_sun { @activity = :idle }
+    :pick(tool) => (@tool, @activity) = (tool, :idle)
+    :set_jet(jet) => @own_nozzle.jet = jet
     :arrange(change) => {
-      @hand = :resting
+      @activity = :idle
       arranging.apply(edit @quarry.shields, change)
     }
+    :new_cliff => @start_over(none)
+    :commission(design) => @start_over(Mason(design))
+    :recall_mason => @recall_mason()
   }
 }
 
 fn Workshop.point(edit self, at: Vec2) {
-  @nozzle.pull_to(at)
-  if @hand is :holding(grip) { arranging.drag(edit @quarry.shields, grip, at) }
-  if @hand is :leading_the_sun { @sun.hold(at) }
+  @own_nozzle.pull_to(at)
+  if @activity is :holding(grip) { arranging.drag(edit @quarry.shields, grip, at) }
+  if @activity is :leading_the_sun { @sun.hold(at) }
 }
 
 fn Workshop.press(edit self, at: Vec2) {
   // A finger that lands somewhere new hasn't pulled the nozzle there, so its heading stays.
-  @nozzle.aim = at
-  @hand = match @tool {
-    :nozzle => :blowing
+  @own_nozzle.aim = at
+  match @tool {
+    :nozzle => (@activity, @is_own_work) = (:blowing, true)
     :shields => if arranging.grab(edit @quarry.shields, at) is some(grip) {
-      :holding(grip)
-    } else {
-      :resting
+      @activity = :holding(grip)
     }
     :light => {
+      @activity = :leading_the_sun
       @sun.hold(at)
-      :leading_the_sun
     }
+  }
+}
+
+fn Workshop.start_over(edit self, take worker: Mason?) {
+  @quarry = Quarry(Strata { seed: @quarry.cliff.beds.seed +% 1 })
+  (@mason, @is_own_work, @tool, @activity) = (worker, false, :nozzle, :idle)
+  @recall_mason()
+}
+
+fn Workshop.recall_mason(edit self) {
+  if edit @mason is some(worker) {
+    worker.return_to_work()
+    (@tool, @activity) = (:nozzle, :watching_the_mason)
   }
 }
 
 pub fn Workshop.step(edit self) {
   @steps += 1
-  if @hand is :blowing { @quarry.blow(@nozzle) }
+  match @activity {
+    :blowing => @quarry.blow(@own_nozzle)
+    :watching_the_mason => @let_mason_work()
+    // Left alone, the mason goes on to another cliff, but never walks off with a person's carving.
+    :admiring(until, next) if @steps >= until and not @is_own_work => @start_over(Mason(next))
+    else => {}
+  }
+
   @quarry.step()
   @sun.step(@tool == :light)
 }
 
+fn Workshop.let_mason_work(edit self) {
+  var worker = @mason.take() else return
+  worker.step(edit @quarry)
+  if worker.doing() is none {
+    (@tool, @activity) = (:light, :admiring(@steps + showing_steps, worker.design.next()))
+  } else {
+    @mason = worker
+  }
+}
+
+pub type MasonStatus = away | waiting(Design) | working(design: Design, doing: Text)
+
 // What the page's controls need to know.
-pub data Status { tool: Tool = :nozzle, shield_count: Int = 0 }
+pub data Status { tool: Tool = :nozzle, shield_count: Int = 0, mason: MasonStatus = :away }
 
 pub fn Workshop.status(self) -> Status {
-  Status { tool: @tool, shield_count: @quarry.shields.size }
+  Status { tool: @tool, shield_count: @quarry.shields.size, mason: @mason_status() }
+}
+
+fn Workshop.mason_status(self) -> MasonStatus {
+  worker = @mason else return :away
+  if @activity is not :watching_the_mason { return :waiting(worker.design) }
+  :working(worker.design, worker.doing() else return :away)
 }

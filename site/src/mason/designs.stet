@@ -11,6 +11,8 @@ pub table Design | title: Str {
   rose_gate      | "The Rose Gate"
 }
 
+pub fn Design.next(self) -> Design { Design.all[(Int(self) + 1) % Design.all.size] }
+
 const even_jet = Jet { pressure: 92, tilt: 64, spread: 9 }
 const fine_jet = Jet { pressure: 85, tilt: 72, spread: 6 }
 const boring_jet = Jet { pressure: 100, tilt: 80, spread: 8 }

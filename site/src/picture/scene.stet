@@ -33,7 +33,7 @@ pub fn draw(shop: Workshop, canvas: HTMLCanvasElement, elapsed: F32) {
     sand.draw_grains(edit pass, grains, :in_front, carving, lighting)
     lanterns.draw(edit pass, lighting.dusk, shop.seconds())
     match shop.tool {
-      :nozzle => gun.draw(edit pass, shop.nozzle, lighting)
+      :nozzle => gun.draw(edit pass, shop.nozzle(), lighting)
       :shields => if shop.quarry.shields.last() is some(top) { rubber.draw_handles(edit pass, top) }
       :light => {}
     }

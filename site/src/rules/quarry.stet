@@ -38,7 +38,14 @@ pub fn Quarry.new(beds: Strata) -> Quarry {
 
 pub fn Quarry.carved(self) -> Int { @whole - @cliff.bit_count() }
 
-pub fn Quarry.airborne(self) -> Int { rock_among(@grains) }
+pub data Tally { carved: Int = 0, airborne: Int = 0, settled: Int = 0 }
+
+// Each figure is counted afresh, and none is worked out from the others.
+pub fn Quarry.tally(self) -> Tally {
+  claim result.carved == result.airborne + result.settled
+
+  Tally { carved: @carved(), airborne: rock_among(@grains), settled: @drift.piles.sum() }
+}
 
 // Adds one step's worth of grit to the air.
 pub fn Quarry.blow(edit self, nozzle: Nozzle) {

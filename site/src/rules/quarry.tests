@@ -40,7 +40,7 @@ fn is_hidden_from(rock: Cliff, bit: Bit, eye: Vec3) -> Bool {
 test "the jet digs where it's aimed, and all that it frees ends up in the drift" {
   var quarry = Quarry(beds)
   blast(edit quarry, Nozzle { aim: middle }, 30)
-  expect quarry.airborne() > 200
+  expect quarry.tally().airborne > 200
 
   for _ in 0..360 { quarry.step() }
   missing = missing_bits(quarry)

@@ -1,0 +1,27 @@
+// The words that lie over the picture.
+import ./session
+
+pub view Caption() {
+  <header class="caption">
+    <h1>"Carved by Blown Sand"</h1>
+    <p role="status">
+      match (session.status.mason, session.status.tool) {
+        (
+          :working(design, doing),
+          _,
+        ) => "{design.title}: the mason is {doing}. Press on the rock to take over."
+        (_, :nozzle) => "Press and drag to carve. The jet blows the way that you pull it."
+        (_, :shields) => "Rock under rubber is never chipped. Invert a shield to make a stencil."
+        (_, :light) => "The day's work is done."
+      }
+    </p>
+  </header>
+}
+
+pub view Ledger() {
+  <dl class="ledger">
+    <div><dt>"Bits carved"</dt><dd>{session.tally.carved.with_commas()}</dd></div>
+    <div><dt>"In the air"</dt><dd>{session.tally.airborne.with_commas()}</dd></div>
+    <div><dt>"In the drift"</dt><dd>{session.tally.settled.with_commas()}</dd></div>
+  </dl>
+}

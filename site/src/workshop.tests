@@ -1,0 +1,53 @@
+fn run(edit shop: Workshop, seconds: Int) {
+  for _ in 0..seconds * 60 { shop.step() }
+}
+
+fn blast(edit shop: Workshop, at: Vec2) {
+  shop.obey(:press(at))
+  run(edit shop, 1)
+  shop.obey(:release)
+  run(edit shop, 2)
+}
+
+fn let_mason_finish(edit shop: Workshop) {
+  while shop.status().mason is :working(_, _) { run(edit shop, 1) }
+}
+
+test "a press takes the nozzle from the mason, who waits to be called back" {
+  var shop = Workshop(1)
+  run(edit shop, 2)
+  shop.obey(:point(vec2(50, 50)))
+  expect shop.status().mason == :working(:treasury, "freeing six columns")
+
+  blast(edit shop, vec2(60, 100))
+  expect shop.status().mason == :waiting(:treasury) and shop.nozzle().aim == vec2(60, 100)
+  carved = shop.quarry.carved()
+  shop.obey(:arrange(:remove_all))
+  run(edit shop, 2)
+  expect shop.quarry.carved() == carved
+
+  shop.obey(:recall_mason)
+  run(edit shop, 3)
+  expect shop.status().shield_count == 7 and shop.quarry.carved() > carved
+}
+
+test "the mason shows a finished carving, and then begins the next on a new cliff" {
+  set_time_limit(3m)
+  var shop = Workshop(255)
+  let_mason_finish(edit shop)
+  run(edit shop, 25)
+  expect shop.sun.dusk() == 1 and shop.quarry.carved() > 150_000
+  run(edit shop, 9)
+  expect shop.status().mason is :working(:arcade, _)
+  expect shop.sun.dusk() == 0 and shop.quarry.carved() < 30_000
+}
+
+test "the mason doesn't discard a cliff that the person has carved" {
+  set_time_limit(3m)
+  var shop = Workshop(1)
+  blast(edit shop, vec2(60, 100))
+  shop.obey(:recall_mason)
+  let_mason_finish(edit shop)
+  run(edit shop, 90)
+  expect shop.tool == :light and shop.quarry.carved() > 150_000
+}
