@@ -13,10 +13,14 @@ main { position: fixed; inset: 0; display: grid; grid-template: minmax(0, 1fr) a
 #cliff:not([data-tool="nozzle"]) { cursor: grab; }
 .stage > [role="alert"] { inset: 40% 0 auto; text-align: center; }
 
-.caption, .ledger { margin: 0; padding: 0.5rem 0.75rem; border-radius: var(--radius); color: #fff6ec; background: #1c110c99; pointer-events: none; user-select: none; }
+.caption, .section, .ledger { margin: 0; padding: 0.5rem 0.75rem; border-radius: var(--radius); color: #fff6ec; background: #1c110c99; pointer-events: none; user-select: none; }
 .caption { top: 0.75rem; left: 0.75rem; width: 11.5rem; }
 .caption h1 { margin: 0 0 0.25rem; font: 1rem/1.3 var(--font-heading); }
 .caption p { margin: 0; font-size: 0.8125rem; line-height: 1.3; }
+.section { top: 0.75rem; right: 0.75rem; width: clamp(8rem, 15vw, 18rem); padding: 0; overflow: hidden; }
+.section.put-away { visibility: hidden; }
+.section canvas { display: block; width: 100%; aspect-ratio: 4 / 3; }
+.section figcaption { margin: 0.2rem; font-size: 0.75rem; text-align: center; color: inherit; }
 .ledger { right: 0.75rem; bottom: 0.75rem; width: 10rem; font-size: 0.75rem; font-variant-numeric: tabular-nums; }
 .ledger div { display: flex; justify-content: space-between; }
 .ledger :is(dt, dd) { margin: 0; font: inherit; color: inherit; }
@@ -31,8 +35,10 @@ main { position: fixed; inset: 0; display: grid; grid-template: minmax(0, 1fr) a
 .hint { flex: 1 1 10rem; margin: 0; line-height: 1.2; }
 
 @media (max-width: 700px) {
-  .bench { padding-inline: 0.5rem; }
-  .bench [role="tabpanel"] { height: 7.5rem; column-gap: 0.5rem; }
+  .bench { grid-template-columns: 1fr; padding-inline: 0.5rem; }
+  .actions { justify-content: space-between; }
+  .bench button.ghost { padding-inline: 0.35rem; }
+  .bench [role="tabpanel"] { height: 7rem; column-gap: 0.5rem; }
   .bench label { flex: 1 1 0; }
   .hint { flex-basis: 100%; }
 }

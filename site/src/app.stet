@@ -34,6 +34,15 @@ view Stage() {
       on.pointercancel={give(:release)}
     ></canvas>
     <Caption/>
+    <figure class="section" class.put-away={session.status.tool != :nozzle}>
+      <canvas
+        id="section"
+        role="img"
+        aria-label="A slice through the rock"
+        on.mount={session.draw_section_on(element)}
+      ></canvas>
+      <figcaption>"A slice along the jet"</figcaption>
+    </figure>
     <Ledger/>
     if session.has_gpu == false { <p role="alert">"This page needs WebGPU."</p> }
   </div>

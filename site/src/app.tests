@@ -216,6 +216,34 @@ test "the mason is at work on the first screen, and the ledger accounts for ever
   expect tab.has_text(css(".caption"), "The Rose Gate: the mason is gouging out the soft bands.")
 }
 
+// The slice shows 30 cells before the aim and 42 beyond it, from 20 above the face to 34 below.
+fn slice_at(tab: BrowserTab, along: F64, depth: F64) -> TestColor {
+  scale = tab.bounding_box(css("#section")).width / 72.0
+  tab.color_at(css("#section"), (along + 30.0) * scale, (depth + 20.0) * scale)
+}
+
+fn brightest_above_the_aim(tab: BrowserTab) -> Int {
+  List.filled_by(8, k => brightness(slice_at(tab, F64(k) - 11.0, -10))).max() else 0
+}
+
+test "the slice shows a shield, the jet, and a tunnel under rock that still stands" {
+  set_time_limit(3m)
+  tab = open_page()
+  expect tab.is_visible("A slice along the jet")
+  for target in ["Shields", "Add a shield", "Disc", "Nozzle"] { click(tab, target) }
+  for x in 0..=10 { point_at(tab, F64(x) * 23.0, 120) }
+  blast(tab, 230, 120, 3s)
+  look(tab)
+  expect brightest_above_the_aim(tab) > 100
+
+  wait(2s)
+  look(tab)
+  expect brightest_above_the_aim(tab) < 40
+  expect slice_at(tab, -25, -1).g > slice_at(tab, -25, -1).r + 40
+  expect is_sunlit_stone(slice_at(tab, -20, 15))
+  expect is_sunlit_stone(slice_at(tab, 22, 1)) and brightness(slice_at(tab, 22, 26)) < 40
+}
+
 test "the carving outlasts the loss of the GPU" {
   set_time_limit(3m)
   tab = open_page()

@@ -11,6 +11,7 @@ pub var has_gpu: Bool? = none
 pub var status = Status {}
 pub var tally = Tally {}
 var screen: HTMLCanvasElement? = none
+var inset: HTMLCanvasElement? = none
 
 // The workshop is too large and too busy to be a var, so the page leaves its orders here.
 var orders: List<Order> = []
@@ -18,6 +19,8 @@ var orders: List<Order> = []
 pub fn give(order: Order) { @orders.push(order) }
 
 pub fn draw_on(canvas: HTMLCanvasElement) { @screen = canvas }
+
+pub fn draw_section_on(canvas: HTMLCanvasElement) { @inset = canvas }
 
 // A browser may take its GPU away, as after a long sleep, and then have none for a while.
 task find_gpu {
@@ -54,9 +57,10 @@ task play {
     }
 
     if now - last_tally >= 200.0 { (@tally, last_tally) = (shop.quarry.tally(), now) }
-    if @screen is some(canvas) {
+    if @screen is some(canvas) and @inset is some(section) {
       graphics.resize_to_display(canvas, most_pixels: 2_500_000)
-      scene.draw(shop, canvas, elapsed)
+      graphics.resize_to_display(section)
+      scene.draw(shop, canvas, section, elapsed)
     }
   }
 }

@@ -7,7 +7,7 @@ import ../rules/shapes
 import ../rules/shield { Shield }
 import ./light { Light }
 
-const teal = rgb(0.018, 0.085, 0.095)
+pub const teal = rgb(0.018, 0.085, 0.095)
 
 fn quad_around(piece: Shield, margin: F32) -> Quad {
   Quad.rectangle(piece.center, (piece.reach() + margin) * 2, piece.turn)

@@ -7,7 +7,7 @@ import ./light { Light }
 import ./relief { Relief }
 import ./sandstone
 
-const quartz = rgb(1, 0.82, 0.55)
+const quartz = rgb(0.95, 0.7, 0.4)
 
 // The shields lie between the grains that are inside the carving and those that are in front of it.
 pub type Side = inside | in_front
@@ -49,10 +49,14 @@ fn streak(grain: Grain) -> Quad {
   )
 }
 
+pub fn stone_of(grain: Grain) -> Rgb {
+  if grain.is_rock { sandstone.color_of(grain.tone) } else { quartz }
+}
+
 fn color_of(grain: Grain, uv: Vec2, lighting: Light) -> Rgba {
   // A chip tumbles, and so shows its lit side and its dark side in turn.
   tumble = 1.15 + (grain.age * 21 + grain.flight.at.x * 5).sin() * 0.65
-  stone = if grain.is_rock { sandstone.color_of(grain.tone) * tumble } else { quartz }
+  stone = stone_of(grain) * (if grain.is_rock { tumble } else { 1 })
   strength = if grain.is_rock { 1 } else { grit_strength(grain.age) }
   lit = lighting.on(vec3(0, -0.3, -0.95)) * (0.3 + 0.7 * smoothstep(26, 0, grain.flight.at.z))
   light.expose(stone * lit).with_alpha(strength * smoothstep(0.55, 0.2, (uv - 0.5).length()))
@@ -85,12 +89,14 @@ pub fn raise_dust(
     pass.draw_points(
       grains,
       :add,
-      grain => (
-        grain.flight.at.xy(),
-        quartz.with_alpha(elapsed * 0.12 * smoothstep(0.1, 0.4, grain.age)),
-      ),
+      grain => (grain.flight.at.xy(), quartz.with_alpha(elapsed * dustiness(grain))),
     )
   })
+}
+
+// The jet itself is clean, and dust that's raised deep in a hollow isn't seen.
+fn dustiness(grain: Grain) -> F32 {
+  0.2 * smoothstep(0.1, 0.4, grain.age) * smoothstep(8, 0, grain.flight.at.z)
 }
 
 fn breeze(at: Vec2, time: F32) -> Vec2 {
@@ -107,7 +113,10 @@ fn blurred(dust: Texture, uv: Vec2) -> Rgb {
   sum.rgb() / 4
 }
 
-pub fn haze_at(dust: Texture, uv: Vec2, lighting: Light) -> Rgba {
-  color = rgb(0.7, 0.47, 0.33) * (lighting.sky + lighting.sun * 0.55)
-  color.with_alpha((1 - exp(-dust.sample(uv).r * 1.6)) * 0.55)
+pub fn draw_dust(edit pass: RenderPass, dust: Texture, lighting: Light) {
+  color = light.expose(rgb(0.7, 0.47, 0.33) * (lighting.sky + lighting.sun * 0.55))
+  pass.fill_with_alpha(
+    :alpha,
+    pixel => color.with_alpha((1 - exp(-dust.sample(pixel.uv).r * 1.3)) * 0.5),
+  )
 }

@@ -1,8 +1,8 @@
 // Draws the whole picture, from far to near.
 import browser
 import gpu
-import graphics { Frame, RenderPass, Texture }
-import shading { Rgb, Rgba, black, smoothstep }
+import graphics { Frame, RenderPass }
+import shading { Rgba, black, smoothstep }
 import ../rules/slab
 import ../workshop { Workshop }
 import ./desert
@@ -14,40 +14,36 @@ import ./relief { Relief }
 import ./rubber
 import ./sand
 import ./sandstone
+import ./section
 import ./stage
 
 // `elapsed` is the time since the last frame, in seconds.
-pub fn draw(shop: Workshop, canvas: HTMLCanvasElement, elapsed: F32) {
+pub fn draw(shop: Workshop, canvas: HTMLCanvasElement, inset: HTMLCanvasElement, elapsed: F32) {
+  (cores, grains) = (gpu.Buffer.of(shop.quarry.cliff.cores), gpu.Buffer.of(shop.quarry.grains))
+  if shop.tool == :nozzle {
+    section.draw(inset, shop.quarry, shop.nozzle(), cores, grains)
+  }
+
   var frame = Frame(canvas)
   camera = stage.camera(F32(frame.width) / F32(frame.height))
-  zoom = F32(frame.width) / camera.size.x
   lighting = Light(shop.sun.bearing, shop.sun.dusk())
-  carving = Relief(edit frame, gpu.Buffer.of(shop.quarry.cliff.cores), lighting, zoom)
-  grains = gpu.Buffer.of(shop.quarry.grains)
+  carving = Relief(edit frame, cores, lighting, F32(frame.width) / camera.size.x)
   dust = sand.raise_dust(edit frame, camera, grains, shop.seconds(), elapsed)
   frame.render_to_screen(black, (edit pass) => {
     pass.camera = camera
-    draw_land(edit pass, shop, carving, dust, lighting)
+    draw_land(edit pass, shop, carving, lighting)
     sand.draw_grains(edit pass, grains, :inside, carving, lighting)
     rubber.draw(edit pass, shop.quarry.shields, lighting)
+    draw_ground(edit pass, Dune(shop.quarry.drift), lighting)
+    sand.draw_dust(edit pass, dust, lighting)
     sand.draw_grains(edit pass, grains, :in_front, carving, lighting)
     lanterns.draw(edit pass, lighting.dusk, shop.seconds())
-    match shop.tool {
-      :nozzle => gun.draw(edit pass, shop.nozzle(), lighting)
-      :shields => if shop.quarry.shields.last() is some(top) { rubber.draw_handles(edit pass, top) }
-      :light => {}
-    }
+    draw_tool(edit pass, shop, lighting)
   })
 }
 
-fn draw_land(
-  edit pass: RenderPass,
-  shop: Workshop,
-  carving: Relief,
-  dust: Texture,
-  lighting: Light,
-) {
-  (beds, time, dune) = (shop.quarry.cliff.beds, shop.seconds(), Dune(shop.quarry.drift))
+fn draw_land(edit pass: RenderPass, shop: Workshop, carving: Relief, lighting: Light) {
+  (beds, time) = (shop.quarry.cliff.beds, shop.seconds())
   pass.fill(pixel => {
     at = pixel.position_2d()
     rock = smoothstep(1.2, 1.8, slab.distance_inside(beds, at))
@@ -57,10 +53,21 @@ fn draw_land(
       color = color.mix(sandstone.face_at(at, beds, carving, lighting, time), rock)
     }
 
-    color = under(color, ground.floor_at(at, lighting))
-    color = under(color, dune.color_at(at, lighting))
-    light.expose(under(color, sand.haze_at(dust, pixel.uv, lighting)))
+    light.expose(color)
   })
 }
 
-fn under(color: Rgb, layer: Rgba) -> Rgb { color.mix(layer.rgb(), layer.a) }
+fn draw_ground(edit pass: RenderPass, dune: Dune, lighting: Light) {
+  pass.fill_with_alpha(:alpha, pixel => exposed(ground.floor_at(pixel.position_2d(), lighting)))
+  pass.fill_with_alpha(:alpha, pixel => exposed(dune.color_at(pixel.position_2d(), lighting)))
+}
+
+fn exposed(layer: Rgba) -> Rgba { light.expose(layer.rgb()).with_alpha(layer.a) }
+
+fn draw_tool(edit pass: RenderPass, shop: Workshop, lighting: Light) {
+  match shop.tool {
+    :nozzle => gun.draw(edit pass, shop.nozzle(), lighting)
+    :shields => if shop.quarry.shields.last() is some(top) { rubber.draw_handles(edit pass, top) }
+    :light => {}
+  }
+}
