@@ -1,8 +1,10 @@
 // The page.
 import browser
 import shading { Vec2, vec2 }
+import widgets/shortcuts
 import ./bench { Bench }
 import ./caption { Caption, Ledger }
+import ./help
 import ./picture/stage
 import ./session { give }
 
@@ -14,7 +16,12 @@ fn place_of(event: PointerEvent) -> Vec2 {
 }
 
 view Page() {
-  <main class="dark">
+  var listener = shortcuts.Listener()
+
+  <main
+    class="dark"
+    on.keydown={if @listener.press(event, help.commands) is some(order) { give(order) }}
+  >
     <Stage/>
     <Bench/>
   </main>

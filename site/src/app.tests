@@ -1,4 +1,4 @@
-import test_tabs { BrowserTab, TestColor, css, open_blank_tab, open_tab, wait }
+import test_tabs { BrowserTab, TestColor, css, open_blank_tab, open_tab, role, wait }
 
 with test_tabs
 
@@ -242,6 +242,23 @@ test "the slice shows a shield, the jet, and a tunnel under rock that still stan
   expect slice_at(tab, -25, -1).g > slice_at(tab, -25, -1).r + 40
   expect is_sunlit_stone(slice_at(tab, -20, 15))
   expect is_sunlit_stone(slice_at(tab, 22, 1)) and brightness(slice_at(tab, 22, 26)) < 40
+}
+
+test "keys choose tools and undo a stroke, and the help lists them" {
+  set_time_limit(3m)
+  tab = open_page()
+  blast(tab, 100, 150, 600ms)
+  expect ledger(tab)[0] > 100
+  click(tab, "Undo")
+  wait(250ms)
+  expect ledger(tab) == [0, 0, 0]
+  tab.press("ctrl+shift+z")
+  tab.press("3")
+  wait(300ms)
+  expect ledger(tab)[0] > 100 and tab.is_visible("The day's work is done.")
+
+  tab.click("Help")
+  expect tab.has_text(role(:dialog), "To carve a doorway") and tab.has_text(role(:dialog), "Redo")
 }
 
 test "the carving outlasts the loss of the GPU" {

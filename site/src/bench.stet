@@ -3,6 +3,7 @@ import icons { Icon }
 import widgets/menus
 import widgets/tabs
 import ./arranging { most_shields }
+import ./help
 import ./mason/designs { Design }
 import ./rules/nozzle { Jet }
 import ./rules/shapes { Shape }
@@ -29,8 +30,12 @@ pub view Bench() {
       view label(tool) { {tool.label} }
     </tabs.Tabs>
     <div class="row actions">
+      <button class="ghost" disabled={not session.status.can_undo} on.click={give(:undo)}>
+        "Undo"
+      </button>
       <MasonMenu/>
       <button class="ghost" on.click={give(:new_cliff)}>"New cliff"</button>
+      <help.Help/>
     </div>
     <tabs.Panel id="tools" class="row">
       match session.status.tool {

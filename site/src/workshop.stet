@@ -1,5 +1,6 @@
 // Everything that a person can do, and what it does. There's no page or GPU in here.
 import shading { Vec2, vec2 }
+import extra/undo { History }
 import ./arranging { Change, Grip }
 import ./mason/designs { Design }
 import ./mason/mason { Mason }
@@ -11,6 +12,9 @@ import ./sun { Sun }
 
 // The mason's finished work is shown for half a minute.
 const showing_steps = 30 * 60
+
+// Each is a copy of the whole cliff, so only a few are kept.
+const undo_steps = 10
 
 // What the pointer holds.
 pub table Tool | label: Str {
@@ -30,6 +34,8 @@ pub type Order =
   | new_cliff
   | commission(Design)
   | recall_mason
+  | undo
+  | redo
 
 type Activity =
   | idle
@@ -38,6 +44,8 @@ type Activity =
   | leading_the_sun
   | watching_the_mason
   | admiring(until: Int, next: Design)
+
+type Snapshot { quarry: Quarry, mason: Mason?, is_own_work: Bool }
 
 // `mason` is whoever has a design to finish on this cliff. `is_own_work` is true once the person
 // has carved some of it.
@@ -49,6 +57,7 @@ pub type Workshop {
   mason: Mason?,
   is_own_work: Bool = false,
   activity: Activity = :watching_the_mason,
+  history: History<Snapshot> = History<Snapshot>.new(undo_steps),
   steps: Int = 0,
 }
 
@@ -75,12 +84,15 @@ pub fn Workshop.obey(edit self, order: Order) {
     :pick(tool) => (@tool, @activity) = (tool, :idle)
     :set_jet(jet) => @own_nozzle.jet = jet
     :arrange(change) => {
+      @remember()
       @activity = :idle
       arranging.apply(edit @quarry.shields, change)
     }
     :new_cliff => @start_over(none)
     :commission(design) => @start_over(Mason(design))
     :recall_mason => @recall_mason()
+    :undo => @travel((edit history, edit now) => history.undo(edit now))
+    :redo => @travel((edit history, edit now) => history.redo(edit now))
   }
 }
 
@@ -94,8 +106,12 @@ fn Workshop.press(edit self, at: Vec2) {
   // A finger that lands somewhere new hasn't pulled the nozzle there, so its heading stays.
   @own_nozzle.aim = at
   match @tool {
-    :nozzle => (@activity, @is_own_work) = (:blowing, true)
+    :nozzle => {
+      @remember()
+      (@activity, @is_own_work) = (:blowing, true)
+    }
     :shields => if arranging.grab(edit @quarry.shields, at) is some(grip) {
+      @remember()
       @activity = :holding(grip)
     }
     :light => {
@@ -106,6 +122,7 @@ fn Workshop.press(edit self, at: Vec2) {
 }
 
 fn Workshop.start_over(edit self, take worker: Mason?) {
+  @remember()
   @quarry = Quarry(Strata { seed: @quarry.cliff.beds.seed +% 1 })
   (@mason, @is_own_work, @tool, @activity) = (worker, false, :nozzle, :idle)
   @recall_mason()
@@ -116,6 +133,20 @@ fn Workshop.recall_mason(edit self) {
     worker.return_to_work()
     (@tool, @activity) = (:nozzle, :watching_the_mason)
   }
+}
+
+fn Workshop.snapshot(self) -> Snapshot {
+  Snapshot { quarry: @quarry, mason: @mason, is_own_work: @is_own_work }
+}
+
+fn Workshop.remember(edit self) { @history.record(@snapshot()) }
+
+// Goes one step through the history, if `move` finds one.
+fn Workshop.travel(edit self, move: fn(edit History<Snapshot>, edit Snapshot) -> Bool) {
+  var moment = @snapshot()
+  if not move(edit @history, edit moment) { return }
+  Snapshot { quarry: site, mason: worker, is_own_work } = take moment
+  (@quarry, @mason, @is_own_work, @activity) = (site, worker, is_own_work, :idle)
 }
 
 pub fn Workshop.step(edit self) {
@@ -145,10 +176,20 @@ fn Workshop.let_mason_work(edit self) {
 pub type MasonStatus = away | waiting(Design) | working(design: Design, doing: Text)
 
 // What the page's controls need to know.
-pub data Status { tool: Tool = :nozzle, shield_count: Int = 0, mason: MasonStatus = :away }
+pub data Status {
+  tool: Tool = :nozzle,
+  shield_count: Int = 0,
+  mason: MasonStatus = :away,
+  can_undo: Bool = false,
+}
 
 pub fn Workshop.status(self) -> Status {
-  Status { tool: @tool, shield_count: @quarry.shields.size, mason: @mason_status() }
+  Status {
+    tool: @tool,
+    shield_count: @quarry.shields.size,
+    mason: @mason_status(),
+    can_undo: @history.can_undo(),
+  }
 }
 
 fn Workshop.mason_status(self) -> MasonStatus {

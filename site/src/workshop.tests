@@ -51,3 +51,31 @@ test "the mason doesn't discard a cliff that the person has carved" {
   run(edit shop, 90)
   expect shop.tool == :light and shop.quarry.carved() > 150_000
 }
+
+test "undo takes back a stroke, and brings back a cliff that was given up" {
+  var shop = Workshop(1)
+  shop.obey(:new_cliff)
+  blast(edit shop, vec2(100, 100))
+  after_one = shop.quarry.tally()
+  blast(edit shop, vec2(200, 100))
+  after_two = shop.quarry.tally()
+  shop.obey(:commission(:arcade))
+  expect shop.quarry.carved() == 0 < after_one.carved < after_two.carved
+
+  shop.obey(:undo)
+  expect shop.quarry.tally() == after_two and shop.status().mason == :away
+  shop.obey(:undo)
+  expect shop.quarry.tally() == after_one
+  shop.obey(:redo)
+  expect shop.quarry.tally() == after_two
+}
+
+test "no run of orders upsets the workshop" (orders: [Order; 8]) {
+  set_time_limit(3m)
+  var shop = Workshop(1)
+  for order in orders {
+    shop.obey(order)
+    for _ in 0..4 { shop.step() }
+    expect shop.status().shield_count <= arranging.most_shields
+  }
+}
