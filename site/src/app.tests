@@ -261,6 +261,19 @@ test "keys choose tools and undo a stroke, and the help lists them" {
   expect tab.has_text(role(:dialog), "To carve a doorway") and tab.has_text(role(:dialog), "Redo")
 }
 
+test "a picture of the carving can be saved" {
+  set_time_limit(3m)
+  tab = open_page()
+  click(tab, "Raking light")
+  tab.set_gpu_drawing(true)
+  wait(100ms)
+  tab.click("Save a picture")
+  expect test_tabs.becomes_true(5s, () => tab.downloads().size == 1)
+
+  // A blank picture would be far smaller.
+  expect tab.downloads() is [file] and file.name == "carving.png" and file.body.size > 100_000
+}
+
 test "the carving outlasts the loss of the GPU" {
   set_time_limit(3m)
   tab = open_page()

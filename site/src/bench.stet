@@ -41,9 +41,7 @@ pub view Bench() {
       match session.status.tool {
         :nozzle => <NozzleTools/>
         :shields => <ShieldTools count={session.status.shield_count}/>
-        :light => <p class="muted hint">
-          "Drag to move the sun. A fire burns in each deep doorway."
-        </p>
+        :light => <LightTools/>
       }
     </tabs.Panel>
   </footer>
@@ -105,4 +103,9 @@ view ShieldTools(count: Int) {
   <p class="muted hint">
     "{count} of {most_shields} laid. Drag one to move it, or its knobs to stretch and turn it."
   </p>
+}
+
+view LightTools() {
+  <button on.click={session.save_picture()}><Icon name={icons.camera}/>"Save a picture"</button>
+  <p class="muted hint">"Drag to move the sun. A fire burns in each deep doorway."</p>
 }

@@ -22,6 +22,14 @@ pub fn draw_on(canvas: HTMLCanvasElement) { @screen = canvas }
 
 pub fn draw_section_on(canvas: HTMLCanvasElement) { @inset = canvas }
 
+pub action save_picture() {
+  skip if running
+
+  canvas = @screen else return
+  picture = (await canvas.blob("image/png")) else return
+  Files.download(File([picture], "carving.png"))
+}
+
 // A browser may take its GPU away, as after a long sleep, and then have none for a while.
 task find_gpu {
   loop {
