@@ -274,6 +274,15 @@ test "a picture of the carving can be saved" {
   expect tab.downloads() is [file] and file.name == "carving.png" and file.body.size > 100_000
 }
 
+test "sound is off until it's asked for" {
+  set_time_limit(3m)
+  tab = open_page()
+  expect tab.attribute("Sound", "aria-pressed") == "false"
+  click(tab, "Sound")
+  blast(tab, 100, 150, 600ms)
+  expect tab.attribute("Sound", "aria-pressed") == "true"
+}
+
 test "the carving outlasts the loss of the GPU" {
   set_time_limit(3m)
   tab = open_page()

@@ -4,6 +4,7 @@ import widgets/menus
 import widgets/tabs
 import ./arranging { most_shields }
 import ./help
+import ./hiss
 import ./mason/designs { Design }
 import ./rules/nozzle { Jet }
 import ./rules/shapes { Shape }
@@ -36,6 +37,7 @@ pub view Bench() {
       <MasonMenu/>
       <button class="ghost" on.click={give(:new_cliff)}>"New cliff"</button>
       <help.Help/>
+      <hiss.SoundButton/>
     </div>
     <tabs.Panel id="tools" class="row">
       match session.status.tool {

@@ -181,6 +181,7 @@ pub data Status {
   shield_count: Int = 0,
   mason: MasonStatus = :away,
   can_undo: Bool = false,
+  is_blowing: Bool = false,
 }
 
 pub fn Workshop.status(self) -> Status {
@@ -189,7 +190,12 @@ pub fn Workshop.status(self) -> Status {
     shield_count: @quarry.shields.size,
     mason: @mason_status(),
     can_undo: @history.can_undo(),
+    is_blowing: @is_blowing(),
   }
+}
+
+fn Workshop.is_blowing(self) -> Bool {
+  @activity is :blowing or (@activity is :watching_the_mason and @mason?.is_blowing() == true)
 }
 
 fn Workshop.mason_status(self) -> MasonStatus {

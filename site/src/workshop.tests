@@ -18,9 +18,11 @@ test "a press takes the nozzle from the mason, who waits to be called back" {
   run(edit shop, 2)
   shop.obey(:point(vec2(50, 50)))
   expect shop.status().mason == :working(:treasury, "freeing six columns")
+  expect shop.status().is_blowing
 
   blast(edit shop, vec2(60, 100))
   expect shop.status().mason == :waiting(:treasury) and shop.nozzle().aim == vec2(60, 100)
+  expect not shop.status().is_blowing
   carved = shop.quarry.carved()
   shop.obey(:arrange(:remove_all))
   run(edit shop, 2)
