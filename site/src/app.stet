@@ -15,6 +15,27 @@ fn place_of(event: PointerEvent) -> Vec2 {
   camera.top_left + vec2(F32(event.x), F32(event.y)) / size * camera.size
 }
 
+// Only one pointer works at a time, or a second finger would jerk the jet across the carving.
+var pressed_by: Int? = none
+
+fn press(event: PointerEvent) {
+  if event.button != 0 or is_stray(event) { return }
+  @pressed_by = event.id
+  give(:press(place_of(event)))
+}
+
+fn follow(event: PointerEvent) {
+  if not is_stray(event) { give(:point(place_of(event))) }
+}
+
+fn release(event: PointerEvent) {
+  if is_stray(event) { return }
+  @pressed_by = none
+  give(:release)
+}
+
+fn is_stray(event: PointerEvent) -> Bool { @pressed_by is some(id) and id != event.id }
+
 view Page() {
   var listener = shortcuts.Listener()
 
@@ -35,10 +56,10 @@ view Stage() {
       aria-label="A cliff of striped rose sandstone"
       data-tool={session.status.tool.name}
       on.mount={session.draw_on(element)}
-      on.pointerdown={if event.button == 0 { give(:press(place_of(event))) }}
-      on.pointermove={give(:point(place_of(event)))}
-      on.pointerup={give(:release)}
-      on.pointercancel={give(:release)}
+      on.pointerdown={press(event)}
+      on.pointermove={follow(event)}
+      on.pointerup={release(event)}
+      on.pointercancel={release(event)}
     ></canvas>
     <Caption/>
     <figure class="section" class.put-away={session.status.tool != :nozzle}>

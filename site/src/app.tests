@@ -283,6 +283,17 @@ test "sound is off until it's asked for" {
   expect tab.attribute("Sound", "aria-pressed") == "true"
 }
 
+test "a second finger neither moves the jet nor stops it" {
+  set_time_limit(3m)
+  tab = open_page()
+  (on_rock, on_sky) = (pixel_of(tab, 150, 100), pixel_of(tab, -40, 150))
+  tab.finger_down(css("#cliff"), on_rock.0, on_rock.1)
+  tab.finger_down(css("#cliff"), on_sky.0, on_sky.1, finger: 2)
+  tab.finger_up(finger: 2)
+  wait(800ms)
+  expect ledger(tab)[0] > 1000
+}
+
 test "the carving outlasts the loss of the GPU" {
   set_time_limit(3m)
   tab = open_page()
