@@ -90,7 +90,10 @@ pub fn Workshop.obey(edit self, order: Order) {
     }
     :new_cliff => @start_over(none)
     :commission(design) => @start_over(Mason(design))
-    :recall_mason => @recall_mason()
+    :recall_mason => {
+      @remember()
+      @recall_mason()
+    }
     :undo => @travel((edit history, edit now) => history.undo(edit now))
     :redo => @travel((edit history, edit now) => history.redo(edit now))
   }

@@ -31,6 +31,8 @@ test "a press takes the nozzle from the mason, who waits to be called back" {
   shop.obey(:recall_mason)
   run(edit shop, 3)
   expect shop.status().shield_count == 7 and shop.quarry.carved() > carved
+  shop.obey(:undo)
+  expect shop.status().shield_count == 0 and shop.quarry.carved() == carved
 }
 
 test "the mason shows a finished carving, and then begins the next on a new cliff" {
