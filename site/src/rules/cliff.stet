@@ -50,6 +50,8 @@ pub fn Cliff.level_at(self, bit: Bit) -> F32 {
 pub fn Cliff.band_at(self, bit: Bit) -> Band { strata.band_of(@level_at(bit)) }
 
 pub fn is_shielded(shields: [Shield], cell: Cell) -> Bool {
+  claim result == any piece in shields { piece.covers(slab.center_of(cell)) }
+
   center = slab.center_of(cell)
   shields.any(shield => shield.covers(center))
 }
@@ -63,9 +65,12 @@ pub fn Cliff.strike(edit self, blow: Blow, shields: [Shield]) -> Bool {
   spec harm = wear.damage(blow.speed, blow.angle, old @band_at(blow.bit))
   spec total = Int((old @scars)[blow.bit.number()]) + harm
 
+  // Bare rock takes just the damage that `wear` decides, and other rock takes none.
   claim result == (is_bare and total >= toughness)
   claim if not is_bare { identical(self, old self) }
   claim if is_bare and not result { @scars[blow.bit.number()] == total }
+
+  // No other bit is harmed.
   claim every other in 0..@scars.size {
     other == blow.bit.number() or @scars[other] == (old @scars)[other]
   }

@@ -49,12 +49,14 @@ pub fn Quarry.tally(self) -> Tally {
 
 // Adds one step's worth of grit to the air.
 pub fn Quarry.blow(edit self, nozzle: Nozzle) {
-  claim identical(@cliff, old @cliff)
+  claim identical(@cliff, old @cliff) and @whole == old @whole
 
   for puffed in nozzle.puff(edit @dice) { @grains.push(Grain { flight: puffed, is_rock: false }) }
 }
 
 pub fn Quarry.step(edit self) {
+  claim @whole == old @whole
+
   // Rock that a shield covers is never chipped, even by a grain that gets behind the rubber.
   claim every cell: Cell {
     if cliff.is_shielded(old @shields, cell) { @cliff.cores[cell] == (old @cliff).cores[cell] }
