@@ -294,6 +294,21 @@ test "a second finger neither moves the jet nor stops it" {
   expect ledger(tab)[0] > 1000
 }
 
+test "dust hangs in front of a shield after the grit has gone" {
+  set_time_limit(3m)
+  tab = open_page()
+  for target in ["Shields", "Add a shield", "Disc", "Nozzle"] { click(tab, target) }
+
+  // Dust is only raised and thinned in the frames that are drawn.
+  blast(tab, 192, 120, 600ms)
+  look(tab)
+  wait(1s)
+  click(tab, "Shields")
+  look(tab)
+  across = List.filled_by(17, k => color_at(tab, 176.0 + F64(k) * 2.0, 122))
+  expect across.count(color => color.r > 90) >= 3 and is_rubber(across[16])
+}
+
 test "the carving outlasts the loss of the GPU" {
   set_time_limit(3m)
   tab = open_page()

@@ -8,9 +8,9 @@ import ../rules/slab
 import ./light { Light }
 import ./sandstone
 
-// At dusk the sun has all but left the ground.
-fn light_on_sand(normal: Vec3, lighting: Light) -> Rgb {
-  lighting.on(normal).mix(lighting.sky, lighting.dusk * 0.88)
+// At dusk the sun has all but left the ground, and only catches what stands above it.
+fn light_on_sand(normal: Vec3, rise: F32, lighting: Light) -> Rgb {
+  lighting.on(normal).mix(lighting.sky, lighting.dusk * mix(0.88, 0.55, smoothstep(0, 24, rise)))
 }
 
 pub fn floor_at(at: Vec2, lighting: Light) -> Rgba {
@@ -23,7 +23,7 @@ pub fn floor_at(at: Vec2, lighting: Light) -> Rgba {
   normal = vec3(ripple * 0.05, -0.75, -0.6 + ripple * 0.2).normalize_or_zero()
   sand = rgb(0.5, 0.26, 0.155) * (0.9 + noise(at * 2.1) * 0.14 + ripple * 0.05)
   shade = mix(0.55, 0.8, smoothstep(0, 7, below))
-  (sand * light_on_sand(normal, lighting) * shade).with_alpha(smoothstep(-0.3, 0.3, below))
+  (sand * light_on_sand(normal, 0, lighting) * shade).with_alpha(smoothstep(-0.3, 0.3, below))
 }
 
 // The drift, as the GPU holds it.
@@ -52,6 +52,6 @@ pub fn Dune.color_at(self, at: Vec2, lighting: Light) -> Rgba {
   sand =
     sandstone.color_of(@tones.items()[row * pile_count + pile_at(at.x + noise(at * 3) * 3 - 1.5)])
   slope = (@height_at(at.x - 5) - @height_at(at.x + 5)) / 10
-  lit = light_on_sand(vec3(slope, -0.45, -0.9).normalize_or_zero(), lighting)
+  lit = light_on_sand(vec3(slope, -0.45, -0.9).normalize_or_zero(), rise, lighting)
   (sand * lit * (0.85 + noise(at * 2.7) * 0.3)).with_alpha(cover)
 }

@@ -1,7 +1,7 @@
-// The sand in the air: each grain, and the dust that they raise.
+// The grains in the air.
 import gpu
-import graphics { Frame, RenderPass, Texture }
-import shading { Camera2d, Quad, Rgb, Rgba, Vec2, exp, noise, rgb, smoothstep, vec2, vec3 }
+import graphics { RenderPass }
+import shading { Quad, Rgb, Rgba, Vec2, rgb, smoothstep, vec3 }
 import ../rules/quarry { Grain, grit_seconds }
 import ./light { Light }
 import ./relief { Relief }
@@ -65,58 +65,4 @@ fn color_of(grain: Grain, uv: Vec2, lighting: Light) -> Rgba {
 // Grit is faint while it's crowded in the jet, plain as it ricochets, and then blows away.
 fn grit_strength(age: F32) -> F32 {
   (0.3 + 0.45 * smoothstep(0.18, 0.3, age)) * smoothstep(grit_seconds, 0.3, age)
-}
-
-const dust_width = 256
-const dust_height = 160
-
-// The dust is only a picture, and is no part of the rock. Each frame's is the last one's, spread,
-// stirred and thinned for `elapsed` seconds, with a little more wherever there's a grain.
-pub fn raise_dust(
-  edit frame: Frame,
-  camera: Camera2d,
-  grains: gpu.Buffer<Grain>,
-  time: F32,
-  elapsed: F32,
-) -> Texture {
-  frame.render_to_persistent_texture(0, dust_width, dust_height, (edit pass, before) => {
-    pass.camera = camera
-    pass.fill(pixel => {
-      upwind = pixel.uv - breeze(pixel.position_2d(), time) * elapsed / camera.size
-      blurred(before, upwind) * exp(elapsed * -0.9)
-    })
-
-    pass.draw_points(
-      grains,
-      :add,
-      grain => (grain.flight.at.xy(), quartz.with_alpha(elapsed * dustiness(grain))),
-    )
-  })
-}
-
-// The jet itself is clean, and dust that's raised deep in a hollow isn't seen.
-fn dustiness(grain: Grain) -> F32 {
-  0.2 * smoothstep(0.1, 0.4, grain.age) * smoothstep(8, 0, grain.flight.at.z)
-}
-
-fn breeze(at: Vec2, time: F32) -> Vec2 {
-  eddy = vec2(noise(at / 19 + time * 0.4), noise(at / 19 - time * 0.3 + 40)) - 0.5
-  vec2(7, -3) + eddy * 46
-}
-
-fn blurred(dust: Texture, uv: Vec2) -> Rgb {
-  (across, down) = (vec2(0.5 / dust_width, 0), vec2(0, 0.5 / dust_height))
-  sum = dust.sample(uv + across)
-    + dust.sample(uv - across)
-    + dust.sample(uv + down)
-    + dust.sample(uv - down)
-  sum.rgb() / 4
-}
-
-pub fn draw_dust(edit pass: RenderPass, dust: Texture, lighting: Light) {
-  color = light.expose(rgb(0.7, 0.47, 0.33) * (lighting.sky + lighting.sun * 0.55))
-  pass.fill_with_alpha(
-    :alpha,
-    pixel => color.with_alpha((1 - exp(-dust.sample(pixel.uv).r * 1.3)) * 0.5),
-  )
 }

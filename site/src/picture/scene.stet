@@ -6,6 +6,7 @@ import shading { Rgba, black, smoothstep }
 import ../rules/slab
 import ../workshop { Workshop }
 import ./desert
+import ./dust
 import ./ground { Dune }
 import ./gun
 import ./lanterns
@@ -28,14 +29,14 @@ pub fn draw(shop: Workshop, canvas: HTMLCanvasElement, inset: HTMLCanvasElement,
   camera = stage.camera(F32(frame.width) / F32(frame.height))
   lighting = Light(shop.sun.bearing, shop.sun.dusk())
   carving = Relief(edit frame, cores, lighting, F32(frame.width) / camera.size.x)
-  dust = sand.raise_dust(edit frame, camera, grains, shop.seconds(), elapsed)
+  haze = dust.raise(edit frame, camera, grains, shop.seconds(), elapsed)
   frame.render_to_screen(black, (edit pass) => {
     pass.camera = camera
     draw_land(edit pass, shop, carving, lighting)
     sand.draw_grains(edit pass, grains, :inside, carving, lighting)
     rubber.draw(edit pass, shop.quarry.shields, lighting)
     draw_ground(edit pass, Dune(shop.quarry.drift), lighting)
-    sand.draw_dust(edit pass, dust, lighting)
+    dust.draw(edit pass, haze, lighting)
     sand.draw_grains(edit pass, grains, :in_front, carving, lighting)
     lanterns.draw(edit pass, lighting.dusk, shop.seconds())
     draw_tool(edit pass, shop, lighting)

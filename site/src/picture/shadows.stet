@@ -1,6 +1,6 @@
 // How much light reaches a place on the carving. `surface` has each place's depth as its red.
 import graphics { Texture }
-import shading { Vec2, Vec3, direction, saturate, smoothstep, vec2 }
+import shading { Vec2, Vec3, direction, fract, noise, saturate, smoothstep, vec2 }
 import ../rules/slab
 import ./stage { slab_uv }
 
@@ -10,8 +10,12 @@ pub fn depth_in(surface: Texture, at: Vec2) -> F32 { surface.sample(slab_uv(at))
 pub fn sunshine(surface: Texture, at: Vec2, toward: Vec3) -> F32 {
   start = Vec3.of(at, depth_in(surface, at) - 0.5)
   var share: F32 = 1
-  for stride in 1..=26 {
-    distance = F32(stride) * (0.7 + F32(stride) * 0.1)
+
+  // Neighbors take their strides out of step, or a long shadow's edge would be notched.
+  stagger = fract(noise(at * 7.3) * 8)
+  for count in 1..=26 {
+    stride = F32(count) + stagger * smoothstep(1, 6, F32(count))
+    distance = stride * (0.7 + stride * 0.1)
     probe = start + toward * distance
     share = min(share, 0.5 + (depth_in(surface, probe.xy()) - probe.z) / (0.5 + distance * 0.07))
     if probe.z < -3 or share <= 0 { break }

@@ -10,7 +10,7 @@ import ./slab { Cell }
 import ./strata { Strata }
 
 // The nozzle's own grit is so fine that it blows away after this long.
-pub const grit_seconds: F32 = 0.9
+pub const grit_seconds: F32 = 0.75
 
 // A grain is either a bit of the cliff or a speck of the nozzle's grit. Both strike the same blows.
 pub data Grain { flight: Flight, is_rock: Bool, tone: F32 = 1, age: F32 = 0 }
