@@ -111,5 +111,5 @@ fn settle(edit grains: List<Grain>, edit sand: Drift) {
 }
 
 fn Grain.has_settled(self, sand: Drift) -> Bool {
-  @flight.at.y >= sand.surface_at(@flight.at.x) or (not @is_rock and @age >= grit_seconds)
+  if @is_rock { @flight.at.y >= sand.surface_at(@flight.at.x) } else { @age >= grit_seconds }
 }

@@ -88,3 +88,9 @@ test "the rock under a shield stands while all around it is cut away" {
   expect distances.all(distance => distance > 5)
   expect distances.count(distance => distance < 7) > 200
 }
+
+test "a nozzle that's held low, in front of the ground, still carves the foot of the cliff" {
+  var quarry = Quarry(beds)
+  blast(edit quarry, Nozzle { aim: vec2(192, 228), heading: vec2(0, -1) }, 30)
+  expect quarry.carved() > 500
+}
