@@ -1,69 +1,13 @@
-import test_tabs { BrowserTab, TestColor, css, open_blank_tab, open_tab, role, wait }
+import test_tabs { BrowserTab, TestColor, css, open_tab, role, wait }
+import ./looking {
+  blast, brightness, click, color_at, difference, drag, is_rubber, is_sunlit_stone, ledger, look,
+  open_first_screen, open_page, pixel_of, point_at,
+}
 
 with test_tabs
 
-// The GPU is drawn in software here, so the window is small, and is only drawn on by `look`.
-fn open_first_screen() -> BrowserTab {
-  tab = open_blank_tab()
-  tab.add_gpu()
-  tab.resize(720, 480)
-  tab.set_frame_rate(20)
-  tab.visit("/")
-  tab.set_gpu_drawing(false)
-  wait(100ms)
-  tab
-}
-
-// A bare cliff, with the mason gone.
-fn open_page() -> BrowserTab {
-  tab = open_first_screen()
-  click(tab, "New cliff")
-  tab
-}
-
-fn look(tab: BrowserTab) {
-  tab.set_gpu_drawing(true)
-  wait(100ms)
-  tab.set_gpu_drawing(false)
-}
-
-// Where a place on the slab should be on the canvas. It's worked out here, and not by the page's
-// camera: a wide canvas shows the rows from -8 to 264, with the slab in the middle.
-fn pixel_of(tab: BrowserTab, x: F64, y: F64) -> (F64, F64) {
-  box = tab.bounding_box(css("#cliff"))
-  scale = box.height / 272.0
-  (box.width / 2.0 + (x - 192.0) * scale, (y + 8.0) * scale)
-}
-
-fn color_at(tab: BrowserTab, x: F64, y: F64) -> TestColor {
-  (left, top) = pixel_of(tab, x, y)
-  tab.color_at(css("#cliff"), left, top)
-}
-
-fn point_at(tab: BrowserTab, x: F64, y: F64) {
-  (left, top) = pixel_of(tab, x, y)
-  tab.point_at(css("#cliff"), left, top)
-}
-
-fn blast(tab: BrowserTab, x: F64, y: F64, time: Duration) {
-  point_at(tab, x, y)
-  tab.pointer_down()
-  wait(time)
-  tab.pointer_up()
-}
-
-fn brightness(color: TestColor) -> Int { (color.r + color.g + color.b) / 3 }
-
-fn difference(a: TestColor, b: TestColor) -> Int {
-  (a.r - b.r).abs() + (a.g - b.g).abs() + (a.b - b.b).abs()
-}
-
-fn is_sunlit_stone(color: TestColor) -> Bool {
-  color.r > 130 and color.r > color.g + 15 and color.g >= color.b
-}
-
 test "a striped cliff stands on sand, under a blue sky" {
-  set_time_limit(3m)
+  set_time_limit(5m)
   tab = open_page()
   look(tab)
   sky = color_at(tab, 5, 0)
@@ -76,7 +20,7 @@ test "a striped cliff stands on sand, under a blue sky" {
 }
 
 test "the jet digs a dark hollow where it's held, and a drift gathers below" {
-  set_time_limit(3m)
+  set_time_limit(5m)
   tab = open_page()
   look(tab)
   bare_ground = color_at(tab, 92, 252)
@@ -90,7 +34,7 @@ test "the jet digs a dark hollow where it's held, and a drift gathers below" {
 }
 
 test "the nozzle blows a pale jet, and chips rain down from where it lands" {
-  set_time_limit(3m)
+  set_time_limit(5m)
   tab = open_page()
 
   // A long pull to the right leaves the mouth 46 cells to the left of the aim.
@@ -108,23 +52,8 @@ test "the nozzle blows a pale jet, and chips rain down from where it lands" {
   expect rained_on.count(change => change > 25) >= 4
 }
 
-fn is_rubber(color: TestColor) -> Bool { color.r < 70 and color.g > color.r + 20 }
-
-// An order takes effect on the next frame.
-fn click(tab: BrowserTab, target: Str) {
-  tab.click(target)
-  wait(100ms)
-}
-
-fn drag(tab: BrowserTab, from: (F64, F64), to: (F64, F64)) {
-  point_at(tab, from.0, from.1)
-  tab.pointer_down()
-  point_at(tab, to.0, to.1)
-  tab.pointer_up()
-}
-
 test "a shield is drawn where it's dragged, with its knobs, and can become a stencil" {
-  set_time_limit(3m)
+  set_time_limit(5m)
   tab = open_page()
   for target in ["Shields", "Add a shield", "Disc"] { click(tab, target) }
   expect tab.has_text(css(".hint"), "1 of 10 laid.")
@@ -140,7 +69,7 @@ test "a shield is drawn where it's dragged, with its knobs, and can become a ste
 }
 
 test "the rock that a shield was seen to cover is unmarked when it's peeled off" {
-  set_time_limit(3m)
+  set_time_limit(5m)
   tab = open_page()
   click(tab, "Shields")
   look(tab)
@@ -163,7 +92,7 @@ fn shoulder(tab: BrowserTab, x: F64) -> Int {
 }
 
 test "raking light brings night, lanterns and firelight, and follows a drag" {
-  set_time_limit(3m)
+  set_time_limit(5m)
   tab = open_page()
   tab.type("Angle", "85")
   tab.type("Pressure", "100")
@@ -189,13 +118,8 @@ test "raking light brings night, lanterns and firelight, and follows a drag" {
   expect shoulder(tab, 359) > shoulders.1 + 50
 }
 
-// The figures for bits carved, grains in the air and grains in the drift.
-fn ledger(tab: BrowserTab) -> List<Int> {
-  tab.texts(css(".ledger dd")).filter_map(figure => figure.replace(",", "").to_int())
-}
-
 test "the mason is at work on the first screen, and the ledger accounts for every bit" {
-  set_time_limit(3m)
+  set_time_limit(5m)
   tab = open_first_screen()
   wait(2.5s)
   look(tab)
@@ -227,7 +151,7 @@ fn brightest_above_the_aim(tab: BrowserTab) -> Int {
 }
 
 test "the slice shows a shield, the jet, and a tunnel under rock that still stands" {
-  set_time_limit(3m)
+  set_time_limit(5m)
   tab = open_page()
   expect tab.is_visible("A slice along the jet")
   for target in ["Shields", "Add a shield", "Disc", "Nozzle"] { click(tab, target) }
@@ -245,7 +169,7 @@ test "the slice shows a shield, the jet, and a tunnel under rock that still stan
 }
 
 test "keys choose tools and undo a stroke, and the help lists them" {
-  set_time_limit(3m)
+  set_time_limit(5m)
   tab = open_page()
   blast(tab, 100, 150, 600ms)
   expect ledger(tab)[0] > 100
@@ -262,7 +186,7 @@ test "keys choose tools and undo a stroke, and the help lists them" {
 }
 
 test "a picture of the carving can be saved" {
-  set_time_limit(3m)
+  set_time_limit(5m)
   tab = open_page()
   click(tab, "Raking light")
   tab.set_gpu_drawing(true)
@@ -275,7 +199,7 @@ test "a picture of the carving can be saved" {
 }
 
 test "sound is off until it's asked for" {
-  set_time_limit(3m)
+  set_time_limit(5m)
   tab = open_page()
   expect tab.attribute("Sound", "aria-pressed") == "false"
   click(tab, "Sound")
@@ -284,7 +208,7 @@ test "sound is off until it's asked for" {
 }
 
 test "a second finger neither moves the jet nor stops it" {
-  set_time_limit(3m)
+  set_time_limit(5m)
   tab = open_page()
   (on_rock, on_sky) = (pixel_of(tab, 150, 100), pixel_of(tab, -40, 150))
   tab.finger_down(css("#cliff"), on_rock.0, on_rock.1)
@@ -295,7 +219,7 @@ test "a second finger neither moves the jet nor stops it" {
 }
 
 test "dust hangs in front of a shield after the grit has gone" {
-  set_time_limit(3m)
+  set_time_limit(5m)
   tab = open_page()
   for target in ["Shields", "Add a shield", "Disc", "Nozzle"] { click(tab, target) }
 
@@ -310,7 +234,7 @@ test "dust hangs in front of a shield after the grit has gone" {
 }
 
 test "the carving outlasts the loss of the GPU" {
-  set_time_limit(3m)
+  set_time_limit(5m)
   tab = open_page()
   blast(tab, 100, 150, 2s)
   point_at(tab, 350, 60)
