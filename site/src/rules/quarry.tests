@@ -1,4 +1,4 @@
-import shading { Vec2, Vec3, vec2 }
+import shading { Vec2, Vec3, vec2, vec3 }
 import ./contact
 import ./nozzle { Jet }
 import ./wear { Band }
@@ -14,27 +14,16 @@ fn blast(edit quarry: Quarry, nozzle: Nozzle, steps: Int) {
 }
 
 // The bits that are missing from around the middle, which was solid to begin with.
-fn missing_bits(quarry: Quarry) -> List<Bit> {
+fn missing_bits(rock: Cliff) -> List<Bit> {
   var missing = List<Bit>()
   for cell in 0..slab.cell_count {
     if (slab.center_of(cell) - middle).length() > 70 { continue }
     for layer in 0..slab.depth {
-      if not quarry.cliff.has(Bit { cell, layer }) { missing.push(Bit { cell, layer }) }
+      if not rock.has(Bit { cell, layer }) { missing.push(Bit { cell, layer }) }
     }
   }
 
   missing
-}
-
-fn is_hidden_from(rock: Cliff, bit: Bit, eye: Vec3) -> Bool {
-  start = Vec3.of(slab.center_of(bit.cell), F32(bit.layer) + 0.5)
-  for k in 1..100 {
-    at = start + (eye - start).normalize_or_zero() * (F32(k) / 2)
-    layer = at.z.floor().to_int(0, slab.bedrock) else break
-    if contact.cell_under(at) is some(cell) and rock.has(Bit { cell, layer }) { return true }
-  }
-
-  false
 }
 
 test "the jet digs where it's aimed, and all that it frees ends up in the drift" {
@@ -43,7 +32,7 @@ test "the jet digs where it's aimed, and all that it frees ends up in the drift"
   expect quarry.tally().airborne > 200
 
   for _ in 0..360 { quarry.step() }
-  missing = missing_bits(quarry)
+  missing = missing_bits(quarry.cliff)
   expect quarry.grains.is_empty()
   expect missing.size == quarry.carved() == quarry.drift.piles.sum()
   expect missing.count(bit => (slab.center_of(bit.cell) - middle).length() < 12)
@@ -59,7 +48,7 @@ fn depth_cut(tilt: nozzle.Tilt, band: Band) -> F64 {
 
   line = List.filled_by(110, y => Bit { cell: (y + 55) * slab.width + 192, layer: 0 })
   rows = line.count(bit => quarry.cliff.band_at(bit) == band)
-  F64(missing_bits(quarry).count(bit => quarry.cliff.band_at(bit) == band)) / F64(rows)
+  F64(missing_bits(quarry.cliff).count(bit => quarry.cliff.band_at(bit) == band)) / F64(rows)
 }
 
 test "a square jet cuts brittle bands deepest, and a glancing one soft bands" {
@@ -67,11 +56,74 @@ test "a square jet cuts brittle bands deepest, and a glancing one soft bands" {
   expect depth_cut(25, :soft) > depth_cut(25, :brittle) * 1.5
 }
 
+fn is_hidden_from(rock: Cliff, bit: Bit, eye: Vec3) -> Bool {
+  start = Vec3.of(slab.center_of(bit.cell), F32(bit.layer) + 0.5)
+  for k in 1..100 {
+    at = start + (eye - start).normalize_or_zero() * (F32(k) / 2)
+    layer = at.z.floor().to_int(0, slab.bedrock) else break
+    if contact.cell_under(at) is some(cell) and rock.has(Bit { cell, layer }) { return true }
+  }
+
+  false
+}
+
+// A grain is wider than a bit and flies in a curve, so even a direct hit can land just out of
+// sight. A bit is only out of its reach if all that lies within two cells of it is hidden too.
+fn is_out_of_reach(rock: Cliff, bit: Bit, mouth: Vec3) -> Bool {
+  for down in -2..=2 {
+    for right in -2..=2 {
+      nearby = Bit { ..bit, cell: bit.cell + down * slab.width + right }
+      if not is_hidden_from(rock, nearby, mouth) { return false }
+    }
+  }
+
+  true
+}
+
+fn undercut_bits(rock: Cliff, held: Nozzle) -> Int {
+  missing_bits(rock).count(bit => is_out_of_reach(rock, bit, held.mouth()))
+}
+
+// What a jet would carve if each grain vanished at its first blow.
+fn carved_by_direct_hits(held: Nozzle, steps: Int) -> Cliff {
+  var rock = Cliff(beds), dice = Dice(1)
+  for _ in 0..steps {
+    var puff = held.puff(edit dice)
+    for edit grain in puff {
+      for _ in 0..45 {
+        blow = grain.advance(rock, [], edit dice) else continue
+        _ = rock.strike(blow, [])
+        break
+      }
+    }
+  }
+
+  rock
+}
+
 test "ricochets hollow out rock that the nozzle can't see" {
   var quarry = Quarry(beds)
   held = Nozzle { aim: middle, jet: Jet { pressure: 100, spread: 5 } }
   blast(edit quarry, held, 180)
-  expect missing_bits(quarry).count(bit => is_hidden_from(quarry.cliff, bit, held.mouth())) > 200
+  expect undercut_bits(quarry.cliff, held) > 200
+  expect undercut_bits(carved_by_direct_hits(held, 180), held) == 0
+}
+
+test "one grain that's fired into a pit harms the rock again and again" {
+  var quarry = Quarry(beds)
+  blast(edit quarry, Nozzle { aim: middle, jet: Jet { pressure: 100, tilt: 85, spread: 3 } }, 60)
+  while not quarry.grains.is_empty() { quarry.step() }
+
+  shot = Flight { at: Vec3.of(middle, -1), velocity: vec3(200, 0, 340) }
+  quarry.grains.push(Grain { flight: shot, is_rock: false })
+  var harmful_steps = 0
+  while not quarry.grains.is_empty() {
+    before = quarry.cliff
+    quarry.step()
+    if quarry.cliff != before { harmful_steps += 1 }
+  }
+
+  expect harmful_steps >= 3
 }
 
 test "freed rock flies on fast enough to chip more" {
@@ -84,7 +136,7 @@ test "the rock under a shield stands while all around it is cut away" {
   var quarry = Quarry(beds)
   quarry.shields = [Shield { shape: :disc, center: middle, half: vec2(5, 5) }]
   blast(edit quarry, Nozzle { aim: middle, jet: Jet { pressure: 100 } }, 120)
-  distances = missing_bits(quarry).map(bit => (slab.center_of(bit.cell) - middle).length())
+  distances = missing_bits(quarry.cliff).map(bit => (slab.center_of(bit.cell) - middle).length())
   expect distances.all(distance => distance > 5)
   expect distances.count(distance => distance < 7) > 200
 }
