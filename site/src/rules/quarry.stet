@@ -69,6 +69,13 @@ pub fn Quarry.step(edit self) {
     }
   }
 
+  // Grit and rock are alike: each grain flies, and each blow that one reports lands on the cliff.
+  claim Flight.advance.calls.size == old @grains.size
+  claim after Flight.advance returned some(reported) { Cliff.strike(blow: reported) called }
+  claim before Cliff.strike(blow: landed) {
+    last Flight.advance returned some(reported) and reported == landed
+  }
+
   var freed = List<Grain>()
   for edit grain in @grains {
     invariant @whole - @cliff.bit_count()

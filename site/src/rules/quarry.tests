@@ -1,4 +1,5 @@
 import shading { Vec2, Vec3, vec2, vec3 }
+import ./cliff { Blow }
 import ./contact
 import ./nozzle { Jet }
 import ./wear { Band }
@@ -130,6 +131,35 @@ test "freed rock flies on fast enough to chip more" {
   var quarry = Quarry(beds)
   blast(edit quarry, Nozzle { aim: middle, jet: Jet { pressure: 100 } }, 30)
   expect quarry.grains.count(grain => grain.is_rock and grain.flight.velocity.length() > 110) > 10
+}
+
+// How many bits the next step would free if all the grit were taken out of the air.
+fn freed_by_rock_alone(take quarry: Quarry) -> Int {
+  quarry.grains.retain(grain => grain.is_rock)
+  before = quarry.carved()
+  quarry.step()
+  quarry.carved() - before
+}
+
+test "freed rock frees more, with no grit to help it" {
+  var quarry = Quarry(beds), freed = 0
+  for _ in 0..120 {
+    blast(edit quarry, Nozzle { aim: middle, jet: Jet { pressure: 100 } }, 1)
+    freed += freed_by_rock_alone(quarry)
+  }
+
+  expect freed > 10
+}
+
+test "a grain of rock strikes the same blow as a speck of grit" {
+  var quarry = Quarry(beds), expected = Cliff(beds)
+  shot = Flight { at: Vec3.of(middle, -2), velocity: vec3(0, 0, 300) }
+  quarry.grains.push(Grain { flight: shot, is_rock: each(false, true) })
+  quarry.step()
+
+  bit = Bit { cell: 120 * slab.width + 192, layer: 0 }
+  _ = expected.strike(Blow { bit, speed: 292, angle: 90 }, [])
+  expect quarry.cliff == expected and expected != Cliff(beds)
 }
 
 test "the rock under a shield stands while all around it is cut away" {
