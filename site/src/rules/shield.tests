@@ -2,15 +2,16 @@ import math { tau }
 
 const middle = vec2(100, 100)
 
+// Has a # for each place that the rubber covers, and a dot for each that it doesn't.
+fn trace(shield: Shield, places: [Vec2]) -> Text {
+  places.map(at => if shield.covers(at) { "#" } else { "." }).join("")
+}
+
 // Draws the rubber as nine rows of nine marks.
 fn sketch(shield: Shield) -> List<Text> {
   List.filled_by(9, row => {
-    marks = List.filled_by(9, column => {
-      at = middle + vec2(F32(column - 4), F32(row - 4)) * shield.reach() / 4.5
-      if shield.covers(at) { "#" } else { "." }
-    })
-
-    marks.join("")
+    offsets = List.filled_by(9, column => vec2(F32(column - 4), F32(row - 4)))
+    trace(shield, offsets.map(offset => middle + offset * shield.reach() / 4.5))
   })
 }
 
@@ -29,6 +30,51 @@ test "a column is widest at its ends, and an urn at its belly" {
   (column, urn) = (sketch(Shield(:column, middle)), sketch(Shield(:urn, middle)))
   expect [column[0], column[4], column[8]] == ["#########", "..#####..", "#########"]
   expect [urn[1], urn[4], urn[7]] == ["...###...", "#########", "...###..."]
+}
+
+test "a beam fills its box, and a disc the ellipse inside it" (width: u8, height: u8) {
+  half = vec2(F32(width) + 2, F32(height) + 2)
+  expect sketch(Shield { shape: :beam, center: middle, half }).all(row => row == "#########")
+  expect sketch(Shield { shape: :disc, center: middle, half }).join("\n") == """
+    ..#####..
+    .#######.
+    #########
+    #########
+    #########
+    #########
+    #########
+    .#######.
+    ..#####..
+    """
+}
+
+test "a comb has a tooth in every eight cells, so a longer one has more" {
+  (width, teeth) = each((32, 4), (96, 12))
+  comb = Shield { shape: :comb, center: middle, half: vec2(F32(width), 8) / 2 }
+  for y in 0..8 {
+    row = List.filled_by(width, x => middle - comb.half + vec2(F32(x), F32(y)) + 0.5)
+    expect trace(comb, row) == "..####..".repeat(teeth)
+  }
+}
+
+test "a rosette has eight petals around a solid heart" {
+  rosette = Shield(:rosette, middle)
+  expect trace(rosette, ring(13)) == "########".repeat(8)
+  expect trace(rosette, ring(18)) == "###...##".repeat(8)
+  expect trace(rosette, ring(21)) == "##.....#".repeat(8)
+  expect trace(rosette, ring(23)) == "........".repeat(8)
+}
+
+fn ring(radius: F32) -> List<Vec2> {
+  List.filled_by(64, k => middle + direction(F32(k) * tau / 64) * radius)
+}
+
+test "each shape is the same on both sides, and stays in its box" (shape: Shape, x: i8, y: i8) {
+  solid = Shield(shape, middle)
+  offset = vec2(F32(x) + 0.37, F32(y) + 0.41) * solid.half / 100
+  is_covered = solid.covers(middle + offset)
+  expect is_covered == solid.covers(middle + offset * vec2(-1, 1))
+  if not (-100 <= x < 100 and -100 <= y < 100) { expect not is_covered }
 }
 
 test "a stencil covers just what its shape leaves bare" (shape: Shape, x: i8, y: i8) {
