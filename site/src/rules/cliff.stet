@@ -11,12 +11,14 @@ pub data Bit { cell: Cell, layer: Layer }
 pub data Blow { bit: Bit, speed: Speed, angle: Angle }
 
 // A core is the run of rock behind one cell, with a 1 for each bit that's standing and the nearest
-// layer lowest. It can have gaps, which is how rock comes to overhang. `scars` has the damage that
-// each bit has taken so far.
+// layer lowest. It can have gaps, which is how rock comes to overhang.
 pub type Cliff { pub readonly beds: Strata, pub readonly cores: List<u32>, scars: List<u8> }
   where cores.size == cell_count and scars.size == cell_count * slab.depth
 
 pub fn Cliff.new(beds: Strata) -> Cliff {
+  claim result.beds == beds
+  claim every bit: Bit { result.scar_on(bit) == 0 }
+
   cores = List.filled_by(cell_count, cell => match slab.first_layer(beds, slab.center_of(cell)) {
     some(layer) => u32.max_value() <<% layer
     none => 0
@@ -58,23 +60,24 @@ pub fn is_shielded(shields: [Shield], cell: Cell) -> Bool {
 
 fn Bit.number(self) -> Size { @cell * slab.depth + @layer }
 
+// The damage that a bit has taken so far.
+pub fn Cliff.scar_on(self, bit: Bit) -> Int { @scars[bit.number()] }
+
 // Damages a bit, and returns true if that frees it.
 pub fn Cliff.strike(edit self, blow: Blow, shields: [Shield]) -> Bool {
   spec is_bare =
     old @has(blow.bit) and blow.bit.layer != bedrock and not is_shielded(shields, blow.bit.cell)
   spec harm = wear.damage(blow.speed, blow.angle, old @band_at(blow.bit))
-  spec total = Int((old @scars)[blow.bit.number()]) + harm
+  spec total = old @scar_on(blow.bit) + harm
 
   // Bare rock takes just the damage that `wear` decides, and other rock takes none.
   claim result == (is_bare and total >= toughness)
   claim if not is_bare { identical(self, old self) }
-  claim if is_bare and not result { @scars[blow.bit.number()] == total }
+  claim if is_bare and not result { @scar_on(blow.bit) == total }
 
-  // No other bit is harmed.
-  claim every other in 0..@scars.size {
-    other == blow.bit.number() or @scars[other] == (old @scars)[other]
-  }
-
+  // The bands stay where they were, and no other bit is harmed.
+  claim @beds == old @beds and every bit: Bit { @band_at(bit) == old @band_at(bit) }
+  claim every bit: Bit { bit == blow.bit or @scar_on(bit) == old @scar_on(bit) }
   claim every bit: Bit {
     @has(bit) == (old @has(bit) and not (result and bit == blow.bit))
   }
@@ -85,7 +88,7 @@ pub fn Cliff.strike(edit self, blow: Blow, shields: [Shield]) -> Bool {
   bit = blow.bit
   if not @has(bit) or bit.layer == bedrock or is_shielded(shields, bit.cell) { return false }
 
-  scar = Int(@scars[bit.number()]) + wear.damage(blow.speed, blow.angle, @band_at(bit))
+  scar = @scar_on(bit) + wear.damage(blow.speed, blow.angle, @band_at(bit))
   if scar < toughness {
     @scars[bit.number()] = u8(scar)
     return false
@@ -93,4 +96,21 @@ pub fn Cliff.strike(edit self, blow: Blow, shields: [Shield]) -> Bool {
 
   @cores[bit.cell] = without_layer(@cores[bit.cell], bit.layer)
   true
+}
+
+// No rock has grown back, no scar has healed, no band has moved, and the bedrock is all there.
+pub spec fn Cliff.is_worn_from(self, earlier: Cliff) -> Bool {
+  @beds == earlier.beds and every bit: Bit {
+    @scar_on(bit) >= earlier.scar_on(bit)
+      and if @has(bit) != earlier.has(bit) { not @has(bit) and bit.layer != bedrock }
+  }
+}
+
+// The rock behind the shields, to its whole depth, has neither lost a bit nor taken a scar.
+pub spec fn Cliff.is_kept_behind(self, shields: [Shield], earlier: Cliff) -> Bool {
+  every bit: Bit {
+    if is_shielded(shields, bit.cell) {
+      @cores[bit.cell] == earlier.cores[bit.cell] and @scar_on(bit) == earlier.scar_on(bit)
+    }
+  }
 }

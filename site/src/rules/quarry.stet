@@ -55,19 +55,11 @@ pub fn Quarry.blow(edit self, nozzle: Nozzle) {
 }
 
 pub fn Quarry.step(edit self) {
-  claim @whole == old @whole
+  claim @whole == old @whole and identical(@shields, old @shields)
+  claim @cliff.is_worn_from(old @cliff)
 
-  // Rock that a shield covers is never chipped, even by a grain that gets behind the rubber.
-  claim every cell: Cell {
-    if cliff.is_shielded(old @shields, cell) { @cliff.cores[cell] == (old @cliff).cores[cell] }
-  }
-
-  // Rock never grows back, and the wall behind the carving is never holed.
-  claim every bit: Bit {
-    if @cliff.has(bit) != (old @cliff).has(bit) {
-      not @cliff.has(bit) and bit.layer != slab.bedrock
-    }
-  }
+  // Rock that a shield covers is never harmed, even by a grain that gets behind the rubber.
+  claim @cliff.is_kept_behind(old @shields, old @cliff)
 
   // Grit and rock are alike: each grain flies, and each blow that one reports lands on the cliff.
   claim Flight.advance.calls.size == old @grains.size
