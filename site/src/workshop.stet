@@ -4,6 +4,7 @@ import extra/undo { History }
 import ./arranging { Change, Grip }
 import ./mason/designs { Design }
 import ./mason/mason { Mason }
+import ./rules/cliff { Cliff }
 import ./rules/flight
 import ./rules/nozzle { Jet, Nozzle }
 import ./rules/quarry { Quarry }
@@ -60,6 +61,7 @@ pub type Workshop {
   history: History<Snapshot> = History<Snapshot>.new(undo_steps),
   steps: Int = 0,
 }
+  claim if @activity is :blowing { @is_own_work }
 
 pub fn Workshop.new(seed: u8) -> Workshop {
   Workshop { quarry: Quarry(Strata { seed }), mason: Mason(:treasury) }
@@ -77,6 +79,13 @@ pub fn Workshop.nozzle(self) -> Nozzle {
 }
 
 pub fn Workshop.obey(edit self, order: Order) {
+  // Only undo, redo and a new cliff can put rock back. No other order touches it at all.
+  claim match order {
+    :undo | :redo => true
+    :new_cliff | :commission(_) => @has_new_cliff()
+    else => identical(@quarry.cliff, old @quarry.cliff) and if old @is_own_work { @is_own_work }
+  }
+
   match order {
     :point(at) => @point(at)
     :press(at) => @press(at)
@@ -131,6 +140,10 @@ fn Workshop.start_over(edit self, take worker: Mason?) {
   @recall_mason()
 }
 
+spec fn Workshop.has_new_cliff(self) -> Bool {
+  identical(@quarry.cliff, Cliff(@quarry.cliff.beds)) and @quarry.carved() == 0
+}
+
 fn Workshop.recall_mason(edit self) {
   if edit @mason is some(worker) {
     worker.return_to_work()
@@ -153,6 +166,23 @@ fn Workshop.travel(edit self, move: fn(edit History<Snapshot>, edit Snapshot) ->
 }
 
 pub fn Workshop.step(edit self) {
+  spec is_show_over = old (@activity is :admiring(until, _) and @steps + 1 >= until)
+  spec mason_moves_on = is_show_over and not old @is_own_work
+
+  // Time only wears bare rock away, until the mason leaves a cliff that nobody else has carved.
+  claim if mason_moves_on {
+    @has_new_cliff()
+  } else {
+    @quarry.cliff.is_worn_from(old @quarry.cliff)
+      and @quarry.cliff.is_kept_behind(@quarry.shields, old @quarry.cliff)
+  }
+
+  // Only the mason moves shields unasked.
+  claim mason_moves_on
+    or old @activity is :watching_the_mason
+    or identical(@quarry.shields, old @quarry.shields)
+  claim @is_own_work == old @is_own_work
+
   @steps += 1
   match @activity {
     :blowing => @quarry.blow(@own_nozzle)

@@ -44,6 +44,8 @@ pub fn Mason.return_to_work(edit self) { @begin(:laying) }
 fn Mason.begin(edit self, phase: Phase) { (@phase, @steps_in_phase) = (phase, 0) }
 
 pub fn Mason.step(edit self, edit site: Quarry) {
+  claim identical(site.cliff, old site.cliff)
+
   cut = copy @cuts.first() else return
   @steps_in_phase += 1
   match @phase {

@@ -57,6 +57,7 @@ pub fn Quarry.blow(edit self, nozzle: Nozzle) {
 pub fn Quarry.step(edit self) {
   claim @whole == old @whole and identical(@shields, old @shields)
   claim @cliff.is_worn_from(old @cliff)
+  claim if old @grains.is_empty() { identical(@cliff, old @cliff) }
 
   // Rock that a shield covers is never harmed, even by a grain that gets behind the rubber.
   claim @cliff.is_kept_behind(old @shields, old @cliff)
