@@ -1,3 +1,5 @@
+import ./rules/cliff
+
 fn run(edit shop: Workshop, seconds: Int) {
   for _ in 0..seconds * 60 { shop.step() }
 }
@@ -82,4 +84,75 @@ test "no run of orders upsets the workshop" (orders: [Order; 8]) {
     for _ in 0..4 { shop.step() }
     expect shop.status().shield_count <= arranging.most_shields
   }
+}
+
+// A plain model of undo. It keeps the quarry, and whether the person has carved it.
+data Timeline { past: List<(Quarry, Bool)> = [], future: List<(Quarry, Bool)> = [] }
+
+fn can_be_undone(shop: Workshop, order: Order) -> Bool {
+  var shields = shop.quarry.shields
+  match order {
+    :press(at) if shop.tool == :shields => arranging.grab(edit shields, at) is not none
+    :press(_) => shop.tool == :nozzle
+    :arrange(_) | :new_cliff | :commission(_) | :recall_mason => true
+    :point(_) | :release | :pick(_) | :set_jet(_) | :undo | :redo => false
+  }
+}
+
+fn obey_and_check(edit shop: Workshop, edit timeline: Timeline, order: Order) {
+  before = (shop.quarry, shop.is_own_work)
+  if can_be_undone(shop, order) {
+    timeline.past.push(before)
+    timeline.future.clear()
+  }
+
+  shop.obey(order)
+  if order is :undo and timeline.past.pop() is some(earlier) {
+    expect (shop.quarry, shop.is_own_work) == earlier
+    timeline.future.push(before)
+  } else if order is :redo and timeline.future.pop() is some(later) {
+    expect (shop.quarry, shop.is_own_work) == later
+    timeline.past.push(before)
+  } else if order is :new_cliff | :commission(_) {
+    expect shop.quarry.carved() == 0 and shop.quarry.cliff.beds != before.0.cliff.beds
+  } else {
+    expect shop.quarry.cliff == before.0.cliff and shop.quarry.grains == before.0.grains
+  }
+}
+
+fn step_and_check(edit shop: Workshop) {
+  before = shop.quarry.cliff.cores
+  shop.step()
+  for cell, core in shop.quarry.cliff.cores {
+    if core == before[cell] { continue }
+    expect (core & ~before[cell]) == 0
+    expect not cliff.is_shielded(shop.quarry.shields, cell)
+  }
+}
+
+// Few drawn places are on the cliff, so this moves them to the middle, where shields start.
+fn near_middle(order: Order, right: i8, down: i8) -> Order {
+  at = vec2(192, 120) + vec2(F32(right), F32(down)) / 3
+  match order {
+    :point(_) => :point(at)
+    :press(_) => :press(at)
+    else => order
+  }
+}
+
+test "orders in mid-stroke spare shielded rock, and undo exactly" (moves: [(Order, i8, i8); 8]) {
+  set_time_limit(3m)
+  var shop = Workshop(1), timeline = Timeline {}
+  obey_and_check(edit shop, edit timeline, :arrange(:add(:column)))
+  obey_and_check(edit shop, edit timeline, :press(vec2(198, 120)))
+  while shop.quarry.carved() == 0 { shop.step() }
+
+  for (order, right, down) in moves {
+    obey_and_check(edit shop, edit timeline, near_middle(order, right, down))
+    for _ in 0..4 { step_and_check(edit shop) }
+  }
+
+  while not timeline.past.is_empty() { obey_and_check(edit shop, edit timeline, :undo) }
+  expect not shop.status().can_undo and shop.quarry.carved() == 0
+  while not timeline.future.is_empty() { obey_and_check(edit shop, edit timeline, :redo) }
 }
