@@ -25,6 +25,19 @@ test "damage adds up until the bit comes free" {
   expect blows_to_free(edit cliff, bit, angle, []) is none
 }
 
+test "a blow feels the band at its own depth, which needn't be the one on the face" {
+  var cliff = Cliff(Strata { seed: 1 }), bands = Set<Band>()
+  cell = bit_in(cliff, :brittle).cell
+  for layer in 0..bedrock {
+    band = strata.band_of(cliff.beds.level_at(Vec3.of(slab.center_of(cell), F32(layer))))
+    blows = if band == :brittle { 2 } else { 4 }
+    expect blows_to_free(edit cliff, Bit { cell, layer }, 90, []) == blows
+    bands.add(band)
+  }
+
+  expect bands.size == 2
+}
+
 test "a shield guards the whole depth of the rock behind it" {
   var cliff = Cliff(Strata { seed: 1 })
   bit = Bit { ..bit_in(cliff, :soft), layer: each(0, 20) }
