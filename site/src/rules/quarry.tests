@@ -133,6 +133,33 @@ test "freed rock flies on fast enough to chip more" {
   expect quarry.grains.count(grain => grain.is_rock and grain.flight.velocity.length() > 110) > 10
 }
 
+test "a freed bit starts where its striker is, and slower" (x: i8, y: i8, z: i8, seed: u32) {
+  striker = Flight { at: Vec3.of(middle, 3), velocity: vec3(F32(x), F32(y), F32(z)) }
+  var dice = Dice(seed)
+  freed = knocked_on(striker, edit dice)
+  expect freed.at == striker.at
+  expect freed.velocity.length() <= striker.velocity.length() * 0.75
+}
+
+test "freed rock keeps its band's color, and falls below where it was cut" {
+  (band, rock) = (each(Band.brittle, Band.soft), Cliff(beds))
+  cells = List.filled_by(100, y => (y + 60) * slab.width + 192)
+  cell = cells.first_where(it => rock.band_at(Bit { cell: it, layer: 0 }) == band)
+    else panic("every cliff has both bands")
+
+  var quarry = Quarry(beds)
+  shot = Flight { at: Vec3.of(slab.center_of(cell), -2), velocity: vec3(0, 0, 400) }
+  while quarry.carved() == 0 {
+    quarry.grains.push(Grain { flight: shot, is_rock: false })
+    quarry.step()
+  }
+
+  while not quarry.grains.is_empty() { quarry.step() }
+  pile = quarry.drift.piles.find(1) else panic("the bit never landed")
+  expect (pile - drift.pile_at(192)).abs() < 40
+  expect (quarry.drift.tones[pile] > Drift().tones[pile]) == (band == :brittle)
+}
+
 // How many bits the next step would free if all the grit were taken out of the air.
 fn freed_by_rock_alone(take quarry: Quarry) -> Int {
   quarry.grains.retain(grain => grain.is_rock)
