@@ -19,15 +19,24 @@ There's undo, and sound if you switch it on. Help lists the keys.
 These are proved:
 
 - Every bit that has left the cliff is exactly one loose grain, in the air or in the drift. The nozzle's own grit isn't rock, and blows away.
-- No step of the world takes any rock from behind a cell whose center a shield covers, however a grain gets there. Rock never grows back, and the last layer is never holed.
-- A blow harms only the bit that it lands on, by an amount that its speed, its angle and that bit's band decide. The bit comes free just when that harm adds up to the rock's toughness.
+- No step of the world chips or scars any rock behind a cell whose center a shield covers, however a grain gets there. A shield only counts while it lies there, so a grain that's still flying can chip what has just been bared.
+- Only undo, redo and a new cliff can put rock back. No other order touches the rock, and the mason can only move shields and blow. As time passes no rock grows back, no scar heals, no band moves, and the last layer is never holed.
+- A new cliff comes unasked only when the mason has finished showing one, and never if the person has used the nozzle on it.
+- Each blow that a grain's flight reports, whether of grit or of rock, lands on the cliff, and no other blow does.
+- A blow harms only the bit that it lands on, by an amount that its speed, its angle and that bit's band decide. Unless it's shielded or in the last layer, the bit comes free just when that harm adds up to the rock's toughness.
 - A faster blow is never gentler, and a slow one does nothing. Brittle rock suffers most head on, and soft rock at a glance of 25°.
 
-These are only tested:
+The proofs reach as far as `Workshop.obey` and `Workshop.step`, which are all that the page has to change a workshop with. They stop at each of these, which are only tested:
 
-- How grains fly, which includes measuring a blow's speed and angle. Every bounce loses energy, freed rock flies on fast enough to chip more, and ricochets hollow out rock that the nozzle can't see.
-- Which places each shape of shield covers, and which band lies where.
-- The mason, undo, the controls, and that the picture shows each kind of thing where it belongs.
+- **How grains fly,** which includes finding the bit that's hit, and measuring the blow's speed and angle. Every bounce loses energy, rubber stops a grain from either side, freed rock flies on and chips a little more, and ricochets hollow out rock that no direct hit reaches.
+- **Which places a shield covers,** for each of the nine shapes, and how a hand moves it.
+- **Which band lies where,** and the outline of a new cliff.
+- **What undo and redo bring back.** Drawn runs of orders are compared with a plain model, which keeps the rock, the sand, the shields and whether the person has used the nozzle.
+- **Where sand settles,** and its color.
+- **What the mason carves,** and when it has finished.
+- **The page:** that the controls give the right orders, that the carving outlasts the loss of the GPU, and that the picture shows each kind of thing where it belongs.
+
+No rule depends on a check at run time. An index or a range that isn't proved is checked there, as in any Stet program.
 
 The picture has only been seen on a GPU that's drawn in software, and nobody has listened to the sound.
 
@@ -39,4 +48,4 @@ The bench uses Stet's look, tabs, menus, dialog, shortcuts, icons and undo. It l
 
 ## The code
 
-It's in site/src. Start with rules/quarry.stet, which steps the rock and the sand, and keeps the first two rules. The rest of rules/ is the world itself, mason/ has the mason and its designs, and picture/ has the shaders, from scene.stet down. workshop.stet turns a person's orders into changes, session.stet runs it, and app.stet is the page.
+It's in site/src. Start with rules/quarry.stet, which steps the rock and the sand, and keeps the first two rules. The rest of rules/ is the world itself, mason/ has the mason and its designs, and picture/ has the shaders, from scene.stet down. workshop.stet turns a person's orders into changes and keeps the next two rules, session.stet runs it, and app.stet is the page.

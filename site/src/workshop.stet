@@ -61,6 +61,7 @@ pub type Workshop {
   history: History<Snapshot> = History<Snapshot>.new(undo_steps),
   steps: Int = 0,
 }
+  // The mason keeps any cliff that's marked as the person's, so no stroke may go unmarked.
   claim if @activity is :blowing { @is_own_work }
 
 pub fn Workshop.new(seed: u8) -> Workshop {
