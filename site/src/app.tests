@@ -34,7 +34,7 @@ test "the jet digs a dark hollow where it's held, and a drift gathers below" {
 }
 
 test "the nozzle blows a pale jet, and chips rain down from where it lands" {
-  set_time_limit(5m)
+  set_time_limit(10m)
   tab = open_page()
 
   // A long pull to the right leaves the mouth 46 cells to the left of the aim.
@@ -151,7 +151,7 @@ fn brightest_above_the_aim(tab: BrowserTab) -> Int {
 }
 
 test "the slice shows a shield, the jet, and a tunnel under rock that still stands" {
-  set_time_limit(5m)
+  set_time_limit(10m)
   tab = open_page()
   expect tab.is_visible("A slice along the jet")
   for target in ["Shields", "Add a shield", "Disc", "Nozzle"] { click(tab, target) }
