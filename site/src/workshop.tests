@@ -76,6 +76,33 @@ test "undo takes back a stroke, and brings back a cliff that was given up" {
   expect shop.quarry.tally() == after_two
 }
 
+test "a held Backspace, with no shield to peel, doesn't push a carving out of undo's reach" {
+  var shop = Workshop(1)
+  blast(edit shop, vec2(100, 100))
+  carved = shop.quarry.carved()
+  shop.obey(:new_cliff)
+  for _ in 0..30 { shop.obey(:arrange(:remove)) }
+  shop.obey(:undo)
+  expect shop.quarry.carved() == carved
+}
+
+test "a stroke can still be redone after a shield has only been chosen" {
+  var shop = Workshop(1)
+  shop.obey(:arrange(:add(:disc)))
+  shop.obey(:arrange(:duplicate))
+  blast(edit shop, vec2(100, 100))
+  carved = shop.quarry.carved()
+  shop.obey(:undo)
+
+  on_disc = vec2(192, 120)
+  for order in [Order.pick(:shields), :press(on_disc), :point(on_disc), :release] {
+    shop.obey(order)
+  }
+
+  shop.obey(:redo)
+  expect shop.quarry.carved() == carved
+}
+
 test "no run of orders upsets the workshop" (orders: [Order; 8]) {
   set_time_limit(3m)
   var shop = Workshop(1)
