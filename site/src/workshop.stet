@@ -87,6 +87,12 @@ pub fn Workshop.obey(edit self, order: Order) {
     else => identical(@quarry.cliff, old @quarry.cliff) and if old @is_own_work { @is_own_work }
   }
 
+  // An order that starts no work and changes no shield leaves undo and redo as they were.
+  claim order is :undo | :redo | :new_cliff
+    or @activity is :blowing | :watching_the_mason
+    or @quarry.shields != old @quarry.shields
+    or identical(@history, old @history)
+
   match order {
     :point(at) => @point(at)
     :press(at) => @press(at)

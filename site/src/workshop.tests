@@ -114,26 +114,34 @@ test "no run of orders upsets the workshop" (orders: [Order; 8]) {
 }
 
 // A plain model of undo. It keeps the quarry, and whether the person has carved it.
-data Timeline { past: List<(Quarry, Bool)> = [], future: List<(Quarry, Bool)> = [] }
+data Timeline {
+  past: List<(Quarry, Bool)> = [],
+  future: List<(Quarry, Bool)> = [],
+  has_dragged: Bool = false,
+}
 
-fn can_be_undone(shop: Workshop, order: Order) -> Bool {
-  var shields = shop.quarry.shields
+// Choosing a shield is no step, and a whole drag is one.
+fn Timeline.is_new_step(self, order: Order, before: Quarry, shop: Workshop) -> Bool {
   match order {
-    :press(at) if shop.tool == :shields => arranging.grab(edit shields, at) is not none
     :press(_) => shop.tool == :nozzle
-    :arrange(_) | :new_cliff | :commission(_) | :recall_mason => true
-    :point(_) | :release | :pick(_) | :set_jet(_) | :undo | :redo => false
+    :point(_) => shop.quarry != before and not @has_dragged
+    :arrange(_) => shop.quarry != before
+    :recall_mason => shop.status().mason != :away
+    :new_cliff | :commission(_) => true
+    :release | :pick(_) | :set_jet(_) | :undo | :redo => false
   }
 }
 
 fn obey_and_check(edit shop: Workshop, edit timeline: Timeline, order: Order) {
   before = (shop.quarry, shop.is_own_work)
-  if can_be_undone(shop, order) {
+  shop.obey(order)
+  if order is :press(_) { timeline.has_dragged = false }
+  if timeline.is_new_step(order, before.0, shop) {
     timeline.past.push(before)
     timeline.future.clear()
+    timeline.has_dragged = order is :point(_)
   }
 
-  shop.obey(order)
   if order is :undo and timeline.past.pop() is some(earlier) {
     expect (shop.quarry, shop.is_own_work) == earlier
     timeline.future.push(before)
@@ -179,7 +187,26 @@ test "orders in mid-stroke spare shielded rock, and undo exactly" (moves: [(Orde
     for _ in 0..4 { step_and_check(edit shop) }
   }
 
+  undo_and_redo_all(edit shop, edit timeline)
+}
+
+fn undo_and_redo_all(edit shop: Workshop, edit timeline: Timeline) {
   while not timeline.past.is_empty() { obey_and_check(edit shop, edit timeline, :undo) }
   expect not shop.status().can_undo and shop.quarry.carved() == 0
   while not timeline.future.is_empty() { obey_and_check(edit shop, edit timeline, :redo) }
+}
+
+test "only a change to the shields is a step of undo" (moves: [(Order, i8, Bool); 4]) {
+  set_time_limit(3m)
+  var shop = Workshop(1), timeline = Timeline {}
+  obey_and_check(edit shop, edit timeline, :arrange(:add(:beam)))
+  for (order, right, is_dragged) in moves {
+    at = vec2(192 + F32(right) / 2, 120)
+    pull = vec2(0, if is_dragged { 3 } else { 0 })
+    gesture = [Order.pick(:shields), :press(at), :point(at + pull), :point(at + pull * 2), :release]
+    obey_and_check(edit shop, edit timeline, near_middle(order, right, 0))
+    for part in gesture { obey_and_check(edit shop, edit timeline, part) }
+  }
+
+  undo_and_redo_all(edit shop, edit timeline)
 }
