@@ -41,7 +41,7 @@ pub type Order =
 type Activity =
   | idle
   | blowing
-  | holding(Grip)
+  | holding(grip: Grip, has_moved: Bool)
   | leading_the_sun
   | watching_the_mason
   | admiring(until: Int, next: Design)
@@ -96,17 +96,13 @@ pub fn Workshop.obey(edit self, order: Order) {
   match order {
     :point(at) => @point(at)
     :press(at) => @press(at)
-    :release => if @activity is :blowing | :holding(_) | :leading_the_sun { @activity = :idle }
+    :release => if @activity is :blowing | :holding(_, _) | :leading_the_sun { @activity = :idle }
     :pick(tool) => (@tool, @activity) = (tool, :idle)
     :set_jet(jet) => @own_nozzle.jet = jet
-    :arrange(change) => {
-      @remember()
-      @activity = :idle
-      arranging.apply(edit @quarry.shields, change)
-    }
+    :arrange(change) => @arrange(change)
     :new_cliff => @start_over(none)
     :commission(design) => @start_over(Mason(design))
-    :recall_mason => {
+    :recall_mason => if @mason is not none {
       @remember()
       @recall_mason()
     }
@@ -117,8 +113,23 @@ pub fn Workshop.obey(edit self, order: Order) {
 
 fn Workshop.point(edit self, at: Vec2) {
   @own_nozzle.pull_to(at)
-  if @activity is :holding(grip) { arranging.drag(edit @quarry.shields, grip, at) }
   if @activity is :leading_the_sun { @sun.hold(at) }
+  if @activity is :holding(grip, has_moved) {
+    var shields = @quarry.shields
+    arranging.drag(edit shields, grip, at)
+    if shields == @quarry.shields { return }
+
+    // A whole drag is one step of undo, and a click that only chooses a shield is none.
+    if not has_moved { @remember() }
+    (@quarry.shields, @activity) = (shields, :holding(grip, true))
+  }
+}
+
+fn Workshop.arrange(edit self, change: Change) {
+  var shields = @quarry.shields
+  arranging.apply(edit shields, change)
+  if shields != @quarry.shields { @remember() }
+  (@quarry.shields, @activity) = (shields, :idle)
 }
 
 fn Workshop.press(edit self, at: Vec2) {
@@ -130,8 +141,7 @@ fn Workshop.press(edit self, at: Vec2) {
       (@activity, @is_own_work) = (:blowing, true)
     }
     :shields => if arranging.grab(edit @quarry.shields, at) is some(grip) {
-      @remember()
-      @activity = :holding(grip)
+      @activity = :holding(grip, false)
     }
     :light => {
       @activity = :leading_the_sun
