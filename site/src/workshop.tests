@@ -103,6 +103,21 @@ test "a stroke can still be redone after a shield has only been chosen" {
   expect shop.quarry.carved() == carved
 }
 
+test "undo brings back a carving however many cliffs the mason has got through since" {
+  var shop = Workshop(1)
+  blast(edit shop, vec2(100, 100))
+  carved = shop.quarry.carved()
+  shop.obey(:commission(:arcade))
+  for _ in 0..12 {
+    shop.activity = :admiring(shop.steps, :arcade)  // This skips to the end of the showing.
+    shop.step()
+  }
+
+  expect shop.quarry.cliff.beds.seed == 14
+  while shop.status().can_undo and shop.quarry.carved() == 0 { shop.obey(:undo) }
+  expect shop.quarry.carved() == carved
+}
+
 test "no run of orders upsets the workshop" (orders: [Order; 8]) {
   set_time_limit(3m)
   var shop = Workshop(1)
