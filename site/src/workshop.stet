@@ -200,6 +200,9 @@ pub fn Workshop.step(edit self) {
     or identical(@quarry.shields, old @quarry.shields)
   claim @is_own_work == old @is_own_work
 
+  // However long the page is left, undo and redo bring back what they would have.
+  claim identical(@history, old @history)
+
   @steps += 1
   match @activity {
     :blowing => @quarry.blow(@own_nozzle)
