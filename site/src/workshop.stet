@@ -100,8 +100,14 @@ pub fn Workshop.obey(edit self, order: Order) {
     :pick(tool) => (@tool, @activity) = (tool, :idle)
     :set_jet(jet) => @own_nozzle.jet = jet
     :arrange(change) => @arrange(change)
-    :new_cliff => @start_over(none)
-    :commission(design) => @start_over(Mason(design))
+    :new_cliff => {
+      @remember()
+      @start_over(none)
+    }
+    :commission(design) => {
+      @remember()
+      @start_over(Mason(design))
+    }
     :recall_mason => if @mason is not none {
       @remember()
       @recall_mason()
@@ -151,7 +157,6 @@ fn Workshop.press(edit self, at: Vec2) {
 }
 
 fn Workshop.start_over(edit self, take worker: Mason?) {
-  @remember()
   @quarry = Quarry(Strata { seed: @quarry.cliff.beds.seed +% 1 })
   (@mason, @is_own_work, @tool, @activity) = (worker, false, :nozzle, :idle)
   @recall_mason()
