@@ -76,6 +76,13 @@ test "undo takes back a stroke, and brings back a cliff that was given up" {
   expect shop.quarry.tally() == after_two
 }
 
+test "undo reaches back ten steps" {
+  var shop = Workshop(0)
+  for _ in 0..13 { shop.obey(:new_cliff) }
+  while shop.status().can_undo { shop.obey(:undo) }
+  expect shop.quarry.cliff.beds.seed == 3
+}
+
 test "a held Backspace, with no shield to peel, doesn't push a carving out of undo's reach" {
   var shop = Workshop(1)
   blast(edit shop, vec2(100, 100))
