@@ -185,6 +185,22 @@ test "keys choose tools and undo a stroke, and the help lists them" {
   expect tab.has_text(role(:dialog), "To carve a doorway") and tab.has_text(role(:dialog), "Redo")
 }
 
+test "a stroke that's undone can be brought back without a keyboard, on a phone" {
+  set_time_limit(5m)
+  tab = open_page()
+  blast(tab, 100, 150, 600ms)
+  tab.resize(320, 568)
+  expect tab.is_disabled("Redo")
+  for target in ["Undo", "Redo"] {
+    tab.tap(target)
+    wait(300ms)
+    expect (ledger(tab)[0] > 100) == (target == "Redo")
+  }
+
+  expect tab.is_disabled("Redo")
+  expect not tab.overflows_horizontally(css(".bench"))
+}
+
 test "a picture of the carving can be saved" {
   set_time_limit(5m)
   tab = open_page()
