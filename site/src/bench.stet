@@ -31,9 +31,7 @@ pub view Bench() {
       view label(tool) { {tool.label} }
     </tabs.Tabs>
     <div class="row actions">
-      <button class="ghost" disabled={not session.status.can_undo} on.click={give(:undo)}>
-        "Undo"
-      </button>
+      <HistoryButtons/>
       <MasonMenu/>
       <button class="ghost" on.click={give(:new_cliff)}>"New cliff"</button>
       <help.Help/>
@@ -47,6 +45,15 @@ pub view Bench() {
       }
     </tabs.Panel>
   </footer>
+}
+
+view HistoryButtons() {
+  <button class="ghost icon" aria-label="Undo" title="Undo" disabled={not session.status.can_undo} on.click={give(:undo)}>
+    <Icon name={icons.undo_2}/>
+  </button>
+  <button class="ghost icon" aria-label="Redo" title="Redo" disabled={not session.status.can_redo} on.click={give(:redo)}>
+    <Icon name={icons.redo_2}/>
+  </button>
 }
 
 view MasonMenu() {

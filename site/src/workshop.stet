@@ -239,6 +239,7 @@ pub data Status {
   shield_count: Int = 0,
   mason: MasonStatus = :away,
   can_undo: Bool = false,
+  can_redo: Bool = false,
   is_blowing: Bool = false,
 }
 
@@ -248,6 +249,7 @@ pub fn Workshop.status(self) -> Status {
     shield_count: @quarry.shields.size,
     mason: @mason_status(),
     can_undo: @history.can_undo(),
+    can_redo: @history.can_redo(),
     is_blowing: @is_blowing(),
   }
 }

@@ -175,6 +175,9 @@ fn obey_and_check(edit shop: Workshop, edit timeline: Timeline, order: Order) {
   } else {
     expect shop.quarry.cliff == before.0.cliff and shop.quarry.grains == before.0.grains
   }
+
+  expect shop.status().can_undo != timeline.past.is_empty()
+  expect shop.status().can_redo != timeline.future.is_empty()
 }
 
 fn step_and_check(edit shop: Workshop) {
