@@ -261,6 +261,23 @@ test "the carving outlasts the loss of the GPU" {
   expect is_sunlit_stone(color_at(tab, 62, 150))
 }
 
+test "the browser asks before work is left, even work that only undo or redo can reach" {
+  set_time_limit(5m)
+  tab = open_first_screen()
+  blast(tab, 100, 100, 300ms)
+  click(tab, each("Raking light", "New cliff", "Undo"))
+  tab.reload()
+  expect tab.browser_messages() == ["Leave site?"]
+}
+
+test "someone who has only watched the mason can leave unasked" {
+  set_time_limit(5m)
+  tab = open_first_screen()
+  click(tab, "Raking light")
+  tab.reload()
+  expect tab.browser_messages().is_empty()
+}
+
 test "a browser with no GPU is told so" {
   expect open_tab("/").is_visible("This page needs WebGPU.")
 }
