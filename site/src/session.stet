@@ -2,6 +2,7 @@
 import browser
 import gpu
 import graphics
+import router
 import ./picture/scene
 import ./rules/flight { step_seconds }
 import ./rules/quarry { Tally }
@@ -28,6 +29,13 @@ pub action save_picture() {
   canvas = @screen else return
   picture = (await canvas.blob("image/png")) else return
   Files.download(File([picture], "carving.png"))
+}
+
+// A carving isn't saved. Whatever a person has made has left a step to undo or redo.
+task guard_the_work {
+  run while @status.can_undo or @status.can_redo
+
+  await router.ask_before_leaving("Leave, and lose your carving?")
 }
 
 // A browser may take its GPU away, as after a long sleep, and then have none for a while.
