@@ -214,6 +214,20 @@ test "a picture of the carving can be saved" {
   expect tab.downloads() is [file] and file.name == "carving.png" and file.body.size > 100_000
 }
 
+test "no picture is offered while the GPU is away, since it would be blank" {
+  set_time_limit(5m)
+  tab = open_page()
+  click(tab, "Raking light")
+  tab.lose_gpu(missing_for: 3s)
+  for _ in 0..5 {
+    wait(500ms)
+    expect tab.is_disabled("Save a picture")
+  }
+
+  wait(3s)
+  expect tab.is_enabled("Save a picture")
+}
+
 test "sound is off until it's asked for" {
   set_time_limit(5m)
   tab = open_page()
