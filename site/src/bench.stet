@@ -115,6 +115,6 @@ view ShieldTools(count: Int) {
 }
 
 view LightTools() {
-  <button on.click={session.save_picture()}><Icon name={icons.camera}/>"Save a picture"</button>
+  <button disabled={session.has_gpu != true} on.click={session.save_picture()}><Icon name={icons.camera}/>"Save a picture"</button>
   <p class="muted hint">"Drag to move the sun. A fire burns in each deep doorway."</p>
 }
