@@ -1,7 +1,7 @@
 import test_tabs { BrowserTab, TestColor, css, open_tab, role, wait }
 import ./looking {
   blast, brightness, click, color_at, difference, drag, is_rubber, is_sunlit_stone, ledger, look,
-  open_first_screen, open_page, pixel_of, point_at,
+  open_first_screen, open_page, pixel_of, point_at, shoulder,
 }
 
 with test_tabs
@@ -84,11 +84,6 @@ test "the rock that a shield was seen to cover is unmarked when it's peeled off"
   look(tab)
   expect difference(color_at(tab, 208, 120), before) < 6
   expect brightness(color_at(tab, 216, 120)) < 70
-}
-
-// This is an average, since any one place may lie in a crease that the sun never finds.
-fn shoulder(tab: BrowserTab, x: F64) -> Int {
-  List.filled_by(10, k => brightness(color_at(tab, x + F64(k) * 2.0 - 9.0, 210))).sum() / 10
 }
 
 test "raking light brings night, lanterns and firelight, and follows a drag" {

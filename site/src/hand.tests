@@ -1,5 +1,8 @@
 import test_tabs { BrowserTab, css, wait }
-import ./looking { ledger, open_page }
+import ./looking {
+  brightness, click, color_at, is_rubber, is_sunlit_stone, ledger, look, open_page, shoulder,
+}
+import ./workshop { Tool }
 
 with test_tabs
 
@@ -27,4 +30,71 @@ test "the space bar blows until it's let go, or the cliff loses the focus" {
   tab.press("ctrl+z")
   wait(300ms)
   expect ledger(tab) == [0, 0, 0]
+}
+
+// The keys start in the middle of the slab, at (192, 120), and an arrow goes four cells.
+fn walk(tab: BrowserTab, key: Str, times: Int) {
+  for _ in 0..times { tab.press(key) }
+}
+
+fn drag_by_keys(tab: BrowserTab, key: Str, times: Int) {
+  tab.key_down("space")
+  walk(tab, key, times)
+  tab.key_up("space")
+}
+
+test "every tool can be worked with keys alone" {
+  set_time_limit(10m)
+  tool = Tool.all[each(0..Tool.all.size)]
+  tab = open_page()
+  click(tab, tool.label)
+  match tool {
+    :nozzle => dig_by_keys(tab)
+    :shields => arrange_by_keys(tab)
+    :light => lead_the_sun_by_keys(tab)
+  }
+}
+
+fn dig_by_keys(tab: BrowserTab) {
+  tab_to_the_cliff(tab)
+  walk(tab, "left", 23)
+  walk(tab, "down", 7)
+  tab.key_down("space")
+  wait(2s)
+  tab.key_up("space")
+  wait(2s)
+  click(tab, "Shields")
+  look(tab)
+  expect List.filled_by(16, k => brightness(color_at(tab, 90.0 + F64(k), 150))).any(it => it < 70)
+  expect is_sunlit_stone(color_at(tab, 192, 120))
+}
+
+fn arrange_by_keys(tab: BrowserTab) {
+  for target in ["Add a shield", "Disc"] { click(tab, target) }
+  tab_to_the_cliff(tab)
+  drag_by_keys(tab, "left", 10)
+
+  // The square knob is 25 cells to the right of the disc's center, and as far down.
+  for key in ["right", "down"] { walk(tab, key, 6) }
+  drag_by_keys(tab, "down", 5)
+  walk(tab, "shift+left", 12)
+  walk(tab, "up", 11)
+  look(tab)
+  expect is_rubber(color_at(tab, 152, 155)) and is_sunlit_stone(color_at(tab, 192, 120))
+
+  // A white dot shows where the keys have got to, which is now on the rubber.
+  expect brightness(color_at(tab, 164, 120)) > 250
+  tab.press("tab")
+  look(tab)
+  expect is_rubber(color_at(tab, 164, 120))
+}
+
+fn lead_the_sun_by_keys(tab: BrowserTab) {
+  // Left alone, the sun would still be on the left.
+  tab_to_the_cliff(tab)
+  walk(tab, "down", 25)
+  drag_by_keys(tab, "right", 20)
+  wait(3s)
+  look(tab)
+  expect shoulder(tab, 359) > shoulder(tab, 25) + 50
 }

@@ -80,3 +80,8 @@ pub fn is_sunlit_stone(color: TestColor) -> Bool {
 }
 
 pub fn is_rubber(color: TestColor) -> Bool { color.r < 70 and color.g > color.r + 20 }
+
+// This is an average, since any one place may lie in a crease that the sun never finds.
+pub fn shoulder(tab: BrowserTab, x: F64) -> Int {
+  List.filled_by(10, k => brightness(color_at(tab, x + F64(k) * 2.0 - 9.0, 210))).sum() / 10
+}
