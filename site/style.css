@@ -9,7 +9,7 @@ main { position: fixed; inset: 0; display: grid; grid-template: minmax(0, 1fr) a
 
 .stage { position: relative; }
 .stage > * { position: absolute; }
-#cliff { inset: 0; width: 100%; height: 100%; touch-action: none; cursor: crosshair; }
+#cliff { inset: 0; width: 100%; height: 100%; touch-action: none; cursor: crosshair; outline-offset: -2px; }
 #cliff:not([data-tool="nozzle"]) { cursor: grab; }
 .stage > [role="alert"] { inset: 40% 0 auto; text-align: center; }
 

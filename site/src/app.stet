@@ -23,7 +23,8 @@ view Stage() {
   <div class="stage">
     <canvas
       id="cliff"
-      role="img"
+      role="application"
+      tabindex="0"
       aria-label="A cliff of striped rose sandstone"
       data-tool={session.status.tool.name}
       on.mount={session.draw_on(element)}
@@ -31,6 +32,9 @@ view Stage() {
       on.pointermove={hand.follow(event)}
       on.pointerup={hand.release(event)}
       on.pointercancel={hand.release(event)}
+      on.keydown={hand.press_key(event)}
+      on.keyup={hand.release_key(event)}
+      on.blur={hand.lose_focus()}
     ></canvas>
     <Caption/>
     <figure class="section" class.put-away={session.status.tool != :nozzle}>

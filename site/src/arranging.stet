@@ -33,7 +33,7 @@ fn beside(original: Shield) -> Shield {
   Shield { ..original, center: on_slab(original.center + vec2(original.reach().x * 2 + 10, 0)) }
 }
 
-fn on_slab(at: Vec2) -> Vec2 { at.max(Vec2.zero()).min(slab_size) }
+pub fn on_slab(at: Vec2) -> Vec2 { at.max(Vec2.zero()).min(slab_size) }
 
 // What a hand is doing with the chosen shield. An `offset` keeps it from jumping as it's taken.
 pub type Grip = moving(offset: Vec2) | sizing(offset: Vec2) | turning

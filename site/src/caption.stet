@@ -1,4 +1,5 @@
 // The words that lie over the picture.
+import ./hand
 import ./session
 
 pub view Caption() {
@@ -15,6 +16,7 @@ pub view Caption() {
         (_, :light) => "The day's work is done."
       }
     </p>
+    if hand.marker is not none { <p>"Arrows move the dot. Hold Space to press."</p> }
   </header>
 }
 

@@ -1,7 +1,28 @@
-// Turns what a person's hand does on the picture into orders.
+// Turns what a person's hand does on the picture into orders. The arrows and the space bar give the
+// same ones as a pointer, so they can work any tool.
 import shading { Vec2, vec2 }
+import ./arranging { on_slab }
 import ./picture/stage
+import ./rules/slab
 import ./session { give }
+
+type Presser = pointer(id: Int) | space_bar
+
+// Only one works at a time, or a second finger would jerk the jet across the carving.
+var pressed_by: Presser? = none
+var place: Vec2 = vec2(slab.width, slab.height) / 2
+var is_using_keys = false
+
+// The keys have no cursor of their own, so the picture marks their place.
+pub live marker: Vec2? = if @is_using_keys { @place } else { none }
+
+fn is_stray(presser: Presser) -> Bool { @pressed_by is some(first) and first != presser }
+
+fn let_go(presser: Presser) {
+  if @pressed_by != presser { return }
+  @pressed_by = none
+  give(:release)
+}
 
 // The place on the slab that the pointer is over.
 fn place_of(event: PointerEvent) -> Vec2 {
@@ -10,23 +31,55 @@ fn place_of(event: PointerEvent) -> Vec2 {
   camera.top_left + vec2(F32(event.x), F32(event.y)) / size * camera.size
 }
 
-// Only one pointer works at a time, or a second finger would jerk the jet across the carving.
-var pressed_by: Int? = none
-
 pub fn press(event: PointerEvent) {
-  if event.button != 0 or is_stray(event) { return }
-  @pressed_by = event.id
-  give(:press(place_of(event)))
+  if event.button != 0 or is_stray(:pointer(event.id)) { return }
+  (@pressed_by, @place, @is_using_keys) = (Presser.pointer(event.id), place_of(event), false)
+  give(:press(@place))
 }
 
 pub fn follow(event: PointerEvent) {
-  if not is_stray(event) { give(:point(place_of(event))) }
+  if is_stray(:pointer(event.id)) { return }
+  (@place, @is_using_keys) = (place_of(event), false)
+  give(:point(@place))
 }
 
-pub fn release(event: PointerEvent) {
-  if is_stray(event) { return }
-  @pressed_by = none
-  give(:release)
+pub fn release(event: PointerEvent) { let_go(:pointer(event.id)) }
+
+pub fn press_key(event: KeyEvent) {
+  // A Mac doesn't report a key that's let go while ⌘ is down.
+  if event.meta { let_go(:space_bar) }
+  if event.ctrl or event.alt or event.meta or is_stray(:space_bar) { return }
+  stride: F32 = if event.shift { 1 } else { 4 }
+  match event.key {
+    "ArrowLeft" => nudge(vec2(-stride, 0))
+    "ArrowRight" => nudge(vec2(stride, 0))
+    "ArrowUp" => nudge(vec2(0, -stride))
+    "ArrowDown" => nudge(vec2(0, stride))
+    " " => if not event.repeat {
+      @pressed_by = :space_bar
+      give(:press(@place))
+    }
+    else => return
+  }
+
+  @is_using_keys = true
+  event.prevent_default()
 }
 
-fn is_stray(event: PointerEvent) -> Bool { @pressed_by is some(id) and id != event.id }
+fn nudge(way: Vec2) {
+  @place = on_slab(@place + way)
+  give(:point(@place))
+}
+
+pub fn release_key(event: KeyEvent) {
+  if event.key == " " { let_go(:space_bar) }
+
+  // This is the Tab that brought the focus here.
+  if event.key == "Tab" { @is_using_keys = true }
+}
+
+// A key that's let go after the focus has left is never reported.
+pub fn lose_focus() {
+  @is_using_keys = false
+  let_go(:space_bar)
+}

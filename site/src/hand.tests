@@ -14,14 +14,15 @@ fn tab_to_the_cliff(tab: BrowserTab) {
   expect tab.is_focused(css("#cliff"))
 }
 
-test "the space bar blows until it's let go, or the cliff loses the focus" {
+test "the space bar blows until it's let go, or the page could no longer hear that" {
   set_time_limit(5m)
   tab = open_page()
   tab_to_the_cliff(tab)
   tab.key_down("space")
   wait(500ms)
   tab.key_repeat("space")
-  if each(true, false) { tab.key_up("space") } else { tab.press("tab") }
+  key = each("space", "tab", "meta+b")
+  if key == "space" { tab.key_up(key) } else { tab.press(key) }
   wait(1s)
   carved = ledger(tab)[0]
   wait(500ms)

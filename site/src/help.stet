@@ -32,6 +32,10 @@ pub view Help() {
           <b>"To undercut a ledge, "</b>
           "lower the angle and work on the red band below a pale one. The slice shows what's hidden."
         </p>
+        <p>
+          <b>"To work without a mouse, "</b>
+          "tab to the cliff, move with the arrows, and hold Space to press. Shift takes finer steps."
+        </p>
         <shortcuts.Sheet commands={commands}/>
         <button on.click={@is_open = false}>"Close"</button>
       </div>

@@ -3,6 +3,7 @@ import browser
 import gpu
 import graphics
 import router
+import ./hand
 import ./picture/scene
 import ./rules/flight { step_seconds }
 import ./rules/quarry { Tally }
@@ -76,7 +77,7 @@ task play {
     if @screen is some(canvas) and @inset is some(section) {
       graphics.resize_to_display(canvas, most_pixels: 2_500_000)
       graphics.resize_to_display(section)
-      scene.draw(shop, canvas, section, elapsed)
+      scene.draw(shop, hand.marker, canvas, section, elapsed)
     }
   }
 }

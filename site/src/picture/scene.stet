@@ -2,7 +2,7 @@
 import browser
 import gpu
 import graphics { Frame, RenderPass }
-import shading { Rgba, black, smoothstep }
+import shading { Quad, Rgba, Vec2, black, smoothstep, white }
 import ../rules/slab
 import ../workshop { Workshop }
 import ./desert
@@ -18,8 +18,8 @@ import ./sandstone
 import ./section
 import ./stage
 
-// `elapsed` is the time since the last frame, in seconds.
-pub fn draw(shop: Workshop, canvas: HTMLCanvasElement, inset: HTMLCanvasElement, elapsed: F32) {
+// `marker` is where the keys are pointing, and `elapsed` is the time since the last frame, in seconds.
+pub fn draw(shop: Workshop, marker: Vec2?, canvas: HTMLCanvasElement, inset: HTMLCanvasElement, elapsed: F32) {
   (cores, grains) = (gpu.Buffer.of(shop.quarry.cliff.cores), gpu.Buffer.of(shop.quarry.grains))
   if shop.tool == :nozzle {
     section.draw(inset, shop.quarry, shop.nozzle(), cores, grains)
@@ -40,6 +40,7 @@ pub fn draw(shop: Workshop, canvas: HTMLCanvasElement, inset: HTMLCanvasElement,
     sand.draw_grains(edit pass, grains, :in_front, carving, lighting)
     lanterns.draw(edit pass, lighting.dusk, shop.seconds())
     draw_tool(edit pass, shop, lighting)
+    if marker is some(at) { draw_marker(edit pass, at) }
   })
 }
 
@@ -71,4 +72,17 @@ fn draw_tool(edit pass: RenderPass, shop: Workshop, lighting: Light) {
     :shields => if shop.quarry.shields.last() is some(top) { rubber.draw_handles(edit pass, top) }
     :light => {}
   }
+}
+
+// A white dot with a dark rim, which shows on rock, rubber and sky alike.
+fn draw_marker(edit pass: RenderPass, at: Vec2) {
+  pass.draw_quads(
+    gpu.Buffer.of([at]),
+    :alpha,
+    center => Quad.square(center, 3),
+    (pixel, center) => {
+      distance = (pixel.position_2d() - center).length()
+      white.mix(black, smoothstep(1.2, 1.6, distance)).with_alpha(smoothstep(2.4, 2, distance))
+    },
+  )
 }
