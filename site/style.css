@@ -36,7 +36,7 @@ main { position: fixed; inset: 0; display: grid; grid-template: minmax(0, 1fr) a
 
 @media (max-width: 700px) {
   .bench { grid-template-columns: 1fr; padding-inline: 0.5rem; }
-  .actions { justify-content: space-between; }
+  .actions { justify-content: space-between; gap: 0; }
   .bench button.ghost { padding-inline: 0.35rem; }
   .bench [role="tabpanel"] { height: 7rem; column-gap: 0.5rem; }
   .bench label { flex: 1 1 0; }
