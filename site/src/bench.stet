@@ -48,10 +48,22 @@ pub view Bench() {
 }
 
 view HistoryButtons() {
-  <button class="ghost icon" aria-label="Undo" title="Undo" disabled={not session.status.can_undo} on.click={give(:undo)}>
+  <button
+    class="ghost icon"
+    aria-label="Undo"
+    title="Undo"
+    disabled={not session.status.can_undo}
+    on.click={give(:undo)}
+  >
     <Icon name={icons.undo_2}/>
   </button>
-  <button class="ghost icon" aria-label="Redo" title="Redo" disabled={not session.status.can_redo} on.click={give(:redo)}>
+  <button
+    class="ghost icon"
+    aria-label="Redo"
+    title="Redo"
+    disabled={not session.status.can_redo}
+    on.click={give(:redo)}
+  >
     <Icon name={icons.redo_2}/>
   </button>
 }
@@ -115,6 +127,8 @@ view ShieldTools(count: Int) {
 }
 
 view LightTools() {
-  <button disabled={session.has_gpu != true} on.click={session.save_picture()}><Icon name={icons.camera}/>"Save a picture"</button>
+  <button disabled={session.has_gpu != true} on.click={session.save_picture()}>
+    <Icon name={icons.camera}/>"Save a picture"
+  </button>
   <p class="muted hint">"Drag to move the sun. A fire burns in each deep doorway."</p>
 }

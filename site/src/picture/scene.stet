@@ -18,8 +18,15 @@ import ./sandstone
 import ./section
 import ./stage
 
-// `marker` is where the keys are pointing, and `elapsed` is the time since the last frame, in seconds.
-pub fn draw(shop: Workshop, marker: Vec2?, canvas: HTMLCanvasElement, inset: HTMLCanvasElement, elapsed: F32) {
+// `marker` is where the keys are pointing, and `elapsed` is the time since the last frame, in
+// seconds.
+pub fn draw(
+  shop: Workshop,
+  marker: Vec2?,
+  canvas: HTMLCanvasElement,
+  inset: HTMLCanvasElement,
+  elapsed: F32,
+) {
   (cores, grains) = (gpu.Buffer.of(shop.quarry.cliff.cores), gpu.Buffer.of(shop.quarry.grains))
   if shop.tool == :nozzle {
     section.draw(inset, shop.quarry, shop.nozzle(), cores, grains)
