@@ -63,6 +63,7 @@ pub type Workshop {
 }
   // The mason keeps any cliff that's marked as the person's, so no stroke may go unmarked.
   claim if @activity is :blowing { @is_own_work }
+  claim if @activity is :holding(_, _) { @tool == :shields }
 
 pub fn Workshop.new(seed: u8) -> Workshop {
   Workshop { quarry: Quarry(Strata { seed }), mason: Mason(:treasury) }
@@ -85,6 +86,19 @@ pub fn Workshop.obey(edit self, order: Order) {
     :undo | :redo => true
     :new_cliff | :commission(_) => @has_new_cliff()
     else => identical(@quarry.cliff, old @quarry.cliff) and if old @is_own_work { @is_own_work }
+  }
+
+  // Working the nozzle or the sun never lifts or moves a shield.
+  claim match order {
+    :arrange(_) | :new_cliff | :commission(_) | :undo | :redo => true
+    :point(_) | :press(_) if old @tool == :shields => true
+    else => identical(@quarry.shields, old @quarry.shields)
+  }
+
+  // No order starts the mason unasked, or starts the showing that ends with a new cliff.
+  claim if @activity is :watching_the_mason | :admiring(_, _) {
+    identical(@activity, old @activity)
+      or (@activity is :watching_the_mason and order is :commission(_) | :recall_mason)
   }
 
   // An order that starts no work and changes no shield leaves undo and redo as they were.
@@ -197,6 +211,17 @@ pub fn Workshop.step(edit self) {
   } else {
     @quarry.cliff.is_worn_from(old @quarry.cliff)
       and @quarry.cliff.is_kept_behind(@quarry.shields, old @quarry.cliff)
+  }
+
+  // Time only takes the mason from work to a showing and back, and never takes over from a person.
+  claim match old @activity {
+    :watching_the_mason =>
+      @activity is :watching_the_mason or (@activity is :admiring(_, _) and @mason is none)
+    else => if mason_moves_on {
+      @activity is :watching_the_mason
+    } else {
+      identical(@activity, old @activity)
+    }
   }
 
   // Only the mason moves shields unasked.

@@ -42,7 +42,7 @@ pub data Tally { carved: Int = 0, airborne: Int = 0, settled: Int = 0 }
 
 // Each figure is counted afresh, and none is worked out from the others.
 pub fn Quarry.tally(self) -> Tally {
-  claim result.carved == result.airborne + result.settled
+  claim @carved() == result.carved == result.airborne + result.settled
 
   Tally { carved: @carved(), airborne: rock_among(@grains), settled: @drift.piles.sum() }
 }
