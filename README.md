@@ -8,11 +8,24 @@ The page opens with a mason at work. Left alone, it carves three facades in turn
 - **Shields.** Lay up to ten, in nine shapes. Move, stretch and turn them, or invert one into a stencil.
 - **Raking light.** Drag the low sun around the carving, and save a picture. Fires burn in the deepest hollows.
 
-There's undo, and sound if you switch it on. Help lists the keys.
+There's undo and redo, and sound if you switch it on. Without a mouse, tab to the cliff, move with the arrows and hold Space to press. Help lists the other keys.
 
     stet run     # serves it at http://127.0.0.1:8080
     stet prove
     stet test
+
+## Questions for the owner
+
+The spec doesn't settle these.
+
+- **Should a carving be saved?** It lasts until the page is closed. The browser asks first, but a crash or a phone that discards the tab won't. It could be kept in the browser, at about 3 MB.
+- **Is ten steps of undo enough?** A cliff that's given up is gone for good ten steps later, and even a press of the nozzle that misses is a step. A new cliff could ask first.
+- **Should the mason respect a person's shields?** Asked to carry on, it replaces them with its own, and may cut what they covered. Undo takes that back.
+- **Should a shield wait for the grit to land before it comes off?** Peeling one within a quarter of a second of a stroke can cost hundreds of the bits that it covered.
+- **Should freed rock cut harder?** It joins the stream, but frees under one bit in a hundred.
+- **Should the nozzle turn sooner?** Pulled straight back, it can blow the old way for most of the cliff's width.
+- **Is a blow's angle exact enough?** It's measured from a smoothed surface. About one blow in ten comes from a grain that's already leaving that surface, and slows it without turning it, though these do only 2% of the harm. A flat sheet that's one or two bits thick takes every blow as head on.
+- **Is this two-dimensional enough?** It's drawn flat, but the rock has depth, as Choices says.
 
 ## The rules
 
@@ -22,19 +35,21 @@ These are proved:
 - No step of the world chips or scars any rock behind a cell whose center a shield covers, however a grain gets there. A shield only counts while it lies there, so a grain that's still flying can chip what has just been bared.
 - Only undo, redo and a new cliff can put rock back. No other order touches the rock, and the mason can only move shields and blow. As time passes no rock grows back, no scar heals, no band moves, and the last layer is never holed.
 - A new cliff comes unasked only when the mason has finished showing one, and never if the person has used the nozzle on it.
+- Working the nozzle or the sun never moves a shield. Only the mason moves one unasked, and once it's been stopped it stays so until it's asked back.
+- Time never changes what undo and redo hold, however many cliffs the mason gets through. Nor does an order that changes no shield and leaves the jet and the mason idle, apart from a new cliff and undo and redo themselves.
 - Each blow that a grain's flight reports, whether of grit or of rock, lands on the cliff, and no other blow does.
 - A blow harms only the bit that it lands on, by an amount that its speed, its angle and that bit's band decide. Unless it's shielded or in the last layer, the bit comes free just when that harm adds up to the rock's toughness.
 - A faster blow is never gentler, and a slow one does nothing. Brittle rock suffers most head on, and soft rock at a glance of 25°.
 
 The proofs reach as far as `Workshop.obey` and `Workshop.step`, which are all that the page has to change a workshop with. They stop at each of these, which are only tested:
 
-- **How grains fly,** which includes finding the bit that's hit, and measuring the blow's speed and angle. Every bounce loses energy, rubber stops a grain from either side, freed rock flies on and chips a little more, and ricochets hollow out rock that no direct hit reaches.
+- **How grains fly,** which includes finding the bit that's hit, and measuring the blow's speed and angle. Every bounce loses energy, rubber stops a flying grain from either side, a spent one trickles out even from behind it, freed rock flies on and chips a little more, and ricochets hollow out rock that no direct hit reaches.
 - **Which places a shield covers,** for each of the nine shapes, and how a hand moves it.
 - **Which band lies where,** and the outline of a new cliff.
-- **What undo and redo bring back.** Drawn runs of orders are compared with a plain model, which keeps the rock, the sand, the shields and whether the person has used the nozzle.
+- **What undo and redo bring back.** Drawn runs of orders are compared with a plain model, which keeps the rock, the sand, the shields and whether the person has used the nozzle. A stroke or a drag is one step, and choosing a shield is none.
 - **Where sand settles,** and its color.
 - **What the mason carves,** and when it has finished.
-- **The page:** that the controls give the right orders, that the carving outlasts the loss of the GPU, and that the picture shows each kind of thing where it belongs.
+- **The page:** that the controls and the keys give the right orders, that the browser asks before work is left, that the carving outlasts the loss of the GPU, and that the picture shows each kind of thing where it belongs.
 
 No rule depends on a check at run time. An index or a range that isn't proved is checked there, as in any Stet program.
 
@@ -42,10 +57,10 @@ The picture has only been seen on a GPU that's drawn in software, and nobody has
 
 ## Choices
 
-The cliff is seen face on and drawn flat, but each of its cells has 32 bits of rock behind it, so that it can be undercut and can cast shadows. Only a blow removes rock, so a piece that's cut free on every side stays where it is until it's blown away. A carving lasts until the page is closed.
+The cliff is seen face on and drawn flat, but each of its cells has 32 bits of rock behind it, so that it can be undercut and can cast shadows. Only a blow removes rock, so a piece that's cut free on every side stays where it is until it's blown away.
 
 The bench uses Stet's look, tabs, menus, dialog, shortcuts, icons and undo. It leaves out extra/zoomable, since a drag has to carve and not pan, and tooltips and toasts, since the hints are always in view.
 
 ## The code
 
-It's in site/src. Start with rules/quarry.stet, which steps the rock and the sand, and keeps the first two rules. The rest of rules/ is the world itself, mason/ has the mason and its designs, and picture/ has the shaders, from scene.stet down. workshop.stet turns a person's orders into changes and keeps the next two rules, session.stet runs it, and app.stet is the page.
+It's in site/src. Start with rules/quarry.stet, which steps the rock and the sand, and keeps the first two rules. The rest of rules/ is the world itself, mason/ has the mason and its designs, and picture/ has the shaders, from scene.stet down. workshop.stet turns a person's orders into changes and keeps the next four rules, session.stet runs it, hand.stet gives the orders of the pointer and the keys, and app.stet is the page.
