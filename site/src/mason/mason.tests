@@ -17,11 +17,25 @@ fn carve(design: Design) -> Quarry {
   panic("the mason never finished")
 }
 
+fn fingerprint(rock: Cliff) -> u32 {
+  var hash: u32 = 0
+  for core in rock.cores { hash = (hash.rotate_left(5) ^ core) *% 16_777_619 }
+  hash
+}
+
+// What the mason carves when it has the cliff to itself, to the last bit.
+table known_fingerprint(design: Design) -> u32 {
+  :treasury  => 1_764_619_004
+  :arcade    => 4_149_849_946
+  :rose_gate => 3_738_073_659
+}
+
 test "the mason finishes each design, and only the odd ricochet marks rock outside its stencils" {
   set_time_limit(2m)
   design = each(Design.treasury, Design.arcade, Design.rose_gate)
   (site, untouched, cuts) = (carve(design), Cliff(beds), design.cuts())
   expect site.carved() > 150_000 and site.shields.is_empty()
+  expect fingerprint(site.cliff) == known_fingerprint(design)
   var strays = 0
   for cell in 0..slab.cell_count {
     if site.cliff.cores[cell] == untouched.cores[cell] { continue }
