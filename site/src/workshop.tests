@@ -1,4 +1,6 @@
 import ./rules/cliff
+import ./rules/shield { Shield }
+import ./rules/slab
 
 fn run(edit shop: Workshop, seconds: Int) {
   for _ in 0..seconds * 60 { shop.step() }
@@ -56,6 +58,41 @@ test "the mason doesn't discard a cliff that the person has carved" {
   let_mason_finish(edit shop)
   run(edit shop, 90)
   expect shop.tool == :light and shop.quarry.carved() > 150_000
+}
+
+fn drag(edit shop: Workshop, from: Vec2, to: Vec2) {
+  for order in [Order.pick(:shields), :press(from), :point(to), :release] { shop.obey(order) }
+}
+
+fn depth_at(shop: Workshop, x: Int, y: Int) -> Int {
+  shop.quarry.cliff.cores[y * slab.width + x].trailing_zeros()
+}
+
+// How many of the cells that a shield would cover have lost any rock.
+fn cells_cut_under(shop: Workshop, piece: Shield) -> Int {
+  untouched = Cliff(shop.quarry.cliff.beds)
+  var count = 0
+  for cell, core in shop.quarry.cliff.cores {
+    if core != untouched.cores[cell] and piece.covers(slab.center_of(cell)) { count += 1 }
+  }
+
+  count
+}
+
+test "the mason carves around a person's disc, and leaves it where it lay" {
+  set_time_limit(3m)
+  var shop = Workshop(1)
+  run(edit shop, 1)
+  shop.obey(:arrange(:add(:disc)))
+  drag(edit shop, vec2(192, 120), vec2(192, 80))
+  run(edit shop, 3)
+  shop.obey(:recall_mason)
+  let_mason_finish(edit shop)
+
+  disc = Shield(:disc, vec2(192, 80))
+  expect cells_cut_under(shop, disc) == 0
+  expect shop.quarry.shields == [disc]
+  expect [123, 192, 261].all(x => depth_at(shop, x, 215) >= 26)
 }
 
 test "undo takes back a stroke, and brings back a cliff that was given up" {
