@@ -8,6 +8,7 @@ import ./rules/cliff { Cliff }
 import ./rules/flight
 import ./rules/nozzle { Jet, Nozzle }
 import ./rules/quarry { Quarry }
+import ./rules/shield { laid_by_person }
 import ./rules/strata { Strata }
 import ./sun { Sun }
 
@@ -177,7 +178,9 @@ fn Workshop.start_over(edit self, take worker: Mason?) {
 }
 
 spec fn Workshop.has_new_cliff(self) -> Bool {
-  identical(@quarry.cliff, Cliff(@quarry.cliff.beds)) and @quarry.carved() == 0
+  identical(@quarry.cliff, Cliff(@quarry.cliff.beds))
+    and @quarry.carved() == 0
+    and @quarry.shields.is_empty()
 }
 
 fn Workshop.recall_mason(edit self) {
@@ -229,6 +232,12 @@ pub fn Workshop.step(edit self) {
     or old @activity is :watching_the_mason
     or identical(@quarry.shields, old @quarry.shields)
   claim @is_own_work == old @is_own_work
+
+  // While the cliff stands, time changes neither the person's shields nor the rock behind them.
+  claim if not mason_moves_on {
+    identical(laid_by_person(@quarry.shields), laid_by_person(old @quarry.shields))
+      and @quarry.cliff.is_kept_behind(laid_by_person(old @quarry.shields), old @quarry.cliff)
+  }
 
   // However long the page is left, undo and redo bring back what they would have.
   claim identical(@history, old @history)

@@ -5,8 +5,18 @@ import ./shapes { Shape }
 // A stencil is a sheet with its shape cut out, and this much rubber is left around the hole.
 pub const stencil_margin: F32 = 13
 
+// A shield belongs to whoever laid it, no matter who moves it afterward.
+pub type Owner = person | mason
+
 // `half` is half of the shape's width and height, and `turn` is clockwise, in radians.
-pub data Shield { shape: Shape, center: Vec2, half: Vec2, turn: F32 = 0, is_stencil: Bool = false }
+pub data Shield {
+  shape: Shape,
+  center: Vec2,
+  half: Vec2,
+  turn: F32 = 0,
+  is_stencil: Bool = false,
+  owner: Owner = :person,
+}
 
 pub fn Shield.new(shape: Shape, center: Vec2) -> Shield {
   Shield { shape, center, half: vec2(shape.width, shape.height) / 2 }
@@ -36,3 +46,7 @@ pub fn Shield.distance_to(self, at: Vec2) -> F32 {
 }
 
 pub fn Shield.covers(self, at: Vec2) -> Bool { @distance_to(at) <= 0 }
+
+pub fn laid_by_person(shields: [Shield]) -> List<Shield> {
+  shields.filter(piece => piece.owner == :person)
+}
