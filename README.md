@@ -5,7 +5,7 @@ A cliff of striped rose sandstone, a nozzle and a few rubber shields, drawn in t
 The page opens with a mason at work. Left alone, it carves three facades in turn, and shows each at dusk. Press on the rock to take over, or ask for a new cliff.
 
 - **Nozzle.** Press and drag to carve. The jet blows the way that you pull it. A direct jet takes the pale, brittle bands, and a glancing one takes the soft red ones. A slice in the corner shows the ricochets, and the undercuts that the face hides.
-- **Shields.** Lay up to ten, in nine shapes. Move, stretch and turn them, or invert one into a stencil.
+- **Shields.** Lay up to ten of your own, in nine shapes. Move, stretch and turn them, or invert one into a stencil. One that you add or copy is yours: the mason carves around it, and leaves it where it lies. You can move or peel the mason's too, but it lays them afresh when it carries on.
 - **Raking light.** Drag the low sun around the carving, and save a picture. Fires burn in the deepest hollows.
 
 There's undo and redo, and sound if you switch it on. Without a mouse, tab to the cliff, move with the arrows and hold Space to press. Help lists the other keys.
@@ -20,7 +20,6 @@ The spec doesn't settle these.
 
 - **Should a carving be saved?** It lasts until the page is closed. The browser asks first, but a crash or a phone that discards the tab won't. It could be kept in the browser, at about 3 MB.
 - **Is ten steps of undo enough?** A cliff that's given up is gone for good ten steps later, and even a press of the nozzle that misses is a step. A new cliff could ask first.
-- **Should the mason respect a person's shields?** Asked to carry on, it replaces them with its own, and may cut what they covered. Undo takes that back.
 - **Should a shield wait for the grit to land before it comes off?** Peeling one within a quarter of a second of a stroke can cost hundreds of the bits that it covered.
 - **Should freed rock cut harder?** It joins the stream, but frees under one bit in a hundred.
 - **Should the nozzle turn sooner?** Pulled straight back, it can blow the old way for most of the cliff's width.

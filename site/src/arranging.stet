@@ -3,9 +3,10 @@
 import math { tau }
 import shading { Vec2, abs, round, vec2 }
 import ./rules/shapes { Shape }
-import ./rules/shield { Shield }
+import ./rules/shield { Shield, laid_by_person }
 import ./rules/slab
 
+// The mason's shields don't count toward this.
 pub const most_shields = 10
 
 const slab_size = vec2(slab.width, slab.height)
@@ -16,10 +17,19 @@ const turn_notch: F32 = tau / 24
 pub type Change = add(Shape) | duplicate | invert | remove | remove_all
 
 pub fn apply(edit shields: List<Shield>, change: Change) {
-  claim shields.size <= max(old shields.size, most_shields)
+  spec had = laid_by_person(old shields).size
+
+  // Whatever is added or copied is the person's, and only their own ten can stop it.
+  claim if change is :add(_) or (change is :duplicate and old shields.size > 0) {
+    laid_by_person(shields).size == if had < most_shields { had + 1 } else { had }
+  } else {
+    laid_by_person(shields).size <= had
+  }
+
+  claim shields.size - laid_by_person(shields).size <= old shields.size - had
 
   match change {
-    :add(_) | :duplicate if shields.size >= most_shields => return
+    :add(_) | :duplicate if laid_by_person(shields).size >= most_shields => return
     :add(shape) => shields.push(Shield(shape, slab_size / 2))
     :duplicate => if shields.last() is some(top) { shields.push(beside(top)) }
     :invert => if edit shields.last() is some(top) { top.is_stencil = not top.is_stencil }
@@ -30,7 +40,8 @@ pub fn apply(edit shields: List<Shield>, change: Change) {
 
 // Copies step to the right at even spaces, which makes a colonnade.
 fn beside(original: Shield) -> Shield {
-  Shield { ..original, center: on_slab(original.center + vec2(original.reach().x * 2 + 10, 0)) }
+  center = on_slab(original.center + vec2(original.reach().x * 2 + 10, 0))
+  Shield { ..original, center, owner: :person }
 }
 
 pub fn on_slab(at: Vec2) -> Vec2 { at.max(Vec2.zero()).min(slab_size) }

@@ -40,7 +40,7 @@ pub view Bench() {
     <tabs.Panel id="tools" class="row">
       match session.status.tool {
         :nozzle => <NozzleTools/>
-        :shields => <ShieldTools count={session.status.shield_count}/>
+        :shields => <ShieldTools count={session.status.shield_count} own_count={session.status.own_shield_count}/>
         :light => <LightTools/>
       }
     </tabs.Panel>
@@ -102,8 +102,9 @@ view NozzleTools() {
   <p class="muted hint">{advice_on(@jet.tilt)}</p>
 }
 
-view ShieldTools(count: Int) {
-  <menus.Menu disabled={count >= most_shields}>
+// Any shield can be worked on, but only the person's own count toward the limit.
+view ShieldTools(count: Int, own_count: Int) {
+  <menus.Menu disabled={own_count >= most_shields}>
     view label() { <Icon name={icons.plus}/>"Add a shield" }
     for shape in Shape.all {
       <menus.MenuItem on.click={give(:arrange(:add(shape)))}>{shape.label}</menus.MenuItem>
@@ -112,7 +113,7 @@ view ShieldTools(count: Int) {
   <button class="ghost" disabled={count == 0} on.click={give(:arrange(:invert))}>"Invert"</button>
   <button
     class="ghost"
-    disabled={count == 0 or count >= most_shields}
+    disabled={count == 0 or own_count >= most_shields}
     on.click={give(:arrange(:duplicate))}
   >
     "Copy"
@@ -122,7 +123,7 @@ view ShieldTools(count: Int) {
     "Peel all"
   </button>
   <p class="muted hint">
-    "{count} of {most_shields} laid. Drag one to move it, or its knobs to stretch and turn it."
+    "{own_count} of {most_shields} laid. Drag one to move it, or its knobs to stretch and turn it."
   </p>
 }
 

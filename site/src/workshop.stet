@@ -271,6 +271,7 @@ pub type MasonStatus = away | waiting(Design) | working(design: Design, doing: T
 pub data Status {
   tool: Tool = :nozzle,
   shield_count: Int = 0,
+  own_shield_count: Int = 0,
   mason: MasonStatus = :away,
   can_undo: Bool = false,
   can_redo: Bool = false,
@@ -281,6 +282,7 @@ pub fn Workshop.status(self) -> Status {
   Status {
     tool: @tool,
     shield_count: @quarry.shields.size,
+    own_shield_count: laid_by_person(@quarry.shields).size,
     mason: @mason_status(),
     can_undo: @history.can_undo(),
     can_redo: @history.can_redo(),

@@ -168,7 +168,9 @@ test "no run of orders upsets the workshop" (orders: [Order; 8]) {
   for order in orders {
     shop.obey(order)
     for _ in 0..4 { shop.step() }
-    expect shop.status().shield_count <= arranging.most_shields
+    status = shop.status()
+    expect status.own_shield_count <= arranging.most_shields
+    expect status.shield_count - status.own_shield_count <= arranging.most_shields
   }
 }
 

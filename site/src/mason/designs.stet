@@ -37,7 +37,6 @@ fn row(shape: Shape, offsets: [F32], width: F32, top: F32, bottom: F32) -> List<
     shape,
     center: vec2(slab.width / 2 + offset, (top + bottom) / 2),
     half: vec2(width, bottom - top) / 2,
-    owner: :mason,
   })
 }
 

@@ -7,7 +7,7 @@ import ../rules/contact
 import ../rules/nozzle { Nozzle }
 import ../rules/quarry { Quarry }
 import ../rules/shapes
-import ../rules/shield { Shield }
+import ../rules/shield { Shield, laid_by_person }
 import ../rules/slab
 import ./designs { Cut, Design }
 
@@ -38,13 +38,14 @@ pub fn Mason.doing(self) -> Text? { @cuts.first()?.doing }
 
 pub fn Mason.is_blowing(self) -> Bool { @phase == :blowing }
 
-// Someone may have moved the shields during a break, so the mason lays them again.
+// Someone may have moved its shields during a break, so the mason lays them again.
 pub fn Mason.return_to_work(edit self) { @begin(:laying) }
 
 fn Mason.begin(edit self, phase: Phase) { (@phase, @steps_in_phase) = (phase, 0) }
 
 pub fn Mason.step(edit self, edit site: Quarry) {
   claim identical(site.cliff, old site.cliff)
+  claim identical(laid_by_person(site.shields), laid_by_person(old site.shields))
 
   cut = copy @cuts.first() else return
   @steps_in_phase += 1
@@ -52,7 +53,7 @@ pub fn Mason.step(edit self, edit site: Quarry) {
     :laying => @lay(cut, edit site)
     :blowing => @blow(cut, edit site)
     :resting => if @steps_in_phase >= resting_steps {
-      site.shields.clear()
+      replace_its_shields(edit site, [])
       _ = @cuts.remove(0)
       @begin(:laying)
     }
@@ -62,21 +63,28 @@ pub fn Mason.step(edit self, edit site: Quarry) {
 fn Mason.lay(edit self, cut: Cut, edit site: Quarry) {
   laid = @steps_in_phase / steps_per_shield + 1
   if laid <= cut.shields.size {
-    site.shields = cut.shields[..laid]
+    replace_its_shields(edit site, cut.shields[..laid])
     return
   }
 
-  (@marks, @nozzle.jet) = (marks_for(cut.shields), cut.jet)
+  (@marks, @nozzle.jet) = (marks_for(cut, site.shields), cut.jet)
   @begin(:blowing)
 }
 
-// Every third cell of every third row, wherever it shows through a stencil.
-fn marks_for(shields: [Shield]) -> List<Mark> {
+// The mason's shields go beneath the person's, so one that they've chosen stays on top.
+fn replace_its_shields(edit site: Quarry, pieces: [Shield]) {
+  its_own = pieces.map(piece => Shield { ..piece, owner: :mason })
+  site.shields = its_own + laid_by_person(site.shields)
+}
+
+// Every third cell of every third row, wherever it shows through one of the cut's own stencils and
+// is clear of all the shields on the cliff.
+fn marks_for(cut: Cut, shields: [Shield]) -> List<Mark> {
   var marks = List<Mark>()
   for y in 0..slab.height by 3 {
     for x in 0..slab.width by 3 {
       at = slab.center_of(y * slab.width + x)
-      if is_framed(at, shields) and shields.all(piece => piece.distance_to(at) > 1.2) {
+      if is_framed(at, cut.shields) and shields.all(piece => piece.distance_to(at) > 1.2) {
         marks.push(Mark { at })
       }
     }
