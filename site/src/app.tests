@@ -135,6 +135,26 @@ test "the mason is at work on the first screen, and the ledger accounts for ever
   expect tab.has_text(css(".caption"), "The Rose Gate: the mason is gouging out the soft bands.")
 }
 
+test "the bench counts only a person's own shields, and the mason leaves them in the picture" {
+  set_time_limit(5m)
+  tab = open_first_screen()
+  wait(1s)
+  click(tab, "Shields")
+  expect tab.texts(css(".hint"))[0].starts_with("0 of 10 laid.")
+  for target in ["Invert", "Copy", "Peel off", "Peel all"] { expect tab.is_enabled(target) }
+
+  for target in ["Add a shield", "Disc"] { click(tab, target) }
+  drag(tab, (192, 120), (192, 80))
+  for _ in 0..9 { click(tab, "Copy") }
+  expect tab.texts(css(".hint"))[0].starts_with("10 of 10 laid.")
+  expect tab.is_disabled("Add a shield") and tab.is_disabled("Copy")
+
+  for target in ["Ask the mason", "Carry on with The Treasury"] { click(tab, target) }
+  wait(500ms)
+  look(tab)
+  expect is_rubber(color_at(tab, 192, 80)) and is_rubber(color_at(tab, 108, 190))
+}
+
 // The slice shows 30 cells before the aim and 42 beyond it, from 20 above the face to 34 below.
 fn slice_at(tab: BrowserTab, along: F64, depth: F64) -> TestColor {
   scale = tab.bounding_box(css("#section")).width / 72.0

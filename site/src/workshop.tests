@@ -95,6 +95,77 @@ test "the mason carves around a person's disc, and leaves it where it lay" {
   expect [123, 192, 261].all(x => depth_at(shop, x, 215) >= 26)
 }
 
+test "the limit of ten is of the person's own shields, and the mason adds its own to them" {
+  set_time_limit(3m)
+  var shop = Workshop(1)
+  run(edit shop, 1)
+  shop.obey(:pick(:shields))
+  expect shop.status() is Status { shield_count: 7, own_shield_count: 0, .. }
+  for _ in 0..11 { shop.obey(:arrange(:add(:disc))) }
+  expect shop.status() is Status { shield_count: 17, own_shield_count: 10, .. }
+
+  shop.obey(:recall_mason)
+  run(edit shop, 2)
+  expect shop.status().mason == :working(:treasury, "freeing six columns")
+  expect shop.status().shield_count == 17
+  let_mason_finish(edit shop)
+  expect shop.quarry.shields == List.filled(10, Shield(:disc, vec2(192, 120)))
+
+  run(edit shop, 31)
+  expect shop.status().mason is :working(:arcade, _) and shop.status().own_shield_count == 0
+}
+
+test "the mason passes over a portico that's wholly covered, and carves the upper storey" {
+  set_time_limit(3m)
+  var shop = Workshop(1)
+  shop.obey(:arrange(:add(:beam)))
+  drag(edit shop, vec2(192, 120), vec2(192, 190))
+  drag(edit shop, vec2(252, 201), vec2(302, 241))
+  beam = Shield { shape: :beam, center: vec2(192, 190), half: vec2(105, 46) }
+  expect shop.quarry.shields == [beam]
+
+  shop.obey(:recall_mason)
+  run(edit shop, 4)
+  expect shop.status().mason == :working(:treasury, "raising the pediment")
+  let_mason_finish(edit shop)
+  expect cells_cut_under(shop, beam) == 0 and shop.quarry.shields == [beam]
+  expect [121, 192, 263].all(x => depth_at(shop, x, 88) >= 24)
+  expect shop.tool == :light
+}
+
+test "undo and redo remember whose each shield is" {
+  var shop = Workshop(1)
+  disc = Shield(:disc, vec2(192, 120))
+  run(edit shop, 1)
+  for order in [Order.arrange(:add(:disc)), :arrange(:remove), :undo, :recall_mason] {
+    shop.obey(order)
+  }
+
+  run(edit shop, 2)
+  expect laid_by_person(shop.quarry.shields) == [disc] and shop.quarry.shields.size == 8
+  shop.obey(:commission(:arcade))
+  expect shop.quarry.shields.is_empty()
+  run(edit shop, 2)
+  for order in [Order.undo, :redo] { shop.obey(order) }
+  expect shop.status() is Status { shield_count: 10, own_shield_count: 0, .. }
+
+  for order in [Order.undo, :recall_mason] { shop.obey(order) }
+  run(edit shop, 2)
+  expect laid_by_person(shop.quarry.shields) == [disc] and shop.quarry.shields.size == 8
+}
+
+test "the mason lays a moved shield of its own afresh, but a copy of it is the person's" {
+  var shop = Workshop(1)
+  run(edit shop, 1)
+  as_laid = shop.quarry.shields
+  drag(edit shop, vec2(108, 189), vec2(50, 100))
+  shop.obey(:arrange(:duplicate))
+  shop.obey(:recall_mason)
+  run(edit shop, 2)
+  copied = Shield { shape: :column, center: vec2(80, 100), half: vec2(10, 44) }
+  expect shop.quarry.shields == as_laid + [copied]
+}
+
 test "undo takes back a stroke, and brings back a cliff that was given up" {
   var shop = Workshop(1)
   shop.obey(:new_cliff)

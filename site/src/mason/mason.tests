@@ -5,12 +5,13 @@ import ../rules/strata { Strata }
 const beds = Strata { seed: 1 }
 
 // Lets the mason finish, which should never take more than four minutes.
-fn carve(design: Design) -> Quarry {
+fn carve(design: Design, around: [Shield] = []) -> Quarry {
   var site = Quarry(beds), worker = Mason(design)
+  site.shields = around
   for _ in 0..4 * 60 * 60 {
     worker.step(edit site)
     site.step()
-    expect site.shields.size <= arranging.most_shields
+    expect site.shields.size - around.size <= arranging.most_shields
     if worker.doing() is none { return site }
   }
 
@@ -54,4 +55,30 @@ test "the treasury has columns that stand proud, a wall behind them and a deep d
   expect [108, 138, 168, 216, 246, 276].all(x => depth_at(site.cliff, vec2(F32(x), 190)) == 0)
   expect [153, 231].all(x => 8 <= depth_at(site.cliff, vec2(F32(x), 190)) <= 18)
   expect depth_at(site.cliff, vec2(192, 200)) >= 26
+}
+
+fn stencil(center: Vec2, half: Vec2) -> Shield {
+  Shield { shape: :disc, center, half, is_stencil: true }
+}
+
+test "a person's stencil beside the facade is no place to carve" {
+  set_time_limit(2m)
+  theirs = stencil(vec2(48, 170), vec2(10, 10))
+  (site, untouched) = (carve(:treasury, around: [theirs]), Cliff(beds))
+  for cell in 0..slab.cell_count {
+    is_within_sheet = shapes.box(slab.center_of(cell) - theirs.center, theirs.reach()) < 0
+    if is_within_sheet { expect site.cliff.cores[cell] == untouched.cores[cell] }
+  }
+}
+
+test "the mason finishes among shields that leave only slits and pinholes" {
+  set_time_limit(3m)
+  theirs: List<Shield> = [
+    Shield { shape: :comb, center: vec2(120, 130), half: vec2(60, 96), turn: tau / 24 },
+    stencil(vec2(192.5, 201.5), vec2(2, 2)),
+    stencil(vec2(240.5, 90.5), vec2(2, 2)),
+  ]
+
+  site = carve(Design.all[each(0..Design.all.size)], around: theirs)
+  expect site.shields == theirs and site.carved() > 100_000
 }
