@@ -10,3 +10,22 @@ test "pulling the aim onto the nozzle itself leaves it a heading" {
   nozzle.pull_to(vec2(0, 0))
   expect nozzle.heading == vec2(1, 0)
 }
+
+fn degrees_between(a: Vec2, b: Vec2) -> F32 { a.cross(b).atan2(a.dot(b)).abs().to_degrees() }
+
+// Pulls by `way` in equal moves.
+fn pull(edit nozzle: Nozzle, way: Vec2, moves: Int) {
+  start = nozzle.aim
+  for move in 1..=moves { nozzle.pull_to(start + way * F32(move) / F32(moves)) }
+}
+
+test "pulled straight back, the jet swings round within 60 cells" {
+  var nozzle = Nozzle { aim: vec2(0, 100) }
+  pull(edit nozzle, vec2(300, 0), 300)
+  var nudged = copy nozzle
+  pull(edit nudged, vec2(-2, 0), 2)
+  expect degrees_between(nudged.heading, nozzle.heading) <= 15
+
+  pull(edit nozzle, vec2(-60, 0), each(60, 1, 15))
+  expect degrees_between(nozzle.heading, vec2(-1, 0)) <= 30
+}
