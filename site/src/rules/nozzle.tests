@@ -29,3 +29,51 @@ test "pulled straight back, the jet swings round within 60 cells" {
   pull(edit nozzle, vec2(-60, 0), each(60, 1, 15))
   expect degrees_between(nozzle.heading, vec2(-1, 0)) <= 30
 }
+
+// There are 256 bearings, so each has an exact opposite.
+fn toward(bearing: u8) -> Vec2 { direction(F32(bearing) * tau / 256) }
+
+// A nozzle that has been pulled about, and may be in the middle of a swing.
+fn used_nozzle(facing: u8, earlier: [(i8, i8)]) -> Nozzle {
+  var nozzle = Nozzle { aim: vec2(192, 120), heading: toward(facing) }
+  for (right, down) in earlier { pull(edit nozzle, vec2(F32(right), F32(down)), 1) }
+  nozzle
+}
+
+test "any pull of 60 cells brings the jet round" (facing: u8, earlier: List<(i8, i8)>, pauses: u8) {
+  for bearing in 0..256 {
+    var nozzle = used_nozzle(facing, earlier)
+    way = nozzle.heading.rotate(toward(u8(bearing)))
+    pull(edit nozzle, way * 60, Int(pauses) + 1)
+    expect degrees_between(nozzle.heading, way) <= 30
+    expect nozzle.heading.length().is_near(1, 0.001)
+  }
+}
+
+// A pointer goes from pixel to pixel, and the arrows go four cells at a time.
+test "so does a slanting pull that comes as a staircase" (bearing: u8, is_by_keys: Bool) {
+  (way, stride) = (toward(bearing), F32(if is_by_keys { 4 } else { 1 }))
+  arrows = [vec2(stride, 0), vec2(-stride, 0), vec2(0, stride), vec2(0, -stride)]
+  onward = arrows.filter(step => step.dot(way) > 0)
+  for earlier in 0..256 by 8 {
+    var nozzle = Nozzle { aim: way.rotate(toward(u8(earlier))) * 300 }
+    pull(edit nozzle, -nozzle.aim, 75)
+    while nozzle.aim.length() < 60 {
+      nearest_the_line = onward.map(step => nozzle.aim + step).min_by(at => at.cross(way).abs())
+      nozzle.pull_to(nearest_the_line else panic("no arrow leads that way"))
+    }
+
+    expect degrees_between(nozzle.heading, way) <= 30
+  }
+}
+
+test "no move of two cells turns the jet by over 15°" (facing: u8, earlier: List<(i8, i8)>) {
+  before = used_nozzle(facing, earlier)
+  for bearing in 0..256 {
+    for moves in [1, 2, 8] {
+      var nozzle = copy before
+      pull(edit nozzle, toward(u8(bearing)) * 2, moves)
+      expect degrees_between(nozzle.heading, before.heading) <= 15
+    }
+  }
+}
