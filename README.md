@@ -4,7 +4,7 @@ A cliff of striped rose sandstone, a nozzle and a few rubber shields, drawn in t
 
 The page opens with a mason at work. Left alone, it carves three facades in turn, and shows each at dusk. Press on the rock to take over, or ask for a new cliff.
 
-- **Nozzle.** Press and drag to carve. The jet blows the way that you pull it. A direct jet takes the pale, brittle bands, and a glancing one takes the soft red ones. A slice in the corner shows the ricochets, and the undercuts that the face hides.
+- **Nozzle.** Press and drag to carve. The jet swings round to blow the way that you pull it. A direct jet takes the pale, brittle bands, and a glancing one takes the soft red ones. A slice in the corner shows the ricochets, and the undercuts that the face hides.
 - **Shields.** Lay up to ten of your own, in nine shapes. Move, stretch and turn them, or invert one into a stencil. One that you add or copy is yours: the mason carves around it, and leaves it where it lies. You can move or peel the mason's too, but it lays them afresh when it carries on.
 - **Raking light.** Drag the low sun around the carving, and save a picture. Fires burn in the deepest hollows.
 
@@ -22,7 +22,6 @@ The spec doesn't settle these.
 - **Is ten steps of undo enough?** A cliff that's given up is gone for good ten steps later, and even a press of the nozzle that misses is a step. A new cliff could ask first.
 - **Should a shield wait for the grit to land before it comes off?** Peeling one within a quarter of a second of a stroke can cost hundreds of the bits that it covered.
 - **Should freed rock cut harder?** It joins the stream, but frees under one bit in a hundred.
-- **Should the nozzle turn sooner?** Pulled straight back, it can blow the old way for most of the cliff's width.
 - **Is a blow's angle exact enough?** It's measured from a smoothed surface. About one blow in ten comes from a grain that's already leaving that surface, and slows it without turning it, though these do only 2% of the harm. A flat sheet that's one or two bits thick takes every blow as head on.
 - **Is this two-dimensional enough?** It's drawn flat, but the rock has depth, as Choices says.
 
@@ -43,6 +42,7 @@ These are proved:
 The proofs reach as far as `Workshop.obey` and `Workshop.step`, which are all that the page has to change a workshop with. They stop at each of these, which are only tested:
 
 - **How grains fly,** which includes finding the bit that's hit, and measuring the blow's speed and angle. Every bounce loses energy, rubber stops a flying grain from either side, a spent one trickles out even from behind it, freed rock flies on and chips a little more, and ricochets hollow out rock that no direct hit reaches.
+- **How the nozzle turns.** From any heading, a straight pull of 60 cells brings it within 30°, and a move of two cells turns it by 15° at most.
 - **Which places a shield covers,** for each of the nine shapes, and how a hand moves it.
 - **Which band lies where,** and the outline of a new cliff.
 - **What undo and redo bring back.** Drawn runs of orders are compared with a plain model, which keeps the rock, the sand, the shields and whether the person has used the nozzle. A stroke or a drag is one step, and choosing a shield is none.

@@ -23,14 +23,18 @@ test "the jet digs a dark hollow where it's held, and a drift gathers below" {
   set_time_limit(5m)
   tab = open_page()
   look(tab)
-  bare_ground = color_at(tab, 92, 252)
+  bare_ground = List.filled_by(9, k => color_at(tab, 62.0 + F64(k) * 6.0, 252))
   blast(tab, 100, 150, 3s)
   point_at(tab, 350, 60)
   wait(3s)
   look(tab)
   expect brightness(color_at(tab, 98, 148)) < 70
   expect is_sunlit_stone(color_at(tab, 62, 150))
-  expect difference(color_at(tab, 92, 252), bare_ground) > 15
+
+  // This is an average, since the sand at any one place may be the color of the ground.
+  changes =
+    List.filled_by(9, k => difference(color_at(tab, 62.0 + F64(k) * 6.0, 252), bare_ground[k]))
+  expect changes.sum() / 9 > 25
 }
 
 test "the nozzle blows a pale jet, and chips rain down from where it lands" {

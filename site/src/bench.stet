@@ -40,7 +40,10 @@ pub view Bench() {
     <tabs.Panel id="tools" class="row">
       match session.status.tool {
         :nozzle => <NozzleTools/>
-        :shields => <ShieldTools count={session.status.shield_count} own_count={session.status.own_shield_count}/>
+        :shields => <ShieldTools
+          count={session.status.shield_count}
+          own_count={session.status.own_shield_count}
+        />
         :light => <LightTools/>
       }
     </tabs.Panel>

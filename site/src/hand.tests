@@ -1,6 +1,7 @@
 import test_tabs { BrowserTab, css, wait }
 import ./looking {
-  brightness, click, color_at, is_rubber, is_sunlit_stone, ledger, look, open_page, shoulder,
+  brightness, click, color_at, is_rubber, is_sunlit_stone, ledger, look, open_page, point_at,
+  shoulder,
 }
 import ./workshop { Tool }
 
@@ -98,4 +99,17 @@ fn lead_the_sun_by_keys(tab: BrowserTab) {
   wait(3s)
   look(tab)
   expect shoulder(tab, 359) > shoulder(tab, 25) + 50
+}
+
+test "the nozzle is seen to swing round when the pointer or the keys pull it straight back" {
+  set_time_limit(10m)
+  tab = open_page()
+  tab_to_the_cliff(tab)
+  for x in [0.0, 300.0] { point_at(tab, x, 100) }
+  if each(true, false) { point_at(tab, 240, 100) } else { walk(tab, "left", 15) }
+  look(tab)
+
+  // The dark grip is 64 cells behind the aim, so it's now on the right.
+  expect List.filled_by(20, k => brightness(color_at(tab, 304, 90.0 + F64(k)))).any(it => it < 70)
+  expect List.filled_by(20, k => color_at(tab, 176, 90.0 + F64(k))).all(is_sunlit_stone)
 }

@@ -39,6 +39,17 @@ test "a press takes the nozzle from the mason, who waits to be called back" {
   expect shop.status().shield_count == 0 and shop.quarry.carved() == carved
 }
 
+test "a finger that lands somewhere new doesn't turn the jet, even in mid-swing" {
+  var shop = Workshop(1)
+  for order in [Order.press(vec2(0, 100)), :point(vec2(300, 100)), :point(vec2(280, 100))] {
+    shop.obey(order)
+  }
+
+  heading = shop.nozzle().heading
+  for order in [Order.release, :press(vec2(50, 200)), :point(vec2(50, 200))] { shop.obey(order) }
+  expect shop.nozzle().heading == heading and shop.nozzle().aim == vec2(50, 200)
+}
+
 test "the mason shows a finished carving, and then begins the next on a new cliff" {
   set_time_limit(3m)
   var shop = Workshop(255)

@@ -1,6 +1,6 @@
 // The nozzle, and the jet of grit that it blows.
 import math { tau }
-import shading { Vec2, Vec3, direction, mix, sqrt, vec2 }
+import shading { Vec2, Vec3, clamp, direction, exp, mix, sqrt, vec2 }
 import ./dice { Dice }
 import ./flight { Flight }
 
@@ -13,13 +13,32 @@ pub data Jet { pressure: Pressure = 80, tilt: Tilt = 55, spread: Spread = 9 }
 // The mouth is held this many cells from the spot that it's aimed at.
 const standoff: F32 = 80
 
-// `heading` is the way across the face that the jet blows.
-pub data Nozzle { aim: Vec2, heading: Vec2 = vec2(-0.8, -0.6), jet: Jet = Jet {} }
+// A straight pull arrives as a staircase of pixels or key presses, so its way is averaged over
+// about this many cells.
+const pull_memory: F32 = 20
 
-// Moves the aim. The nozzle trails behind it like a cart, so it comes to blow the way it's pulled.
+// The jet turns by 6° at most for each cell that it's pulled.
+const swing_per_cell: F32 = tau / 60
+
+// `heading` is the way across the face that the jet blows, and `pull` is the way that the aim has
+// been moving lately.
+pub data Nozzle {
+  aim: Vec2,
+  heading: Vec2 = vec2(-0.8, -0.6),
+  pull: Vec2 = Vec2.zero(),
+  jet: Jet = Jet {},
+}
+
+// Moves the aim, and swings the jet toward the way that it's pulled.
 pub fn Nozzle.pull_to(edit self, aim: Vec2) {
-  @heading = (aim - @aim + @heading * 40).normalize() else @heading
+  move = aim - @aim
   @aim = aim
+  way = move.normalize() else return
+  @pull = way.mix(@pull, exp(-move.length() / pull_memory))
+
+  wanted = @heading.cross(@pull).atan2(@heading.dot(@pull))
+  most = move.length() * swing_per_cell
+  @heading = direction(@heading.y.atan2(@heading.x) + clamp(wanted, -most, most))
 }
 
 fn Nozzle.axis(self) -> Vec3 {

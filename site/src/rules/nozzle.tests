@@ -5,10 +5,12 @@ test "the nozzle comes round to blow the way that it's pulled" {
   expect nozzle.mouth().x < 270 and nozzle.mouth().z < -50
 }
 
-test "pulling the aim onto the nozzle itself leaves it a heading" {
+test "a pull that goes nowhere, or exactly backward, leaves the nozzle a heading" {
   var nozzle = Nozzle { aim: vec2(40, 0), heading: vec2(1, 0) }
-  nozzle.pull_to(vec2(0, 0))
+  nozzle.pull_to(vec2(40, 0))
   expect nozzle.heading == vec2(1, 0)
+  nozzle.pull_to(vec2(0, 0))
+  expect nozzle.heading.x.is_near(-1, 0.0001)
 }
 
 fn degrees_between(a: Vec2, b: Vec2) -> F32 { a.cross(b).atan2(a.dot(b)).abs().to_degrees() }
