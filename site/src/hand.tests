@@ -1,6 +1,6 @@
 import test_tabs { BrowserTab, css, wait }
 import ./looking {
-  brightness, click, color_at, is_rubber, is_sunlit_stone, ledger, look, open_page, point_at,
+  blast, brightness, click, color_at, is_rubber, is_sunlit_stone, ledger, look, open_page, point_at,
   shoulder,
 }
 import ./workshop { Tool }
@@ -112,4 +112,23 @@ test "the nozzle is seen to swing round when the pointer or the keys pull it str
   // The dark grip is 64 cells behind the aim, so it's now on the right.
   expect List.filled_by(20, k => brightness(color_at(tab, 304, 90.0 + F64(k)))).any(it => it < 70)
   expect List.filled_by(20, k => color_at(tab, 176, 90.0 + F64(k))).all(is_sunlit_stone)
+}
+
+test "the jet is off after the page has been hidden, until a fresh press" {
+  set_time_limit(5m)
+  tab = open_page()
+  point_at(tab, 100, 150)
+  tab.pointer_down()
+  wait(300ms)
+  tab.hide()
+  tab.show()
+  wait(2s)
+  carved = ledger(tab)[0]
+  point_at(tab, 250, 150)
+  wait(1s)
+  expect ledger(tab)[0] == carved > 0
+
+  tab.pointer_up()
+  blast(tab, 250, 150, 600ms)
+  expect ledger(tab)[0] > carved + 100
 }
