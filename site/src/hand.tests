@@ -1,7 +1,7 @@
 import test_tabs { BrowserTab, css, wait }
 import ./looking {
-  blast, brightness, click, color_at, is_rubber, is_sunlit_stone, ledger, look, open_page, point_at,
-  shoulder,
+  blast, brightness, click, color_at, is_rubber, is_sunlit_stone, ledger, look, open_first_screen,
+  open_page, pixel_of, point_at, shoulder,
 }
 import ./workshop { Tool }
 
@@ -131,4 +131,89 @@ test "the jet is off after the page has been hidden, until a fresh press" {
   tab.pointer_up()
   blast(tab, 250, 150, 600ms)
   expect ledger(tab)[0] > carved + 100
+}
+
+type Means = mouse | finger | keys
+type Interruption = hiding | losing_focus | context_menu
+
+// Presses in the middle of the slab, and never lets go.
+fn hold(tab: BrowserTab, means: Means) {
+  tab_to_the_cliff(tab)
+  (left, top) = pixel_of(tab, 192, 120)
+  match means {
+    :mouse => {
+      point_at(tab, 192, 120)
+      tab.pointer_down()
+    }
+    :finger => tab.finger_down(css("#cliff"), left, top)
+    :keys => tab.key_down("space")
+  }
+}
+
+fn interrupt(tab: BrowserTab, interruption: Interruption) {
+  match interruption {
+    :hiding => {
+      tab.hide()
+      tab.show()
+    }
+    :losing_focus => tab.focus("Help")
+    :context_menu => tab.fire_event(css("#cliff"), "contextmenu")
+  }
+}
+
+fn each_interruption() -> Interruption { Interruption.all[each(0..Interruption.all.size)] }
+
+test "any interruption stops the jet, however it was pressed, and another finger can start it" {
+  set_time_limit(10m)
+  tab = open_page()
+  hold(tab, Means.all[each(0..Means.all.size)])
+  wait(300ms)
+  interrupt(tab, each_interruption())
+  wait(1.2s)
+  carved = ledger(tab)[0]
+  wait(400ms)
+  expect ledger(tab)[0] == carved > 0
+
+  (left, top) = pixel_of(tab, 100, 150)
+  tab.finger_down(css("#cliff"), left, top, finger: 2)
+  wait(600ms)
+  expect ledger(tab)[0] > carved + 100
+}
+
+test "any interruption drops a shield where it is, and one undo takes back the drag" {
+  set_time_limit(10m)
+  tab = open_page()
+  for target in ["Shields", "Add a shield", "Disc"] { click(tab, target) }
+  hold(tab, :mouse)
+  for x in [150.0, 100.0] { point_at(tab, x, 150) }
+  interrupt(tab, each_interruption())
+  point_at(tab, 250, 150)
+  look(tab)
+  expect is_rubber(color_at(tab, 100, 150)) and is_sunlit_stone(color_at(tab, 250, 150))
+
+  tab.press("ctrl+z")
+  look(tab)
+  expect is_rubber(color_at(tab, 192, 120)) and is_sunlit_stone(color_at(tab, 100, 150))
+}
+
+test "any interruption leaves the sun where it is" {
+  set_time_limit(10m)
+  tab = open_page()
+  click(tab, "Raking light")
+  hold(tab, :mouse)
+  point_at(tab, 272, 220)
+  interrupt(tab, each_interruption())
+  point_at(tab, 20, 220)
+  wait(3s)
+  look(tab)
+  expect shoulder(tab, 359) > shoulder(tab, 25) + 50
+}
+
+test "no interruption stops the mason" {
+  set_time_limit(5m)
+  tab = open_first_screen()
+  tab_to_the_cliff(tab)
+  for interruption in Interruption.all { interrupt(tab, interruption) }
+  wait(1.5s)
+  expect tab.has_text(css(".caption"), "the mason is freeing six columns") and ledger(tab)[0] > 0
 }
