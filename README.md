@@ -10,6 +10,8 @@ The page opens with a mason at work. Left alone, it carves three facades in turn
 
 There's undo and redo, and sound if you switch it on. Without a mouse, tab to the cliff, move with the arrows and hold Space to press. Help lists the other keys.
 
+A press ends when you let go, and also when the page is hidden, the focus leaves or a context menu opens. None of those stops the mason. A finger or a pen that's held still goes on pressing, and opens no menu.
+
     stet run     # serves it at http://127.0.0.1:8080
     stet prove
     stet test
@@ -48,7 +50,7 @@ The proofs reach as far as `Workshop.obey` and `Workshop.step`, which are all th
 - **What undo and redo bring back.** Drawn runs of orders are compared with a plain model, which keeps the rock, the sand, the shields and whether the person has used the nozzle. A stroke or a drag is one step, and choosing a shield is none.
 - **Where sand settles,** and its color.
 - **What the mason carves,** and when it has finished.
-- **The page:** that the controls and the keys give the right orders, that the browser asks before work is left, that the carving outlasts the loss of the GPU, and that the picture shows each kind of thing where it belongs.
+- **The page:** that the controls and the keys give the right orders, that an interruption ends a press, that the browser asks before work is left, that the carving outlasts the loss of the GPU, and that the picture shows each kind of thing where it belongs.
 
 No rule depends on a check at run time. An index or a range that isn't proved is checked there, as in any Stet program.
 

@@ -13,6 +13,7 @@ view Page() {
   <main
     class="dark"
     on.keydown={if @listener.press(event, help.commands) is some(order) { give(order) }}
+    on.contextmenu={hand.ask_for_menu(event)}
   >
     <Stage/>
     <Bench/>

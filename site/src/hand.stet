@@ -78,8 +78,25 @@ pub fn release_key(event: KeyEvent) {
   if event.key == "Tab" { @is_using_keys = true }
 }
 
-// A key that's let go after the focus has left is never reported.
+// Once a person is called away, the page may never hear them let go.
+fn end_any_press() {
+  if @pressed_by is some(presser) { let_go(presser) }
+}
+
+task watch_the_window {
+  loop {
+    await Window.wait_for(["blur", "visibilitychange"])
+    end_any_press()
+  }
+}
+
 pub fn lose_focus() {
   @is_using_keys = false
-  let_go(:space_bar)
+  end_any_press()
+}
+
+// A phone asks for a menu whenever a finger is held still, but here that's how a hole is bored.
+pub fn ask_for_menu(event: PointerEvent) {
+  is_long_press = (event.touch or event.pen) and @pressed_by is some(:pointer(_))
+  if is_long_press { event.prevent_default() } else { end_any_press() }
 }
