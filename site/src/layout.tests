@@ -1,5 +1,6 @@
 // Where the panels and the controls lie on a phone.
 import test_tabs { BoundingBox, BrowserTab, css, open_blank_tab, wait }
+import ./looking { click }
 
 with test_tabs
 
@@ -25,4 +26,59 @@ test "on a phone that's upright, neither the slice nor the counters lie over the
   picture = tab.bounding_box(css("#cliff"))
   expect not tab.bounding_boxes(css(".section, .ledger")).any(panel => panel.overlaps(picture))
   expect picture.width == 320.0 and picture.height >= 222.0  // So the cliff fills the width.
+}
+
+// Boxes are measured in fractions of a pixel, so this lets two of them share an edge.
+fn core(box: BoundingBox) -> BoundingBox {
+  BoundingBox { x: box.x + 0.5, y: box.y + 0.5, width: box.width - 1.0, height: box.height - 1.0 }
+}
+
+fn is_inside(inner: BoundingBox, outer: BoundingBox) -> Bool {
+  outer.x <= inner.x <= outer.x + outer.width - inner.width
+    and outer.y <= inner.y <= outer.y + outer.height - inner.height
+}
+
+fn expect_apart(tab: BrowserTab, parts: Str, whole: Str) {
+  (boxes, frame) = (tab.bounding_boxes(css(parts)).map(core), tab.bounding_box(css(whole)))
+  for index, box in boxes {
+    expect is_inside(box, frame)
+    expect not boxes[..index].any(other => other.overlaps(box))
+  }
+}
+
+// `picture` is where the picture was at first. If it moved, so would the rock under a finger.
+fn expect_tidy(tab: BrowserTab, picture: BoundingBox) {
+  expect tab.bounding_box(css("#cliff")) == picture
+  expect_apart(tab, "#cliff, .caption, .section, .ledger, .bench", "html")
+  expect_apart(tab, ".caption > *", ".caption")
+  expect_apart(tab, ".section > *", ".section")
+  expect_apart(tab, ".ledger :is(dt, dd)", ".ledger")
+  expect_apart(tab, ".bench :is(button, label, .hint)", ".bench")
+  expect not tab.overflows_horizontally(css(".caption, .ledger div, .bench button"))
+}
+
+test "on any phone, with any tool, nothing covers anything else and every control is in reach" {
+  set_time_limit(10m)
+  (short, long) = each((320, 568), (375, 667), (430, 932))
+  is_upright = each(true, false)
+  (width, height) = if is_upright { (short, long) } else { (long, short) }
+  tab = open_phone(width, height, has_touch_screen: each(true, false))
+  picture = tab.bounding_box(css("#cliff"))
+  expect is_upright or picture.height >= F64(height) * 2.0 / 3.0
+
+  // The caption is at its longest while the mason works and the keys are in use.
+  for target in ["Ask the mason", "Start The Rose Gate"] { click(tab, target) }
+  expect_tidy(tab, picture)
+  tab.press_in(css("#cliff"), "left")
+  expect tab.count(css(".caption p")) == 2
+  expect_tidy(tab, picture)
+  for tool in ["Nozzle", "Raking light", "Shields"] {
+    click(tab, tool)
+    expect_tidy(tab, picture)
+    expect tab.texts(css(".ledger dt")) == ["Bits carved", "In the air", "In the drift"]
+  }
+
+  // These are the last things in the longest menu and in the help.
+  for target in ["Add a shield", "Rosette", "Help", "Close"] { click(tab, target) }
+  expect tab.has_text(css(".hint"), "1 of 10 laid.")
 }
