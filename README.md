@@ -50,7 +50,7 @@ The proofs reach as far as `Workshop.obey` and `Workshop.step`, which are all th
 - **What undo and redo bring back.** Drawn runs of orders are compared with a plain model, which keeps the rock, the sand, the shields and whether the person has used the nozzle. A stroke or a drag is one step, and choosing a shield is none.
 - **Where sand settles,** and its color.
 - **What the mason carves,** and when it has finished.
-- **The page:** that the controls and the keys give the right orders, that an interruption ends a press, that the browser asks before work is left, that the carving outlasts the loss of the GPU, and that the picture shows each kind of thing where it belongs.
+- **The page:** that the controls and the keys give the right orders, that an interruption ends a press, that the browser asks before work is left, that the carving outlasts the loss of the GPU, that nothing overlaps on a phone, and that the picture shows each kind of thing where it belongs.
 
 No rule depends on a check at run time. An index or a range that isn't proved is checked there, as in any Stet program.
 
@@ -59,6 +59,8 @@ The picture has only been seen on a GPU that's drawn in software, and nobody has
 ## Choices
 
 The cliff is seen face on and drawn flat, but each of its cells has 32 bits of rock behind it, so that it can be undercut and can cast shadows. Only a blow removes rock, so a piece that's cut free on every side stays where it is until it's blown away.
+
+On a phone, the caption, the slice and the counters stand beside the picture. In a window that's over 700 pixels wide and 450 high, they lie over its corners.
 
 The bench uses Stet's look, tabs, menus, dialog, shortcuts, icons and undo. It leaves out extra/zoomable, since a drag has to carve and not pan, and tooltips and toasts, since the hints are always in view.
 

@@ -34,11 +34,35 @@ main { position: fixed; inset: 0; display: grid; grid-template: minmax(0, 1fr) a
 .bench input { width: 100%; min-width: 0; }
 .hint { flex: 1 1 10rem; margin: 0; line-height: 1.2; }
 
-@media (max-width: 700px) {
-  .bench { grid-template-columns: 1fr; padding-inline: 0.5rem; }
+/* A phone has no sky to spare, so the panels stand beside the picture. Their places are fixed, so
+   that it doesn't jump when their words change. */
+@media (max-width: 700px), (max-height: 450px) {
+  .stage { display: grid; grid-template: "caption section" 7.5rem "cliff cliff" minmax(0, 1fr) "ledger ledger" auto / minmax(0, 1fr) 7.5rem; background: #1c110c; }
+  #cliff, .caption, .section, .ledger { position: static; }
+  #cliff { grid-area: cliff; }
+  .caption, .section, .ledger { width: auto; border-radius: 0; background: none; }
+  .caption { grid-area: caption; padding: 0.25rem 0.5rem 0; }
+  .caption h1 { margin: 0; }
+  .caption p, .hint { font-size: 0.75rem; }
+  .section { grid-area: section; }
+  .ledger { grid-area: ledger; display: flex; justify-content: space-evenly; gap: 0; padding: 0.25rem 0.5rem; line-height: 1.25; }
+  .ledger div { display: block; flex: 1; }
+
+  .bench { grid-template-columns: minmax(0, 1fr); padding: 0 0.5rem; }
+  .bench :is(button, label) { font-size: 0.8125rem; }
   .actions { justify-content: space-between; gap: 0; }
-  .bench button.ghost { padding-inline: 0.35rem; }
-  .bench [role="tabpanel"] { height: 7rem; column-gap: 0.5rem; }
+  .bench .row > button { padding-inline: 0.25rem; }
+  .bench button.icon { width: 2.25rem; min-width: 0; }
+  .bench [role="tabpanel"] { height: 5.5rem; column-gap: 0.25rem; }
   .bench label { flex: 1 1 0; }
   .hint { flex-basis: 100%; }
+
+  @media (orientation: landscape) and (min-width: 540px) {
+    .stage { grid-template: "cliff caption caption" minmax(0, 1fr) "cliff ledger section" auto / minmax(0, 1fr) 7.5rem 7.5rem; }
+    .ledger { flex-direction: column; }
+    .bench { grid-template-columns: auto 1fr; }
+    .bench [role="tabpanel"] { height: 3.25rem; column-gap: 0.5rem; }
+    .hint { flex: 1 1 8rem; }
+    .bench label { flex-basis: 6rem; }
+  }
 }
