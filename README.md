@@ -16,16 +16,15 @@ A press ends when you let go, and also when the page is hidden, the focus leaves
     stet prove
     stet test
 
-## Questions for the owner
+## Limits
 
-The spec doesn't settle these.
-
-- **Should a carving be saved?** It lasts until the page is closed. The browser asks first, but a crash or a phone that discards the tab won't. It could be kept in the browser, at about 3 MB.
-- **Is ten steps of undo enough?** A cliff that's given up is gone for good ten steps later, and even a press of the nozzle that misses is a step. A new cliff could ask first.
-- **Should a shield wait for the grit to land before it comes off?** Peeling one within a quarter of a second of a stroke can cost hundreds of the bits that it covered.
-- **Should freed rock cut harder?** It joins the stream, but frees under one bit in a hundred.
-- **Is a blow's angle exact enough?** It's measured from a smoothed surface. About one blow in ten comes from a grain that's already leaving that surface, and slows it without turning it, though these do only 2% of the harm. A flat sheet that's one or two bits thick takes every blow as head on.
-- **Is this two-dimensional enough?** It's drawn flat, but the rock has depth, as Choices says.
+- **A carving isn't saved.** It lasts until the page is closed. The browser asks first, but a crash or a phone that discards the tab won't.
+- **Undo reaches back ten steps.** A cliff that's given up is gone for good ten steps later, and even a press of the nozzle that misses is a step.
+- **A shield protects only while it lies there.** Peeling one within a quarter of a second of a stroke can cost hundreds of the bits that it covered.
+- **Shields go with their cliff.** Laying one doesn't keep the mason from moving on after its showing, as using the nozzle does. Undo brings the shields back, on the cliff as it was before the mason carried on.
+- **Freed rock is slow, so it chips little.** It follows the same rule as grit, and frees under one bit in a hundred.
+- **A blow's angle is measured from the smoothed surface.** About one blow in ten comes from a grain that's already leaving that surface, and slows it without turning it, though these do only 2% of the harm. A flat sheet that's one or two bits thick takes every blow as head on.
+- **The picture is flat, and the rock has depth,** as Choices says.
 
 ## The rules
 
