@@ -35,7 +35,9 @@ These are proved:
 - Only undo, redo and a new cliff can put rock back. No other order touches the rock, and the mason can only move shields and blow. As time passes no rock grows back, no scar heals, no band moves, and the last layer is never holed.
 - A new cliff comes unasked only when the mason has finished showing one, and never if the person has used the nozzle on it.
 - Working the nozzle or the sun never moves a shield. Only the mason moves one unasked, and once it's been stopped it stays so until it's asked back.
+- While a cliff stands, the mason never moves, changes or peels a shield of the person's, and never chips or scars the rock behind it. A new cliff has no shields.
 - Time never changes what undo and redo hold, however many cliffs the mason gets through. Nor does an order that changes no shield and leaves the jet and the mason idle, apart from a new cliff and undo and redo themselves.
+- Adding or copying a shield gives the person one more of their own, unless they have ten, however many the mason has. Dragging one never changes how many are theirs.
 - Each blow that a grain's flight reports, whether of grit or of rock, lands on the cliff, and no other blow does.
 - A blow harms only the bit that it lands on, by an amount that its speed, its angle and that bit's band decide. Unless it's shielded or in the last layer, the bit comes free just when that harm adds up to the rock's toughness.
 - A faster blow is never gentler, and a slow one does nothing. Brittle rock suffers most head on, and soft rock at a glance of 25°.
@@ -46,9 +48,9 @@ The proofs reach as far as `Workshop.obey` and `Workshop.step`, which are all th
 - **How the nozzle turns.** From any heading, a straight pull of 60 cells brings it within 30°, and a move of two cells turns it by 15° at most.
 - **Which places a shield covers,** for each of the nine shapes, and how a hand moves it.
 - **Which band lies where,** and the outline of a new cliff.
-- **What undo and redo bring back.** Drawn runs of orders are compared with a plain model, which keeps the rock, the sand, the shields and whether the person has used the nozzle. A stroke or a drag is one step, and choosing a shield is none.
+- **What undo and redo bring back.** Drawn runs of orders are compared with a plain model, which keeps the rock, the sand, the shields, whose each is, and whether the person has used the nozzle. A stroke or a drag is one step, and choosing a shield is none.
 - **Where sand settles,** and its color.
-- **What the mason carves,** and when it has finished.
+- **What the mason carves,** and when it has finished. Alone, it carves each facade the same to the last bit. It passes over what a person's shields cover, and takes no stencil of theirs as a place to carve.
 - **The page:** that the controls and the keys give the right orders, that an interruption ends a press, that the browser asks before work is left, that the carving outlasts the loss of the GPU, that nothing overlaps on a phone, and that the picture shows each kind of thing where it belongs.
 
 No rule depends on a check at run time. An index or a range that isn't proved is checked there, as in any Stet program.
@@ -65,4 +67,4 @@ The bench uses Stet's look, tabs, menus, dialog, shortcuts, icons and undo. It l
 
 ## The code
 
-It's in site/src. Start with rules/quarry.stet, which steps the rock and the sand, and keeps the first two rules. The rest of rules/ is the world itself, mason/ has the mason and its designs, and picture/ has the shaders, from scene.stet down. workshop.stet turns a person's orders into changes and keeps the next four rules, session.stet runs it, hand.stet gives the orders of the pointer and the keys, and app.stet is the page.
+It's in site/src. Start with rules/quarry.stet, which steps the rock and the sand, and keeps the first two rules. The rest of rules/ is the world itself, mason/ has the mason and its designs, and picture/ has the shaders, from scene.stet down. workshop.stet turns a person's orders into changes and keeps the next five rules, session.stet runs it, hand.stet gives the orders of the pointer and the keys, and app.stet is the page.

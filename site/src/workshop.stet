@@ -89,10 +89,12 @@ pub fn Workshop.obey(edit self, order: Order) {
     else => identical(@quarry.cliff, old @quarry.cliff) and if old @is_own_work { @is_own_work }
   }
 
-  // Working the nozzle or the sun never lifts or moves a shield.
+  // Working the nozzle or the sun never lifts or moves a shield, and one that's dragged doesn't
+  // change hands.
   claim match order {
     :arrange(_) | :new_cliff | :commission(_) | :undo | :redo => true
-    :point(_) | :press(_) if old @tool == :shields => true
+    :point(_) | :press(_) if old @tool == :shields =>
+      laid_by_person(@quarry.shields).size == laid_by_person(old @quarry.shields).size
     else => identical(@quarry.shields, old @quarry.shields)
   }
 
