@@ -12,16 +12,29 @@ There's undo and redo, and sound if you switch it on. Without a mouse, tab to th
 
 A press ends when you let go, and also when the page is hidden, the focus leaves or a context menu opens. None of those stops the mason. A finger or a pen that's held still goes on pressing, and opens no menu.
 
+While the mason works, the sliders show its jet and can't be moved. They show yours again when it stops.
+
     stet run     # serves it at http://127.0.0.1:8080
     stet prove
     stet test
 
+## The shelf
+
+A cliff becomes a **work** when you use the nozzle on it, add or copy a shield, or choose "Keep this cliff", which is under "Ask the mason" and beside "Save a picture". It stays one until you delete it, whatever you undo, and the mason never moves on from it unasked.
+
+- **Saving** is automatic: within two seconds of things coming to rest, every ten seconds meanwhile, and when you turn to another cliff or hide the page. Sand that's in the air is saved in the drift, so a work opens at rest, with the jet off and any mason waiting.
+- **The page opens** on the work that you last had in hand, even if you went on to a bare cliff. A tab that's reloaded opens its own. If that work has gone or can't be read, the mason starts.
+- **The shelf** lists works by their last change, and can open, rename, duplicate, download or delete each. Opening or deleting any of them clears undo and redo.
+- **Names** have 1 to 40 characters once they're trimmed, and you may give two works the same one. A new work is "Cliff" and the lowest number that's free. So is a copy of one with such a name, if its own is taken, and a copy of "Petra" is "Petra (2)".
+- **"Open a file"** always adds a work. A file that's damaged, or that holds a cliff which the rules couldn't have made, is refused. A stored work that can't be read is listed as such, and can only be deleted.
+- **If saving fails,** the page says "Not saved", and tries again every three seconds. The tab holds on to every unsaved work, even after you turn to another, and you can still open or download it. Opening a work asks first, and so does leaving the page.
+- **If another tab has changed or deleted** the work that you're changing, yours is saved as a separate one. Renaming isn't a change, so it neither splits a work nor moves it up the shelf. Nor is choosing a shield, or a jet that misses.
+
 ## Limits
 
-- **A carving isn't saved.** It lasts until the page is closed. The browser asks first, but a crash or a phone that discards the tab won't.
-- **Undo reaches back ten steps.** A cliff that's given up is gone for good ten steps later, and even a press of the nozzle that misses is a step.
+- **The shelf is this browser's.** Clearing the site's data empties it, so download what you'd hate to lose.
+- **Undo reaches back ten steps.** A cliff that isn't a work is gone for good ten steps after it's given up, and even a press of the nozzle that misses is a step.
 - **A shield protects only while it lies there.** Peeling one within a quarter of a second of a stroke can cost hundreds of the bits that it covered.
-- **Shields go with their cliff.** Laying one doesn't keep the mason from moving on after its showing, as using the nozzle does. Undo brings the shields back, on the cliff as it was before the mason carried on.
 - **Freed rock is slow, so it chips little.** It follows the same rule as grit, and frees under one bit in a hundred.
 - **A blow's angle is measured from the smoothed surface.** About one blow in ten comes from a grain that's already leaving that surface, and slows it without turning it, though these do only 2% of the harm. A flat sheet that's one or two bits thick takes every blow as head on.
 - **The picture is flat, and the rock has depth,** as Choices says.
