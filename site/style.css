@@ -34,6 +34,8 @@ main { position: fixed; inset: 0; display: grid; grid-template: minmax(0, 1fr) a
 .bench input { width: 100%; min-width: 0; }
 .hint { flex: 1 1 10rem; margin: 0; line-height: 1.2; }
 
+dialog h2:focus { outline: none; }
+
 /* A phone has no sky to spare, so the panels stand beside the picture. Their places are fixed, so
    that it doesn't jump when their words change. */
 @media (max-width: 700px), (max-height: 450px) {

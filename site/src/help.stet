@@ -19,7 +19,8 @@ pub view Help() {
   if @is_open {
     <dialog.Dialog aria-label="How to carve" on.close={@is_open = false}>
       <div class="stack">
-        <h2>"How to carve"</h2>
+        // Or else the focus would start on Close, and a phone would scroll down to it.
+        <h2 tabindex="-1" autofocus>"How to carve"</h2>
         <p>
           <b>"To carve a doorway, "</b>
           "add an arch, invert it, and blow through the hole until it's dark inside."

@@ -82,3 +82,11 @@ test "on any phone, with any tool, nothing covers anything else and every contro
   for target in ["Add a shield", "Rosette", "Help", "Close"] { click(tab, target) }
   expect tab.has_text(css(".hint"), "1 of 10 laid.")
 }
+
+test "on a phone, the help opens at its top" {
+  set_time_limit(5m)
+  (width, height) = each((320, 568), (568, 320))
+  tab = open_phone(width, height)
+  click(tab, "Help")
+  expect is_inside(tab.bounding_box(css("dialog h2")), tab.bounding_box(css("dialog")))
+}
