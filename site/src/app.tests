@@ -139,6 +139,22 @@ test "the mason is at work on the first screen, and the ledger accounts for ever
   expect tab.has_text(css(".caption"), "The Rose Gate: the mason is gouging out the soft bands.")
 }
 
+test "the sliders show the mason's jet while it works, and the person's again when it stops" {
+  set_time_limit(5m)
+  tab = open_page()
+  sliders = ["Pressure", "Width", "Angle"]
+  for slider in sliders { tab.type(slider, "20") }
+  for target in ["Ask the mason", "Start The Rose Gate"] { click(tab, target) }
+  wait(1s)
+  expect tab.texts(css(".bench label")) == ["Pressure 100%", "Width 18", "Angle 36°"]
+  expect sliders.map(slider => tab.value(slider)) == ["100", "9", "36"]
+  expect sliders.all(slider => tab.is_disabled(slider))
+
+  blast(tab, 100, 150, 100ms)
+  expect tab.texts(css(".bench label")) == ["Pressure 20%", "Width 40", "Angle 20°"]
+  expect sliders.all(slider => tab.value(slider) == "20" and tab.is_enabled(slider))
+}
+
 test "the bench counts only a person's own shields, and the mason leaves them in the picture" {
   set_time_limit(5m)
   tab = open_first_screen()

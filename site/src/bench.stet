@@ -89,20 +89,24 @@ table advice_on(tilt: Int) -> Str {
   else    => "A direct jet shatters the pale, brittle bands."
 }
 
+// While the mason works, these show its jet, and the person's own is kept as they left it.
 view NozzleTools() {
+  live shown = session.status.masons_jet else @jet
+  live is_masons = session.status.masons_jet is not none
+
   <label>
-    "Pressure {@jet.pressure}%"
-    <input type="range" aria-label="Pressure" min="10" max="100" value={edit @jet.pressure}/>
+    "Pressure {@shown.pressure}%"
+    <input type="range" aria-label="Pressure" min="10" max="100" disabled={@is_masons} value={@shown.pressure} on.input={@jet.pressure = value}/>
   </label>
   <label>
-    "Width {@jet.spread * 2}"
-    <input type="range" aria-label="Width" min="2" max="20" value={edit @jet.spread}/>
+    "Width {@shown.spread * 2}"
+    <input type="range" aria-label="Width" min="2" max="20" disabled={@is_masons} value={@shown.spread} on.input={@jet.spread = value}/>
   </label>
   <label>
-    "Angle {@jet.tilt}°"
-    <input type="range" aria-label="Angle" min="20" max="85" value={edit @jet.tilt}/>
+    "Angle {@shown.tilt}°"
+    <input type="range" aria-label="Angle" min="20" max="85" disabled={@is_masons} value={@shown.tilt} on.input={@jet.tilt = value}/>
   </label>
-  <p class="muted hint">{advice_on(@jet.tilt)}</p>
+  <p class="muted hint">{advice_on(@shown.tilt)}</p>
 }
 
 // Any shield can be worked on, but only the person's own count toward the limit.

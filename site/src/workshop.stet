@@ -275,6 +275,7 @@ pub data Status {
   shield_count: Int = 0,
   own_shield_count: Int = 0,
   mason: MasonStatus = :away,
+  masons_jet: Jet? = none,
   can_undo: Bool = false,
   can_redo: Bool = false,
   is_blowing: Bool = false,
@@ -286,6 +287,7 @@ pub fn Workshop.status(self) -> Status {
     shield_count: @quarry.shields.size,
     own_shield_count: laid_by_person(@quarry.shields).size,
     mason: @mason_status(),
+    masons_jet: if @activity is :watching_the_mason { @nozzle().jet } else { none },
     can_undo: @history.can_undo(),
     can_redo: @history.can_redo(),
     is_blowing: @is_blowing(),
