@@ -1,9 +1,10 @@
 // The brass nozzle, its hose, and the ring that shows where it's aimed.
 import gpu
 import graphics { RenderPass }
+import math { tau }
 import shading {
-  Camera2d, Quad, Rgb, Rgba, Vec2, Vec3, abs, mix, rgb, saturate, smoothstep, sqrt, vec2, vec3,
-  white,
+  Camera2d, Quad, Rgb, Rgba, Vec2, Vec3, abs, direction, exp, mix, modulo, rgb, saturate,
+  smoothstep, sqrt, vec2, vec3, white,
 }
 import ../rules/nozzle { Nozzle }
 import ./light { Light }
@@ -12,7 +13,15 @@ const brass = rgb(0.62, 0.38, 0.09)
 const steel = rgb(0.42, 0.43, 0.46)
 const leather = rgb(0.09, 0.04, 0.025)
 const hose_rubber = rgb(0.04, 0.05, 0.055)
-const hose_pieces = 28
+const hose_pieces = 56
+const hose_piece_length: F32 = 3
+
+// Most of the hose's bend comes in this many cells.
+const hose_bend_length: F32 = 64
+
+// These are clockwise from the right.
+const hanging_angle: F32 = tau * 0.235
+const tipping_angle: F32 = tau * -0.31
 
 // A round rod, which tapers evenly from one end to the other.
 data Rod { from: Vec2, to: Vec2, from_radius: F32, to_radius: F32, color: Rgb }
@@ -63,22 +72,26 @@ fn part(mouth: Vec2, barrel: Vec2, span: Vec2, radii: Vec2, color: Rgb) -> Rod {
   }
 }
 
-// The hose leaves in line with the barrel, and sags out of the bottom of the picture.
+// The hose leaves in line with the barrel, and its weight bends it by degrees until it hangs out of
+// the bottom of the picture.
 fn hose(start: Vec2, backward: Vec2, camera: Camera2d) -> List<Rod> {
-  end = vec2(mix(start.x, 300, 0.5) + backward.x * 70, camera.top_left.y + camera.size.y + 20)
-  guides = [start, start + backward * 45, end - vec2(0, 70), end]
-  List.filled_by(hose_pieces, k => Rod {
-    from: bezier(guides, F32(k) / hose_pieces),
-    to: bezier(guides, (F32(k) + 1.2) / hose_pieces),
-    from_radius: 1.9,
-    to_radius: 1.9,
-    color: hose_rubber,
-  })
+  // One that starts upward has to fall to one side or the other. It changes sides well away from
+  // straight up, or a hand that wavered on a downward stroke would flick it to and fro.
+  leaving = modulo(backward.y.atan2(backward.x) - tipping_angle, tau) + tipping_angle
+  var pieces = List<Rod>(), at = start
+  for k in 0..hose_pieces {
+    stiffness = exp(-(F32(k) * hose_piece_length / hose_bend_length).powi(2))
+    way = direction(mix(hanging_angle, leaving, stiffness))
+    pieces.push(length_of_hose(at, way * (hose_piece_length * 1.2)))
+    at += way * hose_piece_length
+  }
+
+  drop = max(camera.top_left.y + camera.size.y - at.y, 0) + 20
+  pieces + [length_of_hose(at, direction(hanging_angle) * (drop / hanging_angle.sin()))]
 }
 
-fn bezier(guides: [Vec2; 4], t: F32) -> Vec2 {
-  middle = guides[1].mix(guides[2], t)
-  guides[0].mix(guides[1], t).mix(middle, t).mix(middle.mix(guides[2].mix(guides[3], t), t), t)
+fn length_of_hose(from: Vec2, along: Vec2) -> Rod {
+  Rod { from, to: from + along, from_radius: 1.9, to_radius: 1.9, color: hose_rubber }
 }
 
 fn Rod.color_at(self, at: Vec2, lighting: Light) -> Rgba {
