@@ -77,6 +77,9 @@ view MasonMenu() {
     if session.status.mason is :waiting(design) {
       <menus.MenuItem on.click={give(:recall_mason)}>"Carry on with {design.title}"</menus.MenuItem>
     }
+    if not session.status.is_work {
+      <menus.MenuItem on.click={give(:keep)}>"Keep this cliff"</menus.MenuItem>
+    }
     for design in Design.all {
       <menus.MenuItem on.click={give(:commission(design))}>"Start {design.title}"</menus.MenuItem>
     }
@@ -138,5 +141,6 @@ view LightTools() {
   <button disabled={session.has_gpu != true} on.click={session.save_picture()}>
     <Icon name={icons.camera}/>"Save a picture"
   </button>
+  if not session.status.is_work { <button on.click={give(:keep)}>"Keep this cliff"</button> }
   <p class="muted hint">"Drag to move the sun. A fire burns in each deep doorway."</p>
 }

@@ -36,6 +36,7 @@ pub type Order =
   | new_cliff
   | commission(Design)
   | recall_mason
+  | keep
   | undo
   | redo
 
@@ -47,23 +48,28 @@ type Activity =
   | watching_the_mason
   | admiring(until: Int, next: Design)
 
-type Snapshot { quarry: Quarry, mason: Mason?, is_own_work: Bool }
+// Tells a cliff from the others that this page has had, whatever is done to it or undone.
+pub type CliffId = begun(Int)
 
-// `mason` is whoever has a design to finish on this cliff. `is_own_work` is true once the person
-// has carved some of it.
+type Snapshot { cliff_id: CliffId, quarry: Quarry, mason: Mason? }
+
+// `mason` is whoever has a design to finish on this cliff. `works` has the cliffs that the person
+// has made their own, and undo doesn't reach it.
 pub type Workshop {
+  pub readonly cliff_id: CliffId = :begun(0),
   pub readonly quarry: Quarry,
   pub readonly tool: Tool = :nozzle,
   pub readonly sun: Sun = Sun(),
   own_nozzle: Nozzle = Nozzle { aim: vec2(192, 120) },
   mason: Mason?,
-  is_own_work: Bool = false,
+  cliffs_begun: Int = 1,
+  works: Set<CliffId> = Set(),
   activity: Activity = :watching_the_mason,
   history: History<Snapshot> = History<Snapshot>.new(undo_steps),
   steps: Int = 0,
 }
-  // The mason keeps any cliff that's marked as the person's, so no stroke may go unmarked.
-  claim if @activity is :blowing { @is_own_work }
+  // Only a work is saved, or safe from the mason, so no stroke may fall on any other cliff.
+  claim if @activity is :blowing { @works.has(@cliff_id) }
   claim if @activity is :holding(_, _) { @tool == :shields }
 
 pub fn Workshop.new(seed: u8) -> Workshop {
@@ -71,6 +77,8 @@ pub fn Workshop.new(seed: u8) -> Workshop {
 }
 
 pub fn Workshop.seconds(self) -> F32 { F32(@steps) * flight.step_seconds }
+
+pub fn Workshop.is_work(self) -> Bool { @works.has(@cliff_id) }
 
 // The nozzle that's in use.
 pub fn Workshop.nozzle(self) -> Nozzle {
@@ -86,7 +94,25 @@ pub fn Workshop.obey(edit self, order: Order) {
   claim match order {
     :undo | :redo => true
     :new_cliff | :commission(_) => @has_new_cliff()
-    else => identical(@quarry.cliff, old @quarry.cliff) and if old @is_own_work { @is_own_work }
+    else => identical(@quarry.cliff, old @quarry.cliff) and @cliff_id == old @cliff_id
+  }
+
+  // Just these three things make a cliff a work, and nothing that's done or undone unmakes one.
+  claim every id: CliffId {
+    @works.has(id)
+      == ((old @works).has(id)
+        or (id == @cliff_id and match order {
+          :press(_) => old @tool == :nozzle
+          :arrange(_) =>
+            laid_by_person(@quarry.shields).size > laid_by_person(old @quarry.shields).size
+          :keep => true
+          else => false
+        }))
+  }
+
+  // Keeping a cliff doesn't stop the mason.
+  claim if order is :keep {
+    identical(@activity, old @activity) and identical(@mason, old @mason)
   }
 
   // Working the nozzle or the sun never lifts or moves a shield, and one that's dragged doesn't
@@ -129,6 +155,7 @@ pub fn Workshop.obey(edit self, order: Order) {
       @remember()
       @recall_mason()
     }
+    :keep => @works.add(@cliff_id)
     :undo => @travel((edit history, edit now) => history.undo(edit now))
     :redo => @travel((edit history, edit now) => history.redo(edit now))
   }
@@ -152,6 +179,7 @@ fn Workshop.arrange(edit self, change: Change) {
   var shields = @quarry.shields
   arranging.apply(edit shields, change)
   if shields != @quarry.shields { @remember() }
+  if laid_by_person(shields).size > laid_by_person(@quarry.shields).size { @works.add(@cliff_id) }
   (@quarry.shields, @activity) = (shields, :idle)
 }
 
@@ -161,7 +189,8 @@ fn Workshop.press(edit self, at: Vec2) {
   match @tool {
     :nozzle => {
       @remember()
-      (@activity, @is_own_work) = (:blowing, true)
+      @works.add(@cliff_id)
+      @activity = :blowing
     }
     :shields => if arranging.grab(edit @quarry.shields, at) is some(grip) {
       @activity = :holding(grip, false)
@@ -175,7 +204,8 @@ fn Workshop.press(edit self, at: Vec2) {
 
 fn Workshop.start_over(edit self, take worker: Mason?) {
   @quarry = Quarry(Strata { seed: @quarry.cliff.beds.seed +% 1 })
-  (@mason, @is_own_work, @tool, @activity) = (worker, false, :nozzle, :idle)
+  (@cliff_id, @mason, @tool, @activity) = (:begun(@cliffs_begun), worker, :nozzle, :idle)
+  @cliffs_begun += 1
   @recall_mason()
 }
 
@@ -193,7 +223,7 @@ fn Workshop.recall_mason(edit self) {
 }
 
 fn Workshop.snapshot(self) -> Snapshot {
-  Snapshot { quarry: @quarry, mason: @mason, is_own_work: @is_own_work }
+  Snapshot { cliff_id: @cliff_id, quarry: @quarry, mason: @mason }
 }
 
 fn Workshop.remember(edit self) { @history.record(@snapshot()) }
@@ -202,15 +232,15 @@ fn Workshop.remember(edit self) { @history.record(@snapshot()) }
 fn Workshop.travel(edit self, move: fn(edit History<Snapshot>, edit Snapshot) -> Bool) {
   var moment = @snapshot()
   if not move(edit @history, edit moment) { return }
-  Snapshot { quarry: site, mason: worker, is_own_work } = take moment
-  (@quarry, @mason, @is_own_work, @activity) = (site, worker, is_own_work, :idle)
+  Snapshot { cliff_id, quarry: site, mason: worker } = take moment
+  (@cliff_id, @quarry, @mason, @activity) = (cliff_id, site, worker, :idle)
 }
 
 pub fn Workshop.step(edit self) {
   spec is_show_over = old (@activity is :admiring(until, _) and @steps + 1 >= until)
-  spec mason_moves_on = is_show_over and not old @is_own_work
+  spec mason_moves_on = is_show_over and not old @is_work()
 
-  // Time only wears bare rock away, until the mason leaves a cliff that nobody else has carved.
+  // Time only wears bare rock away, until the mason leaves a cliff that isn't a work.
   claim if mason_moves_on {
     @has_new_cliff()
   } else {
@@ -233,7 +263,9 @@ pub fn Workshop.step(edit self) {
   claim mason_moves_on
     or old @activity is :watching_the_mason
     or identical(@quarry.shields, old @quarry.shields)
-  claim @is_own_work == old @is_own_work
+
+  // Time makes no cliff a work, and takes none out of the person's hands.
+  claim identical(@works, old @works) and if old @is_work() { @cliff_id == old @cliff_id }
 
   // While the cliff stands, time changes neither the person's shields nor the rock behind them.
   claim if not mason_moves_on {
@@ -249,7 +281,7 @@ pub fn Workshop.step(edit self) {
     :blowing => @quarry.blow(@own_nozzle)
     :watching_the_mason => @let_mason_work()
     // Left alone, the mason goes on to another cliff, but never walks off with a person's carving.
-    :admiring(until, next) if @steps >= until and not @is_own_work => @start_over(Mason(next))
+    :admiring(until, next) if @steps >= until and not @is_work() => @start_over(Mason(next))
     else => {}
   }
 
@@ -271,6 +303,7 @@ pub type MasonStatus = away | waiting(Design) | working(design: Design, doing: T
 
 // What the page's controls need to know.
 pub data Status {
+  is_work: Bool = false,
   tool: Tool = :nozzle,
   shield_count: Int = 0,
   own_shield_count: Int = 0,
@@ -283,6 +316,7 @@ pub data Status {
 
 pub fn Workshop.status(self) -> Status {
   Status {
+    is_work: @is_work(),
     tool: @tool,
     shield_count: @quarry.shields.size,
     own_shield_count: laid_by_person(@quarry.shields).size,

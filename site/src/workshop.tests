@@ -71,6 +71,32 @@ test "the mason doesn't discard a cliff that the person has carved" {
   expect shop.tool == :light and shop.quarry.carved() > 150_000
 }
 
+test "the nozzle, a shield of one's own or keeping makes a work, which outlasts undo and the mason" {
+  var shop = Workshop(1)
+  run(edit shop, 1)
+  shop.obey(each(Order.press(vec2(-50, 0)), :arrange(:add(:disc)), :arrange(:duplicate), :keep))
+  shop.obey(:undo)
+  shop.activity = :admiring(shop.steps, :arcade)  // This skips to the end of the showing.
+  shop.step()
+  expect shop.is_work() and shop.quarry.cliff.beds.seed == 1
+
+  shop.obey(:new_cliff)
+  expect not shop.is_work()
+  shop.obey(:undo)
+  expect shop.is_work() and shop.cliff_id == Workshop(1).cliff_id
+}
+
+test "keeping a cliff doesn't stop the mason, and handling its shields makes no work" {
+  var shop = Workshop(1)
+  run(edit shop, 1)
+  drag(edit shop, vec2(108, 189), vec2(50, 100))
+  for change in [Change.invert, :remove, :remove_all, :duplicate] { shop.obey(:arrange(change)) }
+  shop.obey(:recall_mason)
+  expect not shop.is_work()
+  shop.obey(:keep)
+  expect shop.is_work() and shop.status().mason is :working(:treasury, _)
+}
+
 fn drag(edit shop: Workshop, from: Vec2, to: Vec2) {
   for order in [Order.pick(:shields), :press(from), :point(to), :release] { shop.obey(order) }
 }
@@ -123,7 +149,7 @@ test "the limit of ten is of the person's own shields, and the mason adds its ow
   expect shop.quarry.shields == List.filled(10, Shield(:disc, vec2(192, 120)))
 
   run(edit shop, 31)
-  expect shop.status().mason is :working(:arcade, _) and shop.status().own_shield_count == 0
+  expect shop.status().mason == :away and shop.status().own_shield_count == 10
 }
 
 test "the mason passes over a portico that's wholly covered, and carves the upper storey" {
@@ -256,10 +282,12 @@ test "no run of orders upsets the workshop" (orders: [Order; 8]) {
   }
 }
 
-// A plain model of undo. It keeps the quarry, and whether the person has carved it.
+// A plain model of undo. It keeps the quarry and which cliff that is, and remembers the works
+// apart.
 data Timeline {
-  past: List<(Quarry, Bool)> = [],
-  future: List<(Quarry, Bool)> = [],
+  past: List<(Quarry, CliffId)> = [],
+  future: List<(Quarry, CliffId)> = [],
+  works: List<CliffId> = [],
   has_dragged: Bool = false,
 }
 
@@ -271,12 +299,12 @@ fn Timeline.is_new_step(self, order: Order, before: Quarry, shop: Workshop) -> B
     :arrange(_) => shop.quarry != before
     :recall_mason => shop.status().mason != :away
     :new_cliff | :commission(_) => true
-    :release | :pick(_) | :set_jet(_) | :undo | :redo => false
+    :release | :pick(_) | :set_jet(_) | :keep | :undo | :redo => false
   }
 }
 
 fn obey_and_check(edit shop: Workshop, edit timeline: Timeline, order: Order) {
-  before = (shop.quarry, shop.is_own_work)
+  before = (shop.quarry, shop.cliff_id)
   shop.obey(order)
   if order is :press(_) { timeline.has_dragged = false }
   if timeline.is_new_step(order, before.0, shop) {
@@ -286,10 +314,10 @@ fn obey_and_check(edit shop: Workshop, edit timeline: Timeline, order: Order) {
   }
 
   if order is :undo and timeline.past.pop() is some(earlier) {
-    expect (shop.quarry, shop.is_own_work) == earlier
+    expect (shop.quarry, shop.cliff_id) == earlier
     timeline.future.push(before)
   } else if order is :redo and timeline.future.pop() is some(later) {
-    expect (shop.quarry, shop.is_own_work) == later
+    expect (shop.quarry, shop.cliff_id) == later
     timeline.past.push(before)
   } else if order is :new_cliff | :commission(_) {
     expect shop.quarry.carved() == 0 and shop.quarry.cliff.beds != before.0.cliff.beds
@@ -297,6 +325,12 @@ fn obey_and_check(edit shop: Workshop, edit timeline: Timeline, order: Order) {
     expect shop.quarry.cliff == before.0.cliff and shop.quarry.grains == before.0.grains
   }
 
+  adds_a_shield = order is :arrange(:add(_) | :duplicate) and shop.quarry != before.0
+  if adds_a_shield or order is :keep or (order is :press(_) and shop.tool == :nozzle) {
+    timeline.works.push(shop.cliff_id)
+  }
+
+  expect shop.is_work() == timeline.works.has(shop.cliff_id)
   expect shop.status().can_undo != timeline.past.is_empty()
   expect shop.status().can_redo != timeline.future.is_empty()
 }
