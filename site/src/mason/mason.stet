@@ -33,6 +33,22 @@ pub type Mason {
 
 pub fn Mason.new(design: Design) -> Mason { Mason { design, cuts: design.cuts() } }
 
+// A design that's unfinished, and how many of its cuts are still to make.
+pub data Plan { design: Design, cuts_left: Int }
+
+pub fn Mason.plan(self) -> Plan { Plan { design: @design, cuts_left: @cuts.size } }
+
+pub fn Mason.resume(plan: Plan) -> Mason? {
+  claim if result is some(worker) { worker.plan() == plan }
+
+  cuts = plan.design.cuts()
+  if not (1 <= plan.cuts_left <= cuts.size) { return none }
+  Mason { design: plan.design, cuts: cuts[cuts.size - plan.cuts_left..] }
+}
+
+// It has only one cut's shields on the cliff at a time.
+pub fn Mason.most_shields(self) -> Int { @cuts.first()?.shields.size else 0 }
+
 // What the mason is doing, or none once the design is finished.
 pub fn Mason.doing(self) -> Text? { @cuts.first()?.doing }
 

@@ -12,7 +12,7 @@ pub data Blow { bit: Bit, speed: Speed, angle: Angle }
 
 // A core is the run of rock behind one cell, with a 1 for each bit that's standing and the nearest
 // layer lowest. It can have gaps, which is how rock comes to overhang.
-pub type Cliff { pub readonly beds: Strata, pub readonly cores: List<u32>, scars: List<u8> }
+pub type Cliff { pub readonly beds: Strata, pub readonly cores: List<u32>, pub readonly scars: List<u8> }
   where cores.size == cell_count and scars.size == cell_count * slab.depth
 
 pub fn Cliff.new(beds: Strata) -> Cliff {
@@ -25,6 +25,29 @@ pub fn Cliff.new(beds: Strata) -> Cliff {
   })
 
   Cliff { beds, cores, scars: List.filled(cell_count * slab.depth, u8(0)) }
+}
+
+// The cliff that has these cores and scars, if blows could have worn this new one down to it.
+pub fn Cliff.worn_to(self, take cores: List<u32>, take scars: List<u8>) -> Cliff? {
+  claim if result is some(worn) { worn.cores == cores and worn.scars == scars and worn.beds == @beds }
+
+  if cores.size != cell_count or scars.size != cell_count * slab.depth { return none }
+  worn = Cliff { beds: @beds, cores, scars }
+  for cell in 0..cell_count {
+    for layer in 0..slab.depth {
+      if not could_wear(self, worn, Bit { cell, layer }) { return none }
+    }
+  }
+
+  worn
+}
+
+fn could_wear(whole: Cliff, worn: Cliff, bit: Bit) -> Bool {
+  if whole.has(bit) and bit.layer != bedrock {
+    worn.scar_on(bit) < toughness
+  } else {
+    worn.has(bit) == whole.has(bit) and worn.scar_on(bit) == 0
+  }
 }
 
 pub fn Cliff.bit_count(self) -> Int { @cores.sum(bits_in) }

@@ -23,6 +23,23 @@ pub fn Drift.new() -> Drift {
   Drift { piles: List.filled(pile_count, 0), tones: List.filled(pile_count * row_count, F32(0.55)) }
 }
 
+// The drift that has these piles and tones, if sand could lie so.
+pub fn Drift.restore(take piles: List<Size>, take tones: List<F32>) -> Drift? {
+  claim if result is some(sand) { sand.piles == piles and identical(sand.tones, tones) }
+
+  if piles.size != pile_count or tones.size != pile_count * row_count { return none }
+  if not tones.all(tone => 0 <= tone <= 1) { return none }
+  if piles.any(pile => pile > slab.cell_count * slab.depth) { return none }
+
+  // A grain stays on a slope that's just gentle enough, and adds a row to it at most.
+  for pile in 1..pile_count {
+    slope = (height_of(piles[pile]) - height_of(piles[pile - 1])).abs()
+    if slope > steepest_slope + row_height { return none }
+  }
+
+  Drift { piles, tones }
+}
+
 // A pile is a wedge that leans on the cliff, so it takes four times the sand to be twice as high.
 pub fn height_of(grains: Size) -> F32 { F32(grains).sqrt() * row_height }
 

@@ -36,6 +36,27 @@ pub fn Quarry.new(beds: Strata) -> Quarry {
   Quarry { whole: cliff.bit_count(), cliff, drift: Drift(), dice: Dice(beds.seed) }
 }
 
+// A quarry at rest, if its rock could have been carved from a new cliff and has left just this sand.
+pub fn Quarry.restore(beds: Strata, take cores: List<u32>, take scars: List<u8>, take sand: Drift) -> Quarry? {
+  var site = Quarry(beds)
+  worn = try site.cliff.worn_to(cores, scars)
+  if site.whole - worn.bit_count() != sand.piles.sum() { return none }
+  Quarry { ..site, cliff: worn, drift: sand }
+}
+
+// The drift as it would be if the rock in the air dropped straight into it, and chipped no more.
+pub fn Quarry.drift_at_rest(self) -> Drift {
+  claim result.piles.sum() == @carved()
+  claim if @grains.is_empty() { identical(result, @drift) }
+
+  var sand = @drift
+  for grain in @grains {
+    if grain.is_rock { sand.add(grain.flight.at.x, grain.tone) }
+  }
+
+  sand
+}
+
 pub fn Quarry.carved(self) -> Int { @whole - @cliff.bit_count() }
 
 pub data Tally { carved: Int = 0, airborne: Int = 0, settled: Int = 0 }

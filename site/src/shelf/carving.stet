@@ -1,0 +1,64 @@
+// What's kept of a work, and the check that the rules could have made it.
+import bytes { Bytes }
+import math { tau }
+import ../arranging { most_shields }
+import ../mason/mason { Mason, Plan }
+import ../rules/drift { Drift }
+import ../rules/quarry { Quarry }
+import ../rules/shield { Shield, laid_by_person }
+import ../rules/slab
+import ../rules/strata { Strata }
+
+// A cliff with its sand and its shields, and whoever has a design to finish on it.
+pub data Site { quarry: Quarry, mason: Mason? }
+
+// This may have come from anywhere, so only `restore` turns it back into a site.
+pub data Carving {
+  beds: Strata,
+  cores: List<u32>,
+  scars: List<u8>,
+  piles: List<Size>,
+  tones: List<F32>,
+  shields: List<Shield>,
+  plan: Plan?,
+}
+
+pub Carving is Bytes
+
+// Sand that's in the air is kept in the drift, so nothing moves when a work is opened.
+pub fn Carving.of(site: Site) -> Carving {
+  (rock, sand) = (site.quarry.cliff, site.quarry.drift_at_rest())
+  Carving {
+    beds: rock.beds,
+    cores: rock.cores,
+    scars: rock.scars,
+    piles: sand.piles,
+    tones: sand.tones,
+    shields: site.quarry.shields,
+    plan: site.mason?.plan(),
+  }
+}
+
+pub fn Carving.restore(self) -> Site? {
+  var worker: Mason? = none
+  if @plan is some(plan) { worker = try Mason.resume(plan) }
+
+  own_count = laid_by_person(@shields).size
+  if own_count > most_shields or @shields.size - own_count > (worker?.most_shields() else 0) {
+    return none
+  }
+
+  if not @shields.all(could_be_laid) { return none }
+  var quarry = try Quarry.restore(@beds, @cores, @scars, try Drift.restore(@piles, @tones))
+  quarry.shields = @shields
+  Site { quarry, mason: worker }
+}
+
+// These bounds take in the mason's shields, since a person can copy those.
+fn could_be_laid(piece: Shield) -> Bool {
+  0 <= piece.center.x <= slab.width
+    and 0 <= piece.center.y <= slab.height
+    and 1 <= piece.half.x <= slab.width / 2
+    and 1 <= piece.half.y <= slab.height / 2
+    and piece.turn.abs() <= tau
+}

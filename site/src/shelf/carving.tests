@@ -1,0 +1,118 @@
+import shading { vec2 }
+import ../mason/designs { Design }
+
+const middle = 120 * slab.width + 192
+const sky = 0
+
+// The Treasury, two seconds in, with sand in the air and a disc of the person's.
+pub fn busy_site() -> Site {
+  var quarry = Quarry(Strata { seed: 1 }), worker = Mason(:treasury)
+  quarry.shields = [Shield(:disc, vec2(192, 80))]
+  for _ in 0..120 {
+    worker.step(edit quarry)
+    quarry.step()
+  }
+
+  Site { quarry, mason: worker }
+}
+
+test "a site comes back with its rock, its shields and its mason, and all of its sand landed" {
+  site = busy_site()
+  back = Carving.of(site).restore() else panic("it was refused")
+  expect back.quarry.cliff == site.quarry.cliff and back.quarry.shields == site.quarry.shields
+  expect site.quarry.tally().airborne > 1000 and back.quarry.grains.is_empty()
+  expect back.quarry.tally().settled == site.quarry.carved() == back.quarry.carved()
+  expect back.mason?.doing() == "freeing six columns"
+  expect Carving.of(back) == Carving.of(site)
+}
+
+test "whatever the mason has got to comes back, on any cliff" {
+  set_time_limit(5m)
+  (design, seed) = each((Design.treasury, 0), (Design.arcade, 77), (Design.rose_gate, 255))
+  var quarry = Quarry(Strata { seed: u8(seed) }), worker = Mason(design), steps = 0
+  while worker.doing() is not none {
+    if steps % 200 == 0 {
+      back = Carving.of(Site { quarry, mason: worker }).restore() else panic("it was refused")
+      expect back.mason?.doing() == worker.doing() and back.quarry.cliff == quarry.cliff
+    }
+
+    worker.step(edit quarry)
+    quarry.step()
+    steps += 1
+  }
+
+  while not quarry.grains.is_empty() { quarry.step() }
+  expect Carving.of(Site { quarry, mason: none }).restore()?.quarry.drift == quarry.drift
+}
+
+test "any shield of the mason's could have been laid" {
+  expect Design.all.all(design => design.cuts().all(cut => cut.shields.all(could_be_laid)))
+}
+
+type Forgery =
+  | extra_grain
+  | missing_grain
+  | tower_of_sand
+  | endless_sand
+  | unearthly_color
+  | few_piles
+  | few_tones
+  | holed_bedrock
+  | rock_in_the_sky
+  | scarred_sky
+  | scarred_bedrock
+  | fatal_scar
+  | few_cores
+  | few_scars
+  | eleven_shields
+  | extra_masons_shield
+  | ownerless_shields
+  | lost_shield
+  | flat_shield
+  | spun_shield
+  | finished_design
+  | overlong_design
+
+// Each breaks one rule, and makes up the sand where that would break another.
+fn forge(edit carving: Carving, forgery: Forgery) {
+  tallest = carving.piles.find(carving.piles.max() else 0) else 0
+  match forgery {
+    :extra_grain => carving.piles[tallest] += 1
+    :missing_grain => carving.piles[tallest] -= 1
+    :tower_of_sand => (carving.piles[0], carving.piles[tallest]) = (9, carving.piles[tallest] - 9)
+    :endless_sand => carving.piles.fill(1 << 56)
+    :unearthly_color => carving.tones[5] = F32.nan()
+    :few_piles => _ = carving.piles.pop()
+    :few_tones => _ = carving.tones.pop()
+    :holed_bedrock => (carving.cores[middle], carving.piles[0]) = (0x7fff_ffff, 1)
+    :rock_in_the_sky => (carving.cores[sky], carving.cores[middle]) = (1, 0xffff_fffe)
+    :scarred_sky => carving.scars[sky] = 1
+    :scarred_bedrock => carving.scars[middle * slab.depth + slab.bedrock] = 1
+    :fatal_scar => carving.scars[middle * slab.depth] = 160
+    :few_cores => _ = carving.cores.pop()
+    :few_scars => _ = carving.scars.pop()
+    :eleven_shields => carving.shields += List.filled(10, Shield(:urn, vec2(9, 9)))
+    :extra_masons_shield => carving.shields.push(carving.shields[0])
+    :ownerless_shields => carving.plan = none
+    :lost_shield => carving.shields[0].center.x = 385
+    :flat_shield => carving.shields[0].half.y = 0
+    :spun_shield => carving.shields[0].turn = F32.nan()
+    :finished_design =>
+      (carving.plan, carving.shields) = (Plan { design: :treasury, cuts_left: 0 }, [])
+    :overlong_design => carving.plan = Plan { design: :treasury, cuts_left: 10 }
+  }
+}
+
+test "a cliff that the rules couldn't have made is refused" {
+  var carving = Carving.of(busy_site())
+  forge(edit carving, Forgery.all[each(0..Forgery.all.size)])
+  expect carving.restore() is none
+}
+
+test "a cliff that's at the very edge of the rules is not" {
+  var carving = Carving.of(busy_site())
+  (carving.cores[middle], carving.piles[0]) = (0xbfff_ffff, 1)
+  carving.scars[middle * slab.depth] = 159
+  carving.shields += List.filled(9, Shield(:urn, vec2(384, 0)))
+  expect carving.restore() is not none
+}
