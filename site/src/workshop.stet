@@ -10,6 +10,7 @@ import ./rules/nozzle { Jet, Nozzle }
 import ./rules/quarry { Quarry }
 import ./rules/shield { laid_by_person }
 import ./rules/strata { Strata }
+import ./shelf/carving { Site }
 import ./sun { Sun }
 
 // The mason's finished work is shown for half a minute.
@@ -39,6 +40,7 @@ pub type Order =
   | keep
   | undo
   | redo
+  | clear_history
 
 type Activity =
   | idle
@@ -49,12 +51,13 @@ type Activity =
   | admiring(until: Int, next: Design)
 
 // Tells a cliff from the others that this page has had, whatever is done to it or undone.
-pub type CliffId = begun(Int)
+pub type CliffId = begun(Int) | opened(Int)
 
-type Snapshot { cliff_id: CliffId, quarry: Quarry, mason: Mason? }
+pub data Snapshot { cliff_id: CliffId, site: Site }
 
 // `mason` is whoever has a design to finish on this cliff. `works` has the cliffs that the person
-// has made their own, and undo doesn't reach it.
+// has made their own, and undo doesn't reach it. `changes` counts those to this cliff that no draft
+// has yet, and `drafts` are waiting to be saved.
 pub type Workshop {
   pub readonly cliff_id: CliffId = :begun(0),
   pub readonly quarry: Quarry,
@@ -64,6 +67,8 @@ pub type Workshop {
   mason: Mason?,
   cliffs_begun: Int = 1,
   works: Set<CliffId> = Set(),
+  changes: Size = 0,
+  drafts: List<Snapshot> = [],
   activity: Activity = :watching_the_mason,
   history: History<Snapshot> = History<Snapshot>.new(undo_steps),
   steps: Int = 0,
@@ -79,6 +84,42 @@ pub fn Workshop.new(seed: u8) -> Workshop {
 pub fn Workshop.seconds(self) -> F32 { F32(@steps) * flight.step_seconds }
 
 pub fn Workshop.is_work(self) -> Bool { @works.has(@cliff_id) }
+
+pub fn Workshop.unsaved_changes(self) -> Size {
+  if @is_work() { @changes } else { 0 }
+}
+
+// Leaves a draft of the work in hand, unless there's nothing new in it.
+pub fn Workshop.draft(edit self) {
+  claim identical(self, Workshop { ..old self, changes: 0, drafts: @drafts })
+  claim @has_drafted(old self)
+
+  if @unsaved_changes() > 0 { @drafts.push(@snapshot()) }
+  @changes = 0
+}
+
+spec fn Workshop.has_drafted(self, earlier: Workshop) -> Bool {
+  if earlier.unsaved_changes() > 0 {
+    identical(@drafts, earlier.drafts + [earlier.snapshot()])
+  } else {
+    identical(@drafts, earlier.drafts)
+  }
+}
+
+pub fn Workshop.take_drafts(edit self) -> List<Snapshot> { replace(edit @drafts, []) }
+
+// Takes a work from the shelf in hand.
+pub fn Workshop.open(edit self, take work: Snapshot) {
+  claim identical(@snapshot(), work) and @is_work() and @unsaved_changes() == 0
+  claim @activity is :idle and @has_drafted(old self)
+  claim every id in old @works { @works.has(id) }
+
+  @draft()
+  @turn_to(work)
+  @works.add(@cliff_id)
+  @tool = :nozzle
+  @history.clear()
+}
 
 // The nozzle that's in use.
 pub fn Workshop.nozzle(self) -> Nozzle {
@@ -110,6 +151,21 @@ pub fn Workshop.obey(edit self, order: Order) {
         }))
   }
 
+  // A work that's left is drafted first. Any other change to one, but for choosing a shield, is
+  // counted as unsaved, and so is becoming one.
+  claim if @cliff_id != old @cliff_id { @has_drafted(old self) }
+  claim if @cliff_id == old @cliff_id
+      and @is_work()
+      and @unsaved_changes() == 0
+      and order is not :new_cliff | :commission(_) {
+    old (@is_work() and @unsaved_changes() == 0)
+      and identical(@quarry.cliff, old @quarry.cliff)
+      and identical(@quarry.drift, old @quarry.drift)
+      and (order is :press(_)
+        or @quarry.shields == old @quarry.shields
+        or identical(@quarry.shields, old @quarry.shields))
+  }
+
   // Keeping a cliff doesn't stop the mason.
   claim if order is :keep {
     identical(@activity, old @activity) and identical(@mason, old @mason)
@@ -131,7 +187,7 @@ pub fn Workshop.obey(edit self, order: Order) {
   }
 
   // An order that starts no work and changes no shield leaves undo and redo as they were.
-  claim order is :undo | :redo | :new_cliff
+  claim order is :undo | :redo | :new_cliff | :clear_history
     or @activity is :blowing | :watching_the_mason
     or @quarry.shields != old @quarry.shields
     or identical(@history, old @history)
@@ -155,10 +211,16 @@ pub fn Workshop.obey(edit self, order: Order) {
       @remember()
       @recall_mason()
     }
-    :keep => @works.add(@cliff_id)
+    :keep => @keep()
     :undo => @travel((edit history, edit now) => history.undo(edit now))
     :redo => @travel((edit history, edit now) => history.redo(edit now))
+    :clear_history => @history.clear()
   }
+}
+
+fn Workshop.keep(edit self) {
+  if not @is_work() { @changes += 1 }
+  @works.add(@cliff_id)
 }
 
 fn Workshop.point(edit self, at: Vec2) {
@@ -172,14 +234,19 @@ fn Workshop.point(edit self, at: Vec2) {
     // A whole drag is one step of undo, and a click that only chooses a shield is none.
     if not has_moved { @remember() }
     (@quarry.shields, @activity) = (shields, :holding(grip, true))
+    @changes += 1
   }
 }
 
 fn Workshop.arrange(edit self, change: Change) {
   var shields = @quarry.shields
   arranging.apply(edit shields, change)
-  if shields != @quarry.shields { @remember() }
-  if laid_by_person(shields).size > laid_by_person(@quarry.shields).size { @works.add(@cliff_id) }
+  if shields != @quarry.shields {
+    @remember()
+    @changes += 1
+  }
+
+  if laid_by_person(shields).size > laid_by_person(@quarry.shields).size { @keep() }
   (@quarry.shields, @activity) = (shields, :idle)
 }
 
@@ -189,7 +256,7 @@ fn Workshop.press(edit self, at: Vec2) {
   match @tool {
     :nozzle => {
       @remember()
-      @works.add(@cliff_id)
+      @keep()
       @activity = :blowing
     }
     :shields => if arranging.grab(edit @quarry.shields, at) is some(grip) {
@@ -203,6 +270,7 @@ fn Workshop.press(edit self, at: Vec2) {
 }
 
 fn Workshop.start_over(edit self, take worker: Mason?) {
+  @draft()
   @quarry = Quarry(Strata { seed: @quarry.cliff.beds.seed +% 1 })
   (@cliff_id, @mason, @tool, @activity) = (:begun(@cliffs_begun), worker, :nozzle, :idle)
   @cliffs_begun += 1
@@ -223,7 +291,7 @@ fn Workshop.recall_mason(edit self) {
 }
 
 fn Workshop.snapshot(self) -> Snapshot {
-  Snapshot { cliff_id: @cliff_id, quarry: @quarry, mason: @mason }
+  Snapshot { cliff_id: @cliff_id, site: Site { quarry: @quarry, mason: @mason } }
 }
 
 fn Workshop.remember(edit self) { @history.record(@snapshot()) }
@@ -232,8 +300,15 @@ fn Workshop.remember(edit self) { @history.record(@snapshot()) }
 fn Workshop.travel(edit self, move: fn(edit History<Snapshot>, edit Snapshot) -> Bool) {
   var moment = @snapshot()
   if not move(edit @history, edit moment) { return }
-  Snapshot { cliff_id, quarry: site, mason: worker } = take moment
-  (@cliff_id, @quarry, @mason, @activity) = (cliff_id, site, worker, :idle)
+
+  // Another cliff comes back just as it was left, so that's no change to it.
+  if moment.cliff_id == @cliff_id { @changes += 1 } else { @draft() }
+  @turn_to(moment)
+}
+
+fn Workshop.turn_to(edit self, take moment: Snapshot) {
+  @activity = :idle
+  (@cliff_id, @quarry, @mason) = (moment.cliff_id, take moment.site.quarry, take moment.site.mason)
 }
 
 pub fn Workshop.step(edit self) {
@@ -267,6 +342,16 @@ pub fn Workshop.step(edit self) {
   // Time makes no cliff a work, and takes none out of the person's hands.
   claim identical(@works, old @works) and if old @is_work() { @cliff_id == old @cliff_id }
 
+  // Time drafts nothing, and whatever it does to a work is counted as unsaved.
+  claim identical(@drafts, old @drafts)
+  claim if old @is_work() and @unsaved_changes() == 0 {
+    old @unsaved_changes() == 0
+      and identical(@quarry.cliff, old @quarry.cliff)
+      and @quarry.tally() == old @quarry.tally()
+      and identical(@quarry.shields, old @quarry.shields)
+      and identical(@mason, old @mason)
+  }
+
   // While the cliff stands, time changes neither the person's shields nor the rock behind them.
   claim if not mason_moves_on {
     identical(laid_by_person(@quarry.shields), laid_by_person(old @quarry.shields))
@@ -277,6 +362,7 @@ pub fn Workshop.step(edit self) {
   claim identical(@history, old @history)
 
   @steps += 1
+  if @activity is :blowing | :watching_the_mason or not @quarry.grains.is_empty() { @changes += 1 }
   match @activity {
     :blowing => @quarry.blow(@own_nozzle)
     :watching_the_mason => @let_mason_work()
@@ -303,7 +389,9 @@ pub type MasonStatus = away | waiting(Design) | working(design: Design, doing: T
 
 // What the page's controls need to know.
 pub data Status {
+  cliff_id: CliffId = :begun(0),
   is_work: Bool = false,
+  has_unsaved_changes: Bool = false,
   tool: Tool = :nozzle,
   shield_count: Int = 0,
   own_shield_count: Int = 0,
@@ -316,7 +404,9 @@ pub data Status {
 
 pub fn Workshop.status(self) -> Status {
   Status {
+    cliff_id: @cliff_id,
     is_work: @is_work(),
+    has_unsaved_changes: @unsaved_changes() > 0,
     tool: @tool,
     shield_count: @quarry.shields.size,
     own_shield_count: laid_by_person(@quarry.shields).size,

@@ -1,6 +1,7 @@
 import ./rules/cliff
 import ./rules/shield { Shield }
 import ./rules/slab
+import ./shelf/carving { Carving }
 
 fn run(edit shop: Workshop, seconds: Int) {
   for _ in 0..seconds * 60 { shop.step() }
@@ -289,6 +290,7 @@ data Timeline {
   future: List<(Quarry, CliffId)> = [],
   works: List<CliffId> = [],
   has_dragged: Bool = false,
+  was_cleared: Bool = false,
 }
 
 // Choosing a shield is no step, and a whole drag is one.
@@ -299,7 +301,7 @@ fn Timeline.is_new_step(self, order: Order, before: Quarry, shop: Workshop) -> B
     :arrange(_) => shop.quarry != before
     :recall_mason => shop.status().mason != :away
     :new_cliff | :commission(_) => true
-    :release | :pick(_) | :set_jet(_) | :keep | :undo | :redo => false
+    :release | :pick(_) | :set_jet(_) | :keep | :undo | :redo | :clear_history => false
   }
 }
 
@@ -307,6 +309,10 @@ fn obey_and_check(edit shop: Workshop, edit timeline: Timeline, order: Order) {
   before = (shop.quarry, shop.cliff_id)
   shop.obey(order)
   if order is :press(_) { timeline.has_dragged = false }
+  if order is :clear_history {
+    (timeline.past, timeline.future, timeline.was_cleared) = ([], [], true)
+  }
+
   if timeline.is_new_step(order, before.0, shop) {
     timeline.past.push(before)
     timeline.future.clear()
@@ -372,7 +378,7 @@ test "orders in mid-stroke spare shielded rock, and undo exactly" (moves: [(Orde
 
 fn undo_and_redo_all(edit shop: Workshop, edit timeline: Timeline) {
   while not timeline.past.is_empty() { obey_and_check(edit shop, edit timeline, :undo) }
-  expect not shop.status().can_undo and shop.quarry.carved() == 0
+  expect not shop.status().can_undo and (shop.quarry.carved() == 0 or timeline.was_cleared)
   while not timeline.future.is_empty() { obey_and_check(edit shop, edit timeline, :redo) }
 }
 
@@ -389,4 +395,75 @@ test "only a change to the shields is a step of undo" (moves: [(Order, i8, Bool)
   }
 
   undo_and_redo_all(edit shop, edit timeline)
+}
+
+fn save(edit shop: Workshop) -> List<Snapshot> {
+  shop.draft()
+  shop.take_drafts()
+}
+
+test "a work is drafted as it's left, and coming back to it is no change" {
+  var shop = Workshop(1)
+  blast(edit shop, vec2(100, 100))
+  run(edit shop, 3)
+  work = shop.snapshot()
+  shop.obey(each(Order.new_cliff, :commission(:arcade)))
+  run(edit shop, 2)
+  expect save(edit shop) == [work]
+
+  shop.obey(:undo)
+  run(edit shop, 1)
+  expect shop.snapshot() == work and save(edit shop).is_empty()
+  shop.obey(:undo)
+  expect save(edit shop) is [bare]
+    and bare.cliff_id == work.cliff_id
+    and bare.site.quarry.carved() == 0
+}
+
+test "a work opens at rest with nothing to undo, and looking it over leaves nothing to save" {
+  var shop = Workshop(1)
+  run(edit shop, 2)
+  site = Carving.of(shop.snapshot().site).restore() else panic("it was refused")
+  shop.obey(:press(vec2(100, 100)))
+  shop.open(Snapshot { cliff_id: :opened(0), site })
+  expect shop.take_drafts() is [left] and left.cliff_id == :begun(0)
+  expect shop.status()
+    is Status { mason: :waiting(:treasury), is_blowing: false, can_undo: false, .. }
+
+  drag(edit shop, vec2(108, 189), vec2(108, 189))
+  for order in [Order.pick(:light), :press(vec2(9, 9)), :release, :keep, :undo] { shop.obey(order) }
+  run(edit shop, 1)
+  expect shop.quarry.cliff == site.quarry.cliff and save(edit shop).is_empty()
+}
+
+// Choosing a shield only changes their order, and isn't saved by itself.
+fn kept_of(work: Snapshot) -> Carving {
+  var kept = Carving.of(work.site)
+  kept.shields.sort_by(
+    piece => "{piece.center.x} {piece.center.y} {piece.half.x} {piece.half.y} {piece.turn} {piece.shape.name} {piece.is_stencil} {piece.owner.name}"
+  )
+  kept
+}
+
+test "the last draft of each work is that work as it was last seen" (
+  moves: [(Order, i8, Bool); 6],
+) {
+  set_time_limit(5m)
+  var shop = Workshop(1), seen = Map<CliffId, Snapshot>(), saved = Map<CliffId, Snapshot>()
+  shop.obey(:press(vec2(192, 120)))
+  while shop.quarry.carved() == 0 { shop.step() }
+  for (order, right, is_due) in moves {
+    if shop.is_work() { seen[shop.cliff_id] = shop.snapshot() }
+    if is_due { shop.draft() }
+    shop.obey(near_middle(order, right, 0))
+    for _ in 0..3 { shop.step() }
+  }
+
+  if shop.is_work() { seen[shop.cliff_id] = shop.snapshot() }
+  for draft in save(edit shop) { saved[draft.cliff_id] = draft }
+  expect saved.size == seen.size
+  for id, work in seen {
+    expect saved.get(id) is some(draft) and kept_of(draft) == kept_of(work)
+    expect Carving.of(work.site).restore() is not none
+  }
 }

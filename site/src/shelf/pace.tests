@@ -1,0 +1,16 @@
+// The tenths of a second at which a save falls due, if there's a change in each of the first few.
+fn saves(busy_tenths: Int) -> List<Int> {
+  var pace = Pace(), changes = 0, due = List<Int>()
+  for tenth in 0..600 {
+    if tenth < busy_tenths { changes += 1 }
+    if pace.is_due(changes, F64(tenth) * 100.0) {
+      due.push(tenth)
+      changes = 0
+    }
+  }
+
+  due
+}
+
+expect saves(0) == [] and saves(1) == [5] and saves(30) == [34]
+expect saves(300) == [90, 181, 272, 304]
