@@ -3,10 +3,13 @@ import browser
 import gpu
 import graphics
 import router
+import runs
 import ./hand
 import ./picture/scene
 import ./rules/flight { step_seconds }
 import ./rules/quarry { Tally }
+import ./shelf/keeper
+import ./shelf/pace { Pace }
 import ./workshop { Order, Status, Workshop }
 
 pub var has_gpu: Bool? = none
@@ -32,11 +35,10 @@ pub action save_picture() {
   Files.download(File([picture], "carving.png"))
 }
 
-// A carving isn't saved. Whatever a person has made has left a step to undo or redo.
 task guard_the_work {
-  run while @status.can_undo or @status.can_redo
+  run while @status.has_unsaved_changes or keeper.is_behind
 
-  await router.ask_before_leaving("Leave, and lose your carving?")
+  await router.ask_before_leaving("Leave, and lose what isn't saved?")
 }
 
 // A browser may take its GPU away, as after a long sleep, and then have none for a while.
@@ -52,19 +54,33 @@ task find_gpu {
   }
 }
 
+// Gives none as the page is hidden or shown. A hidden page has no frames, and may never have another.
+fn next_frame() -> F64? {
+  await runs.race(() => some(await Window.next_frame()), () => {
+    await Window.wait_for(["visibilitychange"])
+    none
+  })
+}
+
 // Nothing that matters is kept on the GPU, so this waits out its loss and the carving is unharmed.
 task play {
-  var shop = Workshop(1)
+  var shop = Workshop(1), pace = Pace()
+  await keeper.reopen()
+
+  // Until now there was no cliff to give orders for.
+  @orders.retain(order => order is :set_jet(_))
   var last_frame = await Window.next_frame(), unspent = step_seconds / 4
   var last_tally = last_frame
   loop {
-    now = await Window.next_frame()
+    frame = await next_frame()
+    for order in replace(edit @orders, []) { shop.obey(order) }
+    keeper.attend(edit shop, frame is not some(time) or pace.is_due(shop.unsaved_changes(), time))
+    if shop.status() != @status { @status = shop.status() }
+    now = frame else continue
 
     // A hidden tab gets no frames, and a slow machine few, so the gap is limited.
     elapsed = min(F32(now - last_frame) / 1000, 3 * step_seconds)
     last_frame = now
-    for order in replace(edit @orders, []) { shop.obey(order) }
-    if shop.status() != @status { @status = shop.status() }
     if @has_gpu != true { continue }
 
     unspent += elapsed

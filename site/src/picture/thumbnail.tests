@@ -1,5 +1,4 @@
-import ../rules/cliff { Bit, Blow }
-import ../rules/strata { Strata }
+import ../rules/cliff { Bit, Blow, Cliff }
 
 fn pixel(picture: Thumbnail, x: Int, y: Int) -> [u8] {
   at = (y / cells_per_pixel * width + x / cells_per_pixel) * 3
@@ -17,7 +16,7 @@ test "a thumbnail shows sky, stone and a dark hollow, each in its place" {
     }
   }
 
-  picture = paint(rock)
+  picture = paint(rock.beds, rock.cores)
   expect pixel(picture, 0, 0) is [red, _, blue] and blue > red + 20
   expect pixel(picture, 160, 105) is [red, _, blue] and red > 150 and red > blue + 20
   expect pixel(picture, 105, 160).all(amount => amount < 100)

@@ -24,11 +24,11 @@ pub type Body = Frozen<List<u8>>
 
 pub data Work { label: Label, body: Body }
 
-pub fn Work.of(site: Site, name: Name, changed: Moment) -> Work {
-  picture = Frozen.of(thumbnail.paint(site.quarry.cliff))
+pub fn Work.of(kept: Carving, name: Name, changed: Moment) -> Work {
+  picture = Frozen.of(thumbnail.paint(kept.beds, kept.cores))
   Work {
-    label: Label { name, changed, carved: site.quarry.carved(), picture },
-    body: Frozen.of(sealed(squeezing.squeeze(bytes.encode(Carving.of(site))))),
+    label: Label { name, changed, carved: kept.piles.sum(), picture },
+    body: Frozen.of(sealed(squeezing.squeeze(bytes.encode(kept)))),
   }
 }
 

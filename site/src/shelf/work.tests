@@ -6,17 +6,17 @@ fn site_in(file: [u8]) -> Site? { Work.read(file)?.site() }
 
 test "a work comes back from its file, and its label from the start of that" {
   site = busy_site()
-  work = Work.of(site, "🏜".repeat(40), moment)
+  work = Work.of(Carving.of(site), "🏜".repeat(40), moment)
   expect work.label.carved == site.quarry.carved() > 1000
   expect Work.read(work.file()) == work
   expect Work.read(work.file()[..label_reach])?.label == work.label
   expect work.site().map(back => Carving.of(back)) == Carving.of(site)
-  expect work.site().map(back => Work.of(back, work.label.name, moment)) == work
+  expect work.site().map(back => Work.of(Carving.of(back), work.label.name, moment)) == work
   expect work.file().size < 400_000
 }
 
 test "a file that's cut short, added to or changed anywhere is refused" {
-  file = Work.of(busy_site(), "Petra", moment).file()
+  file = Work.of(Carving.of(busy_site()), "Petra", moment).file()
   expect site_in(file) is not none and site_in(file + [0]) is none
   places = List.filled_by(60, k => k) + List.filled_by(200, k => file.size - 1 - k * k * 7)
   for at in places {
@@ -29,7 +29,7 @@ test "a file that's cut short, added to or changed anywhere is refused" {
 // A file with true checksums, whatever it holds.
 pub fn file_of(carving: Carving) -> List<u8> {
   body = Frozen.of(sealed(squeezing.squeeze(bytes.encode(carving))))
-  Work { ..Work.of(busy_site(), "Forged", moment), body }.file()
+  Work { ..Work.of(Carving.of(busy_site()), "Forged", moment), body }.file()
 }
 
 test "true checksums don't get a forgery through" {
@@ -40,7 +40,7 @@ test "true checksums don't get a forgery through" {
 
   // This would swell to 128 MB.
   bomb = Frozen.of(sealed(List.filled(1_000_000, u8(255))))
-  expect Work { ..Work.of(busy_site(), "Bomb", moment), body: bomb }.site() is none
+  expect Work { ..Work.of(Carving.of(busy_site()), "Bomb", moment), body: bomb }.site() is none
 }
 
 test "the largest carving is within the limits" {

@@ -1,0 +1,88 @@
+import test_tabs { BrowserTab, css, wait }
+import ../looking { blast, click, drag, ledger, open_first_screen, open_page, point_at }
+
+with test_tabs
+
+pub fn reload(tab: BrowserTab) {
+  tab.reload()
+  tab.set_gpu_drawing(false)
+  wait(500ms)
+}
+
+// Waits for the sand to land, and then for the two seconds that saving may take.
+pub fn rest(tab: BrowserTab) {
+  wait(600ms)
+  while ledger(tab)[1] > 0 { wait(200ms) }
+  wait(2s)
+}
+
+pub fn carve(tab: BrowserTab, x: F64, y: F64) {
+  blast(tab, x, y, 400ms)
+  rest(tab)
+}
+
+pub fn last_key(tab: BrowserTab) -> Text {
+  "works/{tab.stored(:local, "work in hand") else panic("no work has been saved")}"
+}
+
+pub fn work_in(file: [u8]) -> Work { Work.read(file) else panic("the file can't be read") }
+
+pub fn last_saved(tab: BrowserTab) -> Work { work_in(tab.stored_file(last_key(tab))?.body else []) }
+
+test "a carving is there after a reload, and the browser doesn't ask" {
+  set_time_limit(5m)
+  tab = open_page()
+  for target in ["Shields", "Add a shield", "Arch", "Invert", "Nozzle"] { click(tab, target) }
+  blast(tab, 192, 120, 3s)
+  rest(tab)
+  (before, saved) = (ledger(tab), last_saved(tab))
+  reload(tab)
+  expect tab.browser_messages().is_empty()
+  expect ledger(tab) == before == [saved.label.carved, 0, saved.label.carved] and before[0] > 5000
+  expect tab.is_disabled("Undo") and saved.label.name == "Cliff 1"
+  click(tab, "Shields")
+  expect tab.has_text(css(".hint"), "1 of 10 laid.")
+}
+
+test "a long stroke is saved every ten seconds, and goes on" {
+  set_time_limit(5m)
+  tab = open_page()
+  tab.type("Width", "2")
+  point_at(tab, 50, 150)
+  tab.pointer_down()
+  var carved = 0
+  for lap in 0..2 {
+    for second in 0..10 {
+      point_at(tab, 50.0 + F64(lap * 10 + second) * 12.0, 150)
+      wait(1s)
+    }
+
+    expect ledger(tab)[0] > last_saved(tab).label.carved > carved + 1000 and ledger(tab)[1] > 0
+    carved = last_saved(tab).label.carved
+  }
+}
+
+test "a work is saved as it's left or the page is hidden, with its sand still in the air" {
+  set_time_limit(5m)
+  tab = open_page()
+  blast(tab, 100, 100, 700ms)
+  carved = ledger(tab)[0]
+  if each(true, false) { tab.hide() } else { click(tab, "New cliff") }
+  wait(300ms)
+  saved = last_saved(tab).label.carved
+  tab.show()
+  expect saved >= carved > 100
+  reload(tab)
+  expect ledger(tab) == [saved, 0, saved]
+}
+
+test "what undo does to a work is saved" {
+  set_time_limit(5m)
+  tab = open_page()
+  carve(tab, 100, 150)
+  click(tab, "Undo")
+  wait(2s)
+  reload(tab)
+  expect ledger(tab) == [0, 0, 0] and tab.has_text(css(".caption"), "Press and drag")
+  expect last_saved(tab).label.carved == 0 and tab.browser_messages().is_empty()
+}

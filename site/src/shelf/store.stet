@@ -1,0 +1,75 @@
+// The works that the browser holds. Each is one file, which is replaced whole or not at all.
+import browser
+import page
+import ./work { Body, Label, Work }
+
+const folder = "works/"
+const in_hand_key = "work in hand"
+
+// A tab that's asleep may hold the lock, and it's better to say "Not saved" than to wait unseen.
+const lock_patience_ms = 8000
+
+// The browser is full, or won't let the page use its storage.
+pub data Refused {}
+
+pub type Found = missing | unreadable | found(Work)
+
+// Runs `change` while no tab is running another, so nothing comes between its reads and its writes.
+pub fn exclusively(change: fn() fails Refused) {
+  options = LockOptions(signal: AbortSignal.timeout(lock_patience_ms))
+  _ = await navigator.locks.request(folder, options, _ => {
+    await change() catch _ { fail BrowserError { name: "AbortError", message: "It was refused." } }
+  }) catch _ { fail Refused {} }
+}
+
+// The label of each work by its id, or none if that can't be read.
+pub fn labels() -> Map<Text, Label?> {
+  var all = Map<Text, Label?>()
+  for (key, file) in await Storage.files(folder) else fail Refused {} {
+    all[key[folder.size..]] = (await work_in(Files.slice(file, 0, work.label_reach)))?.label
+  }
+
+  all
+}
+
+pub fn read(id: Str) -> Found {
+  match await Storage.get_file("{folder}{id}") {
+    :found(file) => :found(await work_in(file) else return :unreadable)
+    :missing => :missing
+    :failed(_) => fail Refused {}
+  }
+}
+
+pub fn work_in(file: File) -> Work? {
+  if Files.size(file) > work.largest_file { return none }
+  Work.read(try await Files.read_bytes(file))
+}
+
+// Saves a work, and gives its label. But it gives none, and saves nothing, unless the carving that's
+// stored is `base`. A work that's new has no base, and needs an id that's unused.
+pub fn save(id: Str, base: Body?, take mine: Work) -> Label? {
+  match await read(id) {
+    :missing if base is none => {}
+    // Another tab may have renamed it.
+    :found(stored) if stored.body == base => mine.label.name = stored.label.name
+    else => return none
+  }
+
+  await write(id, mine)
+  mine.label
+}
+
+fn write(id: Str, contents: Work) {
+  if not await Storage.set_file("{folder}{id}", file_of(contents)) { fail Refused {} }
+}
+
+pub fn file_of(contents: Work) -> File {
+  Files.from_bytes("{contents.label.name}.carving", "application/octet-stream", contents.file())
+}
+
+// A tab that's reloaded goes back to its own work, and a new one to the last that any tab had.
+pub fn last_in_hand() -> Text? { Storage.get(:session, in_hand_key) else Storage.get(:local, in_hand_key) }
+
+pub fn note_in_hand(id: Str) {
+  for area in [page.StorageArea.session, :local] { _ = Storage.set(area, in_hand_key, id) }
+}
