@@ -34,7 +34,30 @@ main { position: fixed; inset: 0; display: grid; grid-template: minmax(0, 1fr) a
 .bench input { width: 100%; min-width: 0; }
 .hint { flex: 1 1 10rem; margin: 0; line-height: 1.2; }
 
-dialog h2:focus { outline: none; }
+dialog [tabindex="-1"]:focus { outline: none; }
+.toasts { --toasts-inset: auto 0.75rem 7rem auto; }
+
+.shelf { width: 34rem; }
+.shelf header { gap: 0.25rem; margin-bottom: 0.5rem; }
+.shelf h2 { flex: 1; margin: 0; }
+.shelf ul { margin: 0; padding: 0; list-style: none; }
+.shelf li { display: grid; grid-template: "picture about" 1fr "picture buttons" auto / 128px minmax(0, 1fr); gap: 0.25rem 0.75rem; margin: 0; padding: 0.75rem 0; border-top: 1px solid #ffffff22; }
+.shelf canvas { grid-area: picture; width: 100%; border-radius: var(--radius); }
+.shelf [aria-current="true"] canvas { outline: 2px solid #d98a5f; outline-offset: 2px; }
+.shelf .about { grid-area: about; }
+.shelf .about > * { margin: 0 0.25rem 0 0; }
+.shelf h3 { font-size: 1rem; overflow-wrap: anywhere; }
+.shelf li > .row { grid-area: buttons; gap: 0.25rem; }
+
+@media (max-width: 820px) {
+  .actions > button:not(.icon) { padding-inline: 0.375rem; }
+}
+
+@media (max-width: 540px) {
+  .shelf li { grid-template: "picture about" auto "buttons buttons" auto / 96px minmax(0, 1fr); }
+  .shelf li > .row { justify-content: space-between; gap: 0; }
+  .shelf li button { padding-inline: 0.25rem; }
+}
 
 /* A phone has no sky to spare, so the panels stand beside the picture. Their places are fixed, so
    that it doesn't jump when their words change. */
@@ -50,7 +73,9 @@ dialog h2:focus { outline: none; }
   .ledger { grid-area: ledger; display: flex; justify-content: space-evenly; gap: 0; padding: 0.25rem 0.5rem; line-height: 1.25; }
   .ledger div { display: block; flex: 1; }
 
-  .bench { grid-template-columns: minmax(0, 1fr); padding: 0 0.5rem; }
+  .bench { position: relative; grid-template-columns: minmax(0, 1fr); padding: 0 0.5rem; }
+  .bench [role="tablist"] { gap: 0.75rem; }
+  .shelf-button { position: absolute; top: 0.125rem; right: 0.5rem; }
   .bench :is(button, label) { font-size: 0.8125rem; }
   .actions { justify-content: space-between; gap: 0; }
   .bench .row > button { padding-inline: 0.25rem; }
@@ -62,7 +87,8 @@ dialog h2:focus { outline: none; }
   @media (orientation: landscape) and (min-width: 540px) {
     .stage { grid-template: "cliff caption caption" minmax(0, 1fr) "cliff ledger section" auto / minmax(0, 1fr) 7.5rem 7.5rem; }
     .ledger { flex-direction: column; }
-    .bench { grid-template-columns: auto 1fr; }
+    .bench { grid-template-columns: auto 1fr; column-gap: 0.25rem; }
+    .shelf-button { position: static; }
     .bench [role="tabpanel"] { height: 3.25rem; column-gap: 0.5rem; }
     .hint { flex: 1 1 8rem; }
     .bench label { flex-basis: 6rem; }

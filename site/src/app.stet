@@ -1,11 +1,14 @@
 // The page.
 import browser
+import widgets/dialog
 import widgets/shortcuts
+import widgets/toasts
 import ./bench { Bench }
 import ./caption { Caption, Ledger }
 import ./hand
 import ./help
 import ./session { give }
+import ./shelf/shelf { Shelf }
 
 view Page() {
   var listener = shortcuts.Listener()
@@ -17,6 +20,9 @@ view Page() {
   >
     <Stage/>
     <Bench/>
+    <Shelf/>
+    <dialog.ConfirmDialog/>
+    <toasts.ToastList/>
   </main>
 }
 

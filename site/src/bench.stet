@@ -9,6 +9,8 @@ import ./mason/designs { Design }
 import ./rules/nozzle { Jet }
 import ./rules/shapes { Shape }
 import ./session { give }
+import ./shelf/keeper
+import ./shelf/shelf { ShelfButton }
 import ./workshop { Tool }
 
 var jet = Jet {}
@@ -34,6 +36,7 @@ pub view Bench() {
       <HistoryButtons/>
       <MasonMenu/>
       <button class="ghost" on.click={give(:new_cliff)}>"New cliff"</button>
+      <ShelfButton/>
       <help.Help/>
       <hiss.SoundButton/>
     </div>
@@ -78,7 +81,7 @@ view MasonMenu() {
       <menus.MenuItem on.click={give(:recall_mason)}>"Carry on with {design.title}"</menus.MenuItem>
     }
     if not session.status.is_work {
-      <menus.MenuItem on.click={give(:keep)}>"Keep this cliff"</menus.MenuItem>
+      <menus.MenuItem on.click={keeper.keep_this_cliff()}>"Keep this cliff"</menus.MenuItem>
     }
     for design in Design.all {
       <menus.MenuItem on.click={give(:commission(design))}>"Start {design.title}"</menus.MenuItem>
@@ -141,6 +144,6 @@ view LightTools() {
   <button disabled={session.has_gpu != true} on.click={session.save_picture()}>
     <Icon name={icons.camera}/>"Save a picture"
   </button>
-  if not session.status.is_work { <button on.click={give(:keep)}>"Keep this cliff"</button> }
+  if not session.status.is_work { <button on.click={keeper.keep_this_cliff()}>"Keep this cliff"</button> }
   <p class="muted hint">"Drag to move the sun. A fire burns in each deep doorway."</p>
 }

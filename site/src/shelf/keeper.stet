@@ -1,28 +1,57 @@
 // Saves the workshop's drafts, and knows which work on the shelf each of its cliffs is.
 import page
 import worker
+import ../session
 import ../workshop { CliffId, Snapshot, Workshop }
 import ./carving { Carving, Site }
+import ./listing
 import ./names { Name }
 import ./store
-import ./work { Body, Work }
+import ./work { Body, Label, Work }
 
 // `base` is the carving as this tab opened it or last saved it, and `unsaved` is a later one.
 data Tie { id: Text, name: Name, base: Body? = none, unsaved: Work? = none }
 
 var ties = Map<CliffId, Tie>()
 var works_opened = 0
-var arriving: Snapshot? = none
 var last_work: CliffId? = none
 
+// A draft that's on its way mustn't bring one of these back.
+var deleted = Set<CliffId>()
+
+// These two wait for the next frame.
+var arriving: Snapshot? = none
+var wants_draft = false
+
+// What the browser held when it was last asked, and has been given since.
+var stored = Map<Text, Label?>()
+var unreadable = Set<Text>()
+
+pub live entries = listing.entries(@stored, @unreadable, Map())
+pub live id_in_hand: Text? = @ties.get(session.status.cliff_id)?.id
 pub live is_behind = take_in.running or @ties.any((_, tie) => tie.unsaved is not none)
 
 // The session calls this on every frame, since it alone has the workshop.
 pub fn attend(edit shop: Workshop, is_due: Bool) {
   if @arriving is not none and @arriving.take() is some(opened) { shop.open(opened) }
-  if is_due { shop.draft() }
+  if is_due or @wants_draft {
+    shop.draft()
+    @wants_draft = false
+  }
+
   for draft in shop.take_drafts() { take_in(draft.cliff_id, Frozen.of(Carving.of(draft.site))) }
   if shop.is_work() and @last_work != shop.cliff_id { @last_work = shop.cliff_id }
+}
+
+pub fn keep_this_cliff() {
+  session.give(:keep)
+  @wants_draft = true
+}
+
+// Waits until all that has been done so far is saved, or has failed to be.
+pub fn catch_up() {
+  @wants_draft = true
+  await until not @wants_draft and not take_in.running and not write_out.running
 }
 
 // Packing and checking a carving would each hold up a few frames, so a worker does them if it can.
@@ -31,41 +60,45 @@ fn packed(kept: Frozen<Carving>, name: Name) -> Work {
   await worker.run(() => Work.of(kept.value, name, now)) else Work.of(kept.value, name, now)
 }
 
-fn unpacked(contents: Work) -> Site? {
-  await worker.run(() => contents.site()) else contents.site()
-}
+fn unpacked(contents: Work) -> Site? { await worker.run(() => contents.site()) else contents.site() }
 
 action take_in(cliff_id: CliffId, kept: Frozen<Carving>) {
   queue if running
 
-  if not @ties.has(cliff_id) {
-    name = names.free_name(none, await names_taken())
-    @ties[cliff_id] = Tie { id: page.uuid(), name }
-  }
-
-  draft = await packed(kept, @ties[cliff_id].name)
-  @ties[cliff_id].unsaved = draft
+  name = copy @ties.get(cliff_id)?.name else names.free_name(none, await names_taken())
+  draft = await packed(kept, name)
+  if @deleted.has(cliff_id) { return }
+  @ties.get_or_insert(cliff_id, Tie { id: page.uuid(), name }).unsaved = draft
   write_out()
 }
 
 fn names_taken() -> List<Name> {
-  stored = await store.labels() catch _ { Map() }
-  stored.values().filter_map(label => label?.name)
+  await look_again()
+  @stored.values().filter_map(label => label?.name)
+}
+
+// Reads the labels afresh. If the browser refuses, what's known is still the best that there is.
+pub fn look_again() {
+  await store.exclusively(() => @stored = await store.labels()) catch _ {}
 }
 
 action write_out() {
   queue if running
 
   for cliff_id in @ties.keys() {
-    if @ties[cliff_id].unsaved is none { continue }
+    if @ties.get(cliff_id)?.unsaved is none { continue }
     await store.exclusively(() => await write(cliff_id)) catch _ {}
   }
 }
 
 fn write(cliff_id: CliffId) {
-  tie = copy @ties[cliff_id]
+  tie = copy @ties.get(cliff_id) else return
   draft = tie.unsaved else return
-  if draft.body != tie.base { _ = await store.save(tie.id, tie.base, draft) else return }
+  if draft.body != tie.base {
+    label = await store.save(tie.id, tie.base, draft) else return
+    @stored[tie.id] = label
+  }
+
   edit latest = @ties[cliff_id]
   latest.base = draft.body
   if latest.unsaved == draft { latest.unsaved = none }
@@ -73,8 +106,8 @@ fn write(cliff_id: CliffId) {
 
 // A work that has never been saved couldn't be opened, so it isn't noted until it has been.
 live last_saved_work: Text? = if @last_work is some(cliff_id)
-    and @ties.get(cliff_id) is some(tie)
-    and tie.base is not none {
+  and @ties.get(cliff_id) is some(tie)
+  and tie.base is not none {
   tie.id
 } else {
   none
@@ -88,11 +121,62 @@ task note_the_last_work {
 
 // Has the work that was last in hand ready for the first frame, if it can be read.
 pub fn reopen() {
-  id = store.last_in_hand() else return
-  :found(stored) = await store.read(id) catch _ { return } else return
-  site = await unpacked(stored) else return
+  if store.last_in_hand() is some(id) and await fetch(id) is some((contents, site)) {
+    bring(Tie { id, name: contents.label.name, base: contents.body }, site)
+  }
+}
+
+// Reads a work and checks all of it. If that fails, it's listed as one that can't be read.
+pub fn fetch(id: Str) -> (Work, Site)? {
+  found = await store.read(id) catch _ { :unreadable }
+  if found is :found(contents) and await unpacked(contents) is some(site) {
+    _ = @unreadable.swap_remove(id)
+    return (contents, site)
+  }
+
+  @unreadable.add(id)
+  none
+}
+
+fn bring(take tie: Tie, take site: Site) {
+  // Opening clears undo, so no other cliff can come back.
+  in_hand = session.status.cliff_id
+  @ties.retain((cliff_id, other) => cliff_id == in_hand or other.unsaved is not none)
+
   cliff_id = CliffId.opened(@works_opened)
   @works_opened += 1
-  @ties[cliff_id] = Tie { id, name: stored.label.name, base: stored.body }
+  @ties[cliff_id] = tie
   @arriving = Snapshot { cliff_id, site }
+}
+
+// Gives false if the work can't be read. The person mustn't be able to carve or undo meanwhile.
+pub fn open(id: Str) -> Bool {
+  (contents, site) = await fetch(id) else return false
+  if @ties.get(session.status.cliff_id) is some(tie) and tie.id == id and tie.base == contents.body {
+    // It's in hand already, and may have moved on since it was saved.
+    session.give(:pick(:nozzle))
+    session.give(:clear_history)
+  } else {
+    bring(Tie { id, name: contents.label.name, base: contents.body }, site)
+  }
+
+  true
+}
+
+pub fn delete(id: Str) {
+  await store.exclusively(() => {
+    await store.remove(id)
+    forget(id)
+  })
+}
+
+fn forget(id: Str) {
+  if @ties.get(session.status.cliff_id)?.id == id { session.give(:new_cliff) }
+  session.give(:clear_history)
+  for cliff_id, tie in @ties {
+    if tie.id == id { @deleted.add(cliff_id) }
+  }
+
+  @ties.retain((_, tie) => tie.id != id)
+  _ = @stored.swap_remove(id)
 }

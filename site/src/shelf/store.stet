@@ -3,7 +3,7 @@ import browser
 import page
 import ./work { Body, Label, Work }
 
-const folder = "works/"
+pub const folder = "works/"
 const in_hand_key = "work in hand"
 
 // A tab that's asleep may hold the lock, and it's better to say "Not saved" than to wait unseen.
@@ -72,4 +72,8 @@ pub fn last_in_hand() -> Text? { Storage.get(:session, in_hand_key) else Storage
 
 pub fn note_in_hand(id: Str) {
   for area in [page.StorageArea.session, :local] { _ = Storage.set(area, in_hand_key, id) }
+}
+
+pub fn remove(id: Str) {
+  if not await Storage.set_file("{folder}{id}", none) { fail Refused {} }
 }
