@@ -1,4 +1,5 @@
 // Saves the workshop's drafts, and knows which work on the shelf each of its cliffs is.
+import browser
 import page
 import worker
 import ../session
@@ -65,16 +66,16 @@ fn unpacked(contents: Work) -> Site? { await worker.run(() => contents.site()) e
 action take_in(cliff_id: CliffId, kept: Frozen<Carving>) {
   queue if running
 
-  name = copy @ties.get(cliff_id)?.name else names.free_name(none, await names_taken())
+  name = copy @ties.get(cliff_id)?.name else await new_name()
   draft = await packed(kept, name)
   if @deleted.has(cliff_id) { return }
   @ties.get_or_insert(cliff_id, Tie { id: page.uuid(), name }).unsaved = draft
   write_out()
 }
 
-fn names_taken() -> List<Name> {
+fn new_name() -> Name {
   await look_again()
-  @stored.values().filter_map(label => label?.name)
+  names.free_name(none, @entries.filter_map(entry => entry.label?.name))
 }
 
 // Reads the labels afresh. If the browser refuses, what's known is still the best that there is.
@@ -91,17 +92,32 @@ action write_out() {
   }
 }
 
+// Stores a work that's new to the shelf, under a name that no other has. It needs the lock.
+fn add(id: Str, take contents: Work) -> Label? {
+  @stored = await store.labels()
+  taken = @entries.filter(entry => entry.id != id).filter_map(entry => entry.label?.name)
+  contents.label.name = names.free_name(contents.label.name, taken)
+  await store.save(id, none, contents)
+}
+
 fn write(cliff_id: CliffId) {
   tie = copy @ties.get(cliff_id) else return
   draft = tie.unsaved else return
   if draft.body != tie.base {
-    label = await store.save(tie.id, tie.base, draft) else return
-    @stored[tie.id] = label
+    saved = if tie.base is none { await add(tie.id, draft) } else { await store.save(tie.id, tie.base, draft) }
+    note(tie.id, saved else return)
   }
 
   edit latest = @ties[cliff_id]
   latest.base = draft.body
   if latest.unsaved == draft { latest.unsaved = none }
+}
+
+fn note(id: Str, label: Label) {
+  @stored[id] = label
+  for _, edit tie in @ties {
+    if tie.id == id { tie.name = label.name }
+  }
 }
 
 // A work that has never been saved couldn't be opened, so it isn't noted until it has been.
@@ -161,6 +177,28 @@ pub fn open(id: Str) -> Bool {
   }
 
   true
+}
+
+// Gives false if the file is damaged, or the rules couldn't have made what's in it.
+pub fn open_file(file: File) -> Bool {
+  given = await store.work_in(file) else return false
+  site = await unpacked(given) else return false
+
+  // Only its name is taken on trust, and the rest of the label is made afresh.
+  contents = await packed(Frozen.of(Carving.of(site)), given.label.name)
+  bring(Tie { id: page.uuid(), name: given.label.name, unsaved: contents }, site)
+  write_out()
+  true
+}
+
+pub fn rename(id: Str, name: Name) {
+  await store.exclusively(() => note(id, await store.rename(id, name) else fail store.Refused {}))
+}
+
+pub fn duplicate(take contents: Work) {
+  contents.label.changed = Clock.now()
+  id = page.uuid()
+  await store.exclusively(() => note(id, await add(id, contents) else fail store.Refused {}))
 }
 
 pub fn delete(id: Str) {

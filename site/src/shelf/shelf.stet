@@ -1,15 +1,25 @@
 // The shelf, as a person sees and uses it.
 import browser
 import storage
+import uploads
 import widgets/dialog
 import widgets/relative_time { RelativeTime }
 import widgets/toasts
 import ../picture/thumbnail { Thumbnail }
 import ./keeper
 import ./listing { Entry }
+import ./names { Name }
 import ./store
+import ./work { Work }
 
-type Errand = open(Entry) | delete(Entry) | close
+type Errand =
+  | open(Entry)
+  | open_file(File)
+  | rename(Entry, Name)
+  | duplicate(Entry)
+  | download(Entry)
+  | delete(Entry)
+  | close
 
 var is_open = false
 
@@ -21,6 +31,16 @@ action run(errand: Errand) {
   if errand is not :close { await keeper.catch_up() }
   match errand {
     :open(entry) => await open(entry)
+    :open_file(file) => await open_file(file)
+    :rename(entry, name) => await keeper.rename(entry.id, name) catch _ {
+      complain("The new name couldn't be saved.")
+    }
+    :duplicate(entry) => if await contents_of(entry) is some(contents) {
+      await keeper.duplicate(contents) catch _ { complain("The duplicate couldn't be saved.") }
+    }
+    :download(entry) => if await contents_of(entry) is some(contents) {
+      Files.download(store.file_of(contents))
+    }
     :delete(entry) => await delete(entry)
     :close => @is_open = false
   }
@@ -34,6 +54,22 @@ fn open(entry: Entry) {
   } else {
     complain("“{entry.name()}” can't be read.")
   }
+}
+
+fn open_file(file: File) {
+  if await keeper.open_file(file) {
+    @is_open = false
+  } else {
+    complain(
+      "“{Files.name(file)}” wasn't opened. It's damaged, or isn't a carving that could be made here."
+    )
+  }
+}
+
+fn contents_of(entry: Entry) -> Work? {
+  if await keeper.fetch(entry.id) is some((contents, _)) { return contents }
+  complain("“{entry.name()}” can't be read.")
+  none
 }
 
 fn delete(entry: Entry) {
@@ -74,6 +110,13 @@ view OpenShelf() {
   <dialog.Dialog class="shelf" aria-label="Your shelf" on.close={run(:close)}>
     <header class="row">
       <h2 tabindex="-1" autofocus>"Your shelf"</h2>
+      <uploads.FileButton
+        class="ghost"
+        multiple={false}
+        on.files={for file in value { run(:open_file(file)) }}
+      >
+        "Open a file"
+      </uploads.FileButton>
       <button class="ghost" on.click={run(:close)}>"Close"</button>
     </header>
     <div tabindex="-1" aria-busy={not @is_listed}>
@@ -93,6 +136,7 @@ view OpenShelf() {
 }
 
 view Row(entry: Entry) {
+  var is_renaming = false
   live is_in_hand = keeper.id_in_hand == entry.id
 
   <li aria-current={@is_in_hand}>
@@ -120,15 +164,49 @@ view Row(entry: Entry) {
     </div>
     <div class="row">
       if entry.is_readable {
-        <button class="small" aria-label="Open {entry.name()}" on.click={run(:open(entry))}>
-          "Open"
-        </button>
+        <RowButton verb="Open" entry={entry} on.click={run(:open(entry))}/>
+        <RowButton verb="Rename" entry={entry} on.click={@is_renaming = true}/>
+        <RowButton verb="Duplicate" entry={entry} on.click={run(:duplicate(entry))}/>
+        <RowButton verb="Download" entry={entry} on.click={run(:download(entry))}/>
       }
-      <button class="small ghost" aria-label="Delete {entry.name()}" on.click={run(:delete(entry))}>
-        "Delete"
-      </button>
+      <RowButton verb="Delete" entry={entry} on.click={run(:delete(entry))}/>
     </div>
+    if @is_renaming {
+      <Renaming entry={entry} on.close={@is_renaming = false}/>
+    }
   </li>
+}
+
+view RowButton(verb: Str, entry: Entry, ...button) {
+  <button class="small ghost" aria-label="{verb} {entry.name()}" ...>{verb}</button>
+}
+
+view Renaming(entry: Entry, on.close) {
+  var typed = entry.name()
+  var is_refused = false
+
+  fn submit() {
+    name = names.name_from(@typed) else {
+      @is_refused = true
+      return
+    }
+
+    run(:rename(entry, name))
+    on.close()
+  }
+
+  <dialog.Dialog aria-label="Rename a work" on.close={on.close()}>
+    <form on.submit={submit()}>
+      <label>"Name" <input autofocus aria-invalid={@is_refused} value={edit @typed}/></label>
+      if @is_refused {
+        <p class="danger" role="alert">"A name needs 1 to 40 characters."</p>
+      }
+      <footer>
+        <button class="primary">"Rename"</button>
+        <button type="button" on.click={on.close()}>"Cancel"</button>
+      </footer>
+    </form>
+  </dialog.Dialog>
 }
 
 fn show(picture: Thumbnail, canvas: HTMLCanvasElement) {

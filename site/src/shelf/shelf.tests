@@ -1,6 +1,8 @@
 import test_tabs { BrowserTab, css, role, wait }
 import ../looking { blast, brightness, click, ledger, open_first_screen, open_page }
-import ./keeper { carve, last_key, last_saved, reload, rest }
+import ./keeper { carve, last_key, last_saved, reload, rest, work_in }
+import ./carving { Carving, busy_site }
+import ./work { file_of }
 
 with test_tabs
 
@@ -56,4 +58,85 @@ test "a new cliff leaves a work on the shelf, undo returns to it, and only delet
   expect names_on_shelf(tab) == ["Cliff 2"]
   blast(tab, 192, 100, 100ms)
   expect names_on_shelf(tab) == ["Cliff 1", "Cliff 2"]
+}
+
+fn rename(tab: BrowserTab, name: Str, typed: Str) {
+  choose(tab, "Rename {name}")
+  tab.type("Name", typed)
+  choose(tab, "Rename")
+}
+
+fn download(tab: BrowserTab, name: Str) -> List<u8> {
+  choose(tab, "Download {name}")
+  expect tab.downloads().last()?.name == "{name}.carving"
+  tab.downloads().last()?.body else []
+}
+
+fn open_a_file(tab: BrowserTab, name: Str, contents: [u8]) {
+  tab.add_file(name, "application/octet-stream", contents)
+  tab.type(css("input[type=file]"), name)
+  wait(500ms)
+}
+
+test "a work can be renamed, duplicated and downloaded, and its file opened again and again" {
+  set_time_limit(10m)
+  tab = open_page()
+  carve(tab, 100, 150)
+  petra = last_saved(tab)
+  open_shelf(tab)
+  rename(tab, "Cliff 1", "  Petra  ")
+  for refused in ["   ", "a".repeat(41)] {
+    rename(tab, "Petra", refused)
+    expect tab.is_visible("A name needs 1 to 40 characters.")
+    choose(tab, "Cancel")
+  }
+
+  for target in ["Duplicate Petra", "Open Petra (2)"] { choose(tab, target) }
+  carve(tab, 280, 150)
+  open_shelf(tab)
+  file = download(tab, "Petra")
+  expect work_in(file).label == work.Label { ..petra.label, name: "Petra" }
+  for _ in 0..2 {
+    open_a_file(tab, "Petra.carving", file)
+    expect ledger(tab)[0] == petra.label.carved and tab.is_disabled("Undo")
+    open_shelf(tab)
+  }
+
+  expect listed(tab) == ["Petra (4)", "Petra (3)", "Petra (2)", "Petra"]
+  expect in_hand(tab) == ["Petra (4)"]
+  expect listed(tab).map(name => work_in(download(tab, name)).body == petra.body)
+    == [true, true, false, true]
+}
+
+test "a file that's empty, cut short, a picture or a forgery is refused, and changes nothing" {
+  set_time_limit(10m)
+  tab = open_page()
+  carve(tab, 100, 150)
+  (before, saved) = (ledger(tab), last_saved(tab))
+  click(tab, "Raking light")
+  tab.click("Save a picture")
+  expect test_tabs.becomes_true(5s, () => tab.downloads().size == 1)
+  picture = tab.downloads()[0].body
+
+  open_shelf(tab)
+  whole = download(tab, "Cliff 1")
+  var forged = Carving.of(saved.site() else panic("it was refused"))
+  forged.piles[forged.piles.find(forged.piles.max() else 0) else 0] += 1
+  files: List<(Str, List<u8>)> = [
+    ("empty", []),
+    ("half", whole[..whole.size / 2]),
+    ("picture", picture),
+    ("forged", file_of(forged)),
+  ]
+  for (name, contents) in files {
+    open_a_file(tab, name, contents)
+    expect tab.has_text(css(".toast"), "“{name}” wasn't opened.")
+    tab.click("Dismiss")
+    expect listed(tab) == ["Cliff 1"] == in_hand(tab)
+  }
+
+  choose(tab, "Close")
+  expect ledger(tab) == before and last_saved(tab) == saved
+  choose(tab, "Undo")
+  expect ledger(tab) == [0, 0, 0]
 }

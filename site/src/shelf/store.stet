@@ -1,6 +1,7 @@
 // The works that the browser holds. Each is one file, which is replaced whole or not at all.
 import browser
 import page
+import ./names { Name }
 import ./work { Body, Label, Work }
 
 pub const folder = "works/"
@@ -57,6 +58,14 @@ pub fn save(id: Str, base: Body?, take mine: Work) -> Label? {
 
   await write(id, mine)
   mine.label
+}
+
+// Gives the new label, or none if the work has gone or can't be read.
+pub fn rename(id: Str, name: Name) -> Label? {
+  :found(stored) = await read(id) else return none
+  label = Label { ..stored.label, name }
+  await write(id, Work { label, body: stored.body })
+  label
 }
 
 fn write(id: Str, contents: Work) {
