@@ -17,6 +17,7 @@ main { position: fixed; inset: 0; display: grid; grid-template: minmax(0, 1fr) a
 .caption { top: 0.75rem; left: 0.75rem; width: 11.5rem; }
 .caption h1 { margin: 0 0 0.25rem; font: 1rem/1.3 var(--font-heading); }
 .caption p { margin: 0; font-size: 0.8125rem; line-height: 1.3; }
+.not-saved { display: block; margin-bottom: 0.25rem; padding: 0 0.5rem; border-radius: var(--radius); line-height: 1.3rem; background: #b3261e; }
 .section { top: 0.75rem; right: 0.75rem; width: clamp(8rem, 15vw, 18rem); padding: 0; overflow: hidden; }
 .section.put-away { visibility: hidden; }
 .section canvas { display: block; width: 100%; aspect-ratio: 4 / 3; }
@@ -67,7 +68,8 @@ dialog [tabindex="-1"]:focus { outline: none; }
   #cliff { grid-area: cliff; }
   .caption, .section, .ledger { width: auto; border-radius: 0; background: none; }
   .caption { grid-area: caption; padding: 0.25rem 0.5rem 0; }
-  .caption h1 { margin: 0; }
+  .caption h1, .not-saved { margin: 0; }
+  .caption:has(.not-saved) h1 { display: none; }
   .caption p, .hint { font-size: 0.75rem; }
   .section { grid-area: section; }
   .ledger { grid-area: ledger; display: flex; justify-content: space-evenly; gap: 0; padding: 0.25rem 0.5rem; line-height: 1.25; }

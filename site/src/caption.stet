@@ -1,10 +1,12 @@
 // The words that lie over the picture.
 import ./hand
 import ./session
+import ./shelf/keeper
 
 pub view Caption() {
   <header class="caption">
     <h1>"Carved by Blown Sand"</h1>
+    if keeper.is_failing { <strong class="not-saved" role="alert">"Not saved"</strong> }
     <p role="status">
       match (session.status.mason, session.status.tool) {
         (

@@ -13,6 +13,13 @@ pub fn open_first_screen() -> BrowserTab {
   tab
 }
 
+// A second tab of the same browser, which opens on the work that was last in hand.
+pub fn open_another_tab() -> BrowserTab {
+  tab = open_first_screen()
+  wait(500ms)
+  tab
+}
+
 // A bare cliff, with the mason gone.
 pub fn open_page() -> BrowserTab {
   tab = open_first_screen()

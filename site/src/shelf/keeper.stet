@@ -10,8 +10,11 @@ import ./names { Name }
 import ./store
 import ./work { Body, Label, Work }
 
-// `base` is the carving as this tab opened it or last saved it, and `unsaved` is a later one.
-data Tie { id: Text, name: Name, base: Body? = none, unsaved: Work? = none }
+const retry_pause = 3s
+
+// `base` is the carving as this tab opened it or last saved it, and `unsaved` is a later one. That's
+// held until it's saved or deleted, whatever is in hand by then.
+data Tie { id: Text, name: Name, base: Body? = none, unsaved: Work? = none, has_failed: Bool = false }
 
 var ties = Map<CliffId, Tie>()
 var works_opened = 0
@@ -28,7 +31,13 @@ var wants_draft = false
 var stored = Map<Text, Label?>()
 var unreadable = Set<Text>()
 
-pub live entries = listing.entries(@stored, @unreadable, Map())
+live not_saved: Map<Text, Label> = Map.of(
+  @ties.values().filter_map(tie => if tie.has_failed and tie.unsaved is some(draft) { some((tie.id, draft.label)) } else { none }),
+  pair => pair,
+)
+
+pub live is_failing = not @not_saved.is_empty()
+pub live entries = listing.entries(@stored, @unreadable, @not_saved)
 pub live id_in_hand: Text? = @ties.get(session.status.cliff_id)?.id
 pub live is_behind = take_in.running or @ties.any((_, tie) => tie.unsaved is not none)
 
@@ -67,9 +76,11 @@ action take_in(cliff_id: CliffId, kept: Frozen<Carving>) {
   queue if running
 
   name = copy @ties.get(cliff_id)?.name else await new_name()
-  draft = await packed(kept, name)
+  var draft = await packed(kept, name)
   if @deleted.has(cliff_id) { return }
-  @ties.get_or_insert(cliff_id, Tie { id: page.uuid(), name }).unsaved = draft
+  edit tie = @ties.get_or_insert(cliff_id, Tie { id: page.uuid(), name })
+  draft.label.name = tie.name  // It may have been renamed meanwhile.
+  tie.unsaved = draft
   write_out()
 }
 
@@ -88,7 +99,18 @@ action write_out() {
 
   for cliff_id in @ties.keys() {
     if @ties.get(cliff_id)?.unsaved is none { continue }
-    await store.exclusively(() => await write(cliff_id)) catch _ {}
+    await store.exclusively(() => await write(cliff_id)) catch _ {
+      if edit @ties.get(cliff_id) is some(tie) { tie.has_failed = true }
+    }
+  }
+}
+
+task try_again {
+  run while @is_failing
+
+  loop {
+    await sleep(retry_pause)
+    if not write_out.running { write_out() }
   }
 }
 
@@ -109,14 +131,20 @@ fn write(cliff_id: CliffId) {
   }
 
   edit latest = @ties[cliff_id]
-  latest.base = draft.body
-  if latest.unsaved == draft { latest.unsaved = none }
+  (latest.base, latest.has_failed) = (draft.body, false)
+  if latest.unsaved?.body == draft.body { latest.unsaved = none }
 }
 
 fn note(id: Str, label: Label) {
   @stored[id] = label
+  note_name(id, label.name)
+}
+
+fn note_name(id: Str, name: Name) {
   for _, edit tie in @ties {
-    if tie.id == id { tie.name = label.name }
+    if tie.id != id { continue }
+    tie.name = name
+    if edit tie.unsaved is some(draft) { draft.label.name = name }
   }
 }
 
@@ -129,8 +157,9 @@ live last_saved_work: Text? = if @last_work is some(cliff_id)
   none
 }
 
+// It's noted again with each save, in case the browser had no room or another tab has had a turn.
 task note_the_last_work {
-  restart on @last_saved_work
+  restart on @last_saved_work, @is_behind
 
   if @last_saved_work is some(id) { store.note_in_hand(id) }
 }
@@ -142,9 +171,19 @@ pub fn reopen() {
   }
 }
 
-// Reads a work and checks all of it. If that fails, it's listed as one that can't be read.
+// The cliff that's a later state of this work than the browser holds.
+fn unsaved_cliff(id: Str) -> CliffId? {
+  @ties.keys().first_where(cliff_id => @ties[cliff_id].id == id and @ties[cliff_id].unsaved is not none)
+}
+
+// Reads a work at its latest, and checks all of it. If that fails, it's listed as unreadable.
 pub fn fetch(id: Str) -> (Work, Site)? {
-  found = await store.read(id) catch _ { :unreadable }
+  found: store.Found = if unsaved_cliff(id) is some(cliff_id) and @ties[cliff_id].unsaved is some(draft) {
+    :found(draft)
+  } else {
+    await store.read(id) catch _ { :unreadable }
+  }
+
   if found is :found(contents) and await unpacked(contents) is some(site) {
     _ = @unreadable.swap_remove(id)
     return (contents, site)
@@ -167,11 +206,15 @@ fn bring(take tie: Tie, take site: Site) {
 
 // Gives false if the work can't be read. The person mustn't be able to carve or undo meanwhile.
 pub fn open(id: Str) -> Bool {
+  unsaved = unsaved_cliff(id)
   (contents, site) = await fetch(id) else return false
-  if @ties.get(session.status.cliff_id) is some(tie) and tie.id == id and tie.base == contents.body {
-    // It's in hand already, and may have moved on since it was saved.
+  in_hand = session.status.cliff_id
+  if unsaved == in_hand or (@id_in_hand == id and @ties[in_hand].base == contents.body) {
+    // It's in hand already, and may have moved on since it was drafted.
     session.give(:pick(:nozzle))
     session.give(:clear_history)
+  } else if unsaved is some(cliff_id) {
+    @arriving = Snapshot { cliff_id, site }
   } else {
     bring(Tie { id, name: contents.label.name, base: contents.body }, site)
   }
@@ -192,6 +235,7 @@ pub fn open_file(file: File) -> Bool {
 }
 
 pub fn rename(id: Str, name: Name) {
+  if not @stored.has(id) { return note_name(id, name) }
   await store.exclusively(() => note(id, await store.rename(id, name) else fail store.Refused {}))
 }
 
@@ -205,7 +249,10 @@ pub fn delete(id: Str) {
   await store.exclusively(() => {
     await store.remove(id)
     forget(id)
-  })
+  }) catch refusal {
+    if @stored.has(id) { fail refusal }
+    forget(id)
+  }
 }
 
 fn forget(id: Str) {

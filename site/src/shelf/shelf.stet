@@ -48,7 +48,17 @@ action run(errand: Errand) {
 
 fn complain(message: Str) { toasts.show(message, kind: :error) }
 
+fn may_open_another() -> Bool {
+  not keeper.is_failing
+    or await dialog.confirm(
+      "Open it with work not saved?",
+      detail: "This tab will keep trying to save that work, but it's lost if the page closes first. To be safe, download it.",
+      accept: "Open anyway",
+    )
+}
+
 fn open(entry: Entry) {
+  if not await may_open_another() { return }
   if await keeper.open(entry.id) {
     @is_open = false
   } else {
@@ -57,6 +67,7 @@ fn open(entry: Entry) {
 }
 
 fn open_file(file: File) {
+  if not await may_open_another() { return }
   if await keeper.open_file(file) {
     @is_open = false
   } else {
@@ -161,6 +172,7 @@ view Row(entry: Entry) {
         <span class="badge danger">"Can't be read"</span>
       }
       if @is_in_hand { <span class="badge primary">"In hand"</span> }
+      if not entry.is_saved { <span class="badge danger">"Not saved"</span> }
     </div>
     <div class="row">
       if entry.is_readable {

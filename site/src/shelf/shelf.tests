@@ -1,5 +1,7 @@
 import test_tabs { BrowserTab, css, role, wait }
-import ../looking { blast, brightness, click, ledger, open_first_screen, open_page }
+import ../looking {
+  blast, brightness, click, ledger, open_another_tab, open_first_screen, open_page,
+}
 import ./keeper { carve, last_key, last_saved, reload, rest, work_in }
 import ./carving { Carving, busy_site }
 import ./work { file_of }
@@ -139,4 +141,61 @@ test "a file that's empty, cut short, a picture or a forgery is refused, and cha
   expect ledger(tab) == before and last_saved(tab) == saved
   choose(tab, "Undo")
   expect ledger(tab) == [0, 0, 0]
+}
+
+fn says_not_saved(tab: BrowserTab) -> Bool {
+  tab.texts(css(".caption [role=alert]")) == ["Not saved"]
+}
+
+test "while storage is full the page says so, asks before losing work, and keeps the last save" {
+  set_time_limit(10m)
+  tab = open_page()
+  carve(tab, 100, 150)
+  (good, key) = (last_saved(tab), last_key(tab))
+  for target in ["Shelf", "Duplicate Cliff 1", "Close"] { choose(tab, target) }
+  tab.set_storage_full(true)
+  carve(tab, 280, 150)
+  both_strokes = ledger(tab)
+  expect says_not_saved(tab) and last_saved(tab) == good
+
+  open_shelf(tab)
+  expect tab.texts(css(".shelf .badge")) == ["In hand", "Not saved"]
+  expect work_in(download(tab, "Cliff 1")).label.carved == both_strokes[0] > good.label.carved
+  choose(tab, "Open Cliff 2")
+  expect tab.is_visible("Open it with work not saved?")
+  for target in ["Cancel", "Close"] { choose(tab, target) }
+  expect ledger(tab) == both_strokes and tab.is_enabled("Undo")
+
+  second = open_another_tab()
+  expect ledger(second)[0] == good.label.carved
+  second.close()
+  if each(true, false) {
+    tab.reload()
+    expect tab.browser_messages() == ["Leave site?"]
+    return
+  }
+
+  tab.set_storage_full(false)
+  expect test_tabs.becomes_true(10s, () => not says_not_saved(tab))
+  reload(tab)
+  expect ledger(tab) == both_strokes and last_key(tab) == key and tab.browser_messages().is_empty()
+}
+
+test "works that were never saved stay on the shelf, whatever is in hand, until there's room" {
+  set_time_limit(10m)
+  tab = open_page()
+  tab.set_storage_full(true)
+  carve(tab, 100, 150)
+  first = ledger(tab)
+  for target in ["New cliff", "Shields", "Add a shield", "Disc", "New cliff"] { click(tab, target) }
+  for target in ["Shields", "Add a shield", "Urn", "Shelf"] { choose(tab, target) }
+  expect listed(tab) == ["Cliff 3", "Cliff 2", "Cliff 1"]
+  rename(tab, "Cliff 1", "Petra")
+  for target in ["Delete Cliff 2", "Delete", "Open Petra", "Open anyway"] { choose(tab, target) }
+  expect ledger(tab) == first and says_not_saved(tab)
+
+  tab.set_storage_full(false)
+  expect test_tabs.becomes_true(10s, () => not says_not_saved(tab))
+  reload(tab)
+  expect ledger(tab) == first and names_on_shelf(tab) == ["Cliff 3", "Petra"]
 }
