@@ -1,6 +1,7 @@
 // Saves the workshop's drafts, and knows which work on the shelf each of its cliffs is.
 import browser
 import page
+import widgets/toasts
 import worker
 import ../session
 import ../workshop { CliffId, Snapshot, Workshop }
@@ -14,7 +15,7 @@ const retry_pause = 3s
 
 // `base` is the carving as this tab opened it or last saved it, and `unsaved` is a later one. That's
 // held until it's saved or deleted, whatever is in hand by then.
-data Tie { id: Text, name: Name, base: Body? = none, unsaved: Work? = none, has_failed: Bool = false }
+data Tie { id: Text, name: Name, base: Body? = none, unsaved: Work? = none, has_failed: Bool = false, has_split: Bool = false }
 
 var ties = Map<CliffId, Tie>()
 var works_opened = 0
@@ -122,17 +123,35 @@ fn add(id: Str, take contents: Work) -> Label? {
   await store.save(id, none, contents)
 }
 
+// This needs the lock too.
 fn write(cliff_id: CliffId) {
   tie = copy @ties.get(cliff_id) else return
   draft = tie.unsaved else return
   if draft.body != tie.base {
-    saved = if tie.base is none { await add(tie.id, draft) } else { await store.save(tie.id, tie.base, draft) }
-    note(tie.id, saved else return)
+    saved = if tie.base is none {
+      await add(tie.id, draft)
+    } else {
+      await store.save(tie.id, tie.base, draft)
+    }
+
+    label = saved else {
+      // What's stored isn't what this was carved from, so this becomes a work of its own.
+      @ties[cliff_id] = Tie { ..@ties[cliff_id], id: page.uuid(), base: none, has_split: true }
+      return write_out()
+    }
+
+    note(tie.id, label)
+    if tie.has_split { tell_of_split(label.name) }
   }
 
   edit latest = @ties[cliff_id]
-  (latest.base, latest.has_failed) = (draft.body, false)
+  (latest.base, latest.has_failed, latest.has_split) = (draft.body, false, false)
   if latest.unsaved?.body == draft.body { latest.unsaved = none }
+}
+
+fn tell_of_split(name: Name) {
+  message = "This work was changed or deleted elsewhere, so yours was saved as a separate work, “{name}”."
+  toasts.show(message, kind: :warning, duration: 0s)
 }
 
 fn note(id: Str, label: Label) {

@@ -2,6 +2,7 @@ import test_tabs { BrowserTab, css, role, wait }
 import ../looking {
   blast, brightness, click, ledger, open_another_tab, open_first_screen, open_page,
 }
+import ../rules/slab
 import ./keeper { carve, last_key, last_saved, reload, rest, work_in }
 import ./carving { Carving, busy_site }
 import ./work { file_of }
@@ -198,4 +199,111 @@ test "works that were never saved stay on the shelf, whatever is in hand, until 
   expect test_tabs.becomes_true(10s, () => not says_not_saved(tab))
   reload(tab)
   expect ledger(tab) == first and names_on_shelf(tab) == ["Cliff 3", "Petra"]
+}
+
+// Whether each work on the shelf has a hole at (100, 150), and whether it has one at (280, 150).
+fn holes_on_shelf(tab: BrowserTab) -> List<(Bool, Bool)> {
+  open_shelf(tab)
+  holes = listed(tab).map(name => {
+    site = work_in(download(tab, name)).site() else panic("it was refused")
+    is_dug = [100, 280].map(x => site.quarry.cliff.cores[150 * slab.width + x].trailing_zeros() > 0)
+    (is_dug[0], is_dug[1])
+  })
+
+  choose(tab, "Close")
+  holes
+}
+
+fn two_tabs_on_one_work() -> (BrowserTab, BrowserTab) {
+  first = open_page()
+  for target in ["Ask the mason", "Keep this cliff"] { choose(first, target) }
+  (first, open_another_tab())
+}
+
+fn has_split(tab: BrowserTab) -> Bool {
+  tab.count(css(".toast"), showing: "saved as a separate work") == 1
+}
+
+test "a work that's carved in two tabs becomes two, and no more" {
+  set_time_limit(15m)
+  (first, second) = two_tabs_on_one_work()
+  carve(first, 100, 150)
+  carve(second, 280, 150)
+  expect has_split(second) and not has_split(first)
+  second.click("Dismiss")
+  for tab in [first, second] { expect holes_on_shelf(tab) == [(false, true), (true, false)] }
+
+  for tab in [first, second] { carve(tab, 192, 60) }
+  for tab in [first, second] {
+    before = ledger(tab)
+    expect not has_split(tab)
+    reload(tab)
+    expect ledger(tab) == before and names_on_shelf(tab) == ["Cliff 2", "Cliff 1"]
+  }
+}
+
+test "two tabs that save one work at the same moment each keep their own" {
+  set_time_limit(15m)
+  (first, second) = two_tabs_on_one_work()
+  for tab in [first, second] {
+    for target in ["Shields", "Add a shield"] { click(tab, target) }
+  }
+
+  // No time passes between these, so the two saves fall due together.
+  for (tab, shape) in [(first, "Disc"), (second, "Urn")] { tab.click(shape) }
+  wait(2s)
+  expect has_split(first) != has_split(second)
+  open_shelf(first)
+  sites = listed(first).filter_map(name => work_in(download(first, name)).site())
+  expect sites.map(site => site.quarry.shields[0].shape.name).sorted() == ["disc", "urn"]
+}
+
+test "a tab that only looks saves nothing, a rename splits nothing, and a deletion loses no stroke" {
+  set_time_limit(15m)
+  (first, second) = two_tabs_on_one_work()
+  carve(first, 100, 150)
+  saved = last_saved(first)
+  second.type("Angle", "30")
+  carve(second, -60, 150)  // This misses the cliff.
+  for target in ["Shields", "Raking light", "New cliff", "Undo", "Nozzle"] { click(second, target) }
+  expect names_on_shelf(second) == ["Cliff 1"] and last_saved(second) == saved
+
+  // An open shelf follows what another tab does.
+  open_shelf(first)
+  open_shelf(second)
+  rename(second, "Cliff 1", "Petra")
+  expect listed(first) == ["Petra"]
+  choose(first, "Close")
+  blast(first, 192, 60, 500ms)
+  rest(first)
+  expect listed(second) == ["Petra"] and not has_split(first)
+
+  for target in ["Delete Petra", "Delete"] { choose(second, target) }
+  carve(first, 280, 150)
+  expect has_split(first) and listed(second) == ["Petra"]
+  expect holes_on_shelf(first) == [(true, true)]
+}
+
+test "a stored work that can't be read is listed as such, and left alone until it's deleted" {
+  set_time_limit(10m)
+  tab = open_page()
+  for target in ["Ask the mason", "Keep this cliff"] { choose(tab, target) }
+  (key, file) = (last_key(tab), last_saved(tab).file())
+  (damaged, name) = each((file[..file.size - 9], "Cliff 1"), (file[..9], "A damaged work"))
+  tab.store_file(key, damaged)
+
+  // The page still has it in hand, and doesn't save over it.
+  for target in ["Shields", "Add a shield", "Disc"] { click(tab, target) }
+  wait(2s)
+  expect has_split(tab)
+  tab.store(:session, "work in hand", key.replace("works/", ""))
+  reload(tab)
+  expect tab.has_text(css(".caption"), "the mason is")
+  open_shelf(tab)
+  expect listed(tab).size == 2 and listed(tab)[1] == name
+  expect tab.texts(css(".shelf li:last-child :is(.badge, button)")) == ["Can't be read", "Delete"]
+  expect tab.stored_file(key)?.body == damaged
+
+  for target in ["Delete {name}", "Delete"] { choose(tab, target) }
+  expect listed(tab).size == 1 and tab.stored_file(key) is none
 }
