@@ -90,3 +90,32 @@ test "on a phone, the help opens at its top" {
   click(tab, "Help")
   expect is_inside(tab.bounding_box(css("dialog h2")), tab.bounding_box(css("dialog")))
 }
+
+test "on a phone the shelf fits, with the longest name, and \"Not saved\" covers nothing" {
+  set_time_limit(5m)
+  (width, height) = each((320, 568), (568, 320))
+  tab = open_phone(width, height)
+  picture = tab.bounding_box(css("#cliff"))
+  tab.set_storage_full(true)
+  for target in ["Ask the mason", "Start The Rose Gate", "Ask the mason", "Keep this cliff"] {
+    click(tab, target)
+  }
+
+  tab.press_in(css("#cliff"), "left")
+  wait(500ms)
+  expect tab.is_visible("Not saved")
+  expect_tidy(tab, picture)
+
+  for target in ["Shelf", "Rename Cliff 1"] { tap(tab, target) }
+  tab.type("Name", "W".repeat(40))
+  tap(tab, "Rename")
+  expect tab.texts(css(".shelf h3")) == ["W".repeat(40)]
+  expect_apart(tab, ".shelf :is(h2, button, canvas, .about)", ".shelf")
+  expect_apart(tab, ".shelf", "html")
+  expect not tab.overflows_horizontally(css(".shelf, .shelf button"))
+}
+
+fn tap(tab: BrowserTab, target: Str) {
+  tab.tap(target)
+  wait(500ms)
+}

@@ -2,6 +2,7 @@ import ./rules/cliff
 import ./rules/shield { Shield }
 import ./rules/slab
 import ./shelf/carving { Carving }
+import ./shelf/work { Work }
 
 fn run(edit shop: Workshop, seconds: Int) {
   for _ in 0..seconds * 60 { shop.step() }
@@ -466,4 +467,50 @@ test "the last draft of each work is that work as it was last seen" (
     expect saved.get(id) is some(draft) and kept_of(draft) == kept_of(work)
     expect Carving.of(work.site).restore() is not none
   }
+}
+
+// A new page, which opens the work in hand from the file that it would be saved as.
+fn reloaded(edit shop: Workshop) -> Workshop {
+  [draft] = save(edit shop) else panic("there should be just one draft")
+  file = Work.of(Carving.of(draft.site), "Cliff 1", Clock.now()).file()
+  var next = Workshop(1)
+  next.open(Snapshot { cliff_id: :opened(0), site: Work.read(file)?.site() else panic("refused") })
+  next
+}
+
+test "the mason shelves nothing, but a Treasury that's kept stands, and comes back whole" {
+  set_time_limit(3m)
+  var shop = Workshop(1)
+  let_mason_finish(edit shop)
+  run(edit shop, 5)
+  expect save(edit shop).is_empty()
+  shop.obey(:keep)
+  run(edit shop, 60)
+  back = reloaded(edit shop)
+  expect back.quarry.tally() == quarry.Tally { carved: 374_843, airborne: 0, settled: 374_843 }
+  expect back.quarry.cliff == shop.quarry.cliff and back.quarry.drift == shop.quarry.drift
+}
+
+test "a mason that's saved as it blows waits, and then finishes around the person's disc" {
+  set_time_limit(3m)
+  var first = Workshop(1)
+  run(edit first, 1)
+  first.obey(:arrange(:add(:disc)))
+  drag(edit first, vec2(192, 120), vec2(192, 80))
+  first.obey(:recall_mason)
+  run(edit first, 25)
+  while not first.status().is_blowing { first.step() }
+
+  var shop = reloaded(edit first)
+  run(edit shop, 2)
+  expect shop.status().mason == :waiting(:treasury)
+  expect shop.quarry.tally().settled == shop.quarry.carved() == first.quarry.carved()
+  expect shop.quarry.carved() > 0
+  shop.obey(:recall_mason)
+  expect shop.status().mason == first.status().mason
+  let_mason_finish(edit shop)
+  run(edit shop, 40)
+  disc = Shield(:disc, vec2(192, 80))
+  expect shop.quarry.shields == [disc] and cells_cut_under(shop, disc) == 0
+  expect shop.status().mason == :away and shop.quarry.carved() > 300_000
 }

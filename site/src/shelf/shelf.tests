@@ -307,3 +307,75 @@ test "a stored work that can't be read is listed as such, and left alone until i
   for target in ["Delete {name}", "Delete"] { choose(tab, target) }
   expect listed(tab).size == 1 and tab.stored_file(key) is none
 }
+
+test "a cliff that's kept is shelved while the mason goes on, and opens with the mason waiting" {
+  set_time_limit(10m)
+  tab = open_first_screen()
+  wait(1s)
+  expect names_on_shelf(tab).is_empty()
+  for target in ["Ask the mason", "Keep this cliff"] { choose(tab, target) }
+  expect tab.has_text(css(".caption"), "the mason is freeing six columns")
+  saved = last_saved(tab).label.carved
+  reload(tab)
+  wait(1s)
+  expect ledger(tab) == [saved, 0, saved] and saved > 0
+  for target in ["Ask the mason", "Carry on with The Treasury"] { choose(tab, target) }
+  expect tab.has_text(css(".caption"), "the mason is freeing six columns")
+
+  // Opening the work that's in hand stops the mason too, and makes no second work.
+  for target in ["Shelf", "Open Cliff 1"] { choose(tab, target) }
+  expect tab.has_text(css(".caption"), "Press and drag") and tab.is_disabled("Undo")
+  rest(tab)
+  expect names_on_shelf(tab) == ["Cliff 1"]
+}
+
+fn brightness_in_picture(tab: BrowserTab, x: F64, y: F64) -> Int {
+  scale = tab.bounding_box(css(".shelf canvas")).width / 384.0
+  brightness(tab.color_at(css(".shelf canvas"), x * scale, y * scale))
+}
+
+test "a doorway can be seen in a work's picture, which follows the carving" {
+  set_time_limit(10m)
+  tab = open_page()
+  for target in ["Raking light", "Keep this cliff", "Shelf"] { choose(tab, target) }
+  expect brightness_in_picture(tab, 191, 119) > 120
+  for target in ["Close", "Shields", "Add a shield", "Arch", "Invert", "Nozzle"] {
+    click(tab, target)
+  }
+
+  blast(tab, 192, 120, 3s)
+  open_shelf(tab)
+  expect listed(tab) == ["Cliff 1"] and tab.texts(css(".shelf time")).size == 1
+  expect brightness_in_picture(tab, 191, 119) < 70 and brightness_in_picture(tab, 150, 119) > 120
+}
+
+fn press_by_keys(tab: BrowserTab, target: Str) {
+  for _ in 0..20 {
+    if not tab.is_focused(target) { tab.press("tab") }
+  }
+
+  expect tab.is_focused(target)
+  tab.press("enter")
+  wait(500ms)
+}
+
+test "the shelf works by keys alone, and they don't reach the cliff behind it" {
+  set_time_limit(10m)
+  tab = open_page()
+  for target in ["Shields", "Add a shield", "Disc"] { click(tab, target) }
+  for target in ["Shelf", "Rename Cliff 1"] { press_by_keys(tab, target) }
+  for key in ["end", "backspace", "3", "enter"] { tab.press(key) }
+  wait(500ms)
+  expect listed(tab) == ["Cliff 3"] and tab.is_focused("Rename Cliff 3")
+  for key in ["backspace", "ctrl+z", "1"] { tab.press(key) }
+  for target in ["Duplicate Cliff 3", "Delete Cliff 3", "Cancel"] { press_by_keys(tab, target) }
+  expect tab.has_text(css(".hint"), "1 of 10 laid.")
+  for target in ["Delete Cliff 3", "Delete", "Open Cliff 1"] { press_by_keys(tab, target) }
+  expect tab.count(role(:dialog)) == 0 and tab.is_focused("Shelf")
+
+  press_by_keys(tab, "Shelf")
+  expect listed(tab) == ["Cliff 1"] == in_hand(tab)
+  tab.press("escape")
+  wait(100ms)
+  expect tab.count(role(:dialog)) == 0
+}
