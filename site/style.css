@@ -38,7 +38,7 @@ main { position: fixed; inset: 0; display: grid; grid-template: minmax(0, 1fr) a
 dialog [tabindex="-1"]:focus { outline: none; }
 .toasts { --toasts-inset: auto 0.75rem 7rem auto; }
 
-.shelf { width: 34rem; }
+.shelf { width: 38rem; }
 .shelf header { gap: 0.25rem; margin-bottom: 0.5rem; }
 .shelf h2 { flex: 1; margin: 0; }
 .shelf ul { margin: 0; padding: 0; list-style: none; }
@@ -55,6 +55,7 @@ dialog [tabindex="-1"]:focus { outline: none; }
 }
 
 @media (max-width: 540px) {
+  .shelf { max-width: calc(100% - 1rem); padding: 0.75rem; }
   .shelf li { grid-template: "picture about" auto "buttons buttons" auto / 96px minmax(0, 1fr); }
   .shelf li > .row { justify-content: space-between; gap: 0; }
   .shelf li button { padding-inline: 0.25rem; }

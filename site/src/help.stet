@@ -34,6 +34,10 @@ pub view Help() {
           "lower the angle and work on the red band below a pale one. The slice shows what's hidden."
         </p>
         <p>
+          <b>"To come back another day, "</b>
+          "just leave. Any cliff that you carve, shield or keep is saved on your shelf."
+        </p>
+        <p>
           <b>"To work without a mouse, "</b>
           "tab to the cliff, move with the arrows, and hold Space to press. Shift takes finer steps."
         </p>
