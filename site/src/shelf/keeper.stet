@@ -241,16 +241,17 @@ pub fn open(id: Str) -> Bool {
   true
 }
 
-// Gives false if the file is damaged, or the rules couldn't have made what's in it.
-pub fn open_file(file: File) -> Bool {
-  given = await store.work_in(file) else return false
-  site = await unpacked(given) else return false
+// Gives none if the file is damaged, or the rules couldn't have made what's in it.
+pub fn read_file(file: File) -> (Name, Site)? {
+  given = try await store.work_in(file)
+  (given.label.name, try await unpacked(given))
+}
 
-  // Only its name is taken on trust, and the rest of the label is made afresh.
-  contents = await packed(Frozen.of(Carving.of(site)), given.label.name)
-  bring(Tie { id: page.uuid(), name: given.label.name, unsaved: contents }, site)
+// Shelves what a file held as a new work, whose label is made afresh, and opens it.
+pub fn adopt(name: Name, take site: Site) {
+  contents = await packed(Frozen.of(Carving.of(site)), name)
+  bring(Tie { id: page.uuid(), name, unsaved: contents }, site)
   write_out()
-  true
 }
 
 pub fn rename(id: Str, name: Name) {

@@ -67,14 +67,13 @@ fn open(entry: Entry) {
 }
 
 fn open_file(file: File) {
+  (name, site) = await keeper.read_file(file) else return complain(
+    "“{Files.name(file)}” wasn't opened. It's damaged, or isn't a carving that could be made here."
+  )
+
   if not await may_open_another() { return }
-  if await keeper.open_file(file) {
-    @is_open = false
-  } else {
-    complain(
-      "“{Files.name(file)}” wasn't opened. It's damaged, or isn't a carving that could be made here."
-    )
-  }
+  await keeper.adopt(name, site)
+  @is_open = false
 }
 
 fn contents_of(entry: Entry) -> Work? {

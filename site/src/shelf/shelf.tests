@@ -162,7 +162,10 @@ test "while storage is full the page says so, asks before losing work, and keeps
   open_shelf(tab)
   expect tab.texts(css(".shelf .badge")) == ["In hand", "Not saved"]
   expect work_in(download(tab, "Cliff 1")).label.carved == both_strokes[0] > good.label.carved
-  choose(tab, "Open Cliff 2")
+  open_a_file(tab, "empty", [])
+  expect tab.has_text(css(".toast"), "wasn't opened") and tab.count(css("dialog.confirm")) == 0
+  open_a_file(tab, "good", good.file())
+  for target in ["Cancel", "Dismiss", "Open Cliff 2"] { choose(tab, target) }
   expect tab.is_visible("Open it with work not saved?")
   for target in ["Cancel", "Close"] { choose(tab, target) }
   expect ledger(tab) == both_strokes and tab.is_enabled("Undo")
