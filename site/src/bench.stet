@@ -102,15 +102,39 @@ view NozzleTools() {
 
   <label>
     "Pressure {@shown.pressure}%"
-    <input type="range" aria-label="Pressure" min="10" max="100" disabled={@is_masons} value={@shown.pressure} on.input={@jet.pressure = value}/>
+    <input
+      type="range"
+      aria-label="Pressure"
+      min="10"
+      max="100"
+      disabled={@is_masons}
+      value={@shown.pressure}
+      on.input={@jet.pressure = value}
+    />
   </label>
   <label>
     "Width {@shown.spread * 2}"
-    <input type="range" aria-label="Width" min="2" max="20" disabled={@is_masons} value={@shown.spread} on.input={@jet.spread = value}/>
+    <input
+      type="range"
+      aria-label="Width"
+      min="2"
+      max="20"
+      disabled={@is_masons}
+      value={@shown.spread}
+      on.input={@jet.spread = value}
+    />
   </label>
   <label>
     "Angle {@shown.tilt}°"
-    <input type="range" aria-label="Angle" min="20" max="85" disabled={@is_masons} value={@shown.tilt} on.input={@jet.tilt = value}/>
+    <input
+      type="range"
+      aria-label="Angle"
+      min="20"
+      max="85"
+      disabled={@is_masons}
+      value={@shown.tilt}
+      on.input={@jet.tilt = value}
+    />
   </label>
   <p class="muted hint">{advice_on(@shown.tilt)}</p>
 }
@@ -144,6 +168,8 @@ view LightTools() {
   <button disabled={session.has_gpu != true} on.click={session.save_picture()}>
     <Icon name={icons.camera}/>"Save a picture"
   </button>
-  if not session.status.is_work { <button on.click={keeper.keep_this_cliff()}>"Keep this cliff"</button> }
+  if not session.status.is_work {
+    <button on.click={keeper.keep_this_cliff()}>"Keep this cliff"</button>
+  }
   <p class="muted hint">"Drag to move the sun. A fire burns in each deep doorway."</p>
 }

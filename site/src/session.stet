@@ -54,12 +54,16 @@ task find_gpu {
   }
 }
 
-// Gives none as the page is hidden or shown. A hidden page has no frames, and may never have another.
+// Gives none as the page is hidden or shown. A hidden page has no frames, and may never have
+// another.
 fn next_frame() -> F64? {
-  await runs.race(() => some(await Window.next_frame()), () => {
-    await Window.wait_for(["visibilitychange"])
-    none
-  })
+  await runs.race(
+    () => some(await Window.next_frame()),
+    () => {
+      await Window.wait_for(["visibilitychange"])
+      none
+    },
+  )
 }
 
 // Nothing that matters is kept on the GPU, so this waits out its loss and the carving is unharmed.

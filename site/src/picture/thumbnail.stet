@@ -34,9 +34,7 @@ fn color_at(beds: Strata, cores: [u32], x: Int, y: Int) -> Rgb {
   depth = depth_at(cores, x, y) else return sky
   sunward = depth_at(cores, x - 2, y - 2) else depth
   lit = exp(depth * -0.1) * clamp(1 + (sunward - depth) * 0.1, 0.45, 1.3)
-  light.expose(
-    sandstone.color_within(beds, Vec3 { x: F32(x), y: F32(y), z: depth }) * (lit * 1.3)
-  )
+  light.expose(sandstone.color_within(beds, Vec3 { x: F32(x), y: F32(y), z: depth }) * (lit * 1.3))
 }
 
 fn depth_at(cores: [u32], x: Int, y: Int) -> F32? {

@@ -12,8 +12,11 @@ pub data Blow { bit: Bit, speed: Speed, angle: Angle }
 
 // A core is the run of rock behind one cell, with a 1 for each bit that's standing and the nearest
 // layer lowest. It can have gaps, which is how rock comes to overhang.
-pub type Cliff { pub readonly beds: Strata, pub readonly cores: List<u32>, pub readonly scars: List<u8> }
-  where cores.size == cell_count and scars.size == cell_count * slab.depth
+pub type Cliff {
+  pub readonly beds: Strata,
+  pub readonly cores: List<u32>,
+  pub readonly scars: List<u8>,
+} where cores.size == cell_count and scars.size == cell_count * slab.depth
 
 pub fn Cliff.new(beds: Strata) -> Cliff {
   claim result.beds == beds
@@ -29,7 +32,9 @@ pub fn Cliff.new(beds: Strata) -> Cliff {
 
 // The cliff that has these cores and scars, if blows could have worn this new one down to it.
 pub fn Cliff.worn_to(self, take cores: List<u32>, take scars: List<u8>) -> Cliff? {
-  claim if result is some(worn) { worn.cores == cores and worn.scars == scars and worn.beds == @beds }
+  claim if result is some(worn) {
+    worn.cores == cores and worn.scars == scars and worn.beds == @beds
+  }
 
   if cores.size != cell_count or scars.size != cell_count * slab.depth { return none }
   worn = Cliff { beds: @beds, cores, scars }

@@ -36,8 +36,14 @@ pub fn Quarry.new(beds: Strata) -> Quarry {
   Quarry { whole: cliff.bit_count(), cliff, drift: Drift(), dice: Dice(beds.seed) }
 }
 
-// A quarry at rest, if its rock could have been carved from a new cliff and has left just this sand.
-pub fn Quarry.restore(beds: Strata, take cores: List<u32>, take scars: List<u8>, take sand: Drift) -> Quarry? {
+// A quarry at rest, if its rock could have been carved from a new cliff and has left just this
+// sand.
+pub fn Quarry.restore(
+  beds: Strata,
+  take cores: List<u32>,
+  take scars: List<u8>,
+  take sand: Drift,
+) -> Quarry? {
   var site = Quarry(beds)
   worn = try site.cliff.worn_to(cores, scars)
   if site.whole - worn.bit_count() != sand.piles.sum() { return none }

@@ -1,8 +1,8 @@
 // Saves the workshop's drafts, and knows which work on the shelf each of its cliffs is.
 import browser
 import page
-import widgets/toasts
 import worker
+import widgets/toasts
 import ../session
 import ../workshop { CliffId, Snapshot, Workshop }
 import ./carving { Carving, Site }
@@ -13,9 +13,16 @@ import ./work { Body, Label, Work }
 
 const retry_pause = 3s
 
-// `base` is the carving as this tab opened it or last saved it, and `unsaved` is a later one. That's
-// held until it's saved or deleted, whatever is in hand by then.
-data Tie { id: Text, name: Name, base: Body? = none, unsaved: Work? = none, has_failed: Bool = false, has_split: Bool = false }
+// `base` is the carving as this tab opened it or last saved it, and `unsaved` is a later one.
+// That's held until it's saved or deleted, whatever is in hand by then.
+data Tie {
+  id: Text,
+  name: Name,
+  base: Body? = none,
+  unsaved: Work? = none,
+  has_failed: Bool = false,
+  has_split: Bool = false,
+}
 
 var ties = Map<CliffId, Tie>()
 var works_opened = 0
@@ -33,7 +40,11 @@ var stored = Map<Text, Label?>()
 var unreadable = Set<Text>()
 
 live not_saved: Map<Text, Label> = Map.of(
-  @ties.values().filter_map(tie => if tie.has_failed and tie.unsaved is some(draft) { some((tie.id, draft.label)) } else { none }),
+  @ties.values().filter_map(tie => if tie.has_failed and tie.unsaved is some(draft) {
+    some((tie.id, draft.label))
+  } else {
+    none
+  }),
   pair => pair,
 )
 
@@ -71,23 +82,22 @@ fn packed(kept: Frozen<Carving>, name: Name) -> Work {
   await worker.run(() => Work.of(kept.value, name, now)) else Work.of(kept.value, name, now)
 }
 
-fn unpacked(contents: Work) -> Site? { await worker.run(() => contents.site()) else contents.site() }
+fn unpacked(contents: Work) -> Site? {
+  await worker.run(() => contents.site()) else contents.site()
+}
 
 action take_in(cliff_id: CliffId, kept: Frozen<Carving>) {
   queue if running
 
-  name = copy @ties.get(cliff_id)?.name else await new_name()
+  // A new work's name is settled by `add`, which can see the whole shelf.
+  name = copy @ties.get(cliff_id)?.name
+    else names.free_name(none, @not_saved.map((_, label) => label.name))
   var draft = await packed(kept, name)
   if @deleted.has(cliff_id) { return }
   edit tie = @ties.get_or_insert(cliff_id, Tie { id: page.uuid(), name })
   draft.label.name = tie.name  // It may have been renamed meanwhile.
   tie.unsaved = draft
   write_out()
-}
-
-fn new_name() -> Name {
-  await look_again()
-  names.free_name(none, @entries.filter_map(entry => entry.label?.name))
 }
 
 // Reads the labels afresh. If the browser refuses, what's known is still the best that there is.
@@ -120,6 +130,7 @@ fn add(id: Str, take contents: Work) -> Label? {
   @stored = await store.labels()
   taken = @entries.filter(entry => entry.id != id).filter_map(entry => entry.label?.name)
   contents.label.name = names.free_name(contents.label.name, taken)
+  note_name(id, contents.label.name)
   await store.save(id, none, contents)
 }
 
@@ -150,7 +161,8 @@ fn write(cliff_id: CliffId) {
 }
 
 fn tell_of_split(name: Name) {
-  message = "This work was changed or deleted elsewhere, so yours was saved as a separate work, “{name}”."
+  message =
+    "This work was changed or deleted elsewhere, so yours was saved as a separate work, “{name}”."
   toasts.show(message, kind: :warning, duration: 0s)
 }
 
@@ -169,8 +181,8 @@ fn note_name(id: Str, name: Name) {
 
 // A work that has never been saved couldn't be opened, so it isn't noted until it has been.
 live last_saved_work: Text? = if @last_work is some(cliff_id)
-  and @ties.get(cliff_id) is some(tie)
-  and tie.base is not none {
+    and @ties.get(cliff_id) is some(tie)
+    and tie.base is not none {
   tie.id
 } else {
   none
@@ -192,12 +204,14 @@ pub fn reopen() {
 
 // The cliff that's a later state of this work than the browser holds.
 fn unsaved_cliff(id: Str) -> CliffId? {
-  @ties.keys().first_where(cliff_id => @ties[cliff_id].id == id and @ties[cliff_id].unsaved is not none)
+  @ties.keys()
+    .first_where(cliff_id => @ties[cliff_id].id == id and @ties[cliff_id].unsaved is not none)
 }
 
 // Reads a work at its latest, and checks all of it. If that fails, it's listed as unreadable.
 pub fn fetch(id: Str) -> (Work, Site)? {
-  found: store.Found = if unsaved_cliff(id) is some(cliff_id) and @ties[cliff_id].unsaved is some(draft) {
+  found: store.Found = if unsaved_cliff(id) is some(cliff_id)
+      and @ties[cliff_id].unsaved is some(draft) {
     :found(draft)
   } else {
     await store.read(id) catch _ { :unreadable }

@@ -1,6 +1,7 @@
 // The works that the browser holds. Each is one file, which is replaced whole or not at all.
 import browser
 import page
+import runs
 import ./names { Name }
 import ./work { Body, Label, Work }
 
@@ -19,18 +20,22 @@ pub type Found = missing | unreadable | found(Work)
 pub fn exclusively(change: fn() fails Refused) {
   options = LockOptions(signal: AbortSignal.timeout(lock_patience_ms))
   _ = await navigator.locks.request(folder, options, _ => {
-    await change() catch _ { fail BrowserError { name: "AbortError", message: "It was refused." } }
-  }) catch _ { fail Refused {} }
+    await change() catch _ {
+      fail BrowserError { name: "AbortError", message: "It was refused." }
+    }
+  }) catch _ {
+    fail Refused {}
+  }
 }
 
 // The label of each work by its id, or none if that can't be read.
 pub fn labels() -> Map<Text, Label?> {
-  var all = Map<Text, Label?>()
-  for (key, file) in await Storage.files(folder) else fail Refused {} {
-    all[key[folder.size..]] = (await work_in(Files.slice(file, 0, work.label_reach)))?.label
-  }
+  files = await Storage.files(folder) else fail Refused {}
+  found = await runs.all_of(files, ((key, file)) => {
+    (Text(key[folder.size..]), (await work_in(Files.slice(file, 0, work.label_reach)))?.label)
+  })
 
-  all
+  Map.of(found, pair => pair)
 }
 
 pub fn read(id: Str) -> Found {
@@ -46,8 +51,8 @@ pub fn work_in(file: File) -> Work? {
   Work.read(try await Files.read_bytes(file))
 }
 
-// Saves a work, and gives its label. But it gives none, and saves nothing, unless the carving that's
-// stored is `base`. A work that's new has no base, and needs an id that's unused.
+// Saves a work, and gives its label. But it gives none, and saves nothing, unless the carving
+// that's stored is `base`. A work that's new has no base, and needs an id that's unused.
 pub fn save(id: Str, base: Body?, take mine: Work) -> Label? {
   match await read(id) {
     :missing if base is none => {}
@@ -77,7 +82,9 @@ pub fn file_of(contents: Work) -> File {
 }
 
 // A tab that's reloaded goes back to its own work, and a new one to the last that any tab had.
-pub fn last_in_hand() -> Text? { Storage.get(:session, in_hand_key) else Storage.get(:local, in_hand_key) }
+pub fn last_in_hand() -> Text? {
+  Storage.get(:session, in_hand_key) else Storage.get(:local, in_hand_key)
+}
 
 pub fn note_in_hand(id: Str) {
   for area in [page.StorageArea.session, :local] { _ = Storage.set(area, in_hand_key, id) }
