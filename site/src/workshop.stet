@@ -89,6 +89,8 @@ pub fn Workshop.unsaved_changes(self) -> Size {
   if @is_work() { @changes } else { 0 }
 }
 
+spec fn Workshop.is_saved(self) -> Bool { @is_work() and @unsaved_changes() == 0 }
+
 // Leaves a draft of the work in hand, unless there's nothing new in it.
 pub fn Workshop.draft(edit self) {
   claim identical(self, Workshop { ..old self, changes: 0, drafts: @drafts })
@@ -110,7 +112,7 @@ pub fn Workshop.take_drafts(edit self) -> List<Snapshot> { replace(edit @drafts,
 
 // Takes a work from the shelf in hand.
 pub fn Workshop.open(edit self, take work: Snapshot) {
-  claim identical(@snapshot(), work) and @is_work() and @unsaved_changes() == 0
+  claim identical(@snapshot(), work) and @is_saved()
   claim @activity is :idle and @has_drafted(old self)
   claim every id in old @works { @works.has(id) }
 
@@ -153,17 +155,18 @@ pub fn Workshop.obey(edit self, order: Order) {
 
   // A work that's left is drafted first. Any other change to one, but for choosing a shield, is
   // counted as unsaved, and so is becoming one.
-  claim if @cliff_id != old @cliff_id { @has_drafted(old self) }
-  claim if @cliff_id == old @cliff_id
-      and @is_work()
-      and @unsaved_changes() == 0
-      and order is not :new_cliff | :commission(_) {
-    old (@is_work() and @unsaved_changes() == 0)
-      and identical(@quarry.cliff, old @quarry.cliff)
-      and identical(@quarry.drift, old @quarry.drift)
-      and (order is :press(_)
-        or @quarry.shields == old @quarry.shields
-        or identical(@quarry.shields, old @quarry.shields))
+  claim if @cliff_id != old @cliff_id or order is :new_cliff | :commission(_) {
+    @has_drafted(old self)
+  } else {
+    identical(@drafts, old @drafts)
+      and if @is_saved() {
+        old @is_saved()
+          and identical(@quarry.cliff, old @quarry.cliff)
+          and identical(@quarry.drift, old @quarry.drift)
+          and (order is :press(_)
+            or @quarry.shields == old @quarry.shields
+            or identical(@quarry.shields, old @quarry.shields))
+      }
   }
 
   // Keeping a cliff doesn't stop the mason.
@@ -344,10 +347,10 @@ pub fn Workshop.step(edit self) {
 
   // Time drafts nothing, and whatever it does to a work is counted as unsaved.
   claim identical(@drafts, old @drafts)
-  claim if old @is_work() and @unsaved_changes() == 0 {
-    old @unsaved_changes() == 0
+  claim if old @is_work() and @is_saved() {
+    old @is_saved()
       and identical(@quarry.cliff, old @quarry.cliff)
-      and @quarry.tally() == old @quarry.tally()
+      and identical(@quarry.drift, old @quarry.drift)
       and identical(@quarry.shields, old @quarry.shields)
       and identical(@mason, old @mason)
   }

@@ -36,10 +36,20 @@ pub fn Cliff.worn_to(self, take cores: List<u32>, take scars: List<u8>) -> Cliff
     worn.cores == cores and worn.scars == scars and worn.beds == @beds
   }
 
+  claim if result is some(worn) {
+    every bit: Bit { could_wear(self, worn, bit) }
+  }
+
   if cores.size != cell_count or scars.size != cell_count * slab.depth { return none }
   worn = Cliff { beds: @beds, cores, scars }
   for cell in 0..cell_count {
+    invariant every bit: Bit { bit.cell >= cell or could_wear(self, worn, bit) }
+
     for layer in 0..slab.depth {
+      invariant every bit: Bit {
+        bit.cell != cell or bit.layer >= layer or could_wear(self, worn, bit)
+      }
+
       if not could_wear(self, worn, Bit { cell, layer }) { return none }
     }
   }

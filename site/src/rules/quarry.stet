@@ -56,7 +56,9 @@ pub fn Quarry.drift_at_rest(self) -> Drift {
   claim if @grains.is_empty() { identical(result, @drift) }
 
   var sand = @drift
-  for grain in @grains {
+  for at, grain in @grains {
+    invariant sand.piles.sum() == @drift.piles.sum() + rock_among(@grains[..at])
+
     if grain.is_rock { sand.add(grain.flight.at.x, grain.tone) }
   }
 
@@ -84,7 +86,9 @@ pub fn Quarry.blow(edit self, nozzle: Nozzle) {
 pub fn Quarry.step(edit self) {
   claim @whole == old @whole and identical(@shields, old @shields)
   claim @cliff.is_worn_from(old @cliff)
-  claim if old @grains.is_empty() { identical(@cliff, old @cliff) }
+  claim if old @grains.is_empty() {
+    identical(@cliff, old @cliff) and identical(@drift, old @drift) and @grains.is_empty()
+  }
 
   // Rock that a shield covers is never harmed, even by a grain that gets behind the rubber.
   claim @cliff.is_kept_behind(old @shields, old @cliff)
@@ -122,6 +126,7 @@ fn knocked_on(striker: Flight, edit dice: Dice) -> Flight {
 // Takes the grains that have finished flying out of the air.
 fn settle(edit grains: List<Grain>, edit sand: Drift) {
   claim rock_among(grains) + sand.piles.sum() == old (rock_among(grains) + sand.piles.sum())
+  claim if old grains.is_empty() { grains.is_empty() and identical(sand, old sand) }
 
   var index = 0
   while index < grains.size {

@@ -3,6 +3,7 @@ import bytes { Bytes }
 import math { tau }
 import ../arranging { most_shields }
 import ../mason/mason { Mason, Plan }
+import ../rules/cliff { Cliff }
 import ../rules/drift { Drift }
 import ../rules/quarry { Quarry }
 import ../rules/shield { Shield, laid_by_person }
@@ -27,6 +28,9 @@ pub Carving is Bytes
 
 // Sand that's in the air is kept in the drift, so nothing moves when a work is opened.
 pub fn Carving.of(site: Site) -> Carving {
+  claim result.cores == site.quarry.cliff.cores and result.scars == site.quarry.cliff.scars
+  claim result.piles.sum() == site.quarry.carved()
+
   (rock, sand) = (site.quarry.cliff, site.quarry.drift_at_rest())
   Carving {
     beds: rock.beds,
@@ -40,6 +44,26 @@ pub fn Carving.of(site: Site) -> Carving {
 }
 
 pub fn Carving.restore(self) -> Site? {
+  // Nothing is lost or made up, and no sand is left to move.
+  claim if result is some(site) {
+    site.quarry.cliff.beds == @beds
+      and site.quarry.cliff.cores == @cores
+      and site.quarry.cliff.scars == @scars
+      and site.quarry.drift.piles == @piles
+      and identical(site.quarry.drift.tones, @tones)
+      and identical(site.quarry.shields, @shields)
+      and site.mason?.plan() == @plan
+      and site.quarry.grains.is_empty()
+  }
+
+  // No file can put back or hole what the rules couldn't, make or lose sand, or lay an eleventh
+  // shield.
+  claim if result is some(site) {
+    site.quarry.cliff.is_worn_from(Cliff(@beds))
+      and Cliff(@beds).bit_count() - site.quarry.cliff.bit_count() == @piles.sum()
+      and laid_by_person(@shields).size <= 10
+  }
+
   var worker: Mason? = none
   if @plan is some(plan) { worker = try Mason.resume(plan) }
 

@@ -31,9 +31,14 @@ pub fn exclusively(change: fn() fails Refused) {
 // The label of each work by its id, or none if that can't be read.
 pub fn labels() -> Map<Text, Label?> {
   files = await Storage.files(folder) else fail Refused {}
-  found = await runs.all_of(files, ((key, file)) => {
-    (Text(key[folder.size..]), (await work_in(Files.slice(file, 0, work.label_reach)))?.label)
-  })
+  var found = List<(Text, Label?)>()
+
+  // A few at a time is nearly as quick as all at once, and lets frames in between.
+  for batch in files.chunks(8) {
+    found += await runs.all_of(batch, ((key, file)) => {
+      (Text(key[folder.size..]), (await work_in(Files.slice(file, 0, work.label_reach)))?.label)
+    })
+  }
 
   Map.of(found, pair => pair)
 }
@@ -54,6 +59,14 @@ pub fn work_in(file: File) -> Work? {
 // Saves a work, and gives its label. But it gives none, and saves nothing, unless the carving
 // that's stored is `base`. A work that's new has no base, and needs an id that's unused.
 pub fn save(id: Str, base: Body?, take mine: Work) -> Label? {
+  claim before write(target, _) {
+    last read(source) returned there and source == target and match there {
+      :missing => base is none
+      :unreadable => false
+      :found(stored) => stored.body == base
+    }
+  }
+
   match await read(id) {
     :missing if base is none => {}
     // Another tab may have renamed it.
@@ -67,6 +80,10 @@ pub fn save(id: Str, base: Body?, take mine: Work) -> Label? {
 
 // Gives the new label, or none if the work has gone or can't be read.
 pub fn rename(id: Str, name: Name) -> Label? {
+  claim before write(target, renamed) {
+    last read(source) returned :found(stored) and source == target and stored.body == renamed.body
+  }
+
   :found(stored) = await read(id) else return none
   label = Label { ..stored.label, name }
   await write(id, Work { label, body: stored.body })

@@ -26,16 +26,27 @@ pub data Work { label: Label, body: Body }
 
 pub fn Work.of(kept: Carving, name: Name, changed: Moment) -> Work {
   picture = Frozen.of(thumbnail.paint(kept.beds, kept.cores))
-  Work {
-    label: Label { name, changed, carved: kept.piles.sum(), picture },
-    body: Frozen.of(sealed(squeezing.squeeze(bytes.encode(kept)))),
-  }
+  label = Label { name, changed, carved: kept.piles.sum(), picture }
+  Work { label, body: Frozen.of(body_of(kept)) }
 }
 
 // Gives none if the body is damaged, or the rules couldn't have made what's in it.
-pub fn Work.site(self) -> Site? {
-  plain = try squeezing.expand(try unsealed(@body.value), largest_carving)
-  (try bytes.try_decode<Carving>(plain)).restore()
+pub fn Work.site(self) -> Site? { (try carving_in(@body.value)).restore() }
+
+fn body_of(kept: Carving) -> List<u8> { sealed(squeezing.squeeze(bytes.encode(kept))) }
+
+fn carving_in(body: [u8]) -> Carving? {
+  bytes.try_decode<Carving>(try squeezing.expand(try unsealed(body), largest_carving))
+}
+
+pub proof fn a_body_holds_its_carving(kept: Carving) {
+  claim if bytes.encode(kept).size <= largest_carving {
+    carving_in(body_of(kept)) is some(back) and identical(back, kept)
+  }
+}
+
+pub proof fn a_file_holds_its_work(contents: Work) {
+  claim if contents.file() returns file { Work.read(file) == contents }
 }
 
 pub fn Work.file(self) -> List<u8> {

@@ -28,7 +28,7 @@ test "a file that's cut short, added to or changed anywhere is refused" {
 
 // A file with true checksums, whatever it holds.
 pub fn file_of(carving: Carving) -> List<u8> {
-  body = Frozen.of(sealed(squeezing.squeeze(bytes.encode(carving))))
+  body = Frozen.of(body_of(carving))
   Work { ..Work.of(Carving.of(busy_site()), "Forged", moment), body }.file()
 }
 
