@@ -46,10 +46,6 @@ pub fn Cliff.worn_to(self, take cores: List<u32>, take scars: List<u8>) -> Cliff
     invariant every bit: Bit { bit.cell >= cell or could_wear(self, worn, bit) }
 
     for layer in 0..slab.depth {
-      invariant every bit: Bit {
-        bit.cell != cell or bit.layer >= layer or could_wear(self, worn, bit)
-      }
-
       if not could_wear(self, worn, Bit { cell, layer }) { return none }
     }
   }

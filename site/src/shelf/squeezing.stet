@@ -37,6 +37,7 @@ pub fn squeeze(plain: [u8]) -> List<u8> {
 
   var squeezed = List<u8>(), at = 0
   while at < plain.size {
+    // What's written so far stands for what's been read, so each piece can be added by itself.
     invariant 0 <= at <= plain.size and is_whole(squeezed) and expanded(squeezed) == plain[..at]
 
     byte = plain[at]
@@ -62,11 +63,7 @@ fn repeats_after(plain: [u8], at: Int) -> u8 {
     and plain[at..at + result + 1] == repeated_byte(plain[at], result + 1)
 
   var more: u8 = 0
-  while more < 255 and plain.get(at + more + 1) == plain[at] {
-    invariant at + more < plain.size and every k in at..at + more + 1 { plain[k] == plain[at] }
-
-    more += 1
-  }
+  while more < 255 and plain.get(at + more + 1) == plain[at] { more += 1 }
 
   more
 }
