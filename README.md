@@ -2,7 +2,7 @@
 
 A cliff of striped rose sandstone, a nozzle and a few rubber shields, drawn in the browser by WebGPU. Grains strike the rock, chip it and ricochet on. The freed rock joins the stream, and then rains into a drift at the cliff's foot.
 
-The page opens with a mason at work. Left alone, it carves three facades in turn, and shows each at dusk. Press on the rock to take over, or ask for a new cliff.
+The page opens on your last work, or else with a mason at work. Left alone, the mason carves three facades in turn, shows each at dusk, and shelves nothing. Press on the rock to take over, or ask for a new cliff.
 
 - **Nozzle.** Press and drag to carve. The jet swings round to blow the way that you pull it. A direct jet takes the pale, brittle bands, and a glancing one takes the soft red ones. A slice in the corner shows the ricochets, and the undercuts that the face hides.
 - **Shields.** Lay up to ten of your own, in nine shapes. Move, stretch and turn them, or invert one into a stencil. One that you add or copy is yours: the mason carves around it, and leaves it where it lies. You can move or peel the mason's too, but it lays them afresh when it carries on.
@@ -32,7 +32,8 @@ A cliff becomes a **work** when you use the nozzle on it, add or copy a shield, 
 
 ## Limits
 
-- **The shelf is this browser's.** Clearing the site's data empties it, so download what you'd hate to lose.
+- **The shelf is this browser's.** Clearing the site's data empties it, so download what you'd hate to lose. A Treasury takes 0.9 MB.
+- **A file is checked for its state, and not its history.** Its rock, scars, sand, shields and design each have to be possible, but a hollow that no grain could have reached would pass.
 - **Undo reaches back ten steps.** A cliff that isn't a work is gone for good ten steps after it's given up, and even a press of the nozzle that misses is a step.
 - **A shield protects only while it lies there.** Peeling one within a quarter of a second of a stroke can cost hundreds of the bits that it covered.
 - **Freed rock is slow, so it chips little.** It follows the same rule as grit, and frees under one bit in a hundred.
@@ -45,28 +46,37 @@ These are proved:
 
 - Every bit that has left the cliff is exactly one loose grain, in the air or in the drift. The nozzle's own grit isn't rock, and blows away.
 - No step of the world chips or scars any rock behind a cell whose center a shield covers, however a grain gets there. A shield only counts while it lies there, so a grain that's still flying can chip what has just been bared.
-- Only undo, redo and a new cliff can put rock back. No other order touches the rock, and the mason can only move shields and blow. As time passes no rock grows back, no scar heals, no band moves, and the last layer is never holed.
-- A new cliff comes unasked only when the mason has finished showing one, and never if the person has used the nozzle on it.
+- Only undo, redo, a new cliff and opening a work can put rock back. No other order touches the rock, and the mason can only move shields and blow. As time passes no rock grows back, no scar heals, no band moves, and the last layer is never holed.
+- A new cliff comes unasked only when the mason has finished showing one, and never if it's a work.
+- The nozzle, a shield that's added or copied, and keeping are just what make a cliff a work. Time makes none, and no order unmakes one. Keeping doesn't stop the mason.
+- A change to the rock or the drift of the work in hand leaves it marked as unsaved, and so does any to its shields, except by a press, which only chooses one. A work with such a mark is handed over for saving before another cliff takes its place, and nothing else is handed over.
+- A carving that's packed unpacks the same, given that it's under 4 MB, and a work's file reads back as that work. What's packed has every bit and scar, and one grain in the drift for each bit carved.
+- A carving that's accepted comes back with just its bands, bits, scars, drift, colors, shields and place in the design, and opens with the jet off and the mason idle. It has no rock that a new cliff lacks, no hole in the last layer, just the sand that's missing, and at most ten shields of the person's. That every true carving is accepted is only tested.
+- A save writes only after it has found, under that work's id, the very carving that the tab started from, or nothing if the work is new. A rename writes back the carving that it found.
+- The name that's chosen for a new work or a copy isn't among those that it was told are taken.
 - Working the nozzle or the sun never moves a shield. Only the mason moves one unasked, and once it's been stopped it stays so until it's asked back.
 - While a cliff stands, the mason never moves, changes or peels a shield of the person's, and never chips or scars the rock behind it. A new cliff has no shields.
-- Time never changes what undo and redo hold, however many cliffs the mason gets through. Nor does an order that changes no shield and leaves the jet and the mason idle, apart from a new cliff and undo and redo themselves.
+- Time never changes what undo and redo hold, however many cliffs the mason gets through. Nor does an order that changes no shield and leaves the jet and the mason idle, apart from a new cliff, undo and redo themselves, and clearing them.
 - Adding or copying a shield gives the person one more of their own, unless they have ten, however many the mason has. Dragging one never changes how many are theirs.
 - Each blow that a grain's flight reports, whether of grit or of rock, lands on the cliff, and no other blow does.
 - A blow harms only the bit that it lands on, by an amount that its speed, its angle and that bit's band decide. Unless it's shielded or in the last layer, the bit comes free just when that harm adds up to the rock's toughness.
 - A faster blow is never gentler, and a slow one does nothing. Brittle rock suffers most head on, and soft rock at a glance of 25°.
 
-The proofs reach as far as `Workshop.obey` and `Workshop.step`, which are all that the page has to change a workshop with. They stop at each of these, which are only tested:
+The proofs reach as far as a workshop's `obey`, `step`, `open` and `draft`, which are all that the page has to change a cliff with, and the store's `save` and `rename`. They stop at each of these, which are only tested:
 
 - **How grains fly,** which includes finding the bit that's hit, and measuring the blow's speed and angle. Every bounce loses energy, rubber stops a flying grain from either side, a spent one trickles out even from behind it, freed rock flies on and chips a little more, and ricochets hollow out rock that no direct hit reaches.
 - **How the nozzle turns.** From any heading, a straight pull of 60 cells brings it within 30°, and a move of two cells turns it by 15° at most.
 - **Which places a shield covers,** for each of the nine shapes, and how a hand moves it.
 - **Which band lies where,** and the outline of a new cliff.
-- **What undo and redo bring back.** Drawn runs of orders are compared with a plain model, which keeps the rock, the sand, the shields, whose each is, and whether the person has used the nozzle. A stroke or a drag is one step, and choosing a shield is none.
+- **What undo and redo bring back.** Drawn runs of orders are compared with a plain model, which keeps the rock, the sand, the shields, whose each is, and which cliff it is. A stroke or a drag is one step, and choosing a shield is none.
 - **Where sand settles,** and its color.
 - **What the mason carves,** and when it has finished. Alone, it carves each facade the same to the last bit. It passes over what a person's shields cover, and takes no stencil of theirs as a place to carve.
-- **The page:** that the controls and the keys give the right orders, that an interruption ends a press, that the browser asks before work is left, that the carving outlasts the loss of the GPU, that nothing overlaps on a phone, and that the picture shows each kind of thing where it belongs.
+- **The shelf:** when a save is due, which stored work a cliff is and which carving it started from, retries, separate works, the order, the lowest free number, and that deleting asks first. Checksums catch damage, and 22 kinds of forgery are refused.
+- **The page:** that the controls and the keys give the right orders, that an interruption ends a press, that the browser asks before unsaved work is left, that the carving outlasts the loss of the GPU, that nothing overlaps on a phone, and that the picture shows each kind of thing where it belongs.
 
-No rule depends on a check at run time. An index or a range that isn't proved is checked there, as in any Stet program.
+Whatever is read from storage or a file is checked each time. No other rule depends on a check at run time. An index or a range that isn't proved is checked there, as in any Stet program.
+
+A lock keeps one tab from writing between another's reading and its writing. A test's tabs take turns, so that lock has only been checked by hand, in Chromium.
 
 The picture has only been seen on a GPU that's drawn in software, and nobody has listened to the sound.
 
@@ -76,8 +86,8 @@ The cliff is seen face on and drawn flat, but each of its cells has 32 bits of r
 
 On a phone, the caption, the slice and the counters stand beside the picture. In a window that's over 700 pixels wide and 450 high, they lie over its corners.
 
-The bench uses Stet's look, tabs, menus, dialog, shortcuts, icons and undo. It leaves out extra/zoomable, since a drag has to carve and not pan, and tooltips and toasts, since the hints are always in view.
+The page uses Stet's look, tabs, menus, dialog, toasts, relative time, uploads' file button, shortcuts, icons and undo. It leaves out extra/zoomable, since a drag has to carve and not pan, and tooltips, since the hints are always in view. The shelf is a list of pictures in one fixed order, so it's no extra/data_table. It keeps files and not `storage.records`, where the later of two tabs' saves would win.
 
 ## The code
 
-It's in site/src. Start with rules/quarry.stet, which steps the rock and the sand, and keeps the first two rules. The rest of rules/ is the world itself, mason/ has the mason and its designs, and picture/ has the shaders, from scene.stet down. workshop.stet turns a person's orders into changes and keeps the next five rules, session.stet runs it, hand.stet gives the orders of the pointer and the keys, and app.stet is the page.
+It's in site/src. Start with rules/quarry.stet, which steps the rock and the sand, and keeps the first two rules. The rest of rules/ is the world itself, mason/ has the mason and its designs, and picture/ has the shaders, from scene.stet down. workshop.stet turns a person's orders into changes and keeps the rules about them, session.stet runs it, hand.stet gives the orders of the pointer and the keys, and app.stet is the page. In shelf/, carving.stet is what's kept, work.stet is its file, store.stet is the browser's storage, keeper.stet does the saving, and shelf.stet is what a person sees.
