@@ -36,9 +36,13 @@ main { position: fixed; inset: 0; display: grid; grid-template: minmax(0, 1fr) a
 .hint { flex: 1 1 10rem; margin: 0; line-height: 1.2; }
 
 dialog [tabindex="-1"]:focus { outline: none; }
-.toasts { --toasts-inset: auto 0.75rem 7rem auto; }
 
-.shelf { width: 38rem; }
+/* A toast can stay a long time, so it keeps clear of the bench, and the shelf makes room for it. */
+.toasts { --toasts-inset: 0.5rem 0.5rem auto auto; }
+:root:has(.shelf) .toasts { --toasts-inset: auto 0.5rem 0.5rem auto; }
+:root:has(.toast) .shelf { max-height: calc(100% - 9rem); }
+
+.shelf { width: 38rem; margin-top: 1rem; }
 .shelf header { gap: 0.25rem; margin-bottom: 0.5rem; }
 .shelf h2 { flex: 1; margin: 0; }
 .shelf ul { margin: 0; padding: 0; list-style: none; }

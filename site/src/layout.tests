@@ -115,6 +115,21 @@ test "on a phone the shelf fits, with the longest name, and \"Not saved\" covers
   expect not tab.overflows_horizontally(css(".shelf, .shelf button"))
 }
 
+test "a toast covers neither the shelf nor the bench" {
+  set_time_limit(5m)
+  (width, height) = each((320, 568), (568, 320), (720, 480))
+  tab = open_phone(width, height)
+  for target in ["Ask the mason", "Keep this cliff", "Shelf"] { tap(tab, target) }
+  for _ in 0..3 { tap(tab, "Duplicate Cliff 1") }
+  tab.add_file("A name of a fair length.carving", "application/octet-stream", [])
+  tab.type(css("input[type=file]"), "A name of a fair length.carving")
+  wait(500ms)
+  expect tab.count(css(".toast")) == 1
+  expect_apart(tab, ".shelf, .toast", "html")
+  tap(tab, "Close")
+  expect_apart(tab, ".bench, .toast", "html")
+}
+
 fn tap(tab: BrowserTab, target: Str) {
   tab.tap(target)
   wait(500ms)
