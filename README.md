@@ -6,7 +6,7 @@ The page opens on your last work, or else with a mason at work. Left alone, the 
 
 - **Nozzle.** Press and drag to carve. The jet swings round to blow the way that you pull it. A direct jet takes the pale, brittle bands, and a glancing one takes the soft red ones. A slice in the corner shows the ricochets, and the undercuts that the face hides.
 - **Shields.** Lay up to ten of your own, in nine shapes. Move, stretch and turn them, or invert one into a stencil. One that you add or copy is yours: the mason carves around it, and leaves it where it lies. You can move or peel the mason's too, but it lays them afresh when it carries on.
-- **Raking light.** Drag the low sun around the carving, and save a picture. Fires burn in the deepest hollows.
+- **Raking light.** Drag the low sun around the carving, and save a picture. Fires burn in the deepest hollows. Sweep first, if the drift hides the doorway.
 
 There's undo and redo, and sound if you switch it on. Without a mouse, tab to the cliff, move with the arrows and hold Space to press. Help lists the other keys.
 
@@ -17,6 +17,15 @@ While the mason works, the sliders show its jet and can't be moved. They show yo
     stet run     # serves it at http://127.0.0.1:8080
     stet prove
     stet test
+
+## Sweeping
+
+"Sweep" is beside "Save a picture". It clears the ground along the cliff's whole width, at once and down to the bare floor, and changes no rock, scar or shield. It's disabled while no sand lies there.
+
+- **The sand goes to the nearer end,** and lies beyond it in a bank that slopes like sand and has that sand's colors. Sand that had spilled past the end already becomes part of the bank.
+- **A bank stays below the cliff's foot.** It's full at 13 cells high and 96 wide, and what it has no room for is swept out of the picture. "In the drift" goes on counting all of that sand, so the counters still add up.
+- **Only sand that has landed is swept.** The rest falls as it would have, and so does whatever is carved later.
+- **A sweep is one step of undo,** and a change to a work. It makes no cliff a work, and the mason's showing lasts as long as it would have. Undoing one stops the mason, as any undo does. The mason never sweeps.
 
 ## The shelf
 
