@@ -1,5 +1,5 @@
 // The sand that gathers at the foot of the cliff. It's a row of piles, and each is striped by the
-// bands in the order that they were carved.
+// bands in the order that they were carved. A sweep moves it into a bank beyond each end.
 import ./slab
 
 // The piles go this far past each side of the slab.
@@ -12,16 +12,26 @@ pub const ground: F32 = slab.height + 14
 pub const row_height: F32 = 0.5
 
 const steepest_slope: F32 = 0.4
+const bare_tone: F32 = 0.55
+
+// A full bank stops a cell below the cliff's foot, since sand is drawn with a rough edge.
+const bank_rows = 26
 
 pub type Pile = Int where 0 <= it < pile_count
 
-// `tones` has the color of each pile's rows, with the bottom row first.
-pub type Drift { pub readonly piles: List<Size>, pub readonly tones: List<F32> }
-  where piles.size == pile_count and tones.size == pile_count * row_count
+// `tones` has the color of each pile's rows, with the bottom row first. `swept_away` counts the
+// grains that have been swept out of the picture.
+pub type Drift {
+  pub readonly piles: List<Size>,
+  pub readonly tones: List<F32>,
+  pub readonly swept_away: Size = 0,
+} where piles.size == pile_count and tones.size == pile_count * row_count
 
 pub fn Drift.new() -> Drift {
-  Drift { piles: List.filled(pile_count, 0), tones: List.filled(pile_count * row_count, F32(0.55)) }
+  Drift { piles: List.filled(pile_count, 0), tones: List.filled(pile_count * row_count, bare_tone) }
 }
+
+pub fn Drift.grain_count(self) -> Int { @piles.sum() + @swept_away }
 
 // The drift that has these piles and tones, if sand could lie so.
 pub fn Drift.restore(take piles: List<Size>, take tones: List<F32>) -> Drift? {
@@ -49,9 +59,12 @@ pub fn pile_at(x: F32) -> Pile { (x + margin).to_int_clamped(0, pile_count - 1) 
 
 // Takes in a grain that lands at `x`. One that has flown past the last pile joins that pile.
 pub fn Drift.add(edit self, x: F32, tone: F32) {
-  claim @piles.sum() == old @piles.sum() + 1
+  claim @piles.sum() == old @piles.sum() + 1 and @swept_away == old @swept_away
 
-  pile = @resting_place(pile_at(x))
+  @lay(@resting_place(pile_at(x)), tone)
+}
+
+fn Drift.lay(edit self, pile: Pile, tone: F32) {
   row = min(@piles[pile].isqrt(), row_count - 1)
   @piles[pile] += 1
 
@@ -71,4 +84,73 @@ fn Drift.resting_place(self, landing: Pile) -> Pile {
   }
 
   pile
+}
+
+type End = left | right
+
+// The pile that has `beyond` others between it and this end of the cliff. Below 0, it's in front of
+// the cliff.
+fn End.pile(self, beyond: Int) -> Pile {
+  match self {
+    :left => margin - 1 - beyond
+    :right => margin + slab.width + beyond
+  }
+}
+
+// How many grains a pile has in a bank of this width. Each side rises by 4 rows in 5 piles, which
+// is the steepest slope.
+fn bank_pile(beyond: Int, width: Int = margin) -> Size {
+  inside = max(min(beyond, width - beyond), 0)
+  min(inside * inside * 16 / 25, bank_rows * bank_rows)
+}
+
+pub fn Drift.can_be_swept(self) -> Bool {
+  @piles[margin..margin + slab.width].any(pile => pile > 0)
+}
+
+pub fn Drift.sweep(edit self) {
+  claim @grain_count() == old @grain_count()
+
+  @sweep_to(:left)
+  @sweep_to(:right)
+}
+
+fn Drift.sweep_to(edit self, end: End) { @bank_up(end, @take_up(end)) }
+
+// Takes up the sand on this end's half of the ground, except for what already lies where a bank
+// may. Gives the tone of each grain, with the bottom row first.
+fn Drift.take_up(edit self, end: End) -> List<F32> {
+  var loose = List<F32>()
+  for row in reverse 0..row_count {
+    for beyond in -slab.width / 2..margin {
+      pile = end.pile(beyond)
+      staying = min(@piles[pile], max(row * row, bank_pile(beyond)))
+      edit tone = @tones[row * pile_count + pile]
+      loose.grow_by(@piles[pile] - staying, tone)
+      @piles[pile] = staying
+      if staying <= row * row { tone = bare_tone }
+    }
+  }
+
+  loose.reverse()
+  loose
+}
+
+// A bank grows away from the cliff, a layer at a time. Each is laid from its toe up, so there's no
+// step wherever the sand runs out.
+fn Drift.bank_up(edit self, end: End, loose: [F32]) {
+  room = List.filled_by(margin, beyond => bank_pile(beyond) - @piles[end.pile(beyond)]).sum()
+  var laid = 0
+  for width in 1..=margin {
+    for beyond in reverse 0..width {
+      pile = end.pile(beyond)
+      while laid < loose.size and @piles[pile] < bank_pile(beyond, width: width) {
+        // If there's too much, the bank gets a fair sample, and so has all of its colors.
+        @lay(pile, loose[laid * max(loose.size, room) / room])
+        laid += 1
+      }
+    }
+  }
+
+  @swept_away += loose.size - laid
 }
