@@ -33,13 +33,27 @@ pub fn Drift.new() -> Drift {
 
 pub fn Drift.grain_count(self) -> Int { @piles.sum() + @swept_away }
 
-// The drift that has these piles and tones, if sand could lie so.
-pub fn Drift.restore(take piles: List<Size>, take tones: List<F32>) -> Drift? {
-  claim if result is some(sand) { sand.piles == piles and identical(sand.tones, tones) }
+// The grains in each pile, and then those that have been swept away, if there are any.
+pub fn Drift.counts(self) -> List<Size> {
+  claim result.sum() == @grain_count()
 
-  if piles.size != pile_count or tones.size != pile_count * row_count { return none }
+  if @swept_away == 0 { @piles } else { @piles + [@swept_away] }
+}
+
+// The drift that has these counts and tones, if sand could lie so.
+pub fn Drift.restore(counts: [Size], take tones: List<F32>) -> Drift? {
+  claim if result is some(sand) { sand.counts() == counts and identical(sand.tones, tones) }
+
+  if counts.size < pile_count or tones.size != pile_count * row_count { return none }
   if not tones.all(tone => 0 <= tone <= 1) { return none }
-  if piles.any(pile => pile > slab.cell_count * slab.depth) { return none }
+  if counts.any(count => count > slab.cell_count * slab.depth) { return none }
+
+  piles = counts[..pile_count]
+  swept_away = match counts[pile_count..] {
+    [] => 0
+    [count] if count > 0 and End.all.any(end => is_bank_full(piles, end)) => count
+    else => return none
+  }
 
   // A grain stays on a slope that's just gentle enough, and adds a row to it at most.
   for pile in 1..pile_count {
@@ -47,7 +61,7 @@ pub fn Drift.restore(take piles: List<Size>, take tones: List<F32>) -> Drift? {
     if slope > steepest_slope + row_height { return none }
   }
 
-  Drift { piles, tones }
+  Drift { piles, tones, swept_away }
 }
 
 // A pile is a wedge that leans on the cliff, so it takes four times the sand to be twice as high.
@@ -102,6 +116,14 @@ fn End.pile(self, beyond: Int) -> Pile {
 fn bank_pile(beyond: Int, width: Int = margin) -> Size {
   inside = max(min(beyond, width - beyond), 0)
   min(inside * inside * 16 / 25, bank_rows * bank_rows)
+}
+
+fn is_bank_full(piles: [Size], end: End) -> Bool {
+  for beyond in 0..margin {
+    if piles[end.pile(beyond)] < bank_pile(beyond) { return false }
+  }
+
+  true
 }
 
 pub fn Drift.can_be_swept(self) -> Bool {

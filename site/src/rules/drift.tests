@@ -132,9 +132,28 @@ test "however sand is poured and swept, it's all kept, and the banks are low and
 
     drift.sweep()
     expect_tidy(drift)
-    expect drift.piles.sum() + drift.swept_away == poured
+    expect drift.grain_count() == poured
+    expect Drift.restore(drift.counts(), drift.tones) == drift
+
     swept = drift
     drift.sweep()
     expect drift == swept
   }
+}
+
+test "sand is only restored as swept away if there's some, and a bank is full" {
+  var drift = Drift()
+  pour(edit drift, each(F32(10), F32(374)), 50_000)
+  drift.sweep()
+  expect drift.swept_away > 0 and Drift.restore(drift.counts(), drift.tones) == drift
+
+  var dented = drift.counts()
+  dented[dented.find(676) else panic("the bank isn't full")] -= 1
+  for counts in [dented, drift.piles + [0], drift.piles + [1 << 56], drift.counts() + [1]] {
+    expect Drift.restore(counts, drift.tones) is none
+  }
+
+  // Sand that falls on a full bank leaves it full.
+  for x in [F32(-90), -3, 387, 470] { pour(edit drift, x, 3000) }
+  expect Drift.restore(drift.counts(), drift.tones) == drift
 }

@@ -1,5 +1,5 @@
-// The cliff, the sand in the air and the sand on the ground. Other modules can move the shields and
-// blow grit, but can't touch the rest, so the rules here hold whatever they do.
+// The cliff, the sand in the air and the sand on the ground. Other modules can move the shields,
+// blow grit and sweep, but can't touch the rest, so the rules here hold whatever they do.
 import ./cliff { Bit, Cliff }
 import ./dice { Dice }
 import ./drift { Drift }
@@ -27,7 +27,7 @@ pub type Quarry {
   dice: Dice,
 }
   // Every bit that has left the cliff is exactly one loose grain, in the air or in the drift.
-  claim @whole - @cliff.bit_count() == rock_among(@grains) + @drift.piles.sum()
+  claim @whole - @cliff.bit_count() == rock_among(@grains) + @drift.grain_count()
 
 pub fn Quarry.new(beds: Strata) -> Quarry {
   claim result.carved() == 0
@@ -46,18 +46,18 @@ pub fn Quarry.restore(
 ) -> Quarry? {
   var site = Quarry(beds)
   worn = try site.cliff.worn_to(cores, scars)
-  if site.whole - worn.bit_count() != sand.piles.sum() { return none }
+  if site.whole - worn.bit_count() != sand.grain_count() { return none }
   Quarry { ..site, cliff: worn, drift: sand }
 }
 
 // The drift as it would be if the rock in the air dropped straight into it, and chipped no more.
 pub fn Quarry.drift_at_rest(self) -> Drift {
-  claim result.piles.sum() == @carved()
+  claim result.grain_count() == @carved()
   claim if @grains.is_empty() { identical(result, @drift) }
 
   var sand = @drift
   for at, grain in @grains {
-    invariant sand.piles.sum() == @drift.piles.sum() + rock_among(@grains[..at])
+    invariant sand.grain_count() == @drift.grain_count() + rock_among(@grains[..at])
 
     if grain.is_rock { sand.add(grain.flight.at.x, grain.tone) }
   }
@@ -73,7 +73,7 @@ pub data Tally { carved: Int = 0, airborne: Int = 0, settled: Int = 0 }
 pub fn Quarry.tally(self) -> Tally {
   claim @carved() == result.carved == result.airborne + result.settled
 
-  Tally { carved: @carved(), airborne: rock_among(@grains), settled: @drift.piles.sum() }
+  Tally { carved: @carved(), airborne: rock_among(@grains), settled: @drift.grain_count() }
 }
 
 // Adds one step's worth of grit to the air.
@@ -81,6 +81,12 @@ pub fn Quarry.blow(edit self, nozzle: Nozzle) {
   claim identical(@cliff, old @cliff) and @whole == old @whole
 
   for puffed in nozzle.puff(edit @dice) { @grains.push(Grain { flight: puffed, is_rock: false }) }
+}
+
+pub fn Quarry.sweep(edit self) {
+  claim identical(self, Quarry { ..old self, drift: @drift })
+
+  @drift.sweep()
 }
 
 pub fn Quarry.step(edit self) {
@@ -103,7 +109,7 @@ pub fn Quarry.step(edit self) {
   var freed = List<Grain>()
   for edit grain in @grains {
     invariant @whole - @cliff.bit_count()
-      == rock_among(@grains) + rock_among(freed) + @drift.piles.sum()
+      == rock_among(@grains) + rock_among(freed) + @drift.grain_count()
 
     grain.age += flight.step_seconds
     blow = grain.flight.advance(@cliff, @shields, edit @dice) else continue
@@ -125,12 +131,13 @@ fn knocked_on(striker: Flight, edit dice: Dice) -> Flight {
 
 // Takes the grains that have finished flying out of the air.
 fn settle(edit grains: List<Grain>, edit sand: Drift) {
-  claim rock_among(grains) + sand.piles.sum() == old (rock_among(grains) + sand.piles.sum())
+  claim rock_among(grains) + sand.grain_count() == old (rock_among(grains) + sand.grain_count())
   claim if old grains.is_empty() { grains.is_empty() and identical(sand, old sand) }
 
   var index = 0
   while index < grains.size {
-    invariant rock_among(grains) + sand.piles.sum() == old (rock_among(grains) + sand.piles.sum())
+    invariant rock_among(grains) + sand.grain_count()
+      == old (rock_among(grains) + sand.grain_count())
 
     if not grains[index].has_settled(sand) {
       index += 1

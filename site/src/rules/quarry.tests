@@ -203,3 +203,15 @@ test "a nozzle that's held low, in front of the ground, still carves the foot of
   blast(edit quarry, Nozzle { aim: vec2(192, 228), heading: vec2(0, -1) }, 30)
   expect quarry.carved() > 500
 }
+
+test "a sweep leaves the sand that's in the air, which lands in front of the cliff" {
+  var quarry = Quarry(beds)
+  blast(edit quarry, Nozzle { aim: middle }, 150)
+  before = quarry
+  quarry.sweep()
+  expect quarry.tally() == before.tally() and quarry.grains == before.grains
+  expect before.drift.can_be_swept() and not quarry.drift.can_be_swept()
+
+  while not quarry.grains.is_empty() { quarry.step() }
+  expect drift.spread(quarry.drift).1 == quarry.carved() - before.tally().settled > 1000
+}

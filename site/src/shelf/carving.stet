@@ -13,7 +13,9 @@ import ../rules/strata { Strata }
 // A cliff with its sand and its shields, and whoever has a design to finish on it.
 pub data Site { quarry: Quarry, mason: Mason? }
 
-// This may have come from anywhere, so only `restore` turns it back into a site.
+// This may have come from anywhere, so only `restore` turns it back into a site. `piles` has the
+// drift's counts. Swept sand has no field of its own, since that would change the bytes of every
+// older work, and a save tells by those whether a work has changed.
 pub data Carving {
   beds: Strata,
   cores: List<u32>,
@@ -36,7 +38,7 @@ pub fn Carving.of(site: Site) -> Carving {
     beds: rock.beds,
     cores: rock.cores,
     scars: rock.scars,
-    piles: sand.piles,
+    piles: sand.counts(),
     tones: sand.tones,
     shields: site.quarry.shields,
     plan: site.mason?.plan(),
@@ -49,7 +51,7 @@ pub fn Carving.restore(self) -> Site? {
     site.quarry.cliff.beds == @beds
       and site.quarry.cliff.cores == @cores
       and site.quarry.cliff.scars == @scars
-      and site.quarry.drift.piles == @piles
+      and site.quarry.drift.counts() == @piles
       and identical(site.quarry.drift.tones, @tones)
       and identical(site.quarry.shields, @shields)
       and site.mason?.plan() == @plan

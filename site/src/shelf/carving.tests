@@ -43,6 +43,13 @@ test "whatever the mason has got to comes back, on any cliff" {
 
   while not quarry.grains.is_empty() { quarry.step() }
   expect Carving.of(Site { quarry, mason: none }).restore()?.quarry.drift == quarry.drift
+
+  // No two banks can hold a whole facade's sand, and a file has to account for the rest.
+  quarry.sweep()
+  var swept = Carving.of(Site { quarry, mason: none })
+  expect quarry.drift.swept_away > 0 and swept.restore()?.quarry.drift == quarry.drift
+  swept.piles[swept.piles.size - 1] -= 1
+  expect swept.restore() is none
 }
 
 test "any shield of the mason's could have been laid" {
@@ -52,6 +59,7 @@ test "any shield of the mason's could have been laid" {
 type Forgery =
   | extra_grain
   | missing_grain
+  | swept_with_no_bank
   | tower_of_sand
   | endless_sand
   | unearthly_color
@@ -79,6 +87,10 @@ fn forge(edit carving: Carving, forgery: Forgery) {
   match forgery {
     :extra_grain => carving.piles[tallest] += 1
     :missing_grain => carving.piles[tallest] -= 1
+    :swept_with_no_bank => {
+      carving.piles[tallest] -= 1
+      carving.piles.push(1)
+    }
     :tower_of_sand => (carving.piles[0], carving.piles[tallest]) = (9, carving.piles[tallest] - 9)
     :endless_sand => carving.piles.fill(1 << 56)
     :unearthly_color => carving.tones[5] = F32.nan()

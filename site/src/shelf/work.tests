@@ -15,6 +15,13 @@ test "a work comes back from its file, and its label from the start of that" {
   expect work.file().size < 400_000
 }
 
+// These figures come from the page as it was before it could sweep. If they changed, a jet that
+// missed would count as a change to an older work.
+test "a work that isn't swept has the very body that it always had" {
+  body = body_of(Carving.of(busy_site()))
+  expect body.size == 329_617 and body.le32(body.size - 4) == 3_016_983_714
+}
+
 test "a file that's cut short, added to or changed anywhere is refused" {
   file = Work.of(Carving.of(busy_site()), "Petra", moment).file()
   expect site_in(file) is not none and site_in(file + [0]) is none
