@@ -38,6 +38,7 @@ pub type Order =
   | commission(Design)
   | recall_mason
   | keep
+  | sweep
   | undo
   | redo
   | clear_history
@@ -189,8 +190,10 @@ pub fn Workshop.obey(edit self, order: Order) {
       or (@activity is :watching_the_mason and order is :commission(_) | :recall_mason)
   }
 
-  // An order that starts no work and changes no shield leaves undo and redo as they were.
+  // An order that starts no work, changes no shield and sweeps no sand leaves undo and redo as they
+  // were.
   claim order is :undo | :redo | :new_cliff | :clear_history
+    or (order is :sweep and old @quarry.drift.can_be_swept())
     or @activity is :blowing | :watching_the_mason
     or @quarry.shields != old @quarry.shields
     or identical(@history, old @history)
@@ -215,6 +218,11 @@ pub fn Workshop.obey(edit self, order: Order) {
       @recall_mason()
     }
     :keep => @keep()
+    :sweep => if @quarry.drift.can_be_swept() {
+      @remember()
+      @quarry.sweep()
+      @changes += 1
+    }
     :undo => @travel((edit history, edit now) => history.undo(edit now))
     :redo => @travel((edit history, edit now) => history.redo(edit now))
     :clear_history => @history.clear()
@@ -402,6 +410,7 @@ pub data Status {
   masons_jet: Jet? = none,
   can_undo: Bool = false,
   can_redo: Bool = false,
+  can_sweep: Bool = false,
   is_blowing: Bool = false,
 }
 
@@ -417,6 +426,7 @@ pub fn Workshop.status(self) -> Status {
     masons_jet: if @activity is :watching_the_mason { @nozzle().jet } else { none },
     can_undo: @history.can_undo(),
     can_redo: @history.can_redo(),
+    can_sweep: @quarry.drift.can_be_swept(),
     is_blowing: @is_blowing(),
   }
 }

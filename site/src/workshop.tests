@@ -1,4 +1,5 @@
 import ./rules/cliff
+import ./rules/drift { expect_tidy, same_between, spread }
 import ./rules/shield { Shield }
 import ./rules/slab
 import ./shelf/carving { Carving }
@@ -294,12 +295,13 @@ data Timeline {
   was_cleared: Bool = false,
 }
 
-// Choosing a shield is no step, and a whole drag is one.
+// Choosing a shield is no step, and a whole drag is one. So is a sweep, unless the ground is bare.
 fn Timeline.is_new_step(self, order: Order, before: Quarry, shop: Workshop) -> Bool {
   match order {
     :press(_) => shop.tool == :nozzle
     :point(_) => shop.quarry != before and not @has_dragged
     :arrange(_) => shop.quarry != before
+    :sweep => spread(before.drift).1 > 0
     :recall_mason => shop.status().mason != :away
     :new_cliff | :commission(_) => true
     :release | :pick(_) | :set_jet(_) | :keep | :undo | :redo | :clear_history => false
@@ -317,7 +319,7 @@ fn obey_and_check(edit shop: Workshop, edit timeline: Timeline, order: Order) {
   if timeline.is_new_step(order, before.0, shop) {
     timeline.past.push(before)
     timeline.future.clear()
-    timeline.has_dragged = order is :point(_)
+    if order is not :sweep { timeline.has_dragged = order is :point(_) }
   }
 
   if order is :undo and timeline.past.pop() is some(earlier) {
@@ -330,6 +332,10 @@ fn obey_and_check(edit shop: Workshop, edit timeline: Timeline, order: Order) {
     expect shop.quarry.carved() == 0 and shop.quarry.cliff.beds != before.0.cliff.beds
   } else {
     expect shop.quarry.cliff == before.0.cliff and shop.quarry.grains == before.0.grains
+  }
+
+  if order is :sweep {
+    expect spread(shop.quarry.drift).1 == 0 and shop.quarry.shields == before.0.shields
   }
 
   adds_a_shield = order is :arrange(:add(_) | :duplicate) and shop.quarry != before.0
@@ -513,4 +519,109 @@ test "a mason that's saved as it blows waits, and then finishes around the perso
   disc = Shield(:disc, vec2(192, 80))
   expect shop.quarry.shields == [disc] and cells_cut_under(shop, disc) == 0
   expect shop.status().mason == :away and shop.quarry.carved() > 300_000
+}
+
+fn blow_and_let_land(edit shop: Workshop, x: F32) {
+  for order in [Order.pick(:nozzle), :press(vec2(x, 150))] { shop.obey(order) }
+  run(edit shop, 3)
+  for order in [Order.release, :pick(:light)] { shop.obey(order) }
+  while not shop.quarry.grains.is_empty() { shop.step() }
+}
+
+test "a sweep banks the sand at both ends, spares the rock and a low disc, and is one step of undo" {
+  var shop = Workshop(1)
+  shop.obey(:new_cliff)
+  if each(false, true) {
+    shop.obey(:arrange(:add(:disc)))
+    drag(edit shop, vec2(192, 120), vec2(192, 232))
+  }
+
+  expect not shop.status().can_sweep
+  blow_and_let_land(edit shop, 192)
+  heaped = shop.quarry
+  expect shop.status().can_sweep
+
+  // The second finds nothing to sweep, so it's no step.
+  for _ in 0..2 { shop.obey(:sweep) }
+  swept = shop.quarry
+  expect_tidy(swept.drift)
+  expect spread(swept.drift) is (left, 0, right) and left > 2000 and right > 2000
+  expect swept.cliff == heaped.cliff and swept.shields == heaped.shields
+  expect swept.tally() == heaped.tally() and not shop.status().can_sweep
+
+  shop.obey(:undo)
+  expect shop.quarry == heaped and shop.status().can_sweep
+  shop.obey(:redo)
+  expect shop.quarry == swept
+}
+
+test "sand from the left goes left, and a later sweep to the right leaves that bank as it was" {
+  var shop = Workshop(1)
+  shop.obey(:new_cliff)
+  blow_and_let_land(edit shop, 60)
+  shop.obey(:sweep)
+  (first, left) = (shop.quarry.drift, shop.quarry.carved())
+  expect spread(first) == (left, 0, 0)
+
+  blow_and_let_land(edit shop, 320)
+  right = shop.quarry.carved() - left
+  expect spread(shop.quarry.drift) == (left, right, 0) and shop.status().can_sweep
+  shop.obey(:sweep)
+  expect spread(shop.quarry.drift) == (left, 0, right)
+  expect same_between(shop.quarry.drift, first, -96, 0)
+}
+
+test "a sweep is a change to a work, and so is undoing it, but not one with nothing to sweep" {
+  var shop = Workshop(1)
+  blow_and_let_land(edit shop, 192)
+  _ = save(edit shop)
+  for order in [Order.sweep, :undo, :redo] {
+    shop.obey(order)
+    expect reloaded(edit shop).quarry.drift == shop.quarry.drift
+  }
+
+  shop.obey(:sweep)
+  expect save(edit shop).is_empty()
+}
+
+test "a Treasury that's swept is shown for just as long, and is no work until it's kept" {
+  set_time_limit(3m)
+  var shop = Workshop(1)
+  while shop.status().mason is :working(_, _) { shop.step() }
+  run(edit shop, 10)
+  expect spread(shop.quarry.drift).1 > 370_000 and not shop.status().can_undo
+  shop.obey(:sweep)
+  expect_tidy(shop.quarry.drift)
+  expect not shop.is_work() and save(edit shop).is_empty()
+
+  var kept = copy shop
+  kept.obey(:keep)
+  expect Work.of(Carving.of(kept.snapshot().site), "Cliff 1", Clock.now()).label.carved == 374_843
+  back = reloaded(edit kept)
+  expect back.quarry.drift == shop.quarry.drift
+  expect back.quarry.tally() == quarry.Tally { carved: 374_843, airborne: 0, settled: 374_843 }
+
+  for _ in 1..20 * 60 { shop.step() }
+  expect shop.quarry.carved() == 374_843 and shop.tool == :light
+  shop.step()
+  expect shop.status().mason is :working(:arcade, _) and shop.quarry.drift == drift.Drift()
+}
+
+test "sweeps among other orders undo exactly, while sand is landing" (
+  moves: [(Order, i8, Bool); 4],
+) {
+  set_time_limit(5m)
+  var shop = Workshop(1), timeline = Timeline {}
+  obey_and_check(edit shop, edit timeline, :set_jet(Jet { spread: 2 }))
+  obey_and_check(edit shop, edit timeline, :press(vec2(192, 235)))
+  while not shop.status().can_sweep { shop.step() }
+
+  for (order, right, is_swept) in moves {
+    obey_and_check(edit shop, edit timeline, near_middle(order, right, 0))
+    if is_swept { obey_and_check(edit shop, edit timeline, :sweep) }
+    for _ in 0..4 { shop.step() }
+  }
+
+  expect Carving.of(shop.snapshot().site).restore() is not none
+  undo_and_redo_all(edit shop, edit timeline)
 }
