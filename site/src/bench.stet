@@ -165,6 +165,7 @@ view ShieldTools(count: Int, own_count: Int) {
 }
 
 view LightTools() {
+  <button disabled={not session.status.can_sweep} on.click={give(:sweep)}>"Sweep"</button>
   <button disabled={session.has_gpu != true} on.click={session.save_picture()}>
     <Icon name={icons.camera}/>"Save a picture"
   </button>

@@ -34,6 +34,10 @@ pub view Help() {
           "lower the angle and work on the red band below a pale one. The slice shows what's hidden."
         </p>
         <p>
+          <b>"To tidy up for a picture, "</b>
+          "choose Raking light and press Sweep, which banks the fallen sand beyond the cliff's ends."
+        </p>
+        <p>
           <b>"To come back another day, "</b>
           "just leave. Any cliff that you carve, shield or keep is saved on your shelf."
         </p>

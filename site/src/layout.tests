@@ -83,6 +83,14 @@ test "on any phone, with any tool, nothing covers anything else and every contro
   expect tab.has_text(css(".hint"), "1 of 10 laid.")
 }
 
+test "on a small phone, the buttons for raking light are in view, apart, and off the picture" {
+  set_time_limit(5m)
+  tab = open_phone(320, 568)
+  for target in ["New cliff", "Raking light"] { tap(tab, target) }
+  expect tab.texts(css("[role=tabpanel] button")) == ["Sweep", "Save a picture", "Keep this cliff"]
+  expect_apart(tab, "#cliff, [role=tabpanel] button", "html")
+}
+
 test "on a phone, the help opens at its top" {
   set_time_limit(5m)
   (width, height) = each((320, 568), (568, 320))

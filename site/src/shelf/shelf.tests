@@ -352,7 +352,7 @@ test "a doorway can be seen in a work's picture, which follows the carving" {
   expect brightness_in_picture(tab, 191, 119) < 70 and brightness_in_picture(tab, 150, 119) > 120
 }
 
-fn press_by_keys(tab: BrowserTab, target: Str) {
+pub fn press_by_keys(tab: BrowserTab, target: Str) {
   for _ in 0..20 {
     if not tab.is_focused(target) { tab.press("tab") }
   }
