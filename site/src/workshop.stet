@@ -170,6 +170,21 @@ pub fn Workshop.obey(edit self, order: Order) {
       }
   }
 
+  // A sweep leaves no sand in front of the cliff, and no bank as high as its foot. It's offered
+  // just when there's sand there, and touches nothing else, not even the time left for a showing.
+  claim if order is :sweep {
+    @quarry.drift.is_bare_in_front()
+      and (old @status().can_sweep) == not (old @quarry.drift.is_bare_in_front())
+      and (not old @status().can_sweep or @quarry.drift.is_low())
+      and identical(@quarry.grains, old @quarry.grains)
+      and identical(self, Workshop {
+        ..old self,
+        quarry: @quarry,
+        history: @history,
+        changes: @changes,
+      })
+  }
+
   // Keeping a cliff doesn't stop the mason.
   claim if order is :keep {
     identical(@activity, old @activity) and identical(@mason, old @mason)
@@ -344,6 +359,9 @@ pub fn Workshop.step(edit self) {
       identical(@activity, old @activity)
     }
   }
+
+  // The mason never sweeps, and nor does time.
+  claim mason_moves_on or @quarry.drift.has_only_grown(old @quarry.drift)
 
   // Only the mason moves shields unasked.
   claim mason_moves_on

@@ -31,7 +31,7 @@ pub fn Drift.new() -> Drift {
   Drift { piles: List.filled(pile_count, 0), tones: List.filled(pile_count * row_count, bare_tone) }
 }
 
-pub fn Drift.grain_count(self) -> Int { @piles.sum() + @swept_away }
+pub spec fn Drift.grain_count(self) -> Int { @piles.sum() + @swept_away }
 
 // The grains in each pile, and then those that have been swept away, if there are any.
 pub fn Drift.counts(self) -> List<Size> {
@@ -73,7 +73,7 @@ pub fn pile_at(x: F32) -> Pile { (x + margin).to_int_clamped(0, pile_count - 1) 
 
 // Takes in a grain that lands at `x`. One that has flown past the last pile joins that pile.
 pub fn Drift.add(edit self, x: F32, tone: F32) {
-  claim @piles.sum() == old @piles.sum() + 1 and @swept_away == old @swept_away
+  claim @piles.sum() == old @piles.sum() + 1 and @has_only_grown(old self)
 
   @lay(@resting_place(pile_at(x)), tone)
 }
@@ -111,6 +111,15 @@ fn End.pile(self, beyond: Int) -> Pile {
   }
 }
 
+spec fn End.beyond(self, pile: Int) -> Int {
+  match self {
+    :left => margin - 1 - pile
+    :right => pile - margin - slab.width
+  }
+}
+
+spec fn End.is_nearer(self, pile: Int) -> Bool { @beyond(pile) >= -slab.width / 2 }
+
 // How many grains a pile has in a bank of this width. Each side rises by 4 rows in 5 piles, which
 // is the steepest slope.
 fn bank_pile(beyond: Int, width: Int = margin) -> Size {
@@ -119,6 +128,10 @@ fn bank_pile(beyond: Int, width: Int = margin) -> Size {
 }
 
 fn is_bank_full(piles: [Size], end: End) -> Bool {
+  require piles.size == pile_count
+  claim never panics
+  claim result == every beyond in 0..margin { piles[end.pile(beyond)] >= bank_pile(beyond) }
+
   for beyond in 0..margin {
     if piles[end.pile(beyond)] < bank_pile(beyond) { return false }
   }
@@ -130,21 +143,77 @@ pub fn Drift.can_be_swept(self) -> Bool {
   @piles[margin..margin + slab.width].any(pile => pile > 0)
 }
 
-pub fn Drift.sweep(edit self) {
-  claim @grain_count() == old @grain_count()
-
-  @sweep_to(:left)
-  @sweep_to(:right)
+// No sand lies from x = 0 to x = 384.
+pub spec fn Drift.is_bare_in_front(self) -> Bool {
+  every pile in margin..margin + 384 { @piles[pile] == 0 }
 }
 
-fn Drift.sweep_to(edit self, end: End) { @bank_up(end, @take_up(end)) }
+// Nothing is as high as the cliff's foot, which is 28 rows above the ground.
+pub spec fn Drift.is_low(self) -> Bool {
+  every pile in @piles { pile < 28 * 28 }
+}
+
+// No sand has been moved or taken away.
+pub spec fn Drift.has_only_grown(self, earlier: Drift) -> Bool {
+  @swept_away == earlier.swept_away
+    and every pile in 0..pile_count { @piles[pile] >= earlier.piles[pile] }
+}
+
+pub fn Drift.sweep(edit self) {
+  claim @grain_count() == old @grain_count()
+  claim @is_bare_in_front() and @is_low()
+
+  // Each half of the ground keeps its own sand, for as long as its bank has room.
+  spec middle = margin + 192
+  claim @piles[..middle].sum() == old @piles[..middle].sum() or is_bank_full(@piles, :left)
+  claim @piles[middle..].sum() == old @piles[middle..].sum() or is_bank_full(@piles, :right)
+
+  @sweep_to(:left)
+  spec halfway = @piles
+  spec swept_left = @swept_away
+  prove halfway[middle..] == old @piles[middle..]
+  prove halfway[..middle].sum() == old @piles[..middle].sum() or is_bank_full(halfway, :left)
+  @sweep_to(:right)
+  prove @piles[..middle] == halfway[..middle]
+  prove @piles[middle..].sum() == halfway[middle..].sum() or @swept_away != swept_left
+  prove is_bank_full(@piles, :left) == is_bank_full(halfway, :left)
+}
+
+fn Drift.sweep_to(edit self, end: End) {
+  claim @grain_count() == old @grain_count()
+  claim @swept_away == old @swept_away or is_bank_full(@piles, end)
+  claim is_swept_from(@piles, old @piles, end)
+
+  @bank_up(end, @take_up(end))
+}
 
 // Takes up the sand on this end's half of the ground, except for what already lies where a bank
 // may. Gives the tone of each grain, with the bottom row first.
 fn Drift.take_up(edit self, end: End) -> List<F32> {
+  claim @piles.sum() + result.size == old @piles.sum() and @swept_away == old @swept_away
+  claim is_swept_from(@piles, old @piles, end)
+
   var loose = List<F32>()
   for row in reverse 0..row_count {
+    invariant @piles.sum() + loose.size == old @piles.sum()
+    invariant every other in 0..pile_count {
+      if end.is_nearer(other) {
+        row >= 0 or @piles[other] <= bank_pile(end.beyond(other))
+      } else {
+        @piles[other] == (old @piles)[other]
+      }
+    }
+
     for beyond in -slab.width / 2..margin {
+      invariant @piles.sum() + loose.size == old @piles.sum()
+      invariant every other in 0..pile_count {
+        if end.is_nearer(other) {
+          row > 0 or end.beyond(other) >= beyond or @piles[other] <= bank_pile(end.beyond(other))
+        } else {
+          @piles[other] == (old @piles)[other]
+        }
+      }
+
       pile = end.pile(beyond)
       staying = min(@piles[pile], max(row * row, bank_pile(beyond)))
       edit tone = @tones[row * pile_count + pile]
@@ -161,12 +230,33 @@ fn Drift.take_up(edit self, end: End) -> List<F32> {
 // A bank grows away from the cliff, a layer at a time. Each is laid from its toe up, so there's no
 // step wherever the sand runs out.
 fn Drift.bank_up(edit self, end: End, loose: [F32]) {
+  claim @grain_count() == old @grain_count() + loose.size
+  claim @swept_away == old @swept_away or is_bank_full(@piles, end)
+  claim is_banked_from(@piles, old @piles, end)
+
   room = List.filled_by(margin, beyond => bank_pile(beyond) - @piles[end.pile(beyond)]).sum()
   var laid = 0
   for width in 1..=margin {
+    invariant @piles.sum() == old @piles.sum() + laid and laid <= loose.size
+    invariant is_banked_from(@piles, old @piles, end)
+    invariant laid == loose.size
+      or every done in 0..width - 1 { @piles[end.pile(done)] >= bank_pile(done, width: width - 1) }
+
     for beyond in reverse 0..width {
+      invariant @piles.sum() == old @piles.sum() + laid and laid <= loose.size
+      invariant is_banked_from(@piles, old @piles, end)
+      invariant laid == loose.size or every done in beyond + 1..width {
+        @piles[end.pile(done)] >= bank_pile(done, width: width)
+      }
+
       pile = end.pile(beyond)
       while laid < loose.size and @piles[pile] < bank_pile(beyond, width: width) {
+        invariant @piles.sum() == old @piles.sum() + laid and laid <= loose.size
+        invariant is_banked_from(@piles, old @piles, end)
+        invariant laid == loose.size or every done in beyond + 1..width {
+          @piles[end.pile(done)] >= bank_pile(done, width: width)
+        }
+
         // If there's too much, the bank gets a fair sample, and so has all of its colors.
         @lay(pile, loose[laid * max(loose.size, room) / room])
         laid += 1
@@ -175,4 +265,23 @@ fn Drift.bank_up(edit self, end: End, loose: [F32]) {
   }
 
   @swept_away += loose.size - laid
+}
+
+// Only this end's half has changed, and all that's left there lies where a bank may.
+spec fn is_swept_from(piles: [Size], earlier: [Size], end: End) -> Bool {
+  every pile in 0..pile_count {
+    if end.is_nearer(pile) {
+      piles[pile] <= bank_pile(end.beyond(pile))
+    } else {
+      piles[pile] == earlier[pile]
+    }
+  }
+}
+
+// Only this end's piles have changed, and none of those has outgrown a full bank.
+spec fn is_banked_from(piles: [Size], earlier: [Size], end: End) -> Bool {
+  every pile in 0..pile_count {
+    piles[pile] == earlier[pile]
+      or (end.is_nearer(pile) and piles[pile] <= bank_pile(end.beyond(pile)))
+  }
 }

@@ -132,7 +132,7 @@ test "however sand is poured and swept, it's all kept, and the banks are low and
 
     drift.sweep()
     expect_tidy(drift)
-    expect drift.grain_count() == poured
+    expect drift.piles.sum() + drift.swept_away == poured
     expect Drift.restore(drift.counts(), drift.tones) == drift
 
     swept = drift

@@ -46,7 +46,7 @@ pub fn Quarry.restore(
 ) -> Quarry? {
   var site = Quarry(beds)
   worn = try site.cliff.worn_to(cores, scars)
-  if site.whole - worn.bit_count() != sand.grain_count() { return none }
+  if site.whole - worn.bit_count() != sand.piles.sum() + sand.swept_away { return none }
   Quarry { ..site, cliff: worn, drift: sand }
 }
 
@@ -73,7 +73,11 @@ pub data Tally { carved: Int = 0, airborne: Int = 0, settled: Int = 0 }
 pub fn Quarry.tally(self) -> Tally {
   claim @carved() == result.carved == result.airborne + result.settled
 
-  Tally { carved: @carved(), airborne: rock_among(@grains), settled: @drift.grain_count() }
+  Tally {
+    carved: @carved(),
+    airborne: rock_among(@grains),
+    settled: @drift.piles.sum() + @drift.swept_away,
+  }
 }
 
 // Adds one step's worth of grit to the air.
@@ -85,13 +89,14 @@ pub fn Quarry.blow(edit self, nozzle: Nozzle) {
 
 pub fn Quarry.sweep(edit self) {
   claim identical(self, Quarry { ..old self, drift: @drift })
+  claim @drift.is_bare_in_front() and @drift.is_low()
 
   @drift.sweep()
 }
 
 pub fn Quarry.step(edit self) {
   claim @whole == old @whole and identical(@shields, old @shields)
-  claim @cliff.is_worn_from(old @cliff)
+  claim @cliff.is_worn_from(old @cliff) and @drift.has_only_grown(old @drift)
   claim if old @grains.is_empty() {
     identical(@cliff, old @cliff) and identical(@drift, old @drift) and @grains.is_empty()
   }
@@ -132,6 +137,7 @@ fn knocked_on(striker: Flight, edit dice: Dice) -> Flight {
 // Takes the grains that have finished flying out of the air.
 fn settle(edit grains: List<Grain>, edit sand: Drift) {
   claim rock_among(grains) + sand.grain_count() == old (rock_among(grains) + sand.grain_count())
+  claim sand.has_only_grown(old sand)
   claim if old grains.is_empty() { grains.is_empty() and identical(sand, old sand) }
 
   var index = 0
