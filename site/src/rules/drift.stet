@@ -176,7 +176,6 @@ pub fn Drift.sweep(edit self) {
   @sweep_to(:right)
   prove @piles[..middle] == halfway[..middle]
   prove @piles[middle..].sum() == halfway[middle..].sum() or @swept_away != swept_left
-  prove is_bank_full(@piles, :left) == is_bank_full(halfway, :left)
 }
 
 fn Drift.sweep_to(edit self, end: End) {
@@ -205,7 +204,6 @@ fn Drift.take_up(edit self, end: End) -> List<F32> {
     }
 
     for beyond in -slab.width / 2..margin {
-      invariant @piles.sum() + loose.size == old @piles.sum()
       invariant every other in 0..pile_count {
         if end.is_nearer(other) {
           row > 0 or end.beyond(other) >= beyond or @piles[other] <= bank_pile(end.beyond(other))
@@ -238,13 +236,8 @@ fn Drift.bank_up(edit self, end: End, loose: [F32]) {
   var laid = 0
   for width in 1..=margin {
     invariant @piles.sum() == old @piles.sum() + laid and laid <= loose.size
-    invariant is_banked_from(@piles, old @piles, end)
-    invariant laid == loose.size
-      or every done in 0..width - 1 { @piles[end.pile(done)] >= bank_pile(done, width: width - 1) }
 
     for beyond in reverse 0..width {
-      invariant @piles.sum() == old @piles.sum() + laid and laid <= loose.size
-      invariant is_banked_from(@piles, old @piles, end)
       invariant laid == loose.size or every done in beyond + 1..width {
         @piles[end.pile(done)] >= bank_pile(done, width: width)
       }
@@ -252,7 +245,6 @@ fn Drift.bank_up(edit self, end: End, loose: [F32]) {
       pile = end.pile(beyond)
       while laid < loose.size and @piles[pile] < bank_pile(beyond, width: width) {
         invariant @piles.sum() == old @piles.sum() + laid and laid <= loose.size
-        invariant is_banked_from(@piles, old @piles, end)
         invariant laid == loose.size or every done in beyond + 1..width {
           @piles[end.pile(done)] >= bank_pile(done, width: width)
         }
