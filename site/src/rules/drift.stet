@@ -102,9 +102,11 @@ fn Drift.resting_place(self, landing: Pile) -> Pile {
 
 type End = left | right
 
-// The pile that has `beyond` others between it and this end of the cliff. Below 0, it's in front of
-// the cliff.
-fn End.pile(self, beyond: Int) -> Pile {
+// How many piles lie between one and the nearer end of the cliff. Below 0, it's in front of it.
+type Beyond = Int where -slab.width / 2 <= it < margin
+type BankWidth = Int where 1 <= it <= margin
+
+fn End.pile(self, beyond: Beyond) -> Pile {
   match self {
     :left => margin - 1 - beyond
     :right => margin + slab.width + beyond
@@ -122,7 +124,7 @@ spec fn End.is_nearer(self, pile: Int) -> Bool { @beyond(pile) >= -slab.width / 
 
 // How many grains a pile has in a bank of this width. Each side rises by 4 rows in 5 piles, which
 // is the steepest slope.
-fn bank_pile(beyond: Int, width: Int = margin) -> Size {
+fn bank_pile(beyond: Beyond, width: BankWidth = margin) -> Size {
   inside = max(min(beyond, width - beyond), 0)
   min(inside * inside * 16 / 25, bank_rows * bank_rows)
 }
