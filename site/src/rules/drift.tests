@@ -157,3 +157,12 @@ test "sand is only restored as swept away if there's some, and a bank is full" {
   for x in [F32(-90), -3, 387, 470] { pour(edit drift, x, 3000) }
   expect Drift.restore(drift.counts(), drift.tones) == drift
 }
+
+test "a whole cliff's sand can be swept, even where it's heaped above the last row of tones" {
+  heap = List.filled_by(pile_count, pile => Size(max(170 - (pile - 250).abs(), 0).pow(2)))
+  var drift = Drift.restore(heap, Drift().tones) else panic("sand could lie so")
+  expect heap.sum() > slab.cell_count * slab.depth
+  drift.sweep()
+  expect_tidy(drift)
+  expect drift.piles.sum() + drift.swept_away == heap.sum()
+}
