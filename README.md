@@ -46,6 +46,7 @@ A cliff becomes a **work** when you use the nozzle on it, add or copy a shield, 
 - **Undo reaches back ten steps.** A cliff that isn't a work is gone for good ten steps after it's given up, and even a press of the nozzle that misses is a step.
 - **A shield protects only while it lies there.** Peeling one within a quarter of a second of a stroke can cost hundreds of the bits that it covered.
 - **Freed rock is slow, so it chips little.** It follows the same rule as grit, and frees under one bit in a hundred.
+- **A narrow window doesn't show the banks,** since they lie beyond the cliff's ends, and a phone shows little more than the cliff.
 - **A blow's angle is measured from the smoothed surface.** About one blow in ten comes from a grain that's already leaving that surface, and slows it without turning it, though these do only 2% of the harm. A flat sheet that's one or two bits thick takes every blow as head on.
 - **The picture is flat, and the rock has depth,** as Choices says.
 
@@ -53,9 +54,11 @@ A cliff becomes a **work** when you use the nozzle on it, add or copy a shield, 
 
 These are proved:
 
-- Every bit that has left the cliff is exactly one loose grain, in the air or in the drift. The nozzle's own grit isn't rock, and blows away.
+- Every bit that has left the cliff is exactly one loose grain, in the air or in the drift, which includes the banks and what's been swept out of the picture. The nozzle's own grit isn't rock, and blows away.
 - No step of the world chips or scars any rock behind a cell whose center a shield covers, however a grain gets there. A shield only counts while it lies there, so a grain that's still flying can chip what has just been bared.
 - Only undo, redo, a new cliff and opening a work can put rock back. No other order touches the rock, and the mason can only move shields and blow. As time passes no rock grows back, no scar heals, no band moves, and the last layer is never holed.
+- Just after a sweep, no sand lies on the ground in front of the cliff. There's something to sweep just when some lay there, and then the sweep leaves no pile as high as the cliff's foot. Each half of the ground keeps all of its own sand, unless its bank is full. A full bank's shape is only tested.
+- A sweep changes no rock, scar or shield, and no grain in the air. It makes no work, and leaves the mason and the time left for a showing as they were. While a cliff stands, neither time nor the mason takes a grain from any pile.
 - A new cliff comes unasked only when the mason has finished showing one, and never if it's a work.
 - The nozzle, a shield that's added or copied, and keeping are just what make a cliff a work. Time makes none, and no order unmakes one. Keeping doesn't stop the mason.
 - A change to the rock or the drift of the work in hand leaves it marked as unsaved, and so does any to its shields, except by a press, which only chooses one. A work with such a mark is handed over for saving before another cliff takes its place, and nothing else is handed over.
@@ -65,7 +68,7 @@ These are proved:
 - The name that's chosen for a new work or a copy isn't among those that it was told are taken.
 - Working the nozzle or the sun never moves a shield. Only the mason moves one unasked, and once it's been stopped it stays so until it's asked back.
 - While a cliff stands, the mason never moves, changes or peels a shield of the person's, and never chips or scars the rock behind it. A new cliff has no shields.
-- Time never changes what undo and redo hold, however many cliffs the mason gets through. Nor does an order that changes no shield and leaves the jet and the mason idle, apart from a new cliff, undo and redo themselves, and clearing them.
+- Time never changes what undo and redo hold, however many cliffs the mason gets through. Nor does an order that changes no shield and leaves the jet and the mason idle, apart from a new cliff, a sweep that finds sand, undo and redo themselves, and clearing them.
 - Adding or copying a shield gives the person one more of their own, unless they have ten, however many the mason has. Dragging one never changes how many are theirs.
 - Each blow that a grain's flight reports, whether of grit or of rock, lands on the cliff, and no other blow does.
 - A blow harms only the bit that it lands on, by an amount that its speed, its angle and that bit's band decide. Unless it's shielded or in the last layer, the bit comes free just when that harm adds up to the rock's toughness.
@@ -77,10 +80,10 @@ The proofs reach as far as a workshop's `obey`, `step`, `open` and `draft`, whic
 - **How the nozzle turns.** From any heading, a straight pull of 60 cells brings it within 30°, and a move of two cells turns it by 15° at most.
 - **Which places a shield covers,** for each of the nine shapes, and how a hand moves it.
 - **Which band lies where,** and the outline of a new cliff.
-- **What undo and redo bring back.** Drawn runs of orders are compared with a plain model, which keeps the rock, the sand, the shields, whose each is, and which cliff it is. A stroke or a drag is one step, and choosing a shield is none.
-- **Where sand settles,** and its color.
+- **What undo and redo bring back.** Drawn runs of orders are compared with a plain model, which keeps the rock, the sand, the shields, whose each is, and which cliff it is. A stroke, a drag or a sweep is one step, and choosing a shield is none.
+- **Where sand settles,** and its color. That includes a bank's slopes and colors, and that one which gets no more sand stays as it was.
 - **What the mason carves,** and when it has finished. Alone, it carves each facade the same to the last bit. It passes over what a person's shields cover, and takes no stencil of theirs as a place to carve.
-- **The shelf:** when a save is due, which stored work a cliff is and which carving it started from, retries, separate works, the order, the lowest free number, and that deleting asks first. Checksums catch damage, and 22 kinds of forgery are refused.
+- **The shelf:** when a save is due, which stored work a cliff is and which carving it started from, retries, separate works, the order, the lowest free number, and that deleting asks first. Checksums catch damage, and 23 kinds of forgery are refused. A file may only have sand that's been swept away if it has a full bank.
 - **The page:** that the controls and the keys give the right orders, that an interruption ends a press, that the browser asks before unsaved work is left, that the carving outlasts the loss of the GPU, that nothing overlaps on a phone, and that the picture shows each kind of thing where it belongs.
 
 Whatever is read from storage or a file is checked each time. No other rule depends on a check at run time. An index or a range that isn't proved is checked there, as in any Stet program.
@@ -94,6 +97,8 @@ The picture has only been seen on a GPU that's drawn in software, and nobody has
 The cliff is seen face on and drawn flat, but each of its cells has 32 bits of rock behind it, so that it can be undercut and can cast shadows. Only a blow removes rock, so a piece that's cut free on every side stays where it is until it's blown away.
 
 On a phone, the caption, the slice and the counters stand beside the picture. In a window that's over 700 pixels wide and 450 high, they lie over its corners.
+
+Sweep stands to the left of "Save a picture", so that "Keep this cliff" is still beside that too.
 
 The page uses Stet's look, tabs, menus, dialog, toasts, relative time, uploads' file button, shortcuts, icons and undo. It leaves out extra/zoomable, since a drag has to carve and not pan, and tooltips, since the hints are always in view. The shelf is a list of pictures in one fixed order, so it's no extra/data_table. It keeps files and not `storage.records`, where the later of two tabs' saves would win.
 
