@@ -52,31 +52,47 @@ A cliff becomes a **work** when you use the nozzle on it, add or copy a shield, 
 
 ## The rules
 
-These are proved:
+These are proved.
 
-- Every bit that has left the cliff is exactly one loose grain, in the air or in the drift, which includes the banks and what's been swept out of the picture. The nozzle's own grit isn't rock, and blows away.
-- No step of the world chips or scars any rock behind a cell whose center a shield covers, however a grain gets there. A shield only counts while it lies there, so a grain that's still flying can chip what has just been bared.
-- Only undo, redo, a new cliff and opening a work can put rock back. No other order touches the rock, and the mason can only move shields and blow. As time passes no rock grows back, no scar heals, no band moves, and the last layer is never holed.
-- Just after a sweep, no sand lies on the ground in front of the cliff. There's something to sweep just when some lay there, and then the sweep leaves no pile as high as the cliff's foot. Each half of the ground keeps all of its own sand, unless its bank is full. A full bank's shape is only tested.
-- A sweep changes no rock, scar or shield, and no grain in the air. It makes no work, and leaves the mason and the time left for a showing as they were. While a cliff stands, neither time nor the mason takes a grain from any pile.
-- A new cliff comes unasked only when the mason has finished showing one, and never if it's a work.
-- The nozzle, a shield that's added or copied, and keeping are just what make a cliff a work. Time makes none, and no order unmakes one. Keeping doesn't stop the mason.
-- A change to the rock or the drift of the work in hand leaves it marked as unsaved, and so does any to its shields, except by a press, which only chooses one. A work with such a mark is handed over for saving before another cliff takes its place, and nothing else is handed over.
-- A carving that's packed unpacks the same, given that it's under 4 MB, and a work's file reads back as that work. What's packed has every bit and scar, and one grain in the drift for each bit carved.
-- A carving that's accepted comes back with just its bands, bits, scars, drift, colors, shields and place in the design, and opens with the jet off and the mason idle. It has no rock that a new cliff lacks, no hole in the last layer, just the sand that's missing, and at most ten shields of the person's. That every true carving is accepted is only tested.
-- A save writes only after it has found, under that work's id, the very carving that the tab started from, or nothing if the work is new. A rename writes back the carving that it found.
-- The name that's chosen for a new work or a copy isn't among those that it was told are taken.
-- Working the nozzle or the sun never moves a shield. Only the mason moves one unasked, and once it's been stopped it stays so until it's asked back.
-- While a cliff stands, the mason never moves, changes or peels a shield of the person's, and never chips or scars the rock behind it. A new cliff has no shields.
-- Time never changes what undo and redo hold, however many cliffs the mason gets through. Nor does an order that changes no shield and leaves the jet and the mason idle, apart from a new cliff, a sweep that finds sand, undo and redo themselves, and clearing them.
-- Adding or copying a shield gives the person one more of their own, unless they have ten, however many the mason has. Dragging one never changes how many are theirs.
-- Each blow that a grain's flight reports, whether of grit or of rock, lands on the cliff, and no other blow does.
+**Rock and sand**
+
+- Every bit that has left the cliff is exactly one loose grain, in the air or in the drift. The drift includes the banks and what's been swept out of the picture. The nozzle's own grit isn't rock, and isn't counted.
+- While a shield covers the center of a cell, no rock behind that cell is chipped or scarred, however a grain gets there. Once the shield has gone, a grain that's still flying can chip it.
+- Only undo, redo, a new cliff and opening a work can put rock back. Nothing else that you do touches the rock, except by blowing at it, and nor does the mason. As time passes no rock grows back, no scar heals, no band moves, and the last layer is never holed.
+- The cliff takes each blow that a flying grain strikes, whether of grit or of rock, and no other blow.
 - A blow harms only the bit that it lands on, by an amount that its speed, its angle and that bit's band decide. Unless it's shielded or in the last layer, the bit comes free just when that harm adds up to the rock's toughness.
 - A faster blow is never gentler, and a slow one does nothing. Brittle rock suffers most head on, and soft rock at a glance of 25°.
 
-The proofs reach as far as a workshop's `obey`, `step`, `open` and `draft`, which are all that the page has to change a cliff with, and the store's `save` and `rename`. They stop at each of these, which are only tested:
+**Sweeping**
 
-- **How grains fly,** which includes finding the bit that's hit, and measuring the blow's speed and angle. Every bounce loses energy, rubber stops a flying grain from either side, a spent one trickles out even from behind it, freed rock flies on and chips a little more, and ricochets hollow out rock that no direct hit reaches.
+- You can sweep just when sand lies in front of the cliff. A sweep leaves none there, and no pile as high as the cliff's foot.
+- Each half of the ground keeps all of its own sand, unless its bank is full. How much a full bank holds is only tested.
+- A sweep changes no rock, scar or shield, and no grain in the air. It doesn't make a cliff a work, stop the mason, or change the time left for a showing.
+- While a cliff stands, neither time nor the mason takes a grain from any pile.
+
+**Shields, the mason and undo**
+
+- Adding or copying a shield gives you one more of your own, unless you have ten, however many the mason has. Dragging one never changes how many are yours.
+- Working the nozzle or the sun never moves a shield. Only the mason moves one unasked, and a mason that you've stopped stays stopped until you ask it back.
+- While a cliff stands, the mason never moves, changes or peels a shield of yours, and never chips or scars the rock behind it. A new cliff has no shields.
+- A new cliff comes unasked only when the mason has finished showing one, and never if that one is a work.
+- Time never changes what undo and redo hold, however many cliffs the mason gets through. Nor does anything you do that leaves the jet and the mason idle and the shields as they were. The exceptions are a new cliff, a sweep that finds sand, undo and redo themselves, and opening or deleting a work.
+
+**Works and saving**
+
+- A cliff becomes a work just when you use the nozzle on it, add or copy a shield, or keep it. Nothing that you do to the cliff, or undo, stops it from being one. Keeping doesn't stop the mason.
+- Any change to the rock, the drift or the shields of the work in hand marks it as unsaved. The exception is a press that chooses a shield, and it's only tested that this moves none.
+- Before another cliff takes its place, a work that's marked as unsaved is handed over for saving. No other cliff is. That it then reaches the browser's storage is only tested.
+- A carving that's packed for saving has every bit and scar, and one grain in the drift for each bit carved. That it has the right bands, shields, sand colors and unfinished design is only tested.
+- A packed carving reads back the same from its file, as long as it's under 4 MB.
+- A carving that's accepted, from storage or a file, opens with just the bands, bits, scars, drift, colors, shields and unfinished design that it holds. The jet is off, and the mason is idle.
+- A carving is accepted only if it has no rock that a new cliff lacks, no hole in the last layer, one grain for each missing bit, and at most ten shields of yours. That every true carving is accepted is only tested.
+- A save writes only after finding that the stored carving is the one that the tab started from, or that there's none if the work is new. A rename leaves the carving as it found it.
+- A new work or a copy gets a name that isn't on the list of those in use. Making that list is only tested.
+
+The proofs cover the only ways that the page has to change a cliff, which are a workshop's `obey`, `step`, `open` and `draft`, and also the store's `save` and `rename`. The rules on adding a shield, on each half's sand, on packing and reading a carving, and on names are proved of the functions that do those jobs. It's only tested that the page hands those the right things, and uses their answers. These are only tested too:
+
+- **How grains fly,** which includes finding the bit that's hit, and measuring the blow's speed and angle. Every bounce loses energy, rubber stops a flying grain from either side, a spent one trickles out even from behind it, freed rock flies on and chips a little more, grit blows away, and ricochets hollow out rock that no direct hit reaches.
 - **How the nozzle turns.** From any heading, a straight pull of 60 cells brings it within 30°, and a move of two cells turns it by 15° at most.
 - **Which places a shield covers,** for each of the nine shapes, and how a hand moves it.
 - **Which band lies where,** and the outline of a new cliff.
