@@ -8,7 +8,10 @@ import ./caption { Caption, Ledger }
 import ./hand
 import ./help
 import ./session { give }
+import ./shelf/disk { BrowserDisk, Disk }
 import ./shelf/shelf { Shelf }
+
+with Disk = BrowserDisk {}
 
 view Page() {
   var listener = shortcuts.Listener()

@@ -6,6 +6,7 @@ import widgets/dialog
 import widgets/relative_time { RelativeTime }
 import widgets/toasts
 import ../picture/thumbnail { Thumbnail }
+import ./disk
 import ./keeper
 import ./listing { Entry }
 import ./names { Name }
@@ -105,7 +106,7 @@ pub view Shelf() {
 view OpenShelf() {
   var is_listed = false
   var outside_changes = 0
-  live other_tabs = storage.watch(store.folder, on.outside_change: @outside_changes += 1)
+  live other_tabs = storage.watch(disk.folder, on.outside_change: @outside_changes += 1)
 
   // A label can be whole when the rest isn't, so each work is then read right through.
   task take_stock {

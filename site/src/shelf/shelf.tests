@@ -9,22 +9,22 @@ import ./work { file_of }
 
 with test_tabs
 
-fn open_shelf(tab: BrowserTab) {
+pub fn open_shelf(tab: BrowserTab) {
   tab.click("Shelf")
   wait(500ms)
 }
 
-fn choose(tab: BrowserTab, target: Str) {
+pub fn choose(tab: BrowserTab, target: Str) {
   tab.click(target)
   wait(500ms)
 }
 
-fn listed(tab: BrowserTab) -> List<Text> { tab.texts(css(".shelf h3")) }
+pub fn listed(tab: BrowserTab) -> List<Text> { tab.texts(css(".shelf h3")) }
 
-fn in_hand(tab: BrowserTab) -> List<Text> { tab.texts(css(".shelf [aria-current=true] h3")) }
+pub fn in_hand(tab: BrowserTab) -> List<Text> { tab.texts(css(".shelf [aria-current=true] h3")) }
 
 // Opens the shelf, and closes it again.
-fn names_on_shelf(tab: BrowserTab) -> List<Text> {
+pub fn names_on_shelf(tab: BrowserTab) -> List<Text> {
   open_shelf(tab)
   names = listed(tab)
   choose(tab, "Close")
@@ -63,13 +63,13 @@ test "a new cliff leaves a work on the shelf, undo returns to it, and only delet
   expect names_on_shelf(tab) == ["Cliff 1", "Cliff 2"]
 }
 
-fn rename(tab: BrowserTab, name: Str, typed: Str) {
+pub fn rename(tab: BrowserTab, name: Str, typed: Str) {
   choose(tab, "Rename {name}")
   tab.type("Name", typed)
   choose(tab, "Rename")
 }
 
-fn download(tab: BrowserTab, name: Str) -> List<u8> {
+pub fn download(tab: BrowserTab, name: Str) -> List<u8> {
   choose(tab, "Download {name}")
   expect tab.downloads().last()?.name == "{name}.carving"
   tab.downloads().last()?.body else []
@@ -144,7 +144,7 @@ test "a file that's empty, cut short, a picture or a forgery is refused, and cha
   expect ledger(tab) == [0, 0, 0]
 }
 
-fn says_not_saved(tab: BrowserTab) -> Bool {
+pub fn says_not_saved(tab: BrowserTab) -> Bool {
   tab.texts(css(".caption [role=alert]")) == ["Not saved"]
 }
 
@@ -223,7 +223,7 @@ fn two_tabs_on_one_work() -> (BrowserTab, BrowserTab) {
   (first, open_another_tab())
 }
 
-fn has_split(tab: BrowserTab) -> Bool {
+pub fn has_split(tab: BrowserTab) -> Bool {
   tab.count(css(".toast"), showing: "saved as a separate work") == 1
 }
 

@@ -2,10 +2,10 @@
 import browser
 import page
 import runs
+import ./disk { Disk }
 import ./names { Name }
 import ./work { Body, Label, Work }
 
-pub const folder = "works/"
 const in_hand_key = "work in hand"
 
 // A tab that's asleep may hold the lock, and it's better to say "Not saved" than to wait unseen.
@@ -19,7 +19,7 @@ pub type Found = missing | unreadable | found(Work)
 // Runs `change` while no tab is running another, so nothing comes between its reads and its writes.
 pub fn exclusively(change: fn() fails Refused) {
   options = LockOptions(signal: AbortSignal.timeout(lock_patience_ms))
-  _ = await navigator.locks.request(folder, options, _ => {
+  _ = await navigator.locks.request(disk.folder, options, _ => {
     await change() catch _ {
       fail BrowserError { name: "AbortError", message: "It was refused." }
     }
@@ -30,13 +30,14 @@ pub fn exclusively(change: fn() fails Refused) {
 
 // The label of each work by its id, or none if that can't be read.
 pub fn labels() -> Map<Text, Label?> {
-  files = await Storage.files(folder) else fail Refused {}
+  :listed(ids) = await Disk.list() else fail Refused {}
   var found = List<(Text, Label?)>()
 
   // A few at a time is nearly as quick as all at once, and lets frames in between.
-  for batch in files.chunks(8) {
-    found += await runs.all_of(batch, ((key, file)) => {
-      (Text(key[folder.size..]), (await work_in(Files.slice(file, 0, work.label_reach)))?.label)
+  for batch in ids.chunks(8) {
+    found += await runs.all_of(batch, id => match await Disk.read(id, work.label_reach) {
+      :read(start) => (id, Work.read(start)?.label)
+      else => (id, none)
     })
   }
 
@@ -44,10 +45,12 @@ pub fn labels() -> Map<Text, Label?> {
 }
 
 pub fn read(id: Str) -> Found {
-  match await Storage.get_file("{folder}{id}") {
-    :found(file) => :found(await work_in(file) else return :unreadable)
+  match await Disk.read(id, work.largest_file + 1) {
+    :read(file) if file.size > work.largest_file => :unreadable
+    :read(file) => :found(Work.read(file) else return :unreadable)
     :missing => :missing
-    :failed(_) => fail Refused {}
+    :withheld => :unreadable
+    else => fail Refused {}
   }
 }
 
@@ -91,7 +94,7 @@ pub fn rename(id: Str, name: Name) -> Label? {
 }
 
 fn write(id: Str, contents: Work) {
-  if not await Storage.set_file("{folder}{id}", file_of(contents)) { fail Refused {} }
+  if await Disk.write(id, contents.file()) is not :done { fail Refused {} }
 }
 
 pub fn file_of(contents: Work) -> File {
@@ -108,5 +111,5 @@ pub fn note_in_hand(id: Str) {
 }
 
 pub fn remove(id: Str) {
-  if not await Storage.set_file("{folder}{id}", none) { fail Refused {} }
+  if await Disk.remove(id) is not :done { fail Refused {} }
 }

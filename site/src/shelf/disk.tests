@@ -1,0 +1,33 @@
+// A browser whose storage a test can make fail.
+import ./work { Work }
+
+// A browser that withholds still lists its files and takes new ones, but gives none of their bytes.
+pub type Trouble = over | full | withholding | refusing
+
+pub data FakeDisk { files: Map<Text, List<u8>> = Map(), trouble: Trouble = :over }
+
+pub FakeDisk is Disk {
+  fn list(self) -> Disk.list {
+    if @trouble == :refusing { :refused } else { :listed(@files.keys()) }
+  }
+
+  fn read(self, id: Str, most: Int) -> Disk.read {
+    if @trouble == :refusing { return :refused }
+    file = @files.get(id) else return :missing
+    if @trouble == :withholding { :withheld } else { :read(file[..min(most, file.size)]) }
+  }
+
+  fn write(edit self, id: Str, contents: [u8]) -> Disk.write {
+    if @trouble is :full | :refusing { return :refused }
+    @files[id] = contents
+    :done
+  }
+
+  fn remove(edit self, id: Str) -> Disk.remove {
+    if @trouble == :refusing { return :refused }
+    _ = @files.swap_remove(id)
+    :done
+  }
+}
+
+pub fn name_in(file: [u8]) -> Text { Work.read(file)?.label.name else "A damaged work" }
