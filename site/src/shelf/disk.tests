@@ -4,7 +4,7 @@ import ./work { Work }
 // A browser that withholds still lists its files and takes new ones, but gives none of their bytes.
 pub type Trouble = over | full | withholding | refusing
 
-pub data FakeDisk { files: Map<Text, List<u8>> = Map(), trouble: Trouble = :over }
+pub shared type FakeDisk { pub files: Map<Text, List<u8>> = Map(), pub trouble: Trouble = :over }
 
 pub FakeDisk is Disk {
   fn list(self) -> Disk.list {
