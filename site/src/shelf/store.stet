@@ -45,6 +45,10 @@ pub fn labels() -> Map<Text, Label?> {
 }
 
 pub fn read(id: Str) -> Found {
+  // Only bytes that the browser has handed over can show that a work is damaged.
+  claim if succeeds and result is :unreadable { Disk.read returned :read(_) }
+  claim if succeeds and result is :missing { Disk.read returned :missing }
+
   match await Disk.read(id, work.largest_file + 1) {
     :read(file) if file.size > work.largest_file => :unreadable
     :read(file) => :found(Work.read(file) else return :unreadable)

@@ -1,9 +1,10 @@
 // What the shelf says and does while the browser's storage fails.
+import random
 import test_tabs { BrowserTab, css, open_blank_tab, wait }
 import ../looking { brightness, click, color_at, is_sunlit_stone, ledger, look, open_page }
 import ./disk { Disk, FakeDisk, Trouble, name_in }
 import ./keeper { carve }
-import ./shelf { choose, in_hand, listed, names_on_shelf, open_shelf, says_not_saved }
+import ./shelf { choose, in_hand, listed, names_on_shelf, open_shelf, rename, says_not_saved }
 
 with test_tabs, Disk = FakeDisk {}
 
@@ -90,4 +91,114 @@ test "a work that's cut short is called damaged and can be deleted, and the othe
   expect listed(tab) == ["Cliff 2"] and Disk.files.size == 1
   choose(tab, "Open Cliff 2")
   expect ledger(tab) == carved
+}
+
+type Move =
+  | meet(Trouble)
+  | press(verb: Text)
+  | lay_a_shield
+  | delete_elsewhere
+  | look_again
+  | reload
+
+fn drawn_move(edit dice: random.Rng) -> Move {
+  verbs = ["Open", "Rename", "Duplicate", "Download", "Delete"]
+  match dice.below(16) {
+    0..=3 => :meet(Trouble.all[dice.below(Trouble.all.size)])
+    4..=9 => :press(verbs[dice.below(verbs.size)])
+    10..=11 => :lay_a_shield
+    12 => :delete_elsewhere
+    13..=14 => :look_again
+    else => :reload
+  }
+}
+
+table is_hindered(verb: Str, trouble: Trouble) -> Bool {
+  _                       | :over        => false
+  _                       | :refusing    => true
+  "Delete"                | _            => false
+  _                       | :withholding => true
+  "Rename" or "Duplicate" | :full        => true
+  _                       | :full        => false
+}
+
+fn press_in_row(tab: BrowserTab, row: Int, verb: Str) {
+  choose(tab, css(".shelf li:nth-child({row + 1}) button", text: verb))
+  if verb == "Rename" { tab.type("Name", "Petra") }
+  for question in ["Rename", "Delete", "Open anyway"] {
+    button = css("dialog:not(.shelf) button", text: question)
+    if tab.count(button) == 1 { choose(tab, button) }
+  }
+
+  if tab.count(css(".shelf")) == 0 { open_shelf(tab) }
+}
+
+// The shelf is open before and after. A button that's hindered has to say so, and change nothing.
+fn make(tab: BrowserTab, move: Move, edit dice: random.Rng) {
+  rows = tab.texts(css(".shelf li"))
+  match move {
+    :meet(trouble) => Disk.trouble = trouble
+    :press(verb) => {
+      row = dice.below(max(rows.size, 1))
+      if rows.get(row)?.contains(verb) != true { return }
+      before = (Disk.files, listed(tab), in_hand(tab))
+      press_in_row(tab, row, verb)
+      if is_hindered(verb, Disk.trouble) and not rows[row].contains("Not saved") {
+        expect tab.count(css(".toast")) == 1 and (Disk.files, listed(tab), in_hand(tab)) == before
+      }
+    }
+    :lay_a_shield => {
+      for target in ["Close", "Shields", "Add a shield", "Disc"] { choose(tab, target) }
+      open_shelf(tab)
+    }
+    :delete_elsewhere => if Disk.trouble == :over and rows.size > 1 {
+      spare = listed(tab).last_where(name => not in_hand(tab).has(name) and name != "Torn")
+      id = Disk.files.keys().first_where(key => name_in(Disk.files[key]) == spare) else return
+      if name_in(Disk.files[id]) == "Petra" or says_not_saved(tab) { return }
+      _ = Disk.files.swap_remove(id)
+      choose(tab, "Download {spare else ""}")
+    }
+    :look_again => for target in ["Close", "Shelf"] { choose(tab, target) }
+    :reload => {
+      tab.reload()
+      wait(500ms)
+      open_shelf(tab)
+    }
+  }
+}
+
+test "however storage comes and goes, only a damaged work is called so, and none splits" {
+  set_time_limit(10m)
+  var dice = random.new(each(1, 2, 3, 4))
+  tab = open_still_page()
+  for _ in 0..4 { keep_a_new_cliff(tab) }
+  open_shelf(tab)
+  rename(tab, "Cliff 1", "Torn")
+  cut_in_half("Torn")
+  for target in ["Close", "Shelf"] { choose(tab, target) }
+  expect called_damaged(tab) == ["Torn"]
+
+  for _ in 0..30 {
+    make(tab, drawn_move(edit dice), edit dice)
+    expect called_damaged(tab).all(name => name == "Torn")
+    for said in messages(tab) {
+      expect said.contains("Torn")
+        or not (said.contains("can't be read") or said.contains("damaged"))
+      expect not said.contains("separate work")
+    }
+  }
+}
+
+test "a stored work that's changed but was never listed isn't taken for deleted when that's refused" {
+  set_time_limit(5m)
+  tab = open_still_page()
+  keep_a_new_cliff(tab)
+  tab.reload()
+  wait(500ms)
+  Disk.trouble = :refusing
+  for target in ["Shields", "Add a shield", "Disc", "Shelf", "Delete Cliff 1", "Delete"] {
+    choose(tab, target)
+  }
+
+  expect messages(tab) == ["The browser wouldn't delete it."] and in_hand(tab) == ["Cliff 1"]
 }
