@@ -6,9 +6,8 @@ pub const folder = "works/"
 pub port Disk {
   list() within forever -> listed(List<Text>) | refused
 
-  // Gives no more than the file's first `most` bytes. One that's withheld is there, but the browser
-  // wouldn't give its bytes.
-  read(id: Str, most: Int) within forever -> read(List<u8>) | missing | withheld | refused
+  // Gives no more than the file's first `most` bytes.
+  read(id: Str, most: Int) within forever -> read(List<u8>) | missing | refused
 
   write(id: Str, contents: [u8]) keeps within forever -> done | refused
   remove(id: Str) keeps within forever -> done | refused
@@ -24,8 +23,7 @@ pub BrowserDisk is Disk {
 
   fn read(self, id: Str, most: Int) -> Disk.read {
     match await Storage.get_file("{folder}{id}") {
-      :found(file) =>
-        :read(await Files.read_bytes(Files.slice(file, 0, most)) else return :withheld)
+      :found(file) => :read(await Files.read_bytes(Files.slice(file, 0, most)) else return :refused)
       :missing => :missing
       :failed(_) => :refused
     }

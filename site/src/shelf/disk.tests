@@ -14,7 +14,7 @@ pub FakeDisk is Disk {
   fn read(self, id: Str, most: Int) -> Disk.read {
     if @trouble == :refusing { return :refused }
     file = @files.get(id) else return :missing
-    if @trouble == :withholding { :withheld } else { :read(file[..min(most, file.size)]) }
+    if @trouble == :withholding { :refused } else { :read(file[..min(most, file.size)]) }
   }
 
   fn write(edit self, id: Str, contents: [u8]) -> Disk.write {

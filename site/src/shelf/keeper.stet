@@ -24,6 +24,9 @@ data Tie {
   has_split: Bool = false,
 }
 
+// Why a work couldn't be had. Only `damaged` says anything about the work itself.
+pub type Mishap = damaged | gone | refused
+
 var ties = Map<CliffId, Tie>()
 var works_opened = 0
 var last_work: CliffId? = none
@@ -37,7 +40,7 @@ var wants_draft = false
 
 // What the browser held when it was last asked, and has been given since.
 var stored = Map<Text, Label?>()
-var unreadable = Set<Text>()
+var damaged = Set<Text>()
 
 live not_saved: Map<Text, Label> = Map.of(
   @ties.values().filter_map(tie => if tie.has_failed and tie.unsaved is some(draft) {
@@ -49,7 +52,7 @@ live not_saved: Map<Text, Label> = Map.of(
 )
 
 pub live is_failing = not @not_saved.is_empty()
-pub live entries = listing.entries(@stored, @unreadable, @not_saved)
+pub live entries = listing.entries(@stored, @damaged, @not_saved)
 pub live id_in_hand: Text? = @ties.get(session.status.cliff_id)?.id
 pub live is_behind = take_in.running or @ties.any((_, tie) => tie.unsaved is not none)
 
@@ -102,7 +105,23 @@ action take_in(cliff_id: CliffId, kept: Frozen<Carving>) {
 
 // Reads the labels afresh. If the browser refuses, what's known is still the best that there is.
 pub fn look_again() {
-  await store.exclusively(() => @stored = await store.labels()) catch _ {}
+  await store.exclusively(() => await read_labels()) catch _ {}
+}
+
+// This needs the lock, so that none of this tab's own writes comes between.
+fn read_labels() {
+  headings = await store.headings()
+  known = replace(edit @stored, Map())
+  for (id, heading) in headings {
+    match heading {
+      :label(label) => @stored[id] = label
+      :withheld => @stored[id] = known.get(id) else none
+      :damaged => {
+        @stored[id] = none
+        @damaged.add(id)
+      }
+    }
+  }
 }
 
 action write_out() {
@@ -127,7 +146,7 @@ task try_again {
 
 // Stores a work that's new to the shelf, under a name that no other has. It needs the lock.
 fn add(id: Str, take contents: Work) -> Label? {
-  @stored = await store.labels()
+  await read_labels()
   taken = @entries.filter(entry => entry.id != id).filter_map(entry => entry.label?.name)
   contents.label.name = names.free_name(contents.label.name, taken)
   note_name(id, contents.label.name)
@@ -197,9 +216,9 @@ task note_the_last_work {
 
 // Has the work that was last in hand ready for the first frame, if it can be read.
 pub fn reopen() {
-  if store.last_in_hand() is some(id) and await fetch(id) is some((contents, site)) {
-    bring(Tie { id, name: contents.label.name, base: contents.body }, site)
-  }
+  id = store.last_in_hand() else return
+  (contents, site) = await fetch(id) catch _ { return }
+  bring(Tie { id, name: contents.label.name, base: contents.body }, site)
 }
 
 // The cliff that's a later state of this work than the browser holds.
@@ -208,22 +227,27 @@ fn unsaved_cliff(id: Str) -> CliffId? {
     .first_where(cliff_id => @ties[cliff_id].id == id and @ties[cliff_id].unsaved is not none)
 }
 
-// Reads a work at its latest, and checks all of it. If that fails, it's listed as unreadable.
-pub fn fetch(id: Str) -> (Work, Site)? {
+// Reads a work at its latest, and checks all of it. The list then follows what was found.
+pub fn fetch(id: Str) -> (Work, Site) {
   found: store.Found = if unsaved_cliff(id) is some(cliff_id)
       and @ties[cliff_id].unsaved is some(draft) {
     :found(draft)
   } else {
-    await store.read(id) catch _ { :unreadable }
+    await store.read(id) catch _ { fail Mishap.refused }
+  }
+
+  if found is :missing {
+    _ = @stored.swap_remove(id)
+    fail Mishap.gone
   }
 
   if found is :found(contents) and await unpacked(contents) is some(site) {
-    _ = @unreadable.swap_remove(id)
+    _ = @damaged.swap_remove(id)
     return (contents, site)
   }
 
-  @unreadable.add(id)
-  none
+  @damaged.add(id)
+  fail Mishap.damaged
 }
 
 fn bring(take tie: Tie, take site: Site) {
@@ -237,10 +261,10 @@ fn bring(take tie: Tie, take site: Site) {
   @arriving = Snapshot { cliff_id, site }
 }
 
-// Gives false if the work can't be read. The person mustn't be able to carve or undo meanwhile.
-pub fn open(id: Str) -> Bool {
+// The person mustn't be able to carve or undo meanwhile.
+pub fn open(id: Str) {
   unsaved = unsaved_cliff(id)
-  (contents, site) = await fetch(id) else return false
+  (contents, site) = await fetch(id)
   in_hand = session.status.cliff_id
   if unsaved == in_hand or (@id_in_hand == id and @ties[in_hand].base == contents.body) {
     // It's in hand already, and may have moved on since it was drafted.
@@ -251,8 +275,6 @@ pub fn open(id: Str) -> Bool {
   } else {
     bring(Tie { id, name: contents.label.name, base: contents.body }, site)
   }
-
-  true
 }
 
 // Gives none if the file is damaged, or the rules couldn't have made what's in it.
@@ -267,6 +289,9 @@ pub fn adopt(name: Name, take site: Site) {
   bring(Tie { id: page.uuid(), name, unsaved: contents }, site)
   write_out()
 }
+
+// Whether a work has never been saved. The list can't tell, since the browser may have refused it.
+fn is_new(id: Str) -> Bool { @ties.any((_, tie) => tie.id == id and tie.base is none) }
 
 pub fn rename(id: Str, name: Name) {
   if not @stored.has(id) { return note_name(id, name) }
@@ -284,7 +309,7 @@ pub fn delete(id: Str) {
     await store.remove(id)
     forget(id)
   }) catch refusal {
-    if @stored.has(id) { fail refusal }
+    if not is_new(id) { fail refusal }
     forget(id)
   }
 }

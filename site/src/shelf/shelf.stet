@@ -7,7 +7,7 @@ import widgets/relative_time { RelativeTime }
 import widgets/toasts
 import ../picture/thumbnail { Thumbnail }
 import ./disk
-import ./keeper
+import ./keeper { Mishap }
 import ./listing { Entry }
 import ./names { Name }
 import ./store
@@ -36,10 +36,10 @@ action run(errand: Errand) {
     :rename(entry, name) => await keeper.rename(entry.id, name) catch _ {
       complain("The new name couldn't be saved.")
     }
-    :duplicate(entry) => if await contents_of(entry) is some(contents) {
+    :duplicate(entry) => if await contents_of(entry, "duplicated") is some(contents) {
       await keeper.duplicate(contents) catch _ { complain("The duplicate couldn't be saved.") }
     }
-    :download(entry) => if await contents_of(entry) is some(contents) {
+    :download(entry) => if await contents_of(entry, "downloaded") is some(contents) {
       Files.download(store.file_of(contents))
     }
     :delete(entry) => await delete(entry)
@@ -48,6 +48,15 @@ action run(errand: Errand) {
 }
 
 fn complain(message: Str) { toasts.show(message, kind: :error) }
+
+// `done` is what should have become of the work or the file, such as "opened".
+fn explain(mishap: Mishap, name: Str, done: Str) {
+  complain(match mishap {
+    :damaged => "“{name}” can't be read."
+    :gone => "“{name}” is no longer on the shelf."
+    :refused => "“{name}” couldn't be {done}. The browser wouldn't hand it over, so try again soon."
+  })
+}
 
 fn may_open_another() -> Bool {
   not keeper.is_failing
@@ -60,15 +69,16 @@ fn may_open_another() -> Bool {
 
 fn open(entry: Entry) {
   if not await may_open_another() { return }
-  if await keeper.open(entry.id) {
-    @is_open = false
-  } else {
-    complain("“{entry.name()}” can't be read.")
-  }
+  await keeper.open(entry.id) catch mishap { return explain(mishap, entry.name(), "opened") }
+  @is_open = false
 }
 
 fn open_file(file: File) {
-  (name, site) = await keeper.read_file(file) else return complain(
+  held = await keeper.read_file(file) catch _ {
+    return explain(:refused, Files.name(file), "opened")
+  }
+
+  (name, site) = held else return complain(
     "“{Files.name(file)}” wasn't opened. It's damaged, or isn't a carving that could be made here."
   )
 
@@ -77,10 +87,13 @@ fn open_file(file: File) {
   @is_open = false
 }
 
-fn contents_of(entry: Entry) -> Work? {
-  if await keeper.fetch(entry.id) is some((contents, _)) { return contents }
-  complain("“{entry.name()}” can't be read.")
-  none
+fn contents_of(entry: Entry, done: Str) -> Work? {
+  (contents, _) = await keeper.fetch(entry.id) catch mishap {
+    explain(mishap, entry.name(), done)
+    return none
+  }
+
+  contents
 }
 
 fn delete(entry: Entry) {
@@ -115,7 +128,9 @@ view OpenShelf() {
     await keeper.catch_up()
     await keeper.look_again()
     @is_listed = true
-    for id in keeper.entries.map(entry => entry.id) { _ = await keeper.fetch(id) }
+    for id in keeper.entries.map(entry => entry.id) {
+      _ = await keeper.fetch(id) catch _ { continue }
+    }
   }
 
   <dialog.Dialog class="shelf" aria-label="Your shelf" on.close={run(:close)}>
@@ -151,7 +166,7 @@ view Row(entry: Entry) {
   live is_in_hand = keeper.id_in_hand == entry.id
 
   <li aria-current={@is_in_hand}>
-    if entry.is_readable and entry.label is some(label) {
+    if not entry.is_damaged and entry.label is some(label) {
       <canvas
         key={label.changed}
         width={thumbnail.width}
@@ -163,19 +178,21 @@ view Row(entry: Entry) {
     }
     <div class="about">
       <h3>{entry.name()}</h3>
-      if entry.is_readable and entry.label is some(label) {
+      if entry.is_damaged {
+        <span class="badge danger">"Can't be read"</span>
+      } else if entry.label is some(label) {
         <p class="carved">
           "{label.carved.with_commas()} {if label.carved == 1 { "bit" } else { "bits" }} carved"
         </p>
         <p class="muted">"Changed " <RelativeTime at={label.changed} is_past={true}/></p>
       } else {
-        <span class="badge danger">"Can't be read"</span>
+        <p class="muted">"The browser hasn't handed it over yet."</p>
       }
       if @is_in_hand { <span class="badge primary">"In hand"</span> }
       if not entry.is_saved { <span class="badge danger">"Not saved"</span> }
     </div>
     <div class="row">
-      if entry.is_readable {
+      if not entry.is_damaged {
         <RowButton verb="Open" entry={entry} on.click={run(:open(entry))}/>
         <RowButton verb="Rename" entry={entry} on.click={@is_renaming = true}/>
         <RowButton verb="Duplicate" entry={entry} on.click={run(:duplicate(entry))}/>

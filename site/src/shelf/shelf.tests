@@ -205,7 +205,7 @@ test "works that were never saved stay on the shelf, whatever is in hand, until 
 }
 
 // Whether each work on the shelf has a hole at (100, 150), and whether it has one at (280, 150).
-fn holes_on_shelf(tab: BrowserTab) -> List<(Bool, Bool)> {
+pub fn holes_on_shelf(tab: BrowserTab) -> List<(Bool, Bool)> {
   open_shelf(tab)
   holes = listed(tab).map(name => {
     site = work_in(download(tab, name)).site() else panic("it was refused")

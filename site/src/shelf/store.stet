@@ -14,7 +14,10 @@ const lock_patience_ms = 8000
 // The browser is full, or won't let the page use its storage.
 pub data Refused {}
 
-pub type Found = missing | unreadable | found(Work)
+pub type Found = missing | damaged | found(Work)
+
+// What the start of a work's file shows. One that's withheld is there, and may well be sound.
+pub type Heading = label(Label) | damaged | withheld
 
 // Runs `change` while no tab is running another, so nothing comes between its reads and its writes.
 pub fn exclusively(change: fn() fails Refused) {
@@ -28,39 +31,48 @@ pub fn exclusively(change: fn() fails Refused) {
   }
 }
 
-// The label of each work by its id, or none if that can't be read.
-pub fn labels() -> Map<Text, Label?> {
+// Each work's heading, by its id. One that the browser withholds doesn't hide the others.
+pub fn headings() -> List<(Text, Heading)> {
   :listed(ids) = await Disk.list() else fail Refused {}
-  var found = List<(Text, Label?)>()
+  var found = List<(Text, Heading)?>()
 
   // A few at a time is nearly as quick as all at once, and lets frames in between.
   for batch in ids.chunks(8) {
-    found += await runs.all_of(batch, id => match await Disk.read(id, work.label_reach) {
-      :read(start) => (id, Work.read(start)?.label)
-      else => (id, none)
-    })
+    found += await runs.all_of(batch, id => (id, try await heading_of(id)))
   }
 
-  Map.of(found, pair => pair)
+  found.filter_map(pair => pair)
+}
+
+// Gives none if the work has gone.
+fn heading_of(id: Str) -> Heading? {
+  claim if result is some(:damaged) { Disk.read returned :read(_) }
+  claim if result is none { Disk.read returned :missing }
+
+  match await Disk.read(id, work.label_reach) {
+    :read(start) => :label(Work.read(start)?.label else return :damaged)
+    :missing => none
+    else => :withheld
+  }
 }
 
 pub fn read(id: Str) -> Found {
   // Only bytes that the browser has handed over can show that a work is damaged.
-  claim if succeeds and result is :unreadable { Disk.read returned :read(_) }
+  claim if succeeds and result is :damaged { Disk.read returned :read(_) }
   claim if succeeds and result is :missing { Disk.read returned :missing }
 
   match await Disk.read(id, work.largest_file + 1) {
-    :read(file) if file.size > work.largest_file => :unreadable
-    :read(file) => :found(Work.read(file) else return :unreadable)
+    :read(file) if file.size > work.largest_file => :damaged
+    :read(file) => :found(Work.read(file) else return :damaged)
     :missing => :missing
-    :withheld => :unreadable
     else => fail Refused {}
   }
 }
 
+// Gives none if the file is damaged.
 pub fn work_in(file: File) -> Work? {
   if Files.size(file) > work.largest_file { return none }
-  Work.read(try await Files.read_bytes(file))
+  Work.read(await Files.read_bytes(file) else fail Refused {})
 }
 
 // Saves a work, and gives its label. But it gives none, and saves nothing, unless the carving
@@ -69,7 +81,7 @@ pub fn save(id: Str, base: Body?, take mine: Work) -> Label? {
   claim before write(target, _) {
     last read(source) returned there and source == target and match there {
       :missing => base is none
-      :unreadable => false
+      :damaged => false
       :found(stored) => stored.body == base
     }
   }

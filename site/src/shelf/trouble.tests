@@ -1,10 +1,12 @@
 // What the shelf says and does while the browser's storage fails.
 import random
 import test_tabs { BrowserTab, css, open_blank_tab, wait }
-import ../looking { brightness, click, color_at, is_sunlit_stone, ledger, look, open_page }
+import ../looking { click, ledger, open_page }
 import ./disk { Disk, FakeDisk, Trouble, name_in }
-import ./keeper { carve }
-import ./shelf { choose, in_hand, listed, names_on_shelf, open_shelf, rename, says_not_saved }
+import ./keeper { carve, work_in }
+import ./shelf {
+  choose, holes_on_shelf, in_hand, listed, names_on_shelf, open_shelf, rename, says_not_saved,
+}
 
 with test_tabs, Disk = FakeDisk {}
 
@@ -56,7 +58,7 @@ fn called_damaged(tab: BrowserTab) -> List<Text> {
 
 // Dismisses the page's messages, and gives what they said.
 fn messages(tab: BrowserTab) -> List<Text> {
-  said = tab.texts(css(".toast"))
+  said = tab.texts(css(".toast")).map(toast => toast.replace(" ×", ""))
   for _ in said { choose(tab, "Dismiss") }
   said
 }
@@ -64,6 +66,7 @@ fn messages(tab: BrowserTab) -> List<Text> {
 test "works that the browser won't hand over keep their pictures and buttons, and open later" {
   set_time_limit(10m)
   tab = carve_two_works()
+  second = ledger(tab)
   expect names_on_shelf(tab) == ["Cliff 2", "Cliff 1"]
   Disk.trouble = :refusing
   open_shelf(tab)
@@ -75,8 +78,9 @@ test "works that the browser won't hand over keep their pictures and buttons, an
 
   Disk.trouble = :over
   choose(tab, "Open Cliff 1")
-  look(tab)
-  expect brightness(color_at(tab, 98, 148)) < 100 and is_sunlit_stone(color_at(tab, 278, 148))
+  expect ledger(tab)[0] == work_in(Disk.files[id_of("Cliff 1")]).label.carved
+    and ledger(tab) != second
+  expect holes_on_shelf(tab) == [(false, true), (true, false)]
 }
 
 test "a work that's cut short is called damaged and can be deleted, and the other still opens" {
