@@ -1,9 +1,9 @@
 // What the shelf says and does while the browser's storage fails.
 import random
-import test_tabs { BrowserTab, css, open_blank_tab, wait }
+import test_tabs { BrowserTab, becomes_true, css, open_blank_tab, wait }
 import ../looking { click, ledger, open_page }
 import ./disk { Disk, FakeDisk, Trouble, name_in }
-import ./keeper { carve, work_in }
+import ./keeper { carve, reload, work_in }
 import ./shelf {
   choose, holes_on_shelf, in_hand, listed, names_on_shelf, open_shelf, rename, says_not_saved,
 }
@@ -56,6 +56,10 @@ fn called_damaged(tab: BrowserTab) -> List<Text> {
   tab.texts(css(".shelf li", showing: "Can't be read")).map(row => row.cut_text(" Can't").0)
 }
 
+fn says_it_couldnt_look(tab: BrowserTab) -> Bool { tab.has_text(css(".shelf"), "couldn't look") }
+
+fn says_its_empty(tab: BrowserTab) -> Bool { tab.has_text(css(".shelf"), "Nothing is here yet") }
+
 // Dismisses the page's messages, and gives what they said.
 fn messages(tab: BrowserTab) -> List<Text> {
   said = tab.texts(css(".toast")).map(toast => toast.replace(" ×", ""))
@@ -70,6 +74,7 @@ test "works that the browser won't hand over keep their pictures and buttons, an
   expect names_on_shelf(tab) == ["Cliff 2", "Cliff 1"]
   Disk.trouble = :refusing
   open_shelf(tab)
+  expect says_it_couldnt_look(tab)
   expect listed(tab) == ["Cliff 2", "Cliff 1"] and called_damaged(tab).is_empty()
   expect tab.count(css(".shelf canvas")) == 2 and tab.count(css(".shelf li button")) == 10
   choose(tab, "Open Cliff 1")
@@ -77,10 +82,34 @@ test "works that the browser won't hand over keep their pictures and buttons, an
   expect in_hand(tab) == ["Cliff 2"]
 
   Disk.trouble = :over
+  expect becomes_true(10s, () => not says_it_couldnt_look(tab))
   choose(tab, "Open Cliff 1")
   expect ledger(tab)[0] == work_in(Disk.files[id_of("Cliff 1")]).label.carved
     and ledger(tab) != second
   expect holes_on_shelf(tab) == [(false, true), (true, false)]
+}
+
+test "a shelf that couldn't look says so, is never called empty, and lists its works unaided" {
+  set_time_limit(10m)
+  tab = carve_two_works()
+  reload(tab)
+  Disk.trouble = :refusing
+  always(
+    () => not tab.has_text(css("main"), "Nothing is here yet"),
+    () => {
+      open_shelf(tab)
+      expect says_it_couldnt_look(tab)
+      Disk.trouble = :over
+      expect becomes_true(10s, () => not says_it_couldnt_look(tab))
+      expect listed(tab) == ["Cliff 2", "Cliff 1"]
+    },
+  )
+}
+
+test "a shelf that has looked and found nothing says so" {
+  tab = open_still_page()
+  open_shelf(tab)
+  expect says_its_empty(tab) and not says_it_couldnt_look(tab)
 }
 
 test "a work that's cut short is called damaged and can be deleted, and the other still opens" {
@@ -91,6 +120,7 @@ test "a work that's cut short is called damaged and can be deleted, and the othe
   cut_in_half("Cliff 1")
   open_shelf(tab)
   expect listed(tab) == ["Cliff 2", "Cliff 1"] and called_damaged(tab) == ["Cliff 1"]
+  expect not says_it_couldnt_look(tab)
   for target in ["Delete Cliff 1", "Delete"] { choose(tab, target) }
   expect listed(tab) == ["Cliff 2"] and Disk.files.size == 1
   choose(tab, "Open Cliff 2")
