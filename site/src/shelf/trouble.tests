@@ -167,11 +167,21 @@ fn press_in_row(tab: BrowserTab, row: Int, verb: Str) {
   if tab.count(css(".shelf")) == 0 { open_shelf(tab) }
 }
 
+fn lists_all_that_is_stored(tab: BrowserTab) -> Bool {
+  listed(tab).sorted() == Disk.files.values().map(file => name_in(file)).sorted()
+    and not says_it_couldnt_look(tab)
+}
+
 // The shelf is open before and after. A button that's hindered has to say so, and change nothing.
 fn make(tab: BrowserTab, move: Move, edit dice: random.Rng) {
   rows = tab.texts(css(".shelf li"))
   match move {
-    :meet(trouble) => Disk.trouble = trouble
+    :meet(trouble) => {
+      Disk.trouble = trouble
+      if trouble == :over {
+        expect becomes_true(10s, () => lists_all_that_is_stored(tab))
+      }
+    }
     :press(verb) => {
       row = dice.below(max(rows.size, 1))
       if rows.get(row)?.contains(verb) != true { return }
@@ -192,7 +202,11 @@ fn make(tab: BrowserTab, move: Move, edit dice: random.Rng) {
       _ = Disk.files.swap_remove(id)
       choose(tab, "Download {spare else ""}")
     }
-    :look_again => for target in ["Close", "Shelf"] { choose(tab, target) }
+    :look_again => {
+      before = listed(tab)
+      for target in ["Close", "Shelf"] { choose(tab, target) }
+      if Disk.trouble == :refusing { expect says_it_couldnt_look(tab) and listed(tab) == before }
+    }
     :reload => {
       tab.reload()
       wait(500ms)
@@ -201,7 +215,7 @@ fn make(tab: BrowserTab, move: Move, edit dice: random.Rng) {
   }
 }
 
-test "however storage comes and goes, only a damaged work is called so, and none splits" {
+test "however storage comes and goes, the shelf tells the truth about it, and no work splits" {
   set_time_limit(10m)
   var dice = random.new(each(1, 2, 3, 4))
   tab = open_still_page()
@@ -215,12 +229,15 @@ test "however storage comes and goes, only a damaged work is called so, and none
   for _ in 0..30 {
     make(tab, drawn_move(edit dice), edit dice)
     expect called_damaged(tab).all(name => name == "Torn")
+    expect not says_its_empty(tab) or Disk.files.is_empty()
     for said in messages(tab) {
       expect said.contains("Torn")
         or not (said.contains("can't be read") or said.contains("damaged"))
       expect not said.contains("separate work")
     }
   }
+
+  make(tab, :meet(:over), edit dice)
 }
 
 test "a stored work that's changed but was never listed isn't taken for deleted when that's refused" {
