@@ -87,6 +87,14 @@ async function expectRecovery(tab) {
   await tab.close();
 }
 
+// Changes the tab's work, and stops the tab when its save calls `method`.
+async function stopSaving(tab, method) {
+  await tab.run(`window.sound = ${method};
+    ${method} = function (...given) { ${method} = sound; debugger; return sound.apply(this, given) }`);
+  await tab.click("Shields", "Add a shield", "Disc");
+  await within(30, "a save", () => isPaused);
+}
+
 async function check() {
   const first = await openTab();
   await within(30, "the mason", () => first.says("the mason is"));
@@ -109,20 +117,27 @@ async function check() {
     await expectRecovery(tab);
   }
 
-  // The first holds only the page's lock, and the second has the database waiting too.
   await first.send("Debugger.enable");
-  for (const method of ["Blob.prototype.arrayBuffer", "IDBObjectStore.prototype.put"]) {
-    console.log(`another tab stops in ${method}`);
-    await first.run(`window.sound = ${method};
-      ${method} = function (...given) { ${method} = sound; debugger; return sound.apply(this, given) }`);
-    await first.click("Shields", "Add a shield", "Disc");
-    await within(30, "a save", () => isPaused);
-    const tab = await openTab();
-    await tab.click("Shelf");
-    await expectNotice(tab);
-    await first.send("Debugger.resume");
-    await expectRecovery(tab);
-  }
+  console.log("another tab stops with the page's lock");
+  await stopSaving(first, "Blob.prototype.arrayBuffer");
+  const fresh = await openTab();
+  await fresh.click("Shelf");
+  await expectNotice(fresh);
+  await first.send("Debugger.resume");
+  await expectRecovery(fresh);
+
+  console.log("another tab stops with the database waiting too");
+  const tab = await openTab();
+  await tab.click("Shelf");
+  await within(30, "the list", () => tab.lists(["Cliff 2", "Cliff 1"]));
+  await tab.click("Close");
+  await stopSaving(first, "IDBObjectStore.prototype.put");
+  await tab.click("Shelf");
+  await expectNotice(tab);
+  await tab.click("Open Cliff 1");
+  await within(20, "a message", () => tab.says("“Cliff 1” couldn't be opened."));
+  await first.send("Debugger.resume");
+  await expectRecovery(tab);
 }
 
 try {

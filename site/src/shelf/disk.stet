@@ -3,11 +3,13 @@
 
 pub const folder = "works/"
 
+// A tab that's frozen in the middle of a save can hold up reads. A write has no limit, since one
+// that was given up on could still happen.
 pub port Disk {
-  list() within forever -> listed(List<Text>) | refused
+  list() within 8s -> listed(List<Text>) | refused
 
   // Gives no more than the file's first `most` bytes.
-  read(id: Str, most: Int) within forever -> read(List<u8>) | missing | refused
+  read(id: Str, most: Int) within 8s -> read(List<u8>) | missing | refused
 
   write(id: Str, contents: [u8]) keeps within forever -> done | refused
   remove(id: Str) keeps within forever -> done | refused

@@ -11,7 +11,7 @@ import ./names { Name }
 import ./store
 import ./work { Body, Label, Work }
 
-const retry_pause = 3s
+pub const retry_pause = 3s
 
 // `base` is the carving as this tab opened it or last saved it, and `unsaved` is a later one.
 // That's held until it's saved or deleted, whatever is in hand by then.
@@ -103,13 +103,18 @@ action take_in(cliff_id: CliffId, kept: Frozen<Carving>) {
   write_out()
 }
 
-// Reads the labels afresh. If the browser refuses, what's known is still the best that there is.
-pub fn look_again() {
-  await store.exclusively(() => await read_labels()) catch _ {}
+// Reads the labels afresh, and gives false unless the browser handed over them all. For any that it
+// refused, what's known is still the best that there is.
+pub fn look_again() -> Bool {
+  await store.exclusively(() => if not await read_labels() { fail store.Refused {} }) catch _ {
+    return false
+  }
+
+  true
 }
 
 // This needs the lock, so that none of this tab's own writes comes between.
-fn read_labels() {
+fn read_labels() -> Bool {
   headings = await store.headings()
   known = replace(edit @stored, Map())
   for (id, heading) in headings {
@@ -122,6 +127,8 @@ fn read_labels() {
       }
     }
   }
+
+  headings.all(((_, heading)) => heading is not :withheld)
 }
 
 action write_out() {
@@ -129,10 +136,17 @@ action write_out() {
 
   for cliff_id in @ties.keys() {
     if @ties.get(cliff_id)?.unsaved is none { continue }
-    await store.exclusively(() => await write(cliff_id)) catch _ {
-      if edit @ties.get(cliff_id) is some(tie) { tie.has_failed = true }
-    }
+    await store.exclusively(() => await write(cliff_id)) catch _ { note_failure(cliff_id) }
   }
+}
+
+fn note_failure(cliff_id: CliffId) {
+  if edit @ties.get(cliff_id) is some(tie) and tie.unsaved is not none { tie.has_failed = true }
+}
+
+// Lists as not saved each work that's still waiting for the browser.
+pub fn own_up() {
+  for cliff_id in @ties.keys() { note_failure(cliff_id) }
 }
 
 task try_again {
@@ -146,7 +160,7 @@ task try_again {
 
 // Stores a work that's new to the shelf, under a name that no other has. It needs the lock.
 fn add(id: Str, take contents: Work) -> Label? {
-  await read_labels()
+  _ = await read_labels()
   taken = @entries.filter(entry => entry.id != id).filter_map(entry => entry.label?.name)
   contents.label.name = names.free_name(contents.label.name, taken)
   note_name(id, contents.label.name)

@@ -1,5 +1,6 @@
 // The shelf, as a person sees and uses it.
 import browser
+import runs
 import storage
 import uploads
 import widgets/dialog
@@ -21,6 +22,12 @@ type Errand =
   | download(Entry)
   | delete(Entry)
   | close
+
+// How the open shelf's last look at the browser's storage went.
+type Look = unfinished | failed | whole
+
+// A look that takes longer than this is said to have failed, though it goes on.
+const patience = 3s
 
 var is_open = false
 
@@ -117,17 +124,41 @@ pub view Shelf() {
 }
 
 view OpenShelf() {
-  var is_listed = false
+  var look = Look.unfinished
+  var whole_looks = 0
   var outside_changes = 0
   live other_tabs = storage.watch(disk.folder, on.outside_change: @outside_changes += 1)
 
-  // A label can be whole when the rest isn't, so each work is then read right through.
   task take_stock {
     restart on @outside_changes
 
-    await keeper.catch_up()
+    while not await runs.race(() => await look_again(), () => await lose_patience()) {
+      @look = :failed
+      await sleep(keeper.retry_pause)
+    }
+
+    @look = :whole
+    @whole_looks += 1
+  }
+
+  fn look_again() -> Bool {
+    if @look == :unfinished { await keeper.catch_up() }
     await keeper.look_again()
-    @is_listed = true
+  }
+
+  fn lose_patience() -> Bool {
+    await sleep(patience)
+    keeper.own_up()
+    @look = :failed
+    await until false
+    false
+  }
+
+  // A label can be whole when the rest isn't, so each work is then read right through.
+  task read_through {
+    run while @look != :unfinished
+    restart on @whole_looks
+
     for id in keeper.entries.map(entry => entry.id) {
       _ = await keeper.fetch(id) catch _ { continue }
     }
@@ -145,10 +176,15 @@ view OpenShelf() {
       </uploads.FileButton>
       <button class="ghost" on.click={run(:close)}>"Close"</button>
     </header>
-    <div tabindex="-1" aria-busy={not @is_listed}>
-      if not @is_listed {
+    <div tabindex="-1" aria-busy={@look == :unfinished}>
+      if @look == :failed {
+        <p class="alert warning" role="alert">
+          "The shelf couldn't look through this browser's storage, so there may be more works than are shown. It will keep trying."
+        </p>
+      }
+      if @look == :unfinished {
         <p class="muted">"Looking…"</p>
-      } else if keeper.entries.is_empty() {
+      } else if @look == :whole and keeper.entries.is_empty() {
         <p class="muted">
           "Nothing is here yet. Carve a cliff, lay a shield on it, or ask the mason to keep it."
         </p>
