@@ -253,3 +253,31 @@ test "a stored work that's changed but was never listed isn't taken for deleted 
 
   expect messages(tab) == ["The browser wouldn't delete it."] and in_hand(tab) == ["Cliff 1"]
 }
+
+test "a work that has never been saved keeps a name that another has" {
+  set_time_limit(10m)
+  tab = open_page()
+  carve(tab, 100, 150)
+  open_shelf(tab)
+  rename(tab, "Cliff 1", "Petra")
+  for target in ["Close", "New cliff"] { choose(tab, target) }
+  Disk.trouble = :full
+  carve(tab, 280, 150)
+  open_shelf(tab)
+  expect tab.texts(css(".shelf li:first-child .badge")) == ["In hand", "Not saved"]
+  rename(tab, "Cliff 1", "Petra")
+  wait(10s)
+  expect listed(tab) == ["Petra", "Petra"]
+
+  Disk.trouble = :over
+  expect becomes_true(10s, () => not says_not_saved(tab))
+  expect listed(tab) == ["Petra", "Petra"]
+  reload(tab)
+  open_shelf(tab)
+  expect listed(tab) == ["Petra", "Petra"]
+  for row in [0, 1] {
+    press_in_row(tab, row, "Duplicate")
+    expect listed(tab) == ["Petra (2)", "Petra", "Petra"]
+    press_in_row(tab, 0, "Delete")
+  }
+}
