@@ -75,7 +75,7 @@ pub fn download(tab: BrowserTab, name: Str) -> List<u8> {
   tab.downloads().last()?.body else []
 }
 
-fn open_a_file(tab: BrowserTab, name: Str, contents: [u8]) {
+pub fn open_a_file(tab: BrowserTab, name: Str, contents: [u8]) {
   tab.add_file(name, "application/octet-stream", contents)
   tab.type(css("input[type=file]"), name)
   wait(500ms)

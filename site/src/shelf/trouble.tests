@@ -5,7 +5,8 @@ import ../looking { click, ledger, open_page }
 import ./disk { Disk, FakeDisk, Trouble, name_in }
 import ./keeper { carve, reload, work_in }
 import ./shelf {
-  choose, holes_on_shelf, in_hand, listed, names_on_shelf, open_shelf, rename, says_not_saved,
+  choose, holes_on_shelf, in_hand, listed, names_on_shelf, open_a_file, open_shelf, rename,
+  says_not_saved,
 }
 
 with test_tabs, Disk = FakeDisk {}
@@ -17,6 +18,11 @@ fn open_still_page() -> BrowserTab {
   tab.visit("/")
   wait(500ms)
   tab
+}
+
+fn reload_still_page(tab: BrowserTab) {
+  tab.reload()
+  wait(500ms)
 }
 
 fn keep_a_new_cliff(tab: BrowserTab) {
@@ -208,8 +214,7 @@ fn make(tab: BrowserTab, move: Move, edit dice: random.Rng) {
       if Disk.trouble == :refusing { expect says_it_couldnt_look(tab) and listed(tab) == before }
     }
     :reload => {
-      tab.reload()
-      wait(500ms)
+      reload_still_page(tab)
       open_shelf(tab)
     }
   }
@@ -244,8 +249,7 @@ test "a stored work that's changed but was never listed isn't taken for deleted 
   set_time_limit(5m)
   tab = open_still_page()
   keep_a_new_cliff(tab)
-  tab.reload()
-  wait(500ms)
+  reload_still_page(tab)
   Disk.trouble = :refusing
   for target in ["Shields", "Add a shield", "Disc", "Shelf", "Delete Cliff 1", "Delete"] {
     choose(tab, target)
@@ -280,4 +284,60 @@ test "a work that has never been saved keeps a name that another has" {
     expect listed(tab) == ["Petra (2)", "Petra", "Petra"]
     press_in_row(tab, 0, "Delete")
   }
+}
+
+type Origin = new_cliff | file | split | reloaded
+
+// Puts a work in hand that can't be saved, beside "Cliff 1" and "Petra".
+fn strand_a_work(tab: BrowserTab, origin: Origin, trouble: Trouble) {
+  if origin is :split | :reloaded { keep_a_new_cliff(tab) }
+  if origin is :split { _ = Disk.files.swap_remove(id_of("Cliff 2")) }
+  if origin is :reloaded { reload_still_page(tab) }
+  Disk.trouble = trouble
+  if origin is :new_cliff { choose(tab, "New cliff") }
+  if origin is :file {
+    open_shelf(tab)
+    open_a_file(tab, "Petra.carving", Disk.files[id_of("Petra")])
+  } else {
+    for target in ["Shields", "Add a shield", "Disc"] { choose(tab, target) }
+  }
+
+  open_shelf(tab)
+}
+
+test "wherever an unsaved work came from, the page's name for it is free, and a person's is kept" {
+  set_time_limit(10m)
+  tab = open_still_page()
+  for _ in 0..2 { keep_a_new_cliff(tab) }
+  open_shelf(tab)
+  rename(tab, "Cliff 2", "Petra")
+  choose(tab, "Close")
+  origin = Origin.all[each(0..Origin.all.size)]
+  strand_a_work(tab, origin, each(Trouble.full, :refusing))
+  picked = if origin is :file { "Petra (2)" } else { "Cliff 2" }
+  expect in_hand(tab) == [picked] and says_not_saved(tab)
+
+  // A new name is either refused there and then, or is the work's for good.
+  rename(tab, picked, "Petra")
+  name = if messages(tab) == ["The new name couldn't be saved."] { picked } else { "Petra" }
+  expect name == "Petra" or origin is :split | :reloaded
+  wait(4s)
+  expect in_hand(tab) == [name]
+  Disk.trouble = :over
+  expect becomes_true(10s, () => not says_not_saved(tab))
+  reload_still_page(tab)
+  expect names_on_shelf(tab) == [name, "Petra", "Cliff 1"]
+}
+
+test "an unsaved work is listed by the name that it's been given in another tab" {
+  set_time_limit(5m)
+  tab = open_still_page()
+  keep_a_new_cliff(tab)
+  Disk.trouble = :full
+  for target in ["Shields", "Add a shield", "Disc"] { choose(tab, target) }
+  id = id_of("Cliff 1")
+  var renamed = work_in(Disk.files[id])
+  renamed.label.name = "Petra"
+  Disk.files[id] = renamed.file()
+  expect names_on_shelf(tab) == ["Petra"] and says_not_saved(tab)
 }
