@@ -14,12 +14,14 @@ import ./work { Body, Label, Work }
 pub const retry_pause = 3s
 
 // `base` is the carving as this tab opened it or last saved it, and `unsaved` is a later one.
-// That's held until it's saved or deleted, whatever is in hand by then.
+// That's held until it's saved or deleted, whatever is in hand by then. Until a work is first saved,
+// the page may pick it another name, unless it `is_named` by the person.
 data Tie {
   id: Text,
   name: Name,
   base: Body? = none,
   unsaved: Work? = none,
+  is_named: Bool = false,
   has_failed: Bool = false,
   has_split: Bool = false,
 }
@@ -92,7 +94,7 @@ fn unpacked(contents: Work) -> Site? {
 action take_in(cliff_id: CliffId, kept: Frozen<Carving>) {
   queue if running
 
-  // A new work's name is settled by `add`, which can see the whole shelf.
+  // A new work's name is settled by `write`, which can see the whole shelf.
   name = copy @ties.get(cliff_id)?.name
     else names.free_name(none, @not_saved.map((_, label) => label.name))
   var draft = await packed(kept, name)
@@ -119,7 +121,7 @@ fn read_labels() -> Bool {
   known = replace(edit @stored, Map())
   for (id, heading) in headings {
     match heading {
-      :label(label) => @stored[id] = label
+      :label(label) => note(id, label)
       :withheld => @stored[id] = known.get(id) else none
       :damaged => {
         @stored[id] = none
@@ -142,6 +144,7 @@ action write_out() {
 
 fn note_failure(cliff_id: CliffId) {
   if edit @ties.get(cliff_id) is some(tie) and tie.unsaved is not none { tie.has_failed = true }
+  settle_name(cliff_id)
 }
 
 // Lists as not saved each work that's still waiting for the browser.
@@ -158,29 +161,29 @@ task try_again {
   }
 }
 
-// Stores a work that's new to the shelf, under a name that no other has. It needs the lock.
-fn add(id: Str, take contents: Work) -> Label? {
-  _ = await read_labels()
-  taken = @entries.filter(entry => entry.id != id).filter_map(entry => entry.label?.name)
-  contents.label.name = names.free_name(contents.label.name, taken)
-  note_name(id, contents.label.name)
-  await store.save(id, none, contents)
+// A name for this work that no other is known to have.
+fn free_name(id: Str, wanted: Name) -> Name {
+  names.free_name(wanted, @entries.filter(entry => entry.id != id).filter_map(entry => entry.label?.name))
 }
 
-// This needs the lock too.
+fn settle_name(cliff_id: CliffId) {
+  tie = copy @ties.get(cliff_id) else return
+  if tie.base is none and not tie.is_named { note_name(tie.id, free_name(tie.id, tie.name)) }
+}
+
+// This needs the lock.
 fn write(cliff_id: CliffId) {
+  if @ties.get(cliff_id)?.base is none {
+    _ = await read_labels()
+    settle_name(cliff_id)
+  }
+
   tie = copy @ties.get(cliff_id) else return
   draft = tie.unsaved else return
   if draft.body != tie.base {
-    saved = if tie.base is none {
-      await add(tie.id, draft)
-    } else {
-      await store.save(tie.id, tie.base, draft)
-    }
-
-    label = saved else {
+    label = await store.save(tie.id, tie.base, draft) else {
       // What's stored isn't what this was carved from, so this becomes a work of its own.
-      @ties[cliff_id] = Tie { ..@ties[cliff_id], id: page.uuid(), base: none, has_split: true }
+      @ties[cliff_id] = Tie { ..@ties[cliff_id], id: page.uuid(), base: none, is_named: false, has_split: true }
       return write_out()
     }
 
@@ -304,18 +307,28 @@ pub fn adopt(name: Name, take site: Site) {
   write_out()
 }
 
-// Whether a work has never been saved. The list can't tell, since the browser may have refused it.
-fn is_new(id: Str) -> Bool { @ties.any((_, tie) => tie.id == id and tie.base is none) }
+// The cliff of a work that has never been saved. The list can't tell, since the browser may have
+// refused it.
+fn never_saved_cliff(id: Str) -> CliffId? {
+  @ties.keys().first_where(cliff_id => @ties[cliff_id].id == id and @ties[cliff_id].base is none)
+}
 
 pub fn rename(id: Str, name: Name) {
-  if not @stored.has(id) { return note_name(id, name) }
+  if never_saved_cliff(id) is some(cliff_id) {
+    @ties[cliff_id].is_named = true
+    return note_name(id, name)
+  }
+
   await store.exclusively(() => note(id, await store.rename(id, name) else fail store.Refused {}))
 }
 
 pub fn duplicate(take contents: Work) {
-  contents.label.changed = Clock.now()
   id = page.uuid()
-  await store.exclusively(() => note(id, await add(id, contents) else fail store.Refused {}))
+  await store.exclusively(() => {
+    _ = await read_labels()
+    label = Label { ..contents.label, name: free_name(id, contents.label.name), changed: Clock.now() }
+    note(id, await store.save(id, none, Work { ..contents, label }) else fail store.Refused {})
+  })
 }
 
 pub fn delete(id: Str) {
@@ -323,7 +336,7 @@ pub fn delete(id: Str) {
     await store.remove(id)
     forget(id)
   }) catch refusal {
-    if not is_new(id) { fail refusal }
+    if never_saved_cliff(id) is none { fail refusal }
     forget(id)
   }
 }
