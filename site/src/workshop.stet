@@ -199,6 +199,13 @@ pub fn Workshop.obey(edit self, order: Order) {
     else => identical(@quarry.shields, old @quarry.shields)
   }
 
+  // A click moves no shield, even if the pointer is reported again where it already is.
+  claim match order {
+    :press(_) => is_permutation(@quarry.shields, old @quarry.shields)
+    :point(at) if at == old @own_nozzle.aim => identical(@quarry.shields, old @quarry.shields)
+    else => true
+  }
+
   // No order starts the mason unasked, or starts the showing that ends with a new cliff.
   claim if @activity is :watching_the_mason | :admiring(_, _) {
     identical(@activity, old @activity)

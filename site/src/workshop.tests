@@ -258,6 +258,15 @@ test "a stroke can still be redone after a shield has only been chosen" {
   expect shop.quarry.carved() == carved
 }
 
+test "a click on a knob, a little off its middle, leaves the shield as it was" {
+  var shop = Workshop(1)
+  shop.obey(:arrange(:add(:disc)))
+  disc = shop.quarry.shields[0]
+  on_knob = arranging.turning_handle(disc) + vec2(6, 0)
+  drag(edit shop, on_knob, on_knob)
+  expect shop.quarry.shields == [disc]
+}
+
 test "undo brings back a carving however many cliffs the mason has got through since" {
   var shop = Workshop(1)
   blast(edit shop, vec2(100, 100))

@@ -1,8 +1,9 @@
 // What isn't a change to a work neither splits it nor moves it up the shelf.
-import test_tabs { BrowserTab, css, wait }
-import ../looking { blast, click, drag, open_another_tab, open_page, point_at }
+import random
+import test_tabs { BrowserTab, becomes_true, css, wait }
+import ../looking { blast, click, drag, open_another_tab, open_page }
 import ./keeper { carve, last_saved }
-import ./shelf { choose, has_split, holes_on_shelf, names_on_shelf }
+import ./shelf { choose, has_split, holes_on_shelf, names_on_shelf, open_shelf, says_not_saved }
 
 with test_tabs
 
@@ -54,4 +55,48 @@ test "nor do they move a work up the shelf, undone or redone, as dragging a shie
   click(tab, "Shields")
   drag(tab, disc, (100, 160))
   expect names_on_shelf(tab) == ["Cliff 1", "Cliff 2"]
+}
+
+// Undo can only reach the misses, since the work has just been opened.
+fn idle(tab: BrowserTab, edit dice: random.Rng) {
+  match dice.below(6) {
+    0 => click_shield(tab, disc)
+    1 => click_shield(tab, urn)
+    2 | 3 => blow_at_the_sky(tab)
+    4 => tab.press("ctrl+z")
+    else => tab.press("ctrl+shift+z")
+  }
+
+  // The longer wait is enough for a save to fall due.
+  wait(if dice.below(2) == 0 { 100ms } else { 1.5s })
+}
+
+fn changes_on_shelf(tab: BrowserTab) -> List<Text?> {
+  open_shelf(tab)
+  times = [1, 2].map(row => tab.attribute(css(".shelf li:nth-child({row}) time"), "datetime"))
+  choose(tab, "Close")
+  times
+}
+
+test "no run of choices, misses, undos and redos changes a work, whether or not it's been saved" {
+  set_time_limit(15m)
+  is_saved = each(true, false)
+  var dice = random.new(each(1, 2))
+  tab = open_on_a_disc_and_an_urn()
+  if not is_saved {
+    tab.set_storage_full(true)
+    for target in ["Shields", "Invert"] { click(tab, target) }
+  }
+
+  for target in ["New cliff", "Ask the mason", "Keep this cliff", "Shelf", "Open Cliff 1"] {
+    choose(tab, target)
+  }
+
+  if not is_saved { choose(tab, "Open anyway") }
+  before = (changes_on_shelf(tab), last_saved(tab))
+  for _ in 0..12 { idle(tab, edit dice) }
+  expect changes_on_shelf(tab) == before.0 and last_saved(tab) == before.1
+  tab.set_storage_full(false)
+  expect becomes_true(10s, () => not says_not_saved(tab))
+  expect changes_on_shelf(tab) == before.0 and names_on_shelf(tab) == ["Cliff 2", "Cliff 1"]
 }
