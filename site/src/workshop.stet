@@ -257,6 +257,8 @@ fn Workshop.keep(edit self) {
 }
 
 fn Workshop.point(edit self, at: Vec2) {
+  // A shield that's dragged falls into line, but one that's only pressed on mustn't.
+  if at == @own_nozzle.aim { return }
   @own_nozzle.pull_to(at)
   if @activity is :leading_the_sun { @sun.hold(at) }
   if @activity is :holding(grip, has_moved) {

@@ -45,6 +45,14 @@ pub fn Carving.of(site: Site) -> Carving {
   }
 }
 
+// Whether this is the same state of a work as `other`. Choosing a shield brings it to the top and
+// is no change, so their order doesn't count.
+pub fn Carving.is_like(self, other: Carving) -> Bool {
+  Carving { ..self, shields: other.shields } == other and (@shields + other.shields).all(piece => {
+    @shields.count(it => it == piece) == other.shields.count(it => it == piece)
+  })
+}
+
 pub fn Carving.restore(self) -> Site? {
   // Nothing is lost or made up, and no sand is left to move.
   claim if result is some(site) {

@@ -1,3 +1,4 @@
+import random
 import shading { vec2 }
 import ../mason/designs { Design }
 
@@ -50,6 +51,44 @@ test "whatever the mason has got to comes back, on any cliff" {
   expect quarry.drift.swept_away > 0 and swept.restore()?.quarry.drift == quarry.drift
   swept.piles[swept.piles.size - 1] -= 1
   expect swept.restore() is none
+}
+
+test "a carving is like itself with its shields in any order" (seed: u8) {
+  var first = Carving {
+    beds: Strata { seed },
+    cores: [1],
+    scars: [2],
+    piles: [3],
+    tones: [0.5],
+    shields: [],
+    plan: none,
+  }
+
+  first.shields = [
+    Shield(:disc, vec2(9, 9)), Shield(:disc, vec2(9, 9)), Shield(:urn, vec2(9, 9)),
+    Shield(:disc, vec2(50, 9)),
+  ]
+  var second = copy first, dice = random.new(seed)
+  dice.shuffle(edit second.shields)
+  expect first.is_like(second)
+}
+
+test "but any other difference is a change" {
+  first = Carving.of(busy_site())
+  var second = copy first
+  match each(0..9) {
+    0 => second.cores[middle] ^= 1
+    1 => second.scars[middle * slab.depth] += 1
+    2 => second.piles[0] += 1
+    3 => second.tones[0] = 0
+    4 => second.plan = none
+    5 => second.shields[0].center.x += 1
+    6 => second.shields[0].owner = :person
+    7 => second.shields.push(second.shields[0])
+    else => second.shields[0] = second.shields[1]
+  }
+
+  expect not first.is_like(second) and not second.is_like(first)
 }
 
 test "any shield of the mason's could have been laid" {

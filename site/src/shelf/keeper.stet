@@ -14,8 +14,8 @@ import ./work { Body, Label, Work }
 pub const retry_pause = 3s
 
 // `base` is the carving as this tab opened it or last saved it, and `unsaved` is a later one.
-// That's held until it's saved or deleted, whatever is in hand by then. Until a work is first saved,
-// the page may pick it another name, unless it `is_named` by the person.
+// That's held until it's saved or deleted, whatever is in hand by then. Until a work is first
+// saved, the page may pick it another name, unless it `is_named` by the person.
 data Tie {
   id: Text,
   name: Name,
@@ -91,13 +91,30 @@ fn unpacked(contents: Work) -> Site? {
   await worker.run(() => contents.site()) else contents.site()
 }
 
+fn is_unchanged_since(earlier: Body?, kept: Frozen<Carving>) -> Bool {
+  body = earlier else return false
+  await worker.run(() => work.holds_the_like_of(body, kept.value))
+    else work.holds_the_like_of(body, kept.value)
+}
+
 action take_in(cliff_id: CliffId, kept: Frozen<Carving>) {
   queue if running
 
+  // A jet that misses has the work drafted too, but mustn't give it a later time or split it.
+  before = copy @ties.get(cliff_id)
+  if await is_unchanged_since(before?.unsaved?.body else before?.base, kept) { return }
+
   // A new work's name is settled by `write`, which can see the whole shelf.
-  name = copy @ties.get(cliff_id)?.name
-    else names.free_name(none, @not_saved.map((_, label) => label.name))
+  name = before?.name else names.free_name(none, @not_saved.map((_, label) => label.name))
   var draft = await packed(kept, name)
+
+  // If all that wasn't saved has been taken back, there's nothing to write.
+  if before?.unsaved is not none
+      and before?.base is some(base)
+      and await is_unchanged_since(base, kept) {
+    draft.body = base
+  }
+
   if @deleted.has(cliff_id) { return }
   edit tie = @ties.get_or_insert(cliff_id, Tie { id: page.uuid(), name })
   draft.label.name = tie.name  // It may have been renamed meanwhile.
@@ -163,7 +180,10 @@ task try_again {
 
 // A name for this work that no other is known to have.
 fn free_name(id: Str, wanted: Name) -> Name {
-  names.free_name(wanted, @entries.filter(entry => entry.id != id).filter_map(entry => entry.label?.name))
+  names.free_name(
+    wanted,
+    @entries.filter(entry => entry.id != id).filter_map(entry => entry.label?.name),
+  )
 }
 
 fn settle_name(cliff_id: CliffId) {
@@ -183,7 +203,14 @@ fn write(cliff_id: CliffId) {
   if draft.body != tie.base {
     label = await store.save(tie.id, tie.base, draft) else {
       // What's stored isn't what this was carved from, so this becomes a work of its own.
-      @ties[cliff_id] = Tie { ..@ties[cliff_id], id: page.uuid(), base: none, is_named: false, has_split: true }
+      @ties[cliff_id] = Tie {
+        ..@ties[cliff_id],
+        id: page.uuid(),
+        base: none,
+        is_named: false,
+        has_split: true,
+      }
+
       return write_out()
     }
 
@@ -326,7 +353,12 @@ pub fn duplicate(take contents: Work) {
   id = page.uuid()
   await store.exclusively(() => {
     _ = await read_labels()
-    label = Label { ..contents.label, name: free_name(id, contents.label.name), changed: Clock.now() }
+    label = Label {
+      ..contents.label,
+      name: free_name(id, contents.label.name),
+      changed: Clock.now(),
+    }
+
     note(id, await store.save(id, none, Work { ..contents, label }) else fail store.Refused {})
   })
 }

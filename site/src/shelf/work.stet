@@ -19,7 +19,7 @@ pub const largest_file = label_reach + 2 * largest_carving
 pub data Label { name: Name, changed: Moment, carved: Size, picture: Frozen<Thumbnail> }
 Label is Bytes
 
-// Two works have the same body just when they have the same carving.
+// Two works have the same body just when they have the same carving, down to its shields' order.
 pub type Body = Frozen<List<u8>>
 
 pub data Work { label: Label, body: Body }
@@ -32,6 +32,10 @@ pub fn Work.of(kept: Carving, name: Name, changed: Moment) -> Work {
 
 // Gives none if the body is damaged, or the rules couldn't have made what's in it.
 pub fn Work.site(self) -> Site? { (try carving_in(@body.value)).restore() }
+
+pub fn holds_the_like_of(body: Body, kept: Carving) -> Bool {
+  carving_in(body.value)?.is_like(kept) == true
+}
 
 fn body_of(kept: Carving) -> List<u8> { sealed(squeezing.squeeze(bytes.encode(kept))) }
 
