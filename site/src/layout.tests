@@ -1,6 +1,7 @@
-// Where the panels and the controls lie on a phone.
+// Where the panels and the controls lie in a small window.
 import test_tabs { BoundingBox, BrowserTab, css, open_blank_tab, wait }
 import ./looking { click }
+import ./picture/stage
 
 with test_tabs
 
@@ -136,6 +137,53 @@ test "a toast covers neither the shelf nor the bench" {
   expect_apart(tab, ".shelf, .toast", "html")
   tap(tab, "Close")
   expect_apart(tab, ".bench, .toast", "html")
+}
+
+fn expect_room_for_the_cliff(tab: BrowserTab, picture: BoundingBox) {
+  expect tab.bounding_box(css("#cliff")) == picture and picture.height >= 150.0
+  expect_apart(tab, "#cliff, .caption, .section, .ledger, .bench", "html")
+  expect_apart(tab, ".bench :is(button, label, .hint)", ".bench")
+  expect not tab.overflows_horizontally(css(".bench, .bench button"))
+}
+
+test "a small window has the whole cliff, every control, and \"Not saved\"" {
+  set_time_limit(10m)
+  (width, height) = each((512, 300), (412, 400), (360, 350), (320, 300))
+  tab = open_phone(width, height, has_touch_screen: each(true, false))
+  picture = tab.bounding_box(css("#cliff"))
+  expect tab.has_text(css(".caption"), "the mason is")
+  expect_room_for_the_cliff(tab, picture)
+  view = stage.camera(F32(picture.width / picture.height))
+  far_corner = view.top_left + view.size
+  expect view.top_left.x < 0 and view.top_left.y < 0 and far_corner.x > 384 and far_corner.y > 240
+
+  tab.set_storage_full(true)
+  for tool in ["Raking light", "Shields", "Nozzle"] {
+    click(tab, tool)
+    expect_room_for_the_cliff(tab, picture)
+  }
+
+  for slider in ["Pressure", "Width", "Angle"] {
+    before = tab.value(slider)
+    tab.point_at(slider, 3, tab.bounding_box(slider).height / 2.0)
+    tab.pointer_down()
+    tab.pointer_up()
+    expect tab.value(slider) != before
+  }
+
+  tap(tab, css("#cliff"))
+  wait(1s)
+  expect is_inside(tab.bounding_box(css(".not-saved")), tab.bounding_box(css(".caption")))
+  expect_room_for_the_cliff(tab, picture)
+
+  // A click fails if anything is in its way.
+  for target in [
+    "Shields", "Add a shield", "Rosette", "Invert", "Copy", "Peel off", "Peel all", "Undo", "Redo",
+    "Sound", "Help", "Close", "New cliff", "Raking light", "Keep this cliff", "Ask the mason",
+    "Start The Rose Gate", "Shelf", "Download Cliff 1", "Rename Cliff 1", "Cancel", "Close",
+  ] {
+    click(tab, target)
+  }
 }
 
 fn tap(tab: BrowserTab, target: Str) {
