@@ -1,7 +1,10 @@
 // Where the panels and the controls lie in a small window.
+import shading { vec2 }
 import test_tabs { BoundingBox, BrowserTab, css, open_blank_tab, wait }
 import ./looking { click }
 import ./picture/stage
+import ./rules/slab
+import ./rules/strata { Strata }
 
 with test_tabs
 
@@ -184,6 +187,63 @@ test "a small window has the whole cliff, every control, and \"Not saved\"" {
   ] {
     click(tab, target)
   }
+}
+
+// How many cells of rock a panel reaches in over, on the widest of several cliffs.
+fn reach_over_rock(panel: BoundingBox, picture: BoundingBox) -> F32 {
+  if not panel.overlaps(picture) { return 0 }
+  view = stage.camera(F32(picture.width / picture.height))
+  scale = view.size.x / F32(picture.width)
+  top_left = view.top_left + vec2(F32(panel.x - picture.x), F32(panel.y - picture.y)) * scale
+  bottom_right = top_left + vec2(F32(panel.width), F32(panel.height)) * scale
+  if top_left.y >= 240 { return 0 }
+
+  // The cliff is widest at its foot, so this is the panel's deepest place.
+  at = vec2(192, 240).max(top_left).min(bottom_right)
+  List.filled_by(20, seed => slab.distance_inside(Strata { seed: u8(seed) }, at)).max() else 0
+}
+
+// These lie on both sides of each size at which the layout changes.
+const widths = [320, 412, 539, 540, 700, 701, 820, 844, 1024, 1280, 1440, 1920]
+const heights = [300, 375, 450, 451, 499, 500, 600, 701, 800, 841, 900, 1080, 1200]
+
+test "in any window, the picture is 150 pixels high, and no panel covers another or the cliff" {
+  set_time_limit(15m)
+  tab = open_phone(1280, 800, has_touch_screen: each(true, false))
+  tab.set_frame_rate(4)
+  tab.set_storage_full(true)
+  for target in ["Ask the mason", "Start The Rose Gate", "Ask the mason", "Keep this cliff"] {
+    tap(tab, target)
+  }
+
+  // This leaves the caption at its longest.
+  tool = each(none, "Shields", "Raking light")
+  if tool is some(name) { tap(tab, name) }
+  tab.press_in(css("#cliff"), "left")
+  wait(1s)
+  expect tab.is_visible("Not saved")
+  var faults = List<Text>()
+  for width in widths {
+    for height in heights {
+      tab.resize(width, height)
+      picture = tab.bounding_box(css("#cliff"))
+      if picture.height < 150.0 { faults.push("{width} by {height} has little picture") }
+
+      // That's how far the counters graze the foot of the cliff at 1280 by 800.
+      panels = tab.bounding_boxes(css(".caption, .section, .ledger"))
+      if panels.any(panel => reach_over_rock(core(panel), picture) > 8) {
+        faults.push("{width} by {height} has a panel over the cliff")
+      }
+
+      if not faults.is_empty() { continue }
+      expect_apart(tab, "#cliff, .bench", "html")
+      expect_apart(tab, ".caption, .section, .ledger, .bench", "html")
+      expect_apart(tab, ".not-saved", ".caption")
+      expect_apart(tab, ".bench :is(button, label, .hint)", ".bench")
+    }
+  }
+
+  expect faults == []
 }
 
 fn tap(tab: BrowserTab, target: Str) {
