@@ -58,6 +58,11 @@ dialog [tabindex="-1"]:focus { outline: none; }
   .actions > button:not(.icon) { padding-inline: 0.375rem; }
 }
 
+/* A touch screen has larger type, which would push the hint off a tablet's bench. */
+@media (700px < width <= 820px) {
+  .bench { font-size: var(--font-size); }
+}
+
 @media (max-width: 540px) {
   .shelf { max-width: calc(100% - 1rem); padding: 0.75rem; }
   .shelf li { grid-template: "picture about" auto "buttons buttons" auto / 96px minmax(0, 1fr); }
@@ -65,19 +70,27 @@ dialog [tabindex="-1"]:focus { outline: none; }
   .shelf li button { padding-inline: 0.25rem; }
 }
 
-/* A phone has no sky to spare, so the panels stand beside the picture. Their places are fixed, so
-   that it doesn't jump when their words change. */
-@media (max-width: 700px), (max-height: 450px) {
-  .stage { display: grid; grid-template: "caption section" 7.5rem "cliff cliff" minmax(0, 1fr) "ledger ledger" auto / minmax(0, 1fr) 7.5rem; background: #1c110c; }
+/* The panels lie over the sky only in a window that's wide or tall enough to keep them off the
+   cliff. In any other they stand beside the picture. Their places are fixed, so that it doesn't
+   jump when their words change. */
+@media (max-width: 700px), (max-height: 450px), (width < max(160vh, 125vh + 280px)) and (height < calc(70vw + 350px)) {
+  .stage { display: grid; grid-template: "caption ledger section" 7.5rem "cliff cliff cliff" minmax(0, 1fr) / minmax(0, 1fr) 12rem 8rem; background: #1c110c; }
   #cliff, .caption, .section, .ledger { position: static; }
   #cliff { grid-area: cliff; }
   .caption, .section, .ledger { width: auto; border-radius: 0; background: none; }
-  .caption { grid-area: caption; padding: 0.25rem 0.5rem 0; }
+  .caption { grid-area: caption; }
+  .section { grid-area: section; }
+  .ledger { grid-area: ledger; }
+}
+
+/* A phone. */
+@media (max-width: 700px), (max-height: 450px) {
+  .stage { grid-template: "caption section" 7.5rem "cliff cliff" minmax(0, 1fr) "ledger ledger" auto / minmax(0, 1fr) 7.5rem; }
+  .caption { padding: 0.25rem 0.5rem 0; }
   .caption h1, .not-saved { margin: 0; }
   .caption:has(.not-saved) h1 { display: none; }
   .caption p, .hint { font-size: 0.75rem; }
-  .section { grid-area: section; }
-  .ledger { grid-area: ledger; display: flex; justify-content: space-evenly; gap: 0; padding: 0.25rem 0.5rem; line-height: 1.25; }
+  .ledger { display: flex; justify-content: space-evenly; gap: 0; padding: 0.25rem 0.5rem; line-height: 1.25; }
   .ledger div { display: block; flex: 1; }
 
   .bench { position: relative; grid-template-columns: minmax(0, 1fr); padding: 0 0.5rem; }
@@ -100,4 +113,16 @@ dialog [tabindex="-1"]:focus { outline: none; }
     .hint { flex: 1 1 8rem; }
     .bench label { flex-basis: 6rem; }
   }
+}
+
+/* Where it's both narrow and short, all gives way to the picture but the controls, and one line for
+   the title or "Not saved". A screen reader still hears the caption. */
+@media (width < 540px) and (height < 500px) {
+  .stage { grid-template: "caption" 1.3rem "cliff" minmax(0, 1fr) / minmax(0, 1fr); }
+  .caption { padding-top: 0; }
+  .caption p { position: absolute; width: 1px; height: 1px; overflow: hidden; clip-path: inset(50%); }
+  .section, .ledger, .hint { display: none; }
+  .bench { --control-height: 2.25rem; }
+  .bench [role="tabpanel"] { height: 2.75rem; }
+  .toasts { --toasts-inset: 1.5rem 0.5rem auto auto; }
 }

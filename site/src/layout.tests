@@ -129,7 +129,7 @@ test "on a phone the shelf fits, with the longest name, and \"Not saved\" covers
 
 test "a toast covers neither the shelf nor the bench" {
   set_time_limit(5m)
-  (width, height) = each((320, 568), (568, 320), (720, 480))
+  (width, height) = each((320, 568), (568, 320), (720, 480), (320, 300))
   tab = open_phone(width, height)
   for target in ["Ask the mason", "Keep this cliff", "Shelf"] { tap(tab, target) }
   for _ in 0..3 { tap(tab, "Duplicate Cliff 1") }
@@ -204,7 +204,7 @@ fn reach_over_rock(panel: BoundingBox, picture: BoundingBox) -> F32 {
 }
 
 // These lie on both sides of each size at which the layout changes.
-const widths = [320, 412, 539, 540, 700, 701, 820, 844, 1024, 1280, 1440, 1920]
+const widths = [320, 412, 539, 540, 700, 701, 820, 821, 844, 1024, 1280, 1440, 1920]
 const heights = [300, 375, 450, 451, 499, 500, 600, 701, 800, 841, 900, 1080, 1200]
 
 test "in any window, the picture is 150 pixels high, and no panel covers another or the cliff" {

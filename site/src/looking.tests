@@ -5,7 +5,7 @@ import test_tabs { BrowserTab, TestColor, css, open_blank_tab, wait }
 pub fn open_first_screen() -> BrowserTab {
   tab = open_blank_tab()
   tab.add_gpu()
-  tab.resize(720, 480)
+  tab.resize(720, 600)
   tab.set_frame_rate(20)
   tab.visit("/")
   tab.set_gpu_drawing(false)
