@@ -16,7 +16,7 @@ While the mason works, the sliders show its jet and can't be moved. They show yo
 
     stet run     # serves it at http://127.0.0.1:8080
     stet prove
-    stet test
+    stet test --scripts
 
 ## Sweeping
 
@@ -32,18 +32,32 @@ While the mason works, the sliders show its jet and can't be moved. They show yo
 A cliff becomes a **work** when you use the nozzle on it, add or copy a shield, or choose "Keep this cliff", which is under "Ask the mason" and beside "Save a picture". It stays one until you delete it, whatever you undo, and the mason never moves on from it unasked.
 
 - **Saving** is automatic: within two seconds of things coming to rest, every ten seconds meanwhile, and when you turn to another cliff or hide the page. Sand that's in the air is saved in the drift, so a work opens at rest, with the jet off and any mason waiting.
-- **The page opens** on the work that you last had in hand, even if you went on to a bare cliff. A tab that's reloaded opens its own. If that work has gone or can't be read, the mason starts.
+- **The page opens** on the work that you last had in hand, even if you went on to a bare cliff. A tab that's reloaded opens its own. If that work has gone, is damaged or isn't handed over by the browser, the mason starts.
 - **The shelf** lists works by their last change, and can open, rename, duplicate, download or delete each. Opening or deleting any of them clears undo and redo.
-- **Names** have 1 to 40 characters once they're trimmed, and you may give two works the same one. A new work is "Cliff" and the lowest number that's free. So is a copy of one with such a name, if its own is taken, and a copy of "Petra" is "Petra (2)".
-- **"Open a file"** always adds a work. A file that's damaged, or that holds a cliff which the rules couldn't have made, is refused. A stored work that can't be read is listed as such, and can only be deleted.
+- **Names** have 1 to 40 characters once they're trimmed, and you may give two works the same one. A work keeps the name that you give it, even before it has been saved. A new work is "Cliff" and the lowest number that's free. So is a copy of one with such a name, if its own is taken, and a copy of "Petra" is "Petra (2)".
+- **"Open a file"** always adds a work. A file that's damaged, or that holds a cliff which the rules couldn't have made, is refused.
+- **"Can't be read"** marks a stored work that the browser has handed over and that's damaged. It can only be deleted, and hides no other.
+- **While the browser refuses,** a listed work keeps its name, picture and buttons. A button that can't do its job says so, and changes nothing. A work that's there but has never been handed over is listed as "An unread work".
+- **"Nothing is here yet"** means that the shelf has looked and found nothing. If it's refused anything, or has waited three seconds, it says that it couldn't look, and lists what it knew of, with any unsaved work. It tries again every three seconds while it's open.
 - **If saving fails,** the page says "Not saved", and tries again every three seconds. The tab holds on to every unsaved work, even after you turn to another, and you can still open or download it. Opening a work asks first, and so does leaving the page.
-- **If another tab has changed or deleted** the work that you're changing, yours is saved as a separate one. Renaming isn't a change, so it neither splits a work nor moves it up the shelf. Nor is choosing a shield, or a jet that misses.
+- **If another tab has changed or deleted** the work that you're changing, yours is saved as a separate one, which is named as a copy is.
+- **A change** is one to a work's rock, scars, sand, shields or unfinished design. Nothing else splits a work or moves it up the shelf: not renaming, and not choosing shields or jets that miss, in any order or number, undone or not.
+
+## Windows
+
+In any window of at least 320 by 300, the picture is at least 150 pixels high and shows the whole cliff. Every control is in reach, "Not saved" shows, and no panel covers another or the cliff.
+
+The caption, the slice and the counters lie over the picture's corners only where the window is wide or tall enough. At most they graze the cliff's edge, as they do at 1280 by 800. Elsewhere they stand beside the picture. Under 540 pixels wide and 500 high, they and the hints give way, but for one line with the title or "Not saved".
 
 ## Limits
 
-- **The shelf is this browser's.** Clearing the site's data empties it, so download what you'd hate to lose. A Treasury takes 0.9 MB.
+- **The shelf is this browser's.** Clearing the site's data empties it, and a browser may empty it by itself, as when the disk is short. So download what you'd hate to lose. A Treasury takes 0.9 MB.
 - **A file is checked for its state, and not its history.** Its rock, scars, sand, shields and design each have to be possible, but a hollow that no grain could have reached would pass.
-- **Undo reaches back ten steps.** A cliff that isn't a work is gone for good ten steps after it's given up, and even a press of the nozzle that misses is a step.
+- **A work that another tab has deleted stays in hand,** and is saved again only once it's changed.
+- **The page can only avoid the names that it has read.** A new work is saved even while the browser withholds another, and so may get that one's name.
+- **Undo reaches back ten steps.** A cliff that isn't a work is gone for good ten steps after it's given up.
+- **The mason's spell of work is one step of undo,** however much it carves. A jet that misses is a step too, and clears redo.
+- **Backspace peels the top shield** whichever tool is in hand, even in raking light, where shields can't be seen.
 - **A shield protects only while it lies there.** Peeling one within a quarter of a second of a stroke can cost hundreds of the bits that it covered.
 - **Freed rock is slow, so it chips little.** It follows the same rule as grit, and frees under one bit in a hundred.
 - **A narrow window doesn't show the banks,** since they lie beyond the cliff's ends, and a phone shows little more than the cliff.
@@ -73,7 +87,7 @@ These are proved.
 **Shields, the mason and undo**
 
 - Adding or copying a shield gives you one more of your own, unless you have ten, however many the mason has. Dragging one never changes how many are yours.
-- Working the nozzle or the sun never moves a shield. Only the mason moves one unasked, and a mason that you've stopped stays stopped until you ask it back.
+- Working the nozzle or the sun never moves a shield, and nor does a click, which can only change their order. Only the mason moves one unasked, and a mason that you've stopped stays stopped until you ask it back.
 - While a cliff stands, the mason never moves, changes or peels a shield of yours, and never chips or scars the rock behind it. A new cliff has no shields.
 - A new cliff comes unasked only when the mason has finished showing one, and never if that one is a work.
 - Time never changes what undo and redo hold, however many cliffs the mason gets through. Nor does anything you do that leaves the jet and the mason idle and the shields as they were. The exceptions are a new cliff, a sweep that finds sand, undo and redo themselves, and opening or deleting a work.
@@ -81,16 +95,17 @@ These are proved.
 **Works and saving**
 
 - A cliff becomes a work just when you use the nozzle on it, add or copy a shield, or keep it. Nothing that you do to the cliff, or undo, stops it from being one. Keeping doesn't stop the mason.
-- Any change to the rock, the drift or the shields of the work in hand marks it as unsaved. The exception is a press that chooses a shield, and it's only tested that this moves none.
+- Any change to the rock, the drift or the shields of the work in hand marks it as unsaved. The exception is a press that chooses a shield, which moves none.
 - Before another cliff takes its place, a work that's marked as unsaved is handed over for saving. No other cliff is. That it then reaches the browser's storage is only tested.
 - A carving that's packed for saving has every bit and scar, and one grain in the drift for each bit carved. That it has the right bands, shields, sand colors and unfinished design is only tested.
 - A packed carving reads back the same from its file, as long as it's under 4 MB.
 - A carving that's accepted, from storage or a file, opens with just the bands, bits, scars, drift, colors, shields and unfinished design that it holds. The jet is off, and the mason is idle.
 - A carving is accepted only if it has no rock that a new cliff lacks, no hole in the last layer, one grain for each missing bit, and at most ten shields of yours. That every true carving is accepted is only tested.
 - A save writes only after finding that the stored carving is the one that the tab started from, or that there's none if the work is new. A rename leaves the carving as it found it.
-- A new work or a copy gets a name that isn't on the list of those in use. Making that list is only tested.
+- The store calls a work damaged only after the browser has handed over its bytes, and gone only when the browser says so. Judging those bytes, and what the shelf then shows, are only tested.
+- A name that the page picks isn't on the list of those in use. Making that list is only tested, and so is keeping a name that you gave.
 
-The proofs cover the only ways that the page has to change a cliff, which are a workshop's `obey`, `step`, `open` and `draft`, and also the store's `save` and `rename`. The rules on adding a shield, on each half's sand, on packing and reading a carving, and on names are proved of the functions that do those jobs. It's only tested that the page hands those the right things, and uses their answers. These are only tested too:
+The proofs cover the only ways that the page has to change a cliff, which are a workshop's `obey`, `step`, `open` and `draft`, and also the store's `read`, `save` and `rename`, and its reading of a label. The rules on adding a shield, on each half's sand, on packing and reading a carving, and on names are proved of the functions that do those jobs. It's only tested that the page hands those the right things, and uses their answers. These are only tested too:
 
 - **How grains fly,** which includes finding the bit that's hit, and measuring the blow's speed and angle. Every bounce loses energy, rubber stops a flying grain from either side, a spent one trickles out even from behind it, freed rock flies on and chips a little more, grit blows away, and ricochets hollow out rock that no direct hit reaches.
 - **How the nozzle turns.** From any heading, a straight pull of 60 cells brings it within 30°, and a move of two cells turns it by 15° at most.
@@ -99,12 +114,13 @@ The proofs cover the only ways that the page has to change a cliff, which are a 
 - **What undo and redo bring back.** Drawn runs of orders are compared with a plain model, which keeps the rock, the sand, the shields, whose each is, and which cliff it is. A stroke, a drag or a sweep is one step, and choosing a shield is none.
 - **Where sand settles,** and its color. That includes a bank's slopes and colors, and that one which gets no more sand stays as it was.
 - **What the mason carves,** and when it has finished. Alone, it carves each facade the same to the last bit. It passes over what a person's shields cover, and takes no stencil of theirs as a place to carve.
-- **The shelf:** when a save is due, which stored work a cliff is and which carving it started from, retries, separate works, the order, the lowest free number, and that deleting asks first. Checksums catch damage, and 23 kinds of forgery are refused. A file may only have sand that's been swept away if it has a full bank.
-- **The page:** that the controls and the keys give the right orders, that an interruption ends a press, that the browser asks before unsaved work is left, that the carving outlasts the loss of the GPU, that nothing overlaps on a phone, and that the picture shows each kind of thing where it belongs.
+- **The shelf:** when a save is due, whether a draft is a change, which stored work a cliff is and which carving it started from, retries, separate works, the order, the lowest free number, and that deleting asks first. Checksums catch damage, and 23 kinds of forgery are refused. A file may only have sand that's been swept away if it has a full bank.
+- **A browser that fails.** Drawn runs mix every button with storage that's full, withholds its files or refuses everything. test/failing_browser.mjs has a real Chromium's database and files fail, and stops another tab in the middle of a save.
+- **The page:** that the controls and the keys give the right orders, that an interruption ends a press, that the browser asks before unsaved work is left, that the carving outlasts the loss of the GPU, that the rules under Windows hold at 169 sizes, and that the picture shows each kind of thing where it belongs.
 
 Whatever is read from storage or a file is checked each time. No other rule depends on a check at run time. An index or a range that isn't proved is checked there, as in any Stet program.
 
-A lock keeps one tab from writing between another's reading and its writing. A test's tabs take turns, so that lock has only been checked by hand, in Chromium.
+A lock keeps one tab from writing between another's reading and its writing. A test's tabs take turns, so two saves that race for it have only been checked by hand, in Chromium.
 
 The picture has only been seen on a GPU that's drawn in software, and nobody has listened to the sound.
 
@@ -112,12 +128,10 @@ The picture has only been seen on a GPU that's drawn in software, and nobody has
 
 The cliff is seen face on and drawn flat, but each of its cells has 32 bits of rock behind it, so that it can be undercut and can cast shadows. Only a blow removes rock, so a piece that's cut free on every side stays where it is until it's blown away.
 
-On a phone, the caption, the slice and the counters stand beside the picture. In a window that's over 700 pixels wide and 450 high, they lie over its corners.
-
 Sweep stands to the left of "Save a picture", so that "Keep this cliff" is still beside that too.
 
 The page uses Stet's look, tabs, menus, dialog, toasts, relative time, uploads' file button, shortcuts, icons and undo. It leaves out extra/zoomable, since a drag has to carve and not pan, and tooltips, since the hints are always in view. The shelf is a list of pictures in one fixed order, so it's no extra/data_table. It keeps files and not `storage.records`, where the later of two tabs' saves would win.
 
 ## The code
 
-It's in site/src. Start with rules/quarry.stet, which steps the rock and the sand, and keeps the first two rules. The rest of rules/ is the world itself, mason/ has the mason and its designs, and picture/ has the shaders, from scene.stet down. workshop.stet turns a person's orders into changes and keeps the rules about them, session.stet runs it, hand.stet gives the orders of the pointer and the keys, and app.stet is the page. In shelf/, carving.stet is what's kept, work.stet is its file, store.stet is the browser's storage, keeper.stet does the saving, and shelf.stet is what a person sees.
+It's in site/src. Start with rules/quarry.stet, which steps the rock and the sand, and keeps the first two rules. The rest of rules/ is the world itself, mason/ has the mason and its designs, and picture/ has the shaders, from scene.stet down. workshop.stet turns a person's orders into changes and keeps the rules about them, session.stet runs it, hand.stet gives the orders of the pointer and the keys, and app.stet is the page. In shelf/, carving.stet is what's kept, work.stet is its file, disk.stet is the browser's storage, store.stet keeps works in it, keeper.stet does the saving, and shelf.stet is what a person sees.

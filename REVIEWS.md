@@ -1,5 +1,7 @@
 # Reviews
 
+The three bugs below have since been fixed, and so have the works that looked damaged and the window with no picture. README.md gives most of the other points as limits.
+
 ## 2027-01-08, at 98ea77b
 
 I found two small bugs, and neither loses a carving. Places are in cells from the slab's top left.
