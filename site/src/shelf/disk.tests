@@ -7,14 +7,15 @@ pub type Trouble = over | full | withholding | refusing
 pub shared type FakeDisk { pub files: Map<Text, List<u8>> = Map(), pub trouble: Trouble = :over }
 
 pub FakeDisk is Disk {
-  fn list(self) -> Disk.list {
-    if @trouble == :refusing { :refused } else { :listed(@files.keys()) }
+  fn list(self, most: Int) -> Disk.list {
+    if @trouble == :refusing { return :refused }
+    :listed(@files.map((id, file) => (id, start_of_fake(file, most, @trouble))))
   }
 
   fn read(self, id: Str, most: Int) -> Disk.read {
     if @trouble == :refusing { return :refused }
     file = @files.get(id) else return :missing
-    if @trouble == :withholding { :refused } else { :read(file[..min(most, file.size)]) }
+    :read(start_of_fake(file, most, @trouble) else return :refused)
   }
 
   fn write(edit self, id: Str, contents: [u8]) -> Disk.write {
@@ -28,6 +29,11 @@ pub FakeDisk is Disk {
     _ = @files.swap_remove(id)
     :done
   }
+}
+
+fn start_of_fake(file: [u8], most: Int, trouble: Trouble) -> List<u8>? {
+  if trouble == :withholding { return none }
+  file[..min(most, file.size)]
 }
 
 pub fn name_in(file: [u8]) -> Text { Work.read(file)?.label.name else "A damaged work" }

@@ -1,7 +1,6 @@
 // The works that the browser holds. Each is one file, which is replaced whole or not at all.
 import browser
 import page
-import runs
 import ./disk { Disk }
 import ./names { Name }
 import ./work { Body, Label, Work }
@@ -33,27 +32,15 @@ pub fn exclusively(change: fn() fails Refused) {
 
 // Each work's heading, by its id. One that the browser withholds doesn't hide the others.
 pub fn headings() -> List<(Text, Heading)> {
-  :listed(ids) = await Disk.list() else fail Refused {}
-  var found = List<(Text, Heading)?>()
-
-  // A few at a time is nearly as quick as all at once, and lets frames in between.
-  for batch in ids.chunks(8) {
-    found += await runs.all_of(batch, id => (id, try await heading_of(id)))
-  }
-
-  found.filter_map(pair => pair)
+  :listed(starts) = await Disk.list(work.label_reach) else fail Refused {}
+  starts.map(((id, start)) => (id, heading_in(start)))
 }
 
-// Gives none if the work has gone.
-fn heading_of(id: Str) -> Heading? {
-  claim if result is some(:damaged) { Disk.read returned :read(_) }
-  claim if result is none { Disk.read returned :missing }
+fn heading_in(start: List<u8>?) -> Heading {
+  claim (result is :withheld) == (start is none)
 
-  match await Disk.read(id, work.label_reach) {
-    :read(start) => :label(Work.read(start)?.label else return :damaged)
-    :missing => none
-    else => :withheld
-  }
+  handed_over = start else return :withheld
+  :label(Work.read(handed_over)?.label else return :damaged)
 }
 
 pub fn read(id: Str) -> Found {
