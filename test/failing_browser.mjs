@@ -3,6 +3,7 @@
 // throws, its files can't be read, or another tab stops in the middle of a save.
 import assert from "node:assert/strict";
 import { spawn } from "node:child_process";
+import { once } from "node:events";
 import { mkdtempSync, readFile, rmSync } from "node:fs";
 import { createServer } from "node:http";
 import { tmpdir } from "node:os";
@@ -15,13 +16,15 @@ const server = createServer((request, response) => {
     const type = file.endsWith(".js") ? "text/javascript" : "text/html";
     response.writeHead(error ? 404 : 200, { "content-type": type }).end(body);
   });
-}).listen(Number(process.env.PORT), "127.0.0.1");
+}).listen(0, "127.0.0.1");
+await once(server, "listening");
+const url = `http://127.0.0.1:${server.address().port}`;
 
 const profile = mkdtempSync(join(tmpdir(), "carving-"));
 const flags = ["--headless", "--disable-gpu", "--remote-debugging-pipe", `--user-data-dir=${profile}`];
 if (process.getuid() === 0) flags.push("--no-sandbox"); // Root can't have Chromium's own sandbox.
 const chromium = spawn("chromium", flags, { stdio: ["ignore", "ignore", "ignore", "pipe", "pipe"] });
-const exited = new Promise(resolve => chromium.on("exit", resolve));
+const exited = once(chromium, "exit");
 
 const replies = [];
 let unread = "", isPaused = false;
@@ -52,7 +55,7 @@ async function within(seconds, what, isSo) {
 
 // Each tab has a window of its own, since a hidden one has no frames.
 async function openTab() {
-  const { targetId } = await send("Target.createTarget", { url: process.env.URL, newWindow: true });
+  const { targetId } = await send("Target.createTarget", { url, newWindow: true });
   const { sessionId } = await send("Target.attachToTarget", { targetId, flatten: true });
   const tab = {
     send: (method, params) => send(method, params, sessionId),

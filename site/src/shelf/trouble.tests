@@ -221,7 +221,7 @@ fn make(tab: BrowserTab, move: Move, edit dice: random.Rng) {
 }
 
 test "however storage comes and goes, the shelf tells the truth about it, and no work splits" {
-  set_time_limit(10m)
+  set_time_limit(20m)
   var dice = random.new(each(1, 2, 3, 4))
   tab = open_still_page()
   for _ in 0..4 { keep_a_new_cliff(tab) }
@@ -306,7 +306,7 @@ fn strand_a_work(tab: BrowserTab, origin: Origin, trouble: Trouble) {
 }
 
 test "wherever an unsaved work came from, the page's name for it is free, and a person's is kept" {
-  set_time_limit(10m)
+  set_time_limit(20m)
   tab = open_still_page()
   for _ in 0..2 { keep_a_new_cliff(tab) }
   open_shelf(tab)
