@@ -102,7 +102,7 @@ These are proved.
 - A carving that's accepted, from storage or a file, opens with just the bands, bits, scars, drift, colors, shields and unfinished design that it holds. The jet is off, and the mason is idle.
 - A carving is accepted only if it has no rock that a new cliff lacks, no hole in the last layer, one grain for each missing bit, and at most ten shields of yours. That every true carving is accepted is only tested.
 - A save writes only after finding that the stored carving is the one that the tab started from, or that there's none if the work is new. A rename leaves the carving as it found it.
-- The store calls a work damaged only after the browser has handed over its bytes, and gone only when the browser says so. Judging those bytes, and what the shelf then shows, are only tested.
+- The store calls a work damaged only after the browser has handed over its bytes, and gone only when the browser says so. Asking the browser, judging those bytes, and what the shelf then shows are only tested.
 - A name that the page picks isn't on the list of those in use. Making that list is only tested, and so is keeping a name that you gave.
 
 The proofs cover the only ways that the page has to change a cliff, which are a workshop's `obey`, `step`, `open` and `draft`, and also the store's `read`, `save` and `rename`, and its reading of a label. The rules on adding a shield, on each half's sand, on packing and reading a carving, and on names are proved of the functions that do those jobs. It's only tested that the page hands those the right things, and uses their answers. These are only tested too:

@@ -201,7 +201,8 @@ pub fn Workshop.obey(edit self, order: Order) {
 
   // A click moves no shield, even if the pointer is reported again where it already is.
   claim match order {
-    :press(_) => is_permutation(@quarry.shields, old @quarry.shields)
+    :press(at) =>
+      is_permutation(@quarry.shields, old @quarry.shields) and identical(@own_nozzle.aim, at)
     :point(at) if at == old @own_nozzle.aim => identical(@quarry.shields, old @quarry.shields)
     else => true
   }
