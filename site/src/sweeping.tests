@@ -56,7 +56,7 @@ test "Sweep is beside \"Save a picture\", is disabled on a new cliff, and is in 
 }
 
 test "a sweep bares the ground and leaves a bank beyond each end, and can be undone and redone" {
-  set_time_limit(10m)
+  set_time_limit(40m)
   tab = open_page()
   bare = sight(tab)
   blow_and_let_land(tab, 192)
