@@ -1,14 +1,15 @@
 import test_tabs { BrowserTab, TestColor, css, open_tab, role, wait }
-import ./looking {
-  blast, brightness, click, color_at, difference, drag, is_rubber, is_sunlit_stone, ledger, look,
-  open_first_screen, open_page, pixel_of, point_at, shoulder,
+import ./helpers/looking {
+  brightness, color_at, difference, is_rubber, is_sunlit_stone, ledger, look, pixel_of, shoulder,
 }
+import ./helpers/opening { open_on_a_new_cliff, open_on_the_mason }
+import ./helpers/working { blast, click, drag, point_at }
 
 with test_tabs
 
 test "a striped cliff stands on sand, under a blue sky" {
   set_time_limit(5m)
-  tab = open_page()
+  tab = open_on_a_new_cliff()
   look(tab)
   sky = color_at(tab, 5, 0)
   expect sky.b > sky.r + 20
@@ -21,7 +22,7 @@ test "a striped cliff stands on sand, under a blue sky" {
 
 test "the jet digs a dark hollow where it's held, and a drift gathers below" {
   set_time_limit(5m)
-  tab = open_page()
+  tab = open_on_a_new_cliff()
   look(tab)
   bare_ground = List.filled_by(9, k => color_at(tab, 62.0 + F64(k) * 6.0, 252))
   blast(tab, 100, 150, 3s)
@@ -39,7 +40,7 @@ test "the jet digs a dark hollow where it's held, and a drift gathers below" {
 
 test "the nozzle blows a pale jet, and chips rain down from where it lands" {
   set_time_limit(10m)
-  tab = open_page()
+  tab = open_on_a_new_cliff()
 
   // A long pull to the right leaves the mouth 46 cells to the left of the aim.
   for x in 0..=12 { point_at(tab, F64(x) * 25.0, 100) }
@@ -58,7 +59,7 @@ test "the nozzle blows a pale jet, and chips rain down from where it lands" {
 
 test "a shield is drawn where it's dragged, with its knobs, and can become a stencil" {
   set_time_limit(5m)
-  tab = open_page()
+  tab = open_on_a_new_cliff()
   for target in ["Shields", "Add a shield", "Disc"] { click(tab, target) }
   expect tab.has_text(css(".hint"), "1 of 10 laid.")
   drag(tab, (192, 120), (100, 150))
@@ -74,7 +75,7 @@ test "a shield is drawn where it's dragged, with its knobs, and can become a ste
 
 test "the rock that a shield was seen to cover is unmarked when it's peeled off" {
   set_time_limit(5m)
-  tab = open_page()
+  tab = open_on_a_new_cliff()
   click(tab, "Shields")
   look(tab)
   before = color_at(tab, 208, 120)
@@ -92,7 +93,7 @@ test "the rock that a shield was seen to cover is unmarked when it's peeled off"
 
 test "raking light brings night, lanterns and firelight, and follows a drag" {
   set_time_limit(5m)
-  tab = open_page()
+  tab = open_on_a_new_cliff()
   tab.type("Angle", "85")
   tab.type("Pressure", "100")
   blast(tab, 100, 150, 3s)
@@ -119,7 +120,7 @@ test "raking light brings night, lanterns and firelight, and follows a drag" {
 
 test "the mason is at work on the first screen, and the ledger accounts for every bit" {
   set_time_limit(5m)
-  tab = open_first_screen()
+  tab = open_on_the_mason()
   wait(2.5s)
   look(tab)
   expect is_rubber(color_at(tab, 108, 190)) and is_rubber(color_at(tab, 276, 140))
@@ -141,7 +142,7 @@ test "the mason is at work on the first screen, and the ledger accounts for ever
 
 test "the sliders show the mason's jet while it works, and the person's again when it stops" {
   set_time_limit(5m)
-  tab = open_page()
+  tab = open_on_a_new_cliff()
   sliders = ["Pressure", "Width", "Angle"]
   for slider in sliders { tab.type(slider, "20") }
   for target in ["Ask the mason", "Start The Rose Gate"] { click(tab, target) }
@@ -157,7 +158,7 @@ test "the sliders show the mason's jet while it works, and the person's again wh
 
 test "the bench counts only a person's own shields, and the mason leaves them in the picture" {
   set_time_limit(5m)
-  tab = open_first_screen()
+  tab = open_on_the_mason()
   wait(1s)
   click(tab, "Shields")
   expect tab.texts(css(".hint"))[0].starts_with("0 of 10 laid.")
@@ -187,7 +188,7 @@ fn brightest_above_the_aim(tab: BrowserTab) -> Int {
 
 test "the slice shows a shield, the jet, and a tunnel under rock that still stands" {
   set_time_limit(10m)
-  tab = open_page()
+  tab = open_on_a_new_cliff()
   expect tab.is_visible("A slice along the jet")
   for target in ["Shields", "Add a shield", "Disc", "Nozzle"] { click(tab, target) }
   for x in 0..=10 { point_at(tab, F64(x) * 23.0, 120) }
@@ -205,7 +206,7 @@ test "the slice shows a shield, the jet, and a tunnel under rock that still stan
 
 test "keys choose tools and undo a stroke, and the help lists them" {
   set_time_limit(5m)
-  tab = open_page()
+  tab = open_on_a_new_cliff()
   blast(tab, 100, 150, 600ms)
   expect ledger(tab)[0] > 100
   click(tab, "Undo")
@@ -222,7 +223,7 @@ test "keys choose tools and undo a stroke, and the help lists them" {
 
 test "a stroke that's undone can be brought back without a keyboard, on a phone" {
   set_time_limit(5m)
-  tab = open_page()
+  tab = open_on_a_new_cliff()
   blast(tab, 100, 150, 600ms)
   tab.resize(320, 568)
   expect tab.is_disabled("Redo")
@@ -238,7 +239,7 @@ test "a stroke that's undone can be brought back without a keyboard, on a phone"
 
 test "a picture of the carving can be saved" {
   set_time_limit(5m)
-  tab = open_page()
+  tab = open_on_a_new_cliff()
   click(tab, "Raking light")
   tab.set_gpu_drawing(true)
   wait(100ms)
@@ -251,7 +252,7 @@ test "a picture of the carving can be saved" {
 
 test "no picture is offered while the GPU is away, since it would be blank" {
   set_time_limit(5m)
-  tab = open_page()
+  tab = open_on_a_new_cliff()
   click(tab, "Raking light")
   tab.lose_gpu(missing_for: 3s)
   for _ in 0..5 {
@@ -265,7 +266,7 @@ test "no picture is offered while the GPU is away, since it would be blank" {
 
 test "sound is off until it's asked for" {
   set_time_limit(5m)
-  tab = open_page()
+  tab = open_on_a_new_cliff()
   expect tab.attribute("Sound", "aria-pressed") == "false"
   click(tab, "Sound")
   blast(tab, 100, 150, 600ms)
@@ -274,7 +275,7 @@ test "sound is off until it's asked for" {
 
 test "a second finger neither moves the jet nor stops it" {
   set_time_limit(5m)
-  tab = open_page()
+  tab = open_on_a_new_cliff()
   (on_rock, on_sky) = (pixel_of(tab, 150, 100), pixel_of(tab, -40, 150))
   tab.finger_down(css("#cliff"), on_rock.0, on_rock.1)
   tab.finger_down(css("#cliff"), on_sky.0, on_sky.1, finger: 2)
@@ -285,7 +286,7 @@ test "a second finger neither moves the jet nor stops it" {
 
 test "dust hangs in front of a shield after the grit has gone" {
   set_time_limit(5m)
-  tab = open_page()
+  tab = open_on_a_new_cliff()
   for target in ["Shields", "Add a shield", "Disc", "Nozzle"] { click(tab, target) }
 
   // Dust is only raised and thinned in the frames that are drawn.
@@ -300,7 +301,7 @@ test "dust hangs in front of a shield after the grit has gone" {
 
 test "the carving outlasts the loss of the GPU" {
   set_time_limit(5m)
-  tab = open_page()
+  tab = open_on_a_new_cliff()
   blast(tab, 100, 150, 2s)
   point_at(tab, 350, 60)
   tab.lose_gpu(missing_for: 1s)
@@ -312,7 +313,7 @@ test "the carving outlasts the loss of the GPU" {
 
 test "the browser asks before work is left that hasn't been saved yet" {
   set_time_limit(5m)
-  tab = open_first_screen()
+  tab = open_on_the_mason()
   blast(tab, 100, 100, 300ms)
   click(tab, each("Raking light", "Undo"))
   tab.reload()
@@ -321,7 +322,7 @@ test "the browser asks before work is left that hasn't been saved yet" {
 
 test "someone who has only watched the mason can leave unasked" {
   set_time_limit(5m)
-  tab = open_first_screen()
+  tab = open_on_the_mason()
   click(tab, "Raking light")
   tab.reload()
   expect tab.browser_messages().is_empty()

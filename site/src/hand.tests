@@ -1,8 +1,9 @@
 import test_tabs { BrowserTab, css, wait }
-import ./looking {
-  blast, brightness, click, color_at, is_rubber, is_sunlit_stone, ledger, look, open_first_screen,
-  open_page, pixel_of, point_at, shoulder,
+import ./helpers/looking {
+  brightness, color_at, is_rubber, is_sunlit_stone, ledger, look, pixel_of, shoulder,
 }
+import ./helpers/opening { open_on_a_new_cliff, open_on_the_mason }
+import ./helpers/working { blast, click, point_at }
 import ./workshop { Tool }
 
 with test_tabs
@@ -17,7 +18,7 @@ fn tab_to_the_cliff(tab: BrowserTab) {
 
 test "the space bar blows until it's let go, or the page could no longer hear that" {
   set_time_limit(5m)
-  tab = open_page()
+  tab = open_on_a_new_cliff()
   tab_to_the_cliff(tab)
   tab.key_down("space")
   wait(500ms)
@@ -48,7 +49,7 @@ fn drag_by_keys(tab: BrowserTab, key: Str, times: Int) {
 test "every tool can be worked with keys alone" {
   set_time_limit(10m)
   tool = Tool.all[each(0..Tool.all.size)]
-  tab = open_page()
+  tab = open_on_a_new_cliff()
   click(tab, tool.label)
   match tool {
     :nozzle => dig_by_keys(tab)
@@ -103,7 +104,7 @@ fn lead_the_sun_by_keys(tab: BrowserTab) {
 
 test "the nozzle is seen to swing round when the pointer or the keys pull it straight back" {
   set_time_limit(10m)
-  tab = open_page()
+  tab = open_on_a_new_cliff()
   tab_to_the_cliff(tab)
   for x in [0.0, 300.0] { point_at(tab, x, 100) }
   if each(true, false) { point_at(tab, 240, 100) } else { walk(tab, "left", 15) }
@@ -116,7 +117,7 @@ test "the nozzle is seen to swing round when the pointer or the keys pull it str
 
 test "the jet is off after the page has been hidden, until a fresh press" {
   set_time_limit(5m)
-  tab = open_page()
+  tab = open_on_a_new_cliff()
   point_at(tab, 100, 150)
   tab.pointer_down()
   wait(300ms)
@@ -165,7 +166,7 @@ fn each_interruption() -> Interruption { Interruption.all[each(0..Interruption.a
 
 test "any interruption stops the jet, however it was pressed, and another finger can start it" {
   set_time_limit(10m)
-  tab = open_page()
+  tab = open_on_a_new_cliff()
   hold(tab, Means.all[each(0..Means.all.size)])
   wait(300ms)
   interrupt(tab, each_interruption())
@@ -182,7 +183,7 @@ test "any interruption stops the jet, however it was pressed, and another finger
 
 test "any interruption drops a shield where it is, and one undo takes back the drag" {
   set_time_limit(10m)
-  tab = open_page()
+  tab = open_on_a_new_cliff()
   for target in ["Shields", "Add a shield", "Disc"] { click(tab, target) }
   hold(tab, :mouse)
   for x in [150.0, 100.0] { point_at(tab, x, 150) }
@@ -198,7 +199,7 @@ test "any interruption drops a shield where it is, and one undo takes back the d
 
 test "any interruption leaves the sun where it is" {
   set_time_limit(10m)
-  tab = open_page()
+  tab = open_on_a_new_cliff()
   click(tab, "Raking light")
   hold(tab, :mouse)
   point_at(tab, 272, 220)
@@ -211,7 +212,7 @@ test "any interruption leaves the sun where it is" {
 
 test "no interruption stops the mason" {
   set_time_limit(5m)
-  tab = open_first_screen()
+  tab = open_on_the_mason()
   tab_to_the_cliff(tab)
   for interruption in Interruption.all { interrupt(tab, interruption) }
   wait(1.5s)

@@ -1,32 +1,25 @@
-// Where the panels and the controls lie in a small window.
+// Where the panels and the controls lie, in windows of every size.
 import shading { vec2 }
-import test_tabs { BoundingBox, BrowserTab, css, open_blank_tab, wait }
-import ./looking { click }
+import test_tabs { BoundingBox, BrowserTab, css, wait }
+import ./helpers/opening { open_without_gpu }
+import ./helpers/shelving { open_a_file }
+import ./helpers/working { click, tap_and_settle }
 import ./picture/stage
 import ./rules/slab
 import ./rules/strata { Strata }
 
 with test_tabs
 
-fn open_phone(width: Int, height: Int, has_touch_screen: Bool = true) -> BrowserTab {
-  tab = open_blank_tab()
-  if has_touch_screen { tab.add_touch_screen() }
-  tab.resize(width, height)
-  tab.visit("/")
-  wait(100ms)
-  tab
-}
-
 test "on a phone that's on its side, the picture has two thirds of the height" {
   set_time_limit(5m)
-  tab = open_phone(667, 375)
+  tab = open_without_gpu(window: (667, 375), has_touch_screen: true)
   expect tab.bounding_box(css("#cliff")).height >= 250.0
   expect not tab.bounding_box(css(".ledger")).overlaps(tab.bounding_box(css(".section")))
 }
 
 test "on a phone that's upright, neither the slice nor the counters lie over the picture" {
   set_time_limit(5m)
-  tab = open_phone(320, 568)
+  tab = open_without_gpu(window: (320, 568), has_touch_screen: true)
   picture = tab.bounding_box(css("#cliff"))
   expect not tab.bounding_boxes(css(".section, .ledger")).any(panel => panel.overlaps(picture))
   expect picture.width == 320.0 and picture.height >= 222.0  // So the cliff fills the width.
@@ -50,14 +43,29 @@ fn expect_apart(tab: BrowserTab, parts: Str, whole: Str) {
   }
 }
 
-// `picture` is where the picture was at first. If it moved, so would the rock under a finger.
-fn expect_tidy(tab: BrowserTab, picture: BoundingBox) {
-  expect tab.bounding_box(css("#cliff")) == picture
-  expect_apart(tab, "#cliff, .caption, .section, .ledger, .bench", "html")
+const panels = ".caption, .section, .ledger"
+
+// This holds in every window, even one whose panels lie over the sky.
+fn expect_no_overlaps(tab: BrowserTab) {
+  expect_apart(tab, "#cliff, .bench", "html")
+  expect_apart(tab, "{panels}, .bench", "html")
+  expect_apart(tab, ".bench :is(button, label, .hint)", ".bench")
+}
+
+// A small window keeps its panels off the picture too. `picture` is where that was at first, since
+// if it moved, so would the rock under a finger.
+fn expect_a_clear_picture(tab: BrowserTab, picture: BoundingBox) {
+  expect_no_overlaps(tab)
+  expect tab.bounding_box(css("#cliff")) == picture and picture.height >= 150.0
+  expect not tab.bounding_boxes(css(panels)).any(panel => core(panel).overlaps(core(picture)))
+  expect not tab.overflows_horizontally(css(".bench, .bench button"))
+}
+
+// The smallest windows put these words away, but a phone has room for them.
+fn expect_words_to_fit(tab: BrowserTab) {
   expect_apart(tab, ".caption > *", ".caption")
   expect_apart(tab, ".ledger :is(dt, dd)", ".ledger")
-  expect_apart(tab, ".bench :is(button, label, .hint)", ".bench")
-  expect not tab.overflows_horizontally(css(".caption, .ledger div, .bench button"))
+  expect not tab.overflows_horizontally(css(".caption, .ledger div"))
 }
 
 test "on any phone, with any tool, nothing covers anything else and every control is in reach" {
@@ -65,20 +73,23 @@ test "on any phone, with any tool, nothing covers anything else and every contro
   (short, long) = each((320, 568), (375, 667), (430, 932))
   is_upright = each(true, false)
   (width, height) = if is_upright { (short, long) } else { (long, short) }
-  tab = open_phone(width, height, has_touch_screen: each(true, false))
+  tab = open_without_gpu(window: (width, height), has_touch_screen: each(true, false))
   picture = tab.bounding_box(css("#cliff"))
   expect is_upright or picture.height >= F64(height) * 2.0 / 3.0
   expect_apart(tab, ".section > *", ".section")
 
   // The caption is at its longest while the mason works and the keys are in use.
   for target in ["Ask the mason", "Start The Rose Gate"] { click(tab, target) }
-  expect_tidy(tab, picture)
+  expect_a_clear_picture(tab, picture)
+  expect_words_to_fit(tab)
   tab.press_in(css("#cliff"), "left")
   expect tab.count(css(".caption p")) == 2
-  expect_tidy(tab, picture)
+  expect_a_clear_picture(tab, picture)
+  expect_words_to_fit(tab)
   for tool in ["Nozzle", "Raking light", "Shields"] {
     click(tab, tool)
-    expect_tidy(tab, picture)
+    expect_a_clear_picture(tab, picture)
+    expect_words_to_fit(tab)
     expect tab.texts(css(".ledger dt")) == ["Bits carved", "In the air", "In the drift"]
   }
 
@@ -89,8 +100,8 @@ test "on any phone, with any tool, nothing covers anything else and every contro
 
 test "on a small phone, the buttons for raking light are in view, apart, and off the picture" {
   set_time_limit(5m)
-  tab = open_phone(320, 568)
-  for target in ["New cliff", "Raking light"] { tap(tab, target) }
+  tab = open_without_gpu(window: (320, 568), has_touch_screen: true)
+  for target in ["New cliff", "Raking light"] { tap_and_settle(tab, target) }
   expect tab.texts(css("[role=tabpanel] button")) == ["Sweep", "Save a picture", "Keep this cliff"]
   expect_apart(tab, "#cliff, [role=tabpanel] button", "html")
 }
@@ -98,7 +109,7 @@ test "on a small phone, the buttons for raking light are in view, apart, and off
 test "on a phone, the help opens at its top" {
   set_time_limit(5m)
   (width, height) = each((320, 568), (568, 320))
-  tab = open_phone(width, height)
+  tab = open_without_gpu(window: (width, height), has_touch_screen: true)
   click(tab, "Help")
   expect is_inside(tab.bounding_box(css("dialog h2")), tab.bounding_box(css("dialog")))
 }
@@ -106,7 +117,7 @@ test "on a phone, the help opens at its top" {
 test "on a phone the shelf fits, with the longest name, and \"Not saved\" covers nothing" {
   set_time_limit(5m)
   (width, height) = each((320, 568), (568, 320))
-  tab = open_phone(width, height)
+  tab = open_without_gpu(window: (width, height), has_touch_screen: true)
   picture = tab.bounding_box(css("#cliff"))
   tab.set_storage_full(true)
   for target in ["Ask the mason", "Start The Rose Gate", "Ask the mason", "Keep this cliff"] {
@@ -116,11 +127,12 @@ test "on a phone the shelf fits, with the longest name, and \"Not saved\" covers
   tab.press_in(css("#cliff"), "left")
   wait(500ms)
   expect tab.is_visible("Not saved")
-  expect_tidy(tab, picture)
+  expect_a_clear_picture(tab, picture)
+  expect_words_to_fit(tab)
 
-  for target in ["Shelf", "Rename Cliff 1"] { tap(tab, target) }
+  for target in ["Shelf", "Rename Cliff 1"] { tap_and_settle(tab, target) }
   tab.type("Name", "W".repeat(40))
-  tap(tab, "Rename")
+  tap_and_settle(tab, "Rename")
   expect tab.texts(css(".shelf h3")) == ["W".repeat(40)]
   expect_apart(tab, ".shelf :is(h2, button, canvas, .about)", ".shelf")
   expect_apart(tab, ".shelf", "html")
@@ -130,32 +142,23 @@ test "on a phone the shelf fits, with the longest name, and \"Not saved\" covers
 test "a toast covers neither the shelf nor the bench" {
   set_time_limit(5m)
   (width, height) = each((320, 568), (568, 320), (720, 480), (320, 300))
-  tab = open_phone(width, height)
-  for target in ["Ask the mason", "Keep this cliff", "Shelf"] { tap(tab, target) }
-  for _ in 0..3 { tap(tab, "Duplicate Cliff 1") }
-  tab.add_file("A name of a fair length.carving", "application/octet-stream", [])
-  tab.type(css("input[type=file]"), "A name of a fair length.carving")
-  wait(500ms)
+  tab = open_without_gpu(window: (width, height), has_touch_screen: true)
+  for target in ["Ask the mason", "Keep this cliff", "Shelf"] { tap_and_settle(tab, target) }
+  for _ in 0..3 { tap_and_settle(tab, "Duplicate Cliff 1") }
+  open_a_file(tab, "A name of a fair length.carving", [])
   expect tab.count(css(".toast")) == 1
   expect_apart(tab, ".shelf, .toast", "html")
-  tap(tab, "Close")
+  tap_and_settle(tab, "Close")
   expect_apart(tab, ".bench, .toast", "html")
-}
-
-fn expect_room_for_the_cliff(tab: BrowserTab, picture: BoundingBox) {
-  expect tab.bounding_box(css("#cliff")) == picture and picture.height >= 150.0
-  expect_apart(tab, "#cliff, .caption, .section, .ledger, .bench", "html")
-  expect_apart(tab, ".bench :is(button, label, .hint)", ".bench")
-  expect not tab.overflows_horizontally(css(".bench, .bench button"))
 }
 
 test "a small window has the whole cliff, every control, and \"Not saved\"" {
   set_time_limit(10m)
   (width, height) = each((512, 300), (412, 400), (360, 350), (320, 300))
-  tab = open_phone(width, height, has_touch_screen: each(true, false))
+  tab = open_without_gpu(window: (width, height), has_touch_screen: each(true, false))
   picture = tab.bounding_box(css("#cliff"))
   expect tab.has_text(css(".caption"), "the mason is")
-  expect_room_for_the_cliff(tab, picture)
+  expect_a_clear_picture(tab, picture)
   view = stage.camera(F32(picture.width / picture.height))
   far_corner = view.top_left + view.size
   expect view.top_left.x < 0 and view.top_left.y < 0 and far_corner.x > 384 and far_corner.y > 240
@@ -163,7 +166,7 @@ test "a small window has the whole cliff, every control, and \"Not saved\"" {
   tab.set_storage_full(true)
   for tool in ["Raking light", "Shields", "Nozzle"] {
     click(tab, tool)
-    expect_room_for_the_cliff(tab, picture)
+    expect_a_clear_picture(tab, picture)
   }
 
   for slider in ["Pressure", "Width", "Angle"] {
@@ -174,10 +177,10 @@ test "a small window has the whole cliff, every control, and \"Not saved\"" {
     expect tab.value(slider) != before
   }
 
-  tap(tab, css("#cliff"))
+  tap_and_settle(tab, css("#cliff"))
   wait(1s)
   expect is_inside(tab.bounding_box(css(".not-saved")), tab.bounding_box(css(".caption")))
-  expect_room_for_the_cliff(tab, picture)
+  expect_a_clear_picture(tab, picture)
 
   // A click fails if anything is in its way.
   for target in [
@@ -209,16 +212,16 @@ const heights = [300, 375, 450, 451, 499, 500, 600, 701, 800, 841, 900, 1080, 12
 
 test "in any window, the picture is 150 pixels high, and no panel covers another or the cliff" {
   set_time_limit(15m)
-  tab = open_phone(1280, 800, has_touch_screen: each(true, false))
+  tab = open_without_gpu(window: (1280, 800), has_touch_screen: each(true, false))
   tab.set_frame_rate(4)
   tab.set_storage_full(true)
   for target in ["Ask the mason", "Start The Rose Gate", "Ask the mason", "Keep this cliff"] {
-    tap(tab, target)
+    tap_and_settle(tab, target)
   }
 
   // This leaves the caption at its longest.
   tool = each(none, "Shields", "Raking light")
-  if tool is some(name) { tap(tab, name) }
+  if tool is some(name) { tap_and_settle(tab, name) }
   tab.press_in(css("#cliff"), "left")
   wait(1s)
   expect tab.is_visible("Not saved")
@@ -230,23 +233,15 @@ test "in any window, the picture is 150 pixels high, and no panel covers another
       if picture.height < 150.0 { faults.push("{width} by {height} has little picture") }
 
       // That's how far the counters graze the foot of the cliff at 1280 by 800.
-      panels = tab.bounding_boxes(css(".caption, .section, .ledger"))
-      if panels.any(panel => reach_over_rock(core(panel), picture) > 8) {
+      if tab.bounding_boxes(css(panels)).any(panel => reach_over_rock(core(panel), picture) > 8) {
         faults.push("{width} by {height} has a panel over the cliff")
       }
 
       if not faults.is_empty() { continue }
-      expect_apart(tab, "#cliff, .bench", "html")
-      expect_apart(tab, ".caption, .section, .ledger, .bench", "html")
+      expect_no_overlaps(tab)
       expect_apart(tab, ".not-saved", ".caption")
-      expect_apart(tab, ".bench :is(button, label, .hint)", ".bench")
     }
   }
 
   expect faults == []
-}
-
-fn tap(tab: BrowserTab, target: Str) {
-  tab.tap(target)
-  wait(500ms)
 }

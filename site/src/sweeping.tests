@@ -1,8 +1,8 @@
 // The Sweep button, and what the picture shows before and after it's pressed.
 import test_tabs { BrowserTab, TestColor, css, role, wait }
-import ./looking { blast, click, color_at, difference, drag, is_rubber, ledger, look, open_page }
-import ./shelf/keeper { carve, reload, rest }
-import ./shelf/shelf { press_by_keys }
+import ./helpers/looking { color_at, difference, is_rubber, ledger, look }
+import ./helpers/opening { open_on_a_new_cliff, reload }
+import ./helpers/working { blast, carve, click, drag, press_by_keys, rest }
 
 with test_tabs
 
@@ -47,7 +47,7 @@ fn sweep(tab: BrowserTab) {
 
 test "Sweep is beside \"Save a picture\", is disabled on a new cliff, and is in the help" {
   set_time_limit(5m)
-  tab = open_page()
+  tab = open_on_a_new_cliff()
   click(tab, "Raking light")
   expect tab.texts(css("[role=tabpanel] button")) == ["Sweep", "Save a picture", "Keep this cliff"]
   expect tab.is_disabled("Sweep")
@@ -57,7 +57,7 @@ test "Sweep is beside \"Save a picture\", is disabled on a new cliff, and is in 
 
 test "a sweep bares the ground and leaves a bank beyond each end, and can be undone and redone" {
   set_time_limit(40m)
-  tab = open_page()
+  tab = open_on_a_new_cliff()
   bare = sight(tab)
   blow_and_let_land(tab, 192)
   (heaped, counted) = (sight(tab), ledger(tab))
@@ -79,7 +79,7 @@ test "a sweep bares the ground and leaves a bank beyond each end, and can be und
 
 test "sand goes to the nearer end, and a later drift is swept without moving the other bank" {
   set_time_limit(10m)
-  tab = open_page()
+  tab = open_on_a_new_cliff()
   bare = sight(tab)
   blow_and_let_land(tab, 60)
   sweep(tab)
@@ -97,7 +97,7 @@ test "sand goes to the nearer end, and a later drift is swept without moving the
 
 test "the ground below a low disc is swept too, and the disc stays" {
   set_time_limit(10m)
-  tab = open_page()
+  tab = open_on_a_new_cliff()
   for target in ["Shields", "Add a shield", "Disc"] { click(tab, target) }
   drag(tab, (192, 120), (192, 232))
   bare = sight(tab)
@@ -120,7 +120,7 @@ fn is_disc_in_place(tab: BrowserTab) -> Bool {
 
 test "the keys can sweep, undo that, and go on to save a picture" {
   set_time_limit(5m)
-  tab = open_page()
+  tab = open_on_a_new_cliff()
   carve(tab, 192, 150)
   tab.press("3")
   wait(100ms)

@@ -1,9 +1,10 @@
 // What isn't a change to a work neither splits it nor moves it up the shelf.
 import random
 import test_tabs { BrowserTab, becomes_true, css, wait }
-import ../looking { blast, click, drag, open_another_tab, open_page }
-import ./keeper { carve, last_saved }
-import ./shelf { choose, has_split, holes_on_shelf, names_on_shelf, open_shelf, says_not_saved }
+import ../helpers/looking { has_split, says_not_saved }
+import ../helpers/opening { open_on_a_new_cliff, open_on_the_last_work }
+import ../helpers/shelving { holes_on_shelf, last_saved, names_on_shelf, open_shelf }
+import ../helpers/working { blast, carve, click, click_and_settle, drag }
 
 with test_tabs
 
@@ -11,7 +12,7 @@ const disc = (100.0, 120.0)
 const urn = (192.0, 120.0)
 
 fn open_on_a_disc_and_an_urn() -> BrowserTab {
-  tab = open_page()
+  tab = open_on_a_new_cliff()
   for target in ["Shields", "Add a shield", "Disc"] { click(tab, target) }
   drag(tab, urn, disc)
   for target in ["Add a shield", "Urn", "Nozzle"] { click(tab, target) }
@@ -30,7 +31,7 @@ fn blow_at_the_sky(tab: BrowserTab) { blast(tab, -60, 150, 200ms) }
 test "choosing a shield and blowing at the sky don't split a work that another tab has carved" {
   set_time_limit(15m)
   first = open_on_a_disc_and_an_urn()
-  second = open_another_tab()
+  second = open_on_the_last_work()
   carve(first, 280, 150)
   click_shield(second, disc)
   blow_at_the_sky(second)
@@ -46,7 +47,7 @@ test "nor do they move a work up the shelf, undone or redone, as dragging a shie
   tab = open_on_a_disc_and_an_urn()
   click(tab, "New cliff")
   carve(tab, 280, 150)
-  for target in ["Shelf", "Open Cliff 1"] { choose(tab, target) }
+  for target in ["Shelf", "Open Cliff 1"] { click_and_settle(tab, target) }
   click_shield(tab, disc)
   blow_at_the_sky(tab)
   for target in ["Undo", "Redo"] { click(tab, target) }
@@ -74,7 +75,7 @@ fn idle(tab: BrowserTab, edit dice: random.Rng) {
 fn changes_on_shelf(tab: BrowserTab) -> List<Text?> {
   open_shelf(tab)
   times = [1, 2].map(row => tab.attribute(css(".shelf li:nth-child({row}) time"), "datetime"))
-  choose(tab, "Close")
+  click_and_settle(tab, "Close")
   times
 }
 
@@ -89,10 +90,10 @@ test "no run of choices, misses, undos and redos changes a work, whether or not 
   }
 
   for target in ["New cliff", "Ask the mason", "Keep this cliff", "Shelf", "Open Cliff 1"] {
-    choose(tab, target)
+    click_and_settle(tab, target)
   }
 
-  if not is_saved { choose(tab, "Open anyway") }
+  if not is_saved { click_and_settle(tab, "Open anyway") }
   before = (changes_on_shelf(tab), last_saved(tab))
   for _ in 0..12 { idle(tab, edit dice) }
   expect changes_on_shelf(tab) == before.0 and last_saved(tab) == before.1

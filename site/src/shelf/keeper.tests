@@ -1,37 +1,14 @@
-import test_tabs { BrowserTab, css, wait }
-import ../looking { blast, click, drag, ledger, open_first_screen, open_page, point_at }
+import test_tabs { css, wait }
+import ../helpers/looking { ledger }
+import ../helpers/opening { open_on_a_new_cliff, reload }
+import ../helpers/shelving { last_saved }
+import ../helpers/working { blast, carve, click, point_at, rest }
 
 with test_tabs
 
-pub fn reload(tab: BrowserTab) {
-  tab.reload()
-  tab.set_gpu_drawing(false)
-  wait(500ms)
-}
-
-// Waits for the sand to land, and then for the two seconds that saving may take.
-pub fn rest(tab: BrowserTab) {
-  wait(600ms)
-  while ledger(tab)[1] > 0 { wait(200ms) }
-  wait(2s)
-}
-
-pub fn carve(tab: BrowserTab, x: F64, y: F64) {
-  blast(tab, x, y, 400ms)
-  rest(tab)
-}
-
-pub fn last_key(tab: BrowserTab) -> Text {
-  "works/{tab.stored(:local, "work in hand") else panic("no work has been saved")}"
-}
-
-pub fn work_in(file: [u8]) -> Work { Work.read(file) else panic("the file can't be read") }
-
-pub fn last_saved(tab: BrowserTab) -> Work { work_in(tab.stored_file(last_key(tab))?.body else []) }
-
 test "a carving is there after a reload, and the browser doesn't ask" {
   set_time_limit(5m)
-  tab = open_page()
+  tab = open_on_a_new_cliff()
   for target in ["Shields", "Add a shield", "Arch", "Invert", "Nozzle"] { click(tab, target) }
   blast(tab, 192, 120, 3s)
   rest(tab)
@@ -46,7 +23,7 @@ test "a carving is there after a reload, and the browser doesn't ask" {
 
 test "a long stroke is saved every ten seconds, and goes on" {
   set_time_limit(5m)
-  tab = open_page()
+  tab = open_on_a_new_cliff()
   tab.type("Width", "2")
   point_at(tab, 50, 150)
   tab.pointer_down()
@@ -64,7 +41,7 @@ test "a long stroke is saved every ten seconds, and goes on" {
 
 test "a work is saved as it's left or the page is hidden, with its sand still in the air" {
   set_time_limit(5m)
-  tab = open_page()
+  tab = open_on_a_new_cliff()
   blast(tab, 100, 100, 700ms)
   carved = ledger(tab)[0]
   if each(true, false) { tab.hide() } else { click(tab, "New cliff") }
@@ -78,7 +55,7 @@ test "a work is saved as it's left or the page is hidden, with its sand still in
 
 test "what undo does to a work is saved" {
   set_time_limit(5m)
-  tab = open_page()
+  tab = open_on_a_new_cliff()
   carve(tab, 100, 150)
   click(tab, "Undo")
   wait(2s)

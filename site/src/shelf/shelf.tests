@@ -1,39 +1,19 @@
 import test_tabs { BrowserTab, css, role, wait }
-import ../looking {
-  blast, brightness, click, ledger, open_another_tab, open_first_screen, open_page,
+import ../helpers/looking { brightness, has_split, ledger, says_not_saved }
+import ../helpers/opening { open_on_a_new_cliff, open_on_the_last_work, open_on_the_mason, reload }
+import ../helpers/shelving {
+  download, holes_on_shelf, in_hand, last_key, last_saved, listed, names_on_shelf, open_a_file,
+  open_shelf, rename, work_in,
 }
-import ../rules/slab
-import ./keeper { carve, last_key, last_saved, reload, rest, work_in }
+import ../helpers/working { blast, carve, click, click_and_settle, press_by_keys, rest }
 import ./carving { Carving, busy_site }
 import ./work { file_of }
 
 with test_tabs
 
-pub fn open_shelf(tab: BrowserTab) {
-  tab.click("Shelf")
-  wait(500ms)
-}
-
-pub fn choose(tab: BrowserTab, target: Str) {
-  tab.click(target)
-  wait(500ms)
-}
-
-pub fn listed(tab: BrowserTab) -> List<Text> { tab.texts(css(".shelf h3")) }
-
-pub fn in_hand(tab: BrowserTab) -> List<Text> { tab.texts(css(".shelf [aria-current=true] h3")) }
-
-// Opens the shelf, and closes it again.
-pub fn names_on_shelf(tab: BrowserTab) -> List<Text> {
-  open_shelf(tab)
-  names = listed(tab)
-  choose(tab, "Close")
-  names
-}
-
 test "a new cliff leaves a work on the shelf, undo returns to it, and only deleting removes it" {
   set_time_limit(10m)
-  tab = open_page()
+  tab = open_on_a_new_cliff()
   carve(tab, 100, 150)
   one_stroke = ledger(tab)[0]
   for target in ["New cliff", "Undo"] { click(tab, target) }
@@ -43,47 +23,29 @@ test "a new cliff leaves a work on the shelf, undo returns to it, and only delet
   expect listed(tab) == ["Cliff 1"] == in_hand(tab) and both_strokes[0] > one_stroke + 500
   expect tab.texts(css(".carved")) == ["{both_strokes[0].with_commas()} bits carved"]
 
-  choose(tab, "Close")
+  click_and_settle(tab, "Close")
   for _ in 0..11 { click(tab, "New cliff") }
   carve(tab, 192, 100)
   open_shelf(tab)
   expect listed(tab) == ["Cliff 2", "Cliff 1"] and in_hand(tab) == ["Cliff 2"]
-  choose(tab, "Open Cliff 1")
+  click_and_settle(tab, "Open Cliff 1")
   wait(2s)
   expect tab.is_disabled("Undo") and ledger(tab) == both_strokes and last_saved(tab) == first
   open_shelf(tab)
   expect listed(tab) == ["Cliff 2", "Cliff 1"] and in_hand(tab) == ["Cliff 1"]
 
-  for target in ["Delete Cliff 1", "Cancel"] { choose(tab, target) }
+  for target in ["Delete Cliff 1", "Cancel"] { click_and_settle(tab, target) }
   expect listed(tab) == ["Cliff 2", "Cliff 1"]
-  for target in ["Delete Cliff 1", "Delete", "Close"] { choose(tab, target) }
+  for target in ["Delete Cliff 1", "Delete", "Close"] { click_and_settle(tab, target) }
   expect ledger(tab) == [0, 0, 0] and tab.is_disabled("Undo") and tab.is_disabled("Redo")
   expect names_on_shelf(tab) == ["Cliff 2"]
   blast(tab, 192, 100, 100ms)
   expect names_on_shelf(tab) == ["Cliff 1", "Cliff 2"]
 }
 
-pub fn rename(tab: BrowserTab, name: Str, typed: Str) {
-  choose(tab, "Rename {name}")
-  tab.type("Name", typed)
-  choose(tab, "Rename")
-}
-
-pub fn download(tab: BrowserTab, name: Str) -> List<u8> {
-  choose(tab, "Download {name}")
-  expect tab.downloads().last()?.name == "{name}.carving"
-  tab.downloads().last()?.body else []
-}
-
-pub fn open_a_file(tab: BrowserTab, name: Str, contents: [u8]) {
-  tab.add_file(name, "application/octet-stream", contents)
-  tab.type(css("input[type=file]"), name)
-  wait(500ms)
-}
-
 test "a work can be renamed, duplicated and downloaded, and its file opened again and again" {
   set_time_limit(10m)
-  tab = open_page()
+  tab = open_on_a_new_cliff()
   carve(tab, 100, 150)
   petra = last_saved(tab)
   open_shelf(tab)
@@ -91,10 +53,10 @@ test "a work can be renamed, duplicated and downloaded, and its file opened agai
   for refused in ["   ", "a".repeat(41)] {
     rename(tab, "Petra", refused)
     expect tab.is_visible("A name needs 1 to 40 characters.")
-    choose(tab, "Cancel")
+    click_and_settle(tab, "Cancel")
   }
 
-  for target in ["Duplicate Petra", "Open Petra (2)"] { choose(tab, target) }
+  for target in ["Duplicate Petra", "Open Petra (2)"] { click_and_settle(tab, target) }
   carve(tab, 280, 150)
   open_shelf(tab)
   file = download(tab, "Petra")
@@ -113,7 +75,7 @@ test "a work can be renamed, duplicated and downloaded, and its file opened agai
 
 test "a file that's empty, cut short, a picture or a forgery is refused, and changes nothing" {
   set_time_limit(10m)
-  tab = open_page()
+  tab = open_on_a_new_cliff()
   carve(tab, 100, 150)
   (before, saved) = (ledger(tab), last_saved(tab))
   click(tab, "Raking light")
@@ -138,22 +100,18 @@ test "a file that's empty, cut short, a picture or a forgery is refused, and cha
     expect listed(tab) == ["Cliff 1"] == in_hand(tab)
   }
 
-  choose(tab, "Close")
+  click_and_settle(tab, "Close")
   expect ledger(tab) == before and last_saved(tab) == saved
-  choose(tab, "Undo")
+  click_and_settle(tab, "Undo")
   expect ledger(tab) == [0, 0, 0]
-}
-
-pub fn says_not_saved(tab: BrowserTab) -> Bool {
-  tab.texts(css(".caption [role=alert]")) == ["Not saved"]
 }
 
 test "while storage is full the page says so, asks before losing work, and keeps the last save" {
   set_time_limit(10m)
-  tab = open_page()
+  tab = open_on_a_new_cliff()
   carve(tab, 100, 150)
   (good, key) = (last_saved(tab), last_key(tab))
-  for target in ["Shelf", "Duplicate Cliff 1", "Close"] { choose(tab, target) }
+  for target in ["Shelf", "Duplicate Cliff 1", "Close"] { click_and_settle(tab, target) }
   tab.set_storage_full(true)
   carve(tab, 280, 150)
   both_strokes = ledger(tab)
@@ -165,12 +123,12 @@ test "while storage is full the page says so, asks before losing work, and keeps
   open_a_file(tab, "empty", [])
   expect tab.has_text(css(".toast"), "wasn't opened") and tab.count(css("dialog.confirm")) == 0
   open_a_file(tab, "good", good.file())
-  for target in ["Cancel", "Dismiss", "Open Cliff 2"] { choose(tab, target) }
+  for target in ["Cancel", "Dismiss", "Open Cliff 2"] { click_and_settle(tab, target) }
   expect tab.is_visible("Open it with work not saved?")
-  for target in ["Cancel", "Close"] { choose(tab, target) }
+  for target in ["Cancel", "Close"] { click_and_settle(tab, target) }
   expect ledger(tab) == both_strokes and tab.is_enabled("Undo")
 
-  second = open_another_tab()
+  second = open_on_the_last_work()
   expect ledger(second)[0] == good.label.carved
   second.close()
   if each(true, false) {
@@ -187,15 +145,18 @@ test "while storage is full the page says so, asks before losing work, and keeps
 
 test "works that were never saved stay on the shelf, whatever is in hand, until there's room" {
   set_time_limit(10m)
-  tab = open_page()
+  tab = open_on_a_new_cliff()
   tab.set_storage_full(true)
   carve(tab, 100, 150)
   first = ledger(tab)
   for target in ["New cliff", "Shields", "Add a shield", "Disc", "New cliff"] { click(tab, target) }
-  for target in ["Shields", "Add a shield", "Urn", "Shelf"] { choose(tab, target) }
+  for target in ["Shields", "Add a shield", "Urn", "Shelf"] { click_and_settle(tab, target) }
   expect listed(tab) == ["Cliff 3", "Cliff 2", "Cliff 1"]
   rename(tab, "Cliff 1", "Petra")
-  for target in ["Delete Cliff 2", "Delete", "Open Petra", "Open anyway"] { choose(tab, target) }
+  for target in ["Delete Cliff 2", "Delete", "Open Petra", "Open anyway"] {
+    click_and_settle(tab, target)
+  }
+
   expect ledger(tab) == first and says_not_saved(tab)
 
   tab.set_storage_full(false)
@@ -204,27 +165,10 @@ test "works that were never saved stay on the shelf, whatever is in hand, until 
   expect ledger(tab) == first and names_on_shelf(tab) == ["Cliff 3", "Petra"]
 }
 
-// Whether each work on the shelf has a hole at (100, 150), and whether it has one at (280, 150).
-pub fn holes_on_shelf(tab: BrowserTab) -> List<(Bool, Bool)> {
-  open_shelf(tab)
-  holes = listed(tab).map(name => {
-    site = work_in(download(tab, name)).site() else panic("it was refused")
-    is_dug = [100, 280].map(x => site.quarry.cliff.cores[150 * slab.width + x].trailing_zeros() > 0)
-    (is_dug[0], is_dug[1])
-  })
-
-  choose(tab, "Close")
-  holes
-}
-
 fn two_tabs_on_one_work() -> (BrowserTab, BrowserTab) {
-  first = open_page()
-  for target in ["Ask the mason", "Keep this cliff"] { choose(first, target) }
-  (first, open_another_tab())
-}
-
-pub fn has_split(tab: BrowserTab) -> Bool {
-  tab.count(css(".toast"), showing: "saved as a separate work") == 1
+  first = open_on_a_new_cliff()
+  for target in ["Ask the mason", "Keep this cliff"] { click_and_settle(first, target) }
+  (first, open_on_the_last_work())
 }
 
 test "a work that's carved in two tabs becomes two, and no more" {
@@ -276,12 +220,12 @@ test "a tab that only looks saves nothing, a rename splits nothing, and a deleti
   open_shelf(second)
   rename(second, "Cliff 1", "Petra")
   expect listed(first) == ["Petra"]
-  choose(first, "Close")
+  click_and_settle(first, "Close")
   blast(first, 192, 60, 500ms)
   rest(first)
   expect listed(second) == ["Petra"] and not has_split(first)
 
-  for target in ["Delete Petra", "Delete"] { choose(second, target) }
+  for target in ["Delete Petra", "Delete"] { click_and_settle(second, target) }
   carve(first, 280, 150)
   expect has_split(first) and listed(second) == ["Petra"]
   expect holes_on_shelf(first) == [(true, true)]
@@ -289,8 +233,8 @@ test "a tab that only looks saves nothing, a rename splits nothing, and a deleti
 
 test "a stored work that can't be read is listed as such, and left alone until it's deleted" {
   set_time_limit(10m)
-  tab = open_page()
-  for target in ["Ask the mason", "Keep this cliff"] { choose(tab, target) }
+  tab = open_on_a_new_cliff()
+  for target in ["Ask the mason", "Keep this cliff"] { click_and_settle(tab, target) }
   (key, file) = (last_key(tab), last_saved(tab).file())
   (damaged, name) = each((file[..file.size - 9], "Cliff 1"), (file[..9], "A damaged work"))
   tab.store_file(key, damaged)
@@ -307,26 +251,26 @@ test "a stored work that can't be read is listed as such, and left alone until i
   expect tab.texts(css(".shelf li:last-child :is(.badge, button)")) == ["Can't be read", "Delete"]
   expect tab.stored_file(key)?.body == damaged
 
-  for target in ["Delete {name}", "Delete"] { choose(tab, target) }
+  for target in ["Delete {name}", "Delete"] { click_and_settle(tab, target) }
   expect listed(tab).size == 1 and tab.stored_file(key) is none
 }
 
 test "a cliff that's kept is shelved while the mason goes on, and opens with the mason waiting" {
   set_time_limit(10m)
-  tab = open_first_screen()
+  tab = open_on_the_mason()
   wait(1s)
   expect names_on_shelf(tab).is_empty()
-  for target in ["Ask the mason", "Keep this cliff"] { choose(tab, target) }
+  for target in ["Ask the mason", "Keep this cliff"] { click_and_settle(tab, target) }
   expect tab.has_text(css(".caption"), "the mason is freeing six columns")
   saved = last_saved(tab).label.carved
   reload(tab)
   wait(1s)
   expect ledger(tab) == [saved, 0, saved] and saved > 0
-  for target in ["Ask the mason", "Carry on with The Treasury"] { choose(tab, target) }
+  for target in ["Ask the mason", "Carry on with The Treasury"] { click_and_settle(tab, target) }
   expect tab.has_text(css(".caption"), "the mason is freeing six columns")
 
   // Opening the work that's in hand stops the mason too, and makes no second work.
-  for target in ["Shelf", "Open Cliff 1"] { choose(tab, target) }
+  for target in ["Shelf", "Open Cliff 1"] { click_and_settle(tab, target) }
   expect tab.has_text(css(".caption"), "Press and drag") and tab.is_disabled("Undo")
   rest(tab)
   expect names_on_shelf(tab) == ["Cliff 1"]
@@ -339,8 +283,8 @@ fn brightness_in_picture(tab: BrowserTab, x: F64, y: F64) -> Int {
 
 test "a doorway can be seen in a work's picture, which follows the carving" {
   set_time_limit(10m)
-  tab = open_page()
-  for target in ["Raking light", "Keep this cliff", "Shelf"] { choose(tab, target) }
+  tab = open_on_a_new_cliff()
+  for target in ["Raking light", "Keep this cliff", "Shelf"] { click_and_settle(tab, target) }
   expect brightness_in_picture(tab, 191, 119) > 120
   for target in ["Close", "Shields", "Add a shield", "Arch", "Invert", "Nozzle"] {
     click(tab, target)
@@ -352,19 +296,9 @@ test "a doorway can be seen in a work's picture, which follows the carving" {
   expect brightness_in_picture(tab, 191, 119) < 70 and brightness_in_picture(tab, 150, 119) > 120
 }
 
-pub fn press_by_keys(tab: BrowserTab, target: Str) {
-  for _ in 0..20 {
-    if not tab.is_focused(target) { tab.press("tab") }
-  }
-
-  expect tab.is_focused(target)
-  tab.press("enter")
-  wait(500ms)
-}
-
 test "the shelf works by keys alone, and they don't reach the cliff behind it" {
   set_time_limit(10m)
-  tab = open_page()
+  tab = open_on_a_new_cliff()
   for target in ["Shields", "Add a shield", "Disc"] { click(tab, target) }
   for target in ["Shelf", "Rename Cliff 1"] { press_by_keys(tab, target) }
   for key in ["end", "backspace", "3", "enter"] { tab.press(key) }

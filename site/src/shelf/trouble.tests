@@ -1,37 +1,20 @@
 // What the shelf says and does while the browser's storage fails.
 import random
-import test_tabs { BrowserTab, becomes_true, css, open_blank_tab, wait }
-import ../looking { click, ledger, open_page }
-import ./disk { Disk, FakeDisk, Trouble, name_in }
-import ./keeper { carve, reload, work_in }
-import ./shelf {
-  choose, holes_on_shelf, in_hand, listed, names_on_shelf, open_a_file, open_shelf, rename,
-  says_not_saved,
+import test_tabs { BrowserTab, becomes_true, css, wait }
+import ../helpers/looking { ledger, says_not_saved }
+import ../helpers/opening { open_on_a_new_cliff, open_without_gpu, reload }
+import ../helpers/shelving {
+  holes_on_shelf, in_hand, keep_a_new_cliff, listed, names_on_shelf, open_a_file, open_shelf,
+  rename, work_in,
 }
+import ../helpers/working { carve, click, click_and_settle }
+import ./disk { Disk, FakeDisk, Trouble, name_in }
 
 with test_tabs, Disk = FakeDisk {}
 
-// A page with no GPU is much quicker, and can still keep a cliff or lay a shield.
-fn open_still_page() -> BrowserTab {
-  tab = open_blank_tab()
-  tab.set_frame_rate(10)
-  tab.visit("/")
-  wait(500ms)
-  tab
-}
-
-fn reload_still_page(tab: BrowserTab) {
-  tab.reload()
-  wait(500ms)
-}
-
-fn keep_a_new_cliff(tab: BrowserTab) {
-  for target in ["New cliff", "Ask the mason", "Keep this cliff"] { choose(tab, target) }
-}
-
 test "a work that's kept while the browser refuses everything is saved once that's over" {
   set_time_limit(5m)
-  tab = open_still_page()
+  tab = open_without_gpu()
   Disk.trouble = :refusing
   keep_a_new_cliff(tab)
   expect says_not_saved(tab) and Disk.files.is_empty()
@@ -41,7 +24,7 @@ test "a work that's kept while the browser refuses everything is saved once that
 }
 
 fn carve_two_works() -> BrowserTab {
-  tab = open_page()
+  tab = open_on_a_new_cliff()
   carve(tab, 100, 150)
   click(tab, "New cliff")
   carve(tab, 280, 150)
@@ -69,7 +52,7 @@ fn says_its_empty(tab: BrowserTab) -> Bool { tab.has_text(css(".shelf"), "Nothin
 // Dismisses the page's messages, and gives what they said.
 fn messages(tab: BrowserTab) -> List<Text> {
   said = tab.texts(css(".toast")).map(toast => toast.replace(" ×", ""))
-  for _ in said { choose(tab, "Dismiss") }
+  for _ in said { click_and_settle(tab, "Dismiss") }
   said
 }
 
@@ -83,13 +66,13 @@ test "works that the browser won't hand over keep their pictures and buttons, an
   expect says_it_couldnt_look(tab)
   expect listed(tab) == ["Cliff 2", "Cliff 1"] and called_damaged(tab).is_empty()
   expect tab.count(css(".shelf canvas")) == 2 and tab.count(css(".shelf li button")) == 10
-  choose(tab, "Open Cliff 1")
+  click_and_settle(tab, "Open Cliff 1")
   expect messages(tab) is [said] and said.starts_with("“Cliff 1” couldn't be opened.")
   expect in_hand(tab) == ["Cliff 2"]
 
   Disk.trouble = :over
   expect becomes_true(10s, () => not says_it_couldnt_look(tab))
-  choose(tab, "Open Cliff 1")
+  click_and_settle(tab, "Open Cliff 1")
   expect ledger(tab)[0] == work_in(Disk.files[id_of("Cliff 1")]).label.carved
     and ledger(tab) != second
   expect holes_on_shelf(tab) == [(false, true), (true, false)]
@@ -113,7 +96,7 @@ test "a shelf that couldn't look says so, is never called empty, and lists its w
 }
 
 test "a shelf that has looked and found nothing says so" {
-  tab = open_still_page()
+  tab = open_without_gpu()
   open_shelf(tab)
   expect says_its_empty(tab) and not says_it_couldnt_look(tab)
 }
@@ -127,9 +110,9 @@ test "a work that's cut short is called damaged and can be deleted, and the othe
   open_shelf(tab)
   expect listed(tab) == ["Cliff 2", "Cliff 1"] and called_damaged(tab) == ["Cliff 1"]
   expect not says_it_couldnt_look(tab)
-  for target in ["Delete Cliff 1", "Delete"] { choose(tab, target) }
+  for target in ["Delete Cliff 1", "Delete"] { click_and_settle(tab, target) }
   expect listed(tab) == ["Cliff 2"] and Disk.files.size == 1
-  choose(tab, "Open Cliff 2")
+  click_and_settle(tab, "Open Cliff 2")
   expect ledger(tab) == carved
 }
 
@@ -163,11 +146,11 @@ table is_hindered(verb: Str, trouble: Trouble) -> Bool {
 }
 
 fn press_in_row(tab: BrowserTab, row: Int, verb: Str) {
-  choose(tab, css(".shelf li:nth-child({row + 1}) button", text: verb))
+  click_and_settle(tab, css(".shelf li:nth-child({row + 1}) button", text: verb))
   if verb == "Rename" { tab.type("Name", "Petra") }
   for question in ["Rename", "Delete", "Open anyway"] {
     button = css("dialog:not(.shelf) button", text: question)
-    if tab.count(button) == 1 { choose(tab, button) }
+    if tab.count(button) == 1 { click_and_settle(tab, button) }
   }
 
   if tab.count(css(".shelf")) == 0 { open_shelf(tab) }
@@ -198,7 +181,7 @@ fn make(tab: BrowserTab, move: Move, edit dice: random.Rng) {
       }
     }
     :lay_a_shield => {
-      for target in ["Close", "Shields", "Add a shield", "Disc"] { choose(tab, target) }
+      for target in ["Close", "Shields", "Add a shield", "Disc"] { click_and_settle(tab, target) }
       open_shelf(tab)
     }
     :delete_elsewhere => if Disk.trouble == :over and rows.size > 1 {
@@ -206,15 +189,15 @@ fn make(tab: BrowserTab, move: Move, edit dice: random.Rng) {
       id = Disk.files.keys().first_where(key => name_in(Disk.files[key]) == spare) else return
       if name_in(Disk.files[id]) == "Petra" or says_not_saved(tab) { return }
       _ = Disk.files.swap_remove(id)
-      choose(tab, "Download {spare else ""}")
+      click_and_settle(tab, "Download {spare else ""}")
     }
     :look_again => {
       before = listed(tab)
-      for target in ["Close", "Shelf"] { choose(tab, target) }
+      for target in ["Close", "Shelf"] { click_and_settle(tab, target) }
       if Disk.trouble == :refusing { expect says_it_couldnt_look(tab) and listed(tab) == before }
     }
     :reload => {
-      reload_still_page(tab)
+      reload(tab)
       open_shelf(tab)
     }
   }
@@ -223,12 +206,12 @@ fn make(tab: BrowserTab, move: Move, edit dice: random.Rng) {
 test "however storage comes and goes, the shelf tells the truth about it, and no work splits" {
   set_time_limit(20m)
   var dice = random.new(each(1, 2, 3, 4))
-  tab = open_still_page()
+  tab = open_without_gpu()
   for _ in 0..4 { keep_a_new_cliff(tab) }
   open_shelf(tab)
   rename(tab, "Cliff 1", "Torn")
   cut_in_half("Torn")
-  for target in ["Close", "Shelf"] { choose(tab, target) }
+  for target in ["Close", "Shelf"] { click_and_settle(tab, target) }
   expect called_damaged(tab) == ["Torn"]
 
   for _ in 0..30 {
@@ -247,12 +230,12 @@ test "however storage comes and goes, the shelf tells the truth about it, and no
 
 test "a stored work that's changed but was never listed isn't taken for deleted when that's refused" {
   set_time_limit(5m)
-  tab = open_still_page()
+  tab = open_without_gpu()
   keep_a_new_cliff(tab)
-  reload_still_page(tab)
+  reload(tab)
   Disk.trouble = :refusing
   for target in ["Shields", "Add a shield", "Disc", "Shelf", "Delete Cliff 1", "Delete"] {
-    choose(tab, target)
+    click_and_settle(tab, target)
   }
 
   expect messages(tab) == ["The browser wouldn't delete it."] and in_hand(tab) == ["Cliff 1"]
@@ -260,11 +243,11 @@ test "a stored work that's changed but was never listed isn't taken for deleted 
 
 test "a work that has never been saved keeps a name that another has" {
   set_time_limit(10m)
-  tab = open_page()
+  tab = open_on_a_new_cliff()
   carve(tab, 100, 150)
   open_shelf(tab)
   rename(tab, "Cliff 1", "Petra")
-  for target in ["Close", "New cliff"] { choose(tab, target) }
+  for target in ["Close", "New cliff"] { click_and_settle(tab, target) }
   Disk.trouble = :full
   carve(tab, 280, 150)
   open_shelf(tab)
@@ -292,14 +275,14 @@ type Origin = new_cliff | file | split | reloaded
 fn strand_a_work(tab: BrowserTab, origin: Origin, trouble: Trouble) {
   if origin is :split | :reloaded { keep_a_new_cliff(tab) }
   if origin is :split { _ = Disk.files.swap_remove(id_of("Cliff 2")) }
-  if origin is :reloaded { reload_still_page(tab) }
+  if origin is :reloaded { reload(tab) }
   Disk.trouble = trouble
-  if origin is :new_cliff { choose(tab, "New cliff") }
+  if origin is :new_cliff { click_and_settle(tab, "New cliff") }
   if origin is :file {
     open_shelf(tab)
     open_a_file(tab, "Petra.carving", Disk.files[id_of("Petra")])
   } else {
-    for target in ["Shields", "Add a shield", "Disc"] { choose(tab, target) }
+    for target in ["Shields", "Add a shield", "Disc"] { click_and_settle(tab, target) }
   }
 
   open_shelf(tab)
@@ -307,11 +290,11 @@ fn strand_a_work(tab: BrowserTab, origin: Origin, trouble: Trouble) {
 
 test "wherever an unsaved work came from, the page's name for it is free, and a person's is kept" {
   set_time_limit(20m)
-  tab = open_still_page()
+  tab = open_without_gpu()
   for _ in 0..2 { keep_a_new_cliff(tab) }
   open_shelf(tab)
   rename(tab, "Cliff 2", "Petra")
-  choose(tab, "Close")
+  click_and_settle(tab, "Close")
   origin = Origin.all[each(0..Origin.all.size)]
   strand_a_work(tab, origin, each(Trouble.full, :refusing))
   picked = if origin is :file { "Petra (2)" } else { "Cliff 2" }
@@ -325,16 +308,16 @@ test "wherever an unsaved work came from, the page's name for it is free, and a 
   expect in_hand(tab) == [name]
   Disk.trouble = :over
   expect becomes_true(10s, () => not says_not_saved(tab))
-  reload_still_page(tab)
+  reload(tab)
   expect names_on_shelf(tab) == [name, "Petra", "Cliff 1"]
 }
 
 test "an unsaved work is listed by the name that it's been given in another tab" {
   set_time_limit(5m)
-  tab = open_still_page()
+  tab = open_without_gpu()
   keep_a_new_cliff(tab)
   Disk.trouble = :full
-  for target in ["Shields", "Add a shield", "Disc"] { choose(tab, target) }
+  for target in ["Shields", "Add a shield", "Disc"] { click_and_settle(tab, target) }
   id = id_of("Cliff 1")
   var renamed = work_in(Disk.files[id])
   renamed.label.name = "Petra"
