@@ -11,7 +11,7 @@ import ./rules/shapes { Shape }
 import ./session { give }
 import ./shelf/keeper
 import ./shelf/shelf { ShelfButton }
-import ./workshop { Tool }
+import ./workshop/workshop { Tool }
 
 var jet = Jet {}
 

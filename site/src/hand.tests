@@ -4,7 +4,7 @@ import ./helpers/looking {
 }
 import ./helpers/opening { open_on_a_new_cliff, open_on_the_mason }
 import ./helpers/working { blast, click, point_at }
-import ./workshop { Tool }
+import ./workshop/workshop { Tool }
 
 with test_tabs
 

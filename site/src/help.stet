@@ -1,7 +1,7 @@
 // The keyboard's shortcuts, and a short lesson in carving.
 import widgets/dialog
 import widgets/shortcuts { Command }
-import ./workshop { Order }
+import ./workshop/workshop { Order }
 
 pub const commands: List<Command<Order>> = [
   Command { id: :pick(:nozzle), label: "Take the nozzle", keys: "1" },

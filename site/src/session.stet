@@ -10,7 +10,7 @@ import ./rules/flight { step_seconds }
 import ./rules/quarry { Tally }
 import ./shelf/keeper
 import ./shelf/pace { Pace }
-import ./workshop { Order, Status, Workshop }
+import ./workshop/workshop { Order, Status, Workshop }
 
 pub var has_gpu: Bool? = none
 pub var status = Status {}

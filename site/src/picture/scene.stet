@@ -4,7 +4,7 @@ import gpu
 import graphics { Frame, RenderPass }
 import shading { Quad, Rgba, Vec2, black, smoothstep, white }
 import ../rules/slab
-import ../workshop { Workshop }
+import ../workshop/workshop { Workshop }
 import ./desert
 import ./dust
 import ./ground { Dune }

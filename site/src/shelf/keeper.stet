@@ -4,7 +4,7 @@ import page
 import worker
 import widgets/toasts
 import ../session
-import ../workshop { CliffId, Snapshot, Workshop }
+import ../workshop/workshop { CliffId, Snapshot, Workshop }
 import ./carving { Carving, Site }
 import ./listing
 import ./names { Name }

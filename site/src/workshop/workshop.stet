@@ -1,17 +1,17 @@
 // Everything that a person can do, and what it does. There's no page or GPU in here.
 import shading { Vec2, vec2 }
 import extra/undo { History }
-import ./arranging { Change, Grip }
-import ./mason/designs { Design }
-import ./mason/mason { Mason }
-import ./rules/cliff { Cliff }
-import ./rules/flight
-import ./rules/nozzle { Jet, Nozzle }
-import ./rules/quarry { Quarry }
-import ./rules/shield { laid_by_person }
-import ./rules/strata { Strata }
-import ./shelf/carving { Site }
-import ./sun { Sun }
+import ../arranging { Change, Grip }
+import ../mason/designs { Design }
+import ../mason/mason { Mason }
+import ../rules/cliff { Cliff }
+import ../rules/flight
+import ../rules/nozzle { Jet, Nozzle }
+import ../rules/quarry { Quarry }
+import ../rules/shield { laid_by_person }
+import ../rules/strata { Strata }
+import ../shelf/carving { Site }
+import ../sun { Sun }
 
 // The mason's finished work is shown for half a minute.
 const showing_steps = 30 * 60
