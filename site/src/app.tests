@@ -2,8 +2,8 @@ import test_tabs { BrowserTab, TestColor, css, open_tab, role, wait }
 import ./helpers/looking {
   brightness, color_at, difference, is_rubber, is_sunlit_stone, ledger, look, pixel_of, shoulder,
 }
-import ./helpers/opening { open_on_a_new_cliff, open_on_the_mason }
-import ./helpers/working { blast, click, drag, point_at }
+import ./helpers/opening { open_on_a_new_cliff, open_on_the_mason, open_without_gpu }
+import ./helpers/working { blast, carve, click, drag, point_at, settle }
 
 with test_tabs
 
@@ -219,6 +219,33 @@ test "keys choose tools and undo a stroke, and the help lists them" {
 
   tab.click("Help")
   expect tab.has_text(role(:dialog), "To carve a doorway") and tab.has_text(role(:dialog), "Redo")
+}
+
+test "Backspace peels the top shield even in raking light, and that can be undone" {
+  set_time_limit(5m)
+  tab = open_without_gpu()
+  for target in ["New cliff", "Shields", "Add a shield", "Disc", "Add a shield", "Urn"] {
+    click(tab, target)
+  }
+
+  click(tab, "Raking light")
+  tab.press("backspace")
+  settle()
+  expect tab.is_visible("The day's work is done.")
+  click(tab, "Shields")
+  expect tab.texts(css(".hint"))[0].starts_with("1 of 10 laid.")
+  click(tab, "Undo")
+  expect tab.texts(css(".hint"))[0].starts_with("2 of 10 laid.")
+}
+
+test "a jet that misses clears redo" {
+  set_time_limit(5m)
+  tab = open_on_a_new_cliff()
+  carve(tab, 100, 150)
+  click(tab, "Undo")
+  expect tab.is_enabled("Redo")
+  blast(tab, -60, 150, 400ms)
+  expect tab.is_disabled("Redo") and ledger(tab) == [0, 0, 0]
 }
 
 test "a stroke that's undone can be brought back without a keyboard, on a phone" {

@@ -25,6 +25,27 @@ test "on a phone that's upright, neither the slice nor the counters lie over the
   expect picture.width == 320.0 and picture.height >= 222.0  // So the cliff fills the width.
 }
 
+test "with a mouse, each layout puts the picture just where it always has" {
+  set_time_limit(5m)
+  tab = open_without_gpu()
+
+  // The window's size, and then the picture's top, width and height.
+  for (window, expected) in [
+    ((1920, 1080), (0.0, 1920.0, 982.0)),
+    ((1366, 650), (0.0, 1366.0, 552.0)),
+    ((1280, 800), (0.0, 1280.0, 702.0)),
+    ((800, 1200), (0.0, 800.0, 1102.0)),
+    ((1024, 768), (120.0, 1024.0, 550.0)),
+    ((720, 480), (120.0, 720.0, 262.0)),
+    ((320, 568), (120.0, 320.0, 252.0)),
+    ((667, 375), (0.0, 427.0, 285.0)),
+  ] {
+    tab.resize(window.0, window.1)
+    picture = tab.bounding_box(css("#cliff"))
+    expect picture.x == 0.0 and (picture.y, picture.width, picture.height) == expected
+  }
+}
+
 // Boxes are measured in fractions of a pixel, so this lets two of them share an edge.
 fn core(box: BoundingBox) -> BoundingBox {
   BoundingBox { x: box.x + 0.5, y: box.y + 0.5, width: box.width - 1.0, height: box.height - 1.0 }

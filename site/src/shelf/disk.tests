@@ -4,10 +4,15 @@ import ./work { Work }
 // A browser that withholds still lists its files and takes new ones, but gives none of their bytes.
 pub type Trouble = over | full | withholding | refusing
 
-pub shared type FakeDisk { pub files: Map<Text, List<u8>> = Map(), pub trouble: Trouble = :over }
+pub shared type FakeDisk {
+  pub files: Map<Text, List<u8>> = Map(),
+  pub trouble: Trouble = :over,
+  pub is_stuck: Bool = false,
+}
 
 pub FakeDisk is Disk {
   fn list(self, most: Int) -> Disk.list {
+    if @is_stuck { return :timed_out }
     if @trouble == :refusing { return :refused }
     :listed(@files.map((id, file) => (id, start_of_fake(file, most, @trouble))))
   }

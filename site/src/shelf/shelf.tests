@@ -1,9 +1,11 @@
 import test_tabs { BrowserTab, css, role, wait }
 import ../helpers/looking { brightness, has_split, ledger, says_not_saved }
-import ../helpers/opening { open_on_a_new_cliff, open_on_the_last_work, open_on_the_mason, reload }
+import ../helpers/opening {
+  open_on_a_new_cliff, open_on_the_last_work, open_on_the_mason, open_without_gpu, reload,
+}
 import ../helpers/shelving {
-  download, holes_on_shelf, in_hand, last_key, last_saved, listed, names_on_shelf, open_a_file,
-  open_shelf, rename, work_in,
+  download, holes_on_shelf, in_hand, keep_a_new_cliff, last_key, last_saved, listed, names_on_shelf,
+  open_a_file, open_shelf, rename, work_in,
 }
 import ../helpers/working { blast, carve, click, click_and_settle, press_by_keys, rest }
 import ./carving { Carving, busy_site }
@@ -229,6 +231,29 @@ test "a tab that only looks saves nothing, a rename splits nothing, and a deleti
   carve(first, 280, 150)
   expect has_split(first) and listed(second) == ["Petra"]
   expect holes_on_shelf(first) == [(true, true)]
+}
+
+test "a work that's deleted elsewhere stays in hand, and once it's changed is named as a copy" {
+  set_time_limit(5m)
+  first = open_without_gpu()
+  for _ in 0..2 { keep_a_new_cliff(first) }
+  open_shelf(first)
+  for name in ["Cliff 1", "Cliff 2"] { rename(first, name, "Petra") }
+  click_and_settle(first, "Close")
+
+  second = open_without_gpu()
+  for target in ["Shelf", css(".shelf [aria-current=true] button", text: "Delete")] {
+    click_and_settle(second, target)
+  }
+
+  click_and_settle(second, css("dialog.confirm button", text: "Delete"))
+  wait(10s)
+  expect listed(second) == ["Petra"] and first.count(css(".toast")) == 0
+
+  for target in ["Shields", "Add a shield", "Disc"] { click(first, target) }
+  wait(2s)
+  expect first.has_text(css(".toast"), "yours was saved as a separate work, “Petra (2)”.")
+  expect names_on_shelf(first) == ["Petra (2)", "Petra"]
 }
 
 test "a stored work that can't be read is listed as such, and left alone until it's deleted" {

@@ -95,6 +95,83 @@ test "a shelf that couldn't look says so, is never called empty, and lists its w
   )
 }
 
+test "a work that has never been handed over is listed as unread, until it is" {
+  set_time_limit(5m)
+  tab = open_without_gpu()
+  keep_a_new_cliff(tab)
+  reload(tab)
+  Disk.trouble = :withholding
+  open_shelf(tab)
+  expect says_it_couldnt_look(tab) and listed(tab) == ["An unread work"]
+  expect tab.texts(css(".shelf .about :is(p, .badge)"))
+    == ["The browser hasn't handed it over yet.", "In hand"]
+  expect tab.count(css(".shelf li button")) == 5 and tab.count(css(".shelf canvas")) == 0
+
+  Disk.trouble = :over
+  expect becomes_true(10s, () => not says_it_couldnt_look(tab))
+  expect listed(tab) == ["Cliff 1"] and tab.count(css(".shelf canvas")) == 1
+}
+
+test "a work that's found damaged as the page opens is listed once a look has seen it, as damaged" {
+  set_time_limit(5m)
+  tab = open_without_gpu()
+  keep_a_new_cliff(tab)
+  cut_in_half("Cliff 1")
+  reload(tab)
+  Disk.trouble = :refusing
+  expect names_on_shelf(tab).is_empty()
+  for (trouble, name) in [(Trouble.withholding, "A damaged work"), (Trouble.over, "Cliff 1")] {
+    Disk.trouble = trouble
+    open_shelf(tab)
+    expect listed(tab) == [name] == called_damaged(tab)
+    click_and_settle(tab, "Close")
+  }
+}
+
+test "a duplicate or a name that there's no room for is refused, and isn't saved later" {
+  set_time_limit(5m)
+  tab = open_without_gpu()
+  keep_a_new_cliff(tab)
+  open_shelf(tab)
+  Disk.trouble = :full
+  click_and_settle(tab, "Duplicate Cliff 1")
+  expect messages(tab) == ["The duplicate couldn't be saved."]
+  rename(tab, "Cliff 1", "Petra")
+  expect messages(tab) == ["The new name couldn't be saved."] and not says_not_saved(tab)
+
+  Disk.trouble = :over
+  wait(10s)
+  expect listed(tab) == ["Cliff 1"] and lists_all_that_is_stored(tab)
+}
+
+test "a look that takes over three seconds is said to have failed, and still ends in the list" {
+  set_time_limit(5m)
+  tab = open_without_gpu()
+  keep_a_new_cliff(tab)
+  Disk.is_stuck = true
+  open_shelf(tab)
+  wait(2s)
+  expect tab.is_visible("Looking…") and not says_it_couldnt_look(tab)
+  wait(1s)
+  expect says_it_couldnt_look(tab) and listed(tab) == ["Cliff 1"]
+  Disk.is_stuck = false
+  wait(1s)
+  expect not says_it_couldnt_look(tab) and listed(tab) == ["Cliff 1"]
+
+  // A look that has ended, or whose shelf has closed, is no longer timed.
+  Disk.is_stuck = true
+  for target in ["Close", "Shelf", "Close"] { click_and_settle(tab, target) }
+  Disk.is_stuck = false
+  wait(5s)
+  always(
+    () => not tab.has_text(css("main"), "couldn't look"),
+    () => {
+      open_shelf(tab)
+      wait(4s)
+    },
+  )
+}
+
 test "a shelf that has looked and found nothing says so" {
   tab = open_without_gpu()
   open_shelf(tab)

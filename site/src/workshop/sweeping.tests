@@ -4,7 +4,10 @@ import ../rules/drift { expect_tidy, same_between, spread }
 import ../rules/quarry
 import ../shelf/carving { Carving }
 import ../shelf/work { Work }
-import ./workshop { Order, Snapshot, Workshop, drag, reloaded, run, save, snapshot_of }
+import ./workshop {
+  Order, Snapshot, Workshop, file_of_draft, let_mason_finish, opened_from, drag, reloaded, run,
+  save, snapshot_of,
+}
 
 fn blow_and_let_land(edit shop: Workshop, x: F32) {
   for order in [Order.pick(:nozzle), :press(vec2(x, 150))] { shop.obey(order) }
@@ -90,4 +93,20 @@ test "a Treasury that's swept is shown for just as long, and is no work until it
   expect shop.quarry.carved() == 374_843 and shop.tool == :light
   shop.step()
   expect shop.status().mason is :working(:arcade, _) and shop.quarry.drift == drift.Drift()
+}
+
+// The file's last four bytes are its body's checksum, so these figures pin every byte of that.
+test "a Treasury's file has the bytes that it always had, swept or not, and opens again" {
+  set_time_limit(3m)
+  var shop = Workshop(1)
+  let_mason_finish(edit shop)
+  while not shop.quarry.grains.is_empty() { shop.step() }
+  shop.obey(:keep)
+  for (swept_away, checksum) in [(0, u32(126_382_103)), (303_695, u32(2_940_338_890))] {
+    file = file_of_draft(edit shop)
+    expect shop.quarry.drift.swept_away == swept_away and file.le32(file.size - 4) == checksum
+    expect opened_from(file).quarry.tally()
+      == quarry.Tally { carved: 374_843, airborne: 0, settled: 374_843 }
+    shop.obey(:sweep)
+  }
 }

@@ -46,14 +46,20 @@ pub fn save(edit shop: Workshop) -> List<Snapshot> {
   shop.take_drafts()
 }
 
-// A new page, which opens the work in hand from the file that it would be saved as.
-pub fn reloaded(edit shop: Workshop) -> Workshop {
+// The file that the work in hand would be saved as.
+pub fn file_of_draft(edit shop: Workshop) -> List<u8> {
   [draft] = save(edit shop) else panic("there should be just one draft")
-  file = Work.of(Carving.of(draft.site), "Cliff 1", Clock.now()).file()
-  var next = Workshop(1)
-  next.open(Snapshot { cliff_id: :opened(0), site: Work.read(file)?.site() else panic("refused") })
-  next
+  Work.of(Carving.of(draft.site), "Cliff 1", Clock.now()).file()
 }
+
+pub fn opened_from(file: [u8]) -> Workshop {
+  var shop = Workshop(1)
+  shop.open(Snapshot { cliff_id: :opened(0), site: Work.read(file)?.site() else panic("refused") })
+  shop
+}
+
+// A new page, which opens the work in hand.
+pub fn reloaded(edit shop: Workshop) -> Workshop { opened_from(file_of_draft(edit shop)) }
 
 // How many of the cells that a shield would cover have lost any rock.
 pub fn cells_cut_under(shop: Workshop, piece: Shield) -> Int {
