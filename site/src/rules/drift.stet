@@ -33,27 +33,25 @@ pub fn Drift.new() -> Drift {
 
 pub spec fn Drift.grain_count(self) -> Int { @piles.sum() + @swept_away }
 
-// The grains in each pile, and then those that have been swept away, if there are any.
-pub fn Drift.counts(self) -> List<Size> {
-  claim result.sum() == @grain_count()
+// All the sand that has landed, wherever it has been swept since.
+pub fn Drift.total(self) -> Int {
+  claim result == @grain_count()
 
-  if @swept_away == 0 { @piles } else { @piles + [@swept_away] }
+  @piles.sum() + @swept_away
 }
 
-// The drift that has these counts and tones, if sand could lie so.
-pub fn Drift.restore(counts: [Size], take tones: List<F32>) -> Drift? {
-  claim if result is some(sand) { sand.counts() == counts and identical(sand.tones, tones) }
-
-  if counts.size < pile_count or tones.size != pile_count * row_count { return none }
-  if not tones.all(tone => 0 <= tone <= 1) { return none }
-  if counts.any(count => count > slab.cell_count * slab.depth) { return none }
-
-  piles = counts[..pile_count]
-  swept_away = match counts[pile_count..] {
-    [] => 0
-    [count] if count > 0 and End.all.any(end => is_bank_full(piles, end)) => count
-    else => return none
+// The drift that has these parts, if sand could lie so.
+pub fn Drift.restore(piles: [Size], take tones: List<F32>, swept_away: Size) -> Drift? {
+  claim if result is some(sand) {
+    sand.piles == piles and identical(sand.tones, tones) and sand.swept_away == swept_away
   }
+
+  if piles.size != pile_count or tones.size != pile_count * row_count { return none }
+  if not tones.all(tone => 0 <= tone <= 1) { return none }
+
+  whole_slab = slab.cell_count * slab.depth
+  if swept_away > whole_slab or piles.any(pile => pile > whole_slab) { return none }
+  if swept_away > 0 and not End.all.any(end => is_bank_full(piles, end)) { return none }
 
   // A grain stays on a slope that's just gentle enough, and adds a row to it at most.
   for pile in 1..pile_count {

@@ -120,6 +120,8 @@ pub fn expect_tidy(sand: Drift) {
   }
 }
 
+fn restored(sand: Drift) -> Drift? { Drift.restore(sand.piles, sand.tones, sand.swept_away) }
+
 test "however sand is poured and swept, it's all kept, and the banks are low and slope" (
   pours: [(u8, u16, Bool); 5],
 ) {
@@ -133,7 +135,7 @@ test "however sand is poured and swept, it's all kept, and the banks are low and
     drift.sweep()
     expect_tidy(drift)
     expect drift.piles.sum() + drift.swept_away == poured
-    expect Drift.restore(drift.counts(), drift.tones) == drift
+    expect restored(drift) == drift
 
     swept = drift
     drift.sweep()
@@ -141,26 +143,25 @@ test "however sand is poured and swept, it's all kept, and the banks are low and
   }
 }
 
-test "sand is only restored as swept away if there's some, and a bank is full" {
+test "sand is only restored as swept away if a cliff could hold it, and a bank is full" {
   var drift = Drift()
   pour(edit drift, each(F32(10), F32(374)), 50_000)
   drift.sweep()
-  expect drift.swept_away > 0 and Drift.restore(drift.counts(), drift.tones) == drift
+  expect drift.swept_away > 0 and restored(drift) == drift
 
-  var dented = drift.counts()
+  var dented = copy drift.piles
   dented[dented.find(676) else panic("the bank isn't full")] -= 1
-  for counts in [dented, drift.piles + [0], drift.piles + [1 << 56], drift.counts() + [1]] {
-    expect Drift.restore(counts, drift.tones) is none
-  }
+  expect Drift.restore(dented, drift.tones, drift.swept_away) is none
+  expect Drift.restore(drift.piles, drift.tones, 1 << 56) is none
 
   // Sand that falls on a full bank leaves it full.
   for x in [F32(-90), -3, 387, 470] { pour(edit drift, x, 3000) }
-  expect Drift.restore(drift.counts(), drift.tones) == drift
+  expect restored(drift) == drift
 }
 
 test "a whole cliff's sand can be swept, even where it's heaped above the last row of tones" {
   heap = List.filled_by(pile_count, pile => Size(max(170 - (pile - 250).abs(), 0).pow(2)))
-  var drift = Drift.restore(heap, Drift().tones) else panic("sand could lie so")
+  var drift = Drift.restore(heap, Drift().tones, 0) else panic("sand could lie so")
   expect heap.sum() > slab.cell_count * slab.depth
   drift.sweep()
   expect_tidy(drift)

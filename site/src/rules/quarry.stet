@@ -46,7 +46,7 @@ pub fn Quarry.restore(
 ) -> Quarry? {
   var site = Quarry(beds)
   worn = try site.cliff.worn_to(cores, scars)
-  if site.whole - worn.bit_count() != sand.piles.sum() + sand.swept_away { return none }
+  if site.whole - worn.bit_count() != sand.total() { return none }
   Quarry { ..site, cliff: worn, drift: sand }
 }
 
@@ -73,11 +73,7 @@ pub data Tally { carved: Int = 0, airborne: Int = 0, settled: Int = 0 }
 pub fn Quarry.tally(self) -> Tally {
   claim @carved() == result.carved == result.airborne + result.settled
 
-  Tally {
-    carved: @carved(),
-    airborne: rock_among(@grains),
-    settled: @drift.piles.sum() + @drift.swept_away,
-  }
+  Tally { carved: @carved(), airborne: rock_among(@grains), settled: @drift.total() }
 }
 
 // Adds one step's worth of grit to the air.

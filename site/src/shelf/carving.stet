@@ -4,7 +4,7 @@ import math { tau }
 import ../arranging { most_shields }
 import ../mason/mason { Mason, Plan }
 import ../rules/cliff { Cliff }
-import ../rules/drift { Drift }
+import ../rules/drift { Drift, pile_count }
 import ../rules/quarry { Quarry }
 import ../rules/shield { Shield, laid_by_person }
 import ../rules/slab
@@ -13,32 +13,57 @@ import ../rules/strata { Strata }
 // A cliff with its sand and its shields, and whoever has a design to finish on it.
 pub data Site { quarry: Quarry, mason: Mason? }
 
-// This may have come from anywhere, so only `restore` turns it back into a site. `piles` has the
-// drift's counts. Swept sand has no field of its own, since that would change the bytes of every
-// older work, and a save tells by those whether a work has changed.
+// This may have come from anywhere, so only `restore` turns it back into a site.
 pub data Carving {
   beds: Strata,
   cores: List<u32>,
   scars: List<u8>,
-  piles: List<Size>,
+  piles_and_swept: List<Size>,
   tones: List<F32>,
   shields: List<Shield>,
   plan: Plan?,
 }
 
-pub Carving is Bytes
+pub Carving is Bytes { piles_and_swept as "piles" }
+
+// The grains in each pile, and then one more number if any have been swept away. Those have no
+// field of their own, since that would change the bytes of every older work, and a save tells by
+// its bytes whether a work has changed. Only this function and the next two know of that.
+fn piles_and_swept_of(sand: Drift) -> List<Size> {
+  claim result.sum() == sand.grain_count()
+
+  if sand.swept_away == 0 { sand.piles } else { sand.piles + [sand.swept_away] }
+}
+
+fn Carving.drift(self) -> Drift? {
+  claim if result is some(sand) {
+    piles_and_swept_of(sand) == @piles_and_swept and identical(sand.tones, @tones)
+  }
+
+  if @piles_and_swept.size < pile_count { return none }
+  swept_away = match @piles_and_swept[pile_count..] {
+    [] => 0
+    [count] if count > 0 => count
+    else => return none
+  }
+
+  Drift.restore(@piles_and_swept[..pile_count], @tones, swept_away)
+}
+
+// Each bit that's carved is one grain, in a pile or swept away.
+pub fn Carving.bits_carved(self) -> Size { @piles_and_swept.sum() }
 
 // Sand that's in the air is kept in the drift, so nothing moves when a work is opened.
 pub fn Carving.of(site: Site) -> Carving {
   claim result.cores == site.quarry.cliff.cores and result.scars == site.quarry.cliff.scars
-  claim result.piles.sum() == site.quarry.carved()
+  claim result.piles_and_swept.sum() == site.quarry.carved() == result.bits_carved()
 
   (rock, sand) = (site.quarry.cliff, site.quarry.drift_at_rest())
   Carving {
     beds: rock.beds,
     cores: rock.cores,
     scars: rock.scars,
-    piles: sand.counts(),
+    piles_and_swept: piles_and_swept_of(sand),
     tones: sand.tones,
     shields: site.quarry.shields,
     plan: site.mason?.plan(),
@@ -59,7 +84,7 @@ pub fn Carving.restore(self) -> Site? {
     site.quarry.cliff.beds == @beds
       and site.quarry.cliff.cores == @cores
       and site.quarry.cliff.scars == @scars
-      and site.quarry.drift.counts() == @piles
+      and piles_and_swept_of(site.quarry.drift) == @piles_and_swept
       and identical(site.quarry.drift.tones, @tones)
       and identical(site.quarry.shields, @shields)
       and site.mason?.plan() == @plan
@@ -70,7 +95,7 @@ pub fn Carving.restore(self) -> Site? {
   // shield.
   claim if result is some(site) {
     site.quarry.cliff.is_worn_from(Cliff(@beds))
-      and Cliff(@beds).bit_count() - site.quarry.cliff.bit_count() == @piles.sum()
+      and Cliff(@beds).bit_count() - site.quarry.cliff.bit_count() == @piles_and_swept.sum()
       and laid_by_person(@shields).size <= 10
   }
 
@@ -83,7 +108,7 @@ pub fn Carving.restore(self) -> Site? {
   }
 
   if not @shields.all(could_be_laid) { return none }
-  var quarry = try Quarry.restore(@beds, @cores, @scars, try Drift.restore(@piles, @tones))
+  var quarry = try Quarry.restore(@beds, @cores, @scars, try @drift())
   quarry.shields = @shields
   Site { quarry, mason: worker }
 }

@@ -49,8 +49,24 @@ test "whatever the mason has got to comes back, on any cliff" {
   quarry.sweep()
   var swept = Carving.of(Site { quarry, mason: none })
   expect quarry.drift.swept_away > 0 and swept.restore()?.quarry.drift == quarry.drift
-  swept.piles[swept.piles.size - 1] -= 1
+  swept.piles_and_swept[swept.piles_and_swept.size - 1] -= 1
   expect swept.restore() is none
+}
+
+test "swept sand is one more number after the piles, and only if there's some" {
+  var sand = Drift(), carving = Carving.of(busy_site())
+  x = each(F32(10), F32(374))
+  for _ in 0..50_000 { sand.add(x, 0.3) }
+  expect piles_and_swept_of(sand) == sand.piles
+
+  sand.sweep()
+  (carving.piles_and_swept, carving.tones) = (piles_and_swept_of(sand), sand.tones)
+  expect carving.piles_and_swept[576..] == [sand.swept_away] and carving.drift() == sand
+  expect carving.bits_carved() == 50_000
+  for forged in [sand.piles + [0], sand.piles + [1 << 56], sand.piles + [sand.swept_away, 1]] {
+    carving.piles_and_swept = forged
+    expect carving.drift() is none
+  }
 }
 
 test "a carving is like itself with its shields in any order" (seed: u8) {
@@ -58,7 +74,7 @@ test "a carving is like itself with its shields in any order" (seed: u8) {
     beds: Strata { seed },
     cores: [1],
     scars: [2],
-    piles: [3],
+    piles_and_swept: [3],
     tones: [0.5],
     shields: [],
     plan: none,
@@ -79,7 +95,7 @@ test "but any other difference is a change" {
   match each(0..9) {
     0 => second.cores[middle] ^= 1
     1 => second.scars[middle * slab.depth] += 1
-    2 => second.piles[0] += 1
+    2 => second.piles_and_swept[0] += 1
     3 => second.tones[0] = 0
     4 => second.plan = none
     5 => second.shields[0].center.x += 1
@@ -122,20 +138,21 @@ type Forgery =
 
 // Each breaks one rule, and makes up the sand where that would break another.
 fn forge(edit carving: Carving, forgery: Forgery) {
-  tallest = carving.piles.find(carving.piles.max() else 0) else 0
+  tallest = carving.piles_and_swept.find(carving.piles_and_swept.max() else 0) else 0
   match forgery {
-    :extra_grain => carving.piles[tallest] += 1
-    :missing_grain => carving.piles[tallest] -= 1
+    :extra_grain => carving.piles_and_swept[tallest] += 1
+    :missing_grain => carving.piles_and_swept[tallest] -= 1
     :swept_with_no_bank => {
-      carving.piles[tallest] -= 1
-      carving.piles.push(1)
+      carving.piles_and_swept[tallest] -= 1
+      carving.piles_and_swept.push(1)
     }
-    :tower_of_sand => (carving.piles[0], carving.piles[tallest]) = (9, carving.piles[tallest] - 9)
-    :endless_sand => carving.piles.fill(1 << 56)
+    :tower_of_sand => (carving.piles_and_swept[0], carving.piles_and_swept[tallest]) =
+      (9, carving.piles_and_swept[tallest] - 9)
+    :endless_sand => carving.piles_and_swept.fill(1 << 56)
     :unearthly_color => carving.tones[5] = F32.nan()
-    :few_piles => _ = carving.piles.pop()
+    :few_piles => _ = carving.piles_and_swept.pop()
     :few_tones => _ = carving.tones.pop()
-    :holed_bedrock => (carving.cores[middle], carving.piles[0]) = (0x7fff_ffff, 1)
+    :holed_bedrock => (carving.cores[middle], carving.piles_and_swept[0]) = (0x7fff_ffff, 1)
     :rock_in_the_sky => (carving.cores[sky], carving.cores[middle]) = (1, 0xffff_fffe)
     :scarred_sky => carving.scars[sky] = 1
     :scarred_bedrock => carving.scars[middle * slab.depth + slab.bedrock] = 1
@@ -162,7 +179,7 @@ test "a cliff that the rules couldn't have made is refused" {
 
 test "a cliff that's at the very edge of the rules is not" {
   var carving = Carving.of(busy_site())
-  (carving.cores[middle], carving.piles[0]) = (0xbfff_ffff, 1)
+  (carving.cores[middle], carving.piles_and_swept[0]) = (0xbfff_ffff, 1)
   carving.scars[middle * slab.depth] = 159
   carving.shields += List.filled(9, Shield(:urn, vec2(384, 0)))
   expect carving.restore() is not none

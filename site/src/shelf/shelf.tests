@@ -88,7 +88,9 @@ test "a file that's empty, cut short, a picture or a forgery is refused, and cha
   open_shelf(tab)
   whole = download(tab, "Cliff 1")
   var forged = Carving.of(saved.site() else panic("it was refused"))
-  forged.piles[forged.piles.find(forged.piles.max() else 0) else 0] += 1
+  forged.piles_and_swept[
+    forged.piles_and_swept.find(forged.piles_and_swept.max() else 0) else 0
+  ] += 1
   files: List<(Str, List<u8>)> = [
     ("empty", []),
     ("half", whole[..whole.size / 2]),

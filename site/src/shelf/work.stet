@@ -26,7 +26,7 @@ pub data Work { label: Label, body: Body }
 
 pub fn Work.of(kept: Carving, name: Name, changed: Moment) -> Work {
   picture = Frozen.of(thumbnail.paint(kept.beds, kept.cores))
-  label = Label { name, changed, carved: kept.piles.sum(), picture }
+  label = Label { name, changed, carved: kept.bits_carved(), picture }
   Work { label, body: Frozen.of(body_of(kept)) }
 }
 

@@ -42,7 +42,7 @@ pub fn file_of(carving: Carving) -> List<u8> {
 test "true checksums don't get a forgery through" {
   var carving = Carving.of(busy_site())
   expect site_in(file_of(carving)) is not none
-  carving.piles[0] += 1
+  carving.piles_and_swept[0] += 1
   expect site_in(file_of(carving)) is none
 
   // This would swell to 128 MB.
@@ -52,7 +52,7 @@ test "true checksums don't get a forgery through" {
 
 test "the largest carving is within the limits" {
   var carving = Carving.of(busy_site())
-  carving.piles.fill(3_000_000)
+  carving.piles_and_swept.fill(3_000_000)
   carving.shields = List.filled(20, carving.shields[0])
   expect bytes.encode(carving).size < 3_600_000
 }
