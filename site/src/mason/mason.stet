@@ -39,7 +39,7 @@ pub data Plan { design: Design, cuts_left: Int }
 pub fn Mason.plan(self) -> Plan { Plan { design: @design, cuts_left: @cuts.size } }
 
 pub fn Mason.resume(plan: Plan) -> Mason? {
-  claim if result is some(worker) { worker.plan() == plan }
+  claim if result is some(mason) { mason.plan() == plan }
 
   cuts = plan.design.cuts()
   if not (1 <= plan.cuts_left <= cuts.size) { return none }
@@ -59,38 +59,38 @@ pub fn Mason.return_to_work(edit self) { @begin(:laying) }
 
 fn Mason.begin(edit self, phase: Phase) { (@phase, @steps_in_phase) = (phase, 0) }
 
-pub fn Mason.step(edit self, edit site: Quarry) {
-  claim identical(site.cliff, old site.cliff)
-  claim identical(laid_by_person(site.shields), laid_by_person(old site.shields))
+pub fn Mason.step(edit self, edit quarry: Quarry) {
+  claim identical(quarry.cliff, old quarry.cliff)
+  claim identical(laid_by_person(quarry.shields), laid_by_person(old quarry.shields))
 
   cut = copy @cuts.first() else return
   @steps_in_phase += 1
   match @phase {
-    :laying => @lay(cut, edit site)
-    :blowing => @blow(cut, edit site)
+    :laying => @lay(cut, edit quarry)
+    :blowing => @blow(cut, edit quarry)
     :resting => if @steps_in_phase >= resting_steps {
-      replace_its_shields(edit site, [])
+      replace_its_shields(edit quarry, [])
       _ = @cuts.remove(0)
       @begin(:laying)
     }
   }
 }
 
-fn Mason.lay(edit self, cut: Cut, edit site: Quarry) {
+fn Mason.lay(edit self, cut: Cut, edit quarry: Quarry) {
   laid = @steps_in_phase / steps_per_shield + 1
   if laid <= cut.shields.size {
-    replace_its_shields(edit site, cut.shields[..laid])
+    replace_its_shields(edit quarry, cut.shields[..laid])
     return
   }
 
-  (@marks, @nozzle.jet) = (marks_for(cut, site.shields), cut.jet)
+  (@marks, @nozzle.jet) = (marks_for(cut, quarry.shields), cut.jet)
   @begin(:blowing)
 }
 
 // The mason's shields go beneath the person's, so one that they've chosen stays on top.
-fn replace_its_shields(edit site: Quarry, pieces: [Shield]) {
+fn replace_its_shields(edit quarry: Quarry, pieces: [Shield]) {
   its_own = pieces.map(piece => Shield { ..piece, owner: :mason })
-  site.shields = its_own + laid_by_person(site.shields)
+  quarry.shields = its_own + laid_by_person(quarry.shields)
 }
 
 // Every third cell of every third row, wherever it shows through one of the cut's own stencils and
@@ -116,13 +116,13 @@ fn is_framed(at: Vec2, shields: [Shield]) -> Bool {
 }
 
 // The jet drifts toward the nearest high ground, so the floor sinks evenly.
-fn Mason.blow(edit self, cut: Cut, edit site: Quarry) {
-  @marks.retain(mark => mark.progress(site.cliff) < F32(cut.depth))
-  index = most_pressing(@marks, site.cliff, @nozzle.aim) else return @begin(:resting)
-  goal = @aim_for(@marks[index].at, site.cliff, cut.shields)
+fn Mason.blow(edit self, cut: Cut, edit quarry: Quarry) {
+  @marks.retain(mark => mark.progress(quarry.cliff) < F32(cut.depth))
+  index = most_pressing(@marks, quarry.cliff, @nozzle.aim) else return @begin(:resting)
+  goal = @aim_for(@marks[index].at, quarry.cliff, cut.shields)
   @move_toward(goal)
   if (goal - @nozzle.aim).length() < 8 { @marks[index].effort += 0.5 }
-  if is_framed(@nozzle.aim, cut.shields) { site.blow(@nozzle) }
+  if is_framed(@nozzle.aim, cut.shields) { quarry.blow(@nozzle) }
 }
 
 fn depth_at(rock: Cliff, at: Vec2) -> F32 {

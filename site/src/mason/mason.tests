@@ -6,13 +6,13 @@ const beds = Strata { seed: 1 }
 
 // Lets the mason finish, which should never take more than four minutes.
 fn carve(design: Design, around: [Shield] = []) -> Quarry {
-  var site = Quarry(beds), worker = Mason(design)
-  site.shields = around
+  var quarry = Quarry(beds), mason = Mason(design)
+  quarry.shields = around
   for _ in 0..4 * 60 * 60 {
-    worker.step(edit site)
-    site.step()
-    expect site.shields.size - around.size <= arranging.most_shields
-    if worker.doing() is none { return site }
+    mason.step(edit quarry)
+    quarry.step()
+    expect quarry.shields.size - around.size <= arranging.most_shields
+    if mason.doing() is none { return quarry }
   }
 
   panic("the mason never finished")
@@ -34,12 +34,12 @@ table known_fingerprint(design: Design) -> u32 {
 test "the mason finishes each design, and only the odd ricochet marks rock outside its stencils" {
   set_time_limit(2m)
   design = each(Design.treasury, Design.arcade, Design.rose_gate)
-  (site, untouched, cuts) = (carve(design), Cliff(beds), design.cuts())
-  expect site.carved() > 150_000 and site.shields.is_empty()
-  expect fingerprint(site.cliff) == known_fingerprint(design)
+  (quarry, untouched, cuts) = (carve(design), Cliff(beds), design.cuts())
+  expect quarry.carved() > 150_000 and quarry.shields.is_empty()
+  expect fingerprint(quarry.cliff) == known_fingerprint(design)
   var strays = 0
   for cell in 0..slab.cell_count {
-    if site.cliff.cores[cell] == untouched.cores[cell] { continue }
+    if quarry.cliff.cores[cell] == untouched.cores[cell] { continue }
     at = slab.center_of(cell)
     was_bared =
       cuts.any(cut => is_framed(at, cut.shields) and not cliff.is_shielded(cut.shields, cell))
@@ -51,10 +51,10 @@ test "the mason finishes each design, and only the odd ricochet marks rock outsi
 
 test "the treasury has columns that stand proud, a wall behind them and a deep doorway" {
   set_time_limit(2m)
-  site = carve(:treasury)
-  expect [108, 138, 168, 216, 246, 276].all(x => depth_at(site.cliff, vec2(F32(x), 190)) == 0)
-  expect [153, 231].all(x => 8 <= depth_at(site.cliff, vec2(F32(x), 190)) <= 18)
-  expect depth_at(site.cliff, vec2(192, 200)) >= 26
+  quarry = carve(:treasury)
+  expect [108, 138, 168, 216, 246, 276].all(x => depth_at(quarry.cliff, vec2(F32(x), 190)) == 0)
+  expect [153, 231].all(x => 8 <= depth_at(quarry.cliff, vec2(F32(x), 190)) <= 18)
+  expect depth_at(quarry.cliff, vec2(192, 200)) >= 26
 }
 
 fn stencil(center: Vec2, half: Vec2) -> Shield {
@@ -64,10 +64,10 @@ fn stencil(center: Vec2, half: Vec2) -> Shield {
 test "a person's stencil beside the facade is no place to carve" {
   set_time_limit(2m)
   theirs = stencil(vec2(48, 170), vec2(10, 10))
-  (site, untouched) = (carve(:treasury, around: [theirs]), Cliff(beds))
+  (quarry, untouched) = (carve(:treasury, around: [theirs]), Cliff(beds))
   for cell in 0..slab.cell_count {
     is_within_sheet = shapes.box(slab.center_of(cell) - theirs.center, theirs.reach()) < 0
-    if is_within_sheet { expect site.cliff.cores[cell] == untouched.cores[cell] }
+    if is_within_sheet { expect quarry.cliff.cores[cell] == untouched.cores[cell] }
   }
 }
 
@@ -79,6 +79,6 @@ test "the mason finishes among shields that leave only slits and pinholes" {
     stencil(vec2(240.5, 90.5), vec2(2, 2)),
   ]
 
-  site = carve(Design.all[each(0..Design.all.size)], around: theirs)
-  expect site.shields == theirs and site.carved() > 100_000
+  quarry = carve(Design.all[each(0..Design.all.size)], around: theirs)
+  expect quarry.shields == theirs and quarry.carved() > 100_000
 }

@@ -16,26 +16,22 @@ pub fn draw_grains(
   edit pass: RenderPass,
   grains: gpu.Buffer<Grain>,
   side: Side,
-  carving: Relief,
+  relief: Relief,
   lighting: Light,
 ) {
   pass.draw_quads(
     grains,
     :alpha,
-    grain => if is_seen(grain, side, carving) {
-      streak(grain)
-    } else {
-      Quad.square(Vec2.zero(), 0)
-    },
+    grain => if is_seen(grain, side, relief) { streak(grain) } else { Quad.square(Vec2.zero(), 0) },
     (pixel, grain) => color_of(grain, pixel.uv, lighting),
   )
 }
 
 // A grain goes out of sight when it gets behind an overhang.
-fn is_seen(grain: Grain, side: Side, carving: Relief) -> Bool {
+fn is_seen(grain: Grain, side: Side, relief: Relief) -> Bool {
   at = grain.flight.at
   match side {
-    :inside => 0 < at.z < carving.depth_at(at.xy()) + 2
+    :inside => 0 < at.z < relief.depth_at(at.xy()) + 2
     :in_front => at.z <= 0 and grain.age > 0
   }
 }

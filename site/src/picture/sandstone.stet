@@ -37,8 +37,8 @@ fn roughness(at: Vec2) -> F32 {
     + noise(at.rotate(vec2(0.7, 0.9))) * 0.08
 }
 
-pub fn face_at(at: Vec2, beds: Strata, carving: Relief, lighting: Light, time: F32) -> Rgb {
-  depth = carving.depth_at(at)
+pub fn face_at(at: Vec2, beds: Strata, relief: Relief, lighting: Light, time: F32) -> Rgb {
+  depth = relief.depth_at(at)
 
   // The crags along the skyline lie deep too, but they're in the open.
   enclosure = smoothstep(8, 22, slab.distance_inside(beds, at))
@@ -48,16 +48,16 @@ pub fn face_at(at: Vec2, beds: Strata, carving: Relief, lighting: Light, time: F
   streaks = noise(at * vec2(0.07, 0.009)) * 0.75 + noise(at * vec2(0.6, 0.03)) * 0.25
   stain = smoothstep(0.4, 0.95, streaks) * smoothstep(220, 0, at.y) * age
   bumps = (vec2(roughness(at + vec2(0.2, 0)), roughness(at + vec2(0, 0.2))) - roughness(at)) / 0.2
-  normal = Vec3.of(carving.slope_at(at) + bumps * mix(0.4, 1, age), -1).normalize_or_zero()
-  fire = lanterns.firelight(at, time) * (carving.exposure_at(at).fire * enclosure)
-  lit = light_at(at, normal, enclosure, carving, lighting) + fire
+  normal = Vec3.of(relief.slope_at(at) + bumps * mix(0.4, 1, age), -1).normalize_or_zero()
+  fire = lanterns.firelight(at, time) * (relief.exposure_at(at).fire * enclosure)
+  lit = light_at(at, normal, enclosure, relief, lighting) + fire
   color_within(beds, Vec3.of(at, depth)) * lit * (1 - stain * 0.4)
 }
 
 // The sunlit sand throws warm light up under each ledge, and little of any light gets far inside.
-fn light_at(at: Vec2, normal: Vec3, enclosure: F32, carving: Relief, lighting: Light) -> Rgb {
-  exposure = carving.exposure_at(at)
-  depth = carving.depth_at(at) * mix(0.3, 1, enclosure)
+fn light_at(at: Vec2, normal: Vec3, enclosure: F32, relief: Relief, lighting: Light) -> Rgb {
+  exposure = relief.exposure_at(at)
+  depth = relief.depth_at(at) * mix(0.3, 1, enclosure)
   reach =
     (rgb(0.028, 0.04, 0.044) * -depth).map(exp) * mix(1, 0.25, smoothstep(17, slab.bedrock, depth))
   bounce = lighting.sun * rgb(0.1, 0.06, 0.04) * (0.7 + normal.y * 0.7)

@@ -35,23 +35,23 @@ pub fn draw(
   var frame = Frame(canvas)
   camera = stage.camera(F32(frame.width) / F32(frame.height))
   lighting = Light(shop.sun.bearing, shop.sun.dusk())
-  carving = Relief(edit frame, cores, lighting, F32(frame.width) / camera.size.x)
+  relief = Relief(edit frame, cores, lighting, F32(frame.width) / camera.size.x)
   haze = dust.raise(edit frame, camera, grains, shop.seconds(), elapsed)
   frame.render_to_screen(black, (edit pass) => {
     pass.camera = camera
-    draw_land(edit pass, shop, carving, lighting)
-    sand.draw_grains(edit pass, grains, :inside, carving, lighting)
+    draw_land(edit pass, shop, relief, lighting)
+    sand.draw_grains(edit pass, grains, :inside, relief, lighting)
     rubber.draw(edit pass, shop.quarry.shields, lighting)
     draw_ground(edit pass, Dune(shop.quarry.drift), lighting)
     dust.draw(edit pass, haze, lighting)
-    sand.draw_grains(edit pass, grains, :in_front, carving, lighting)
+    sand.draw_grains(edit pass, grains, :in_front, relief, lighting)
     lanterns.draw(edit pass, lighting.dusk, shop.seconds())
     draw_tool(edit pass, shop, lighting)
     if marker is some(at) { draw_marker(edit pass, at) }
   })
 }
 
-fn draw_land(edit pass: RenderPass, shop: Workshop, carving: Relief, lighting: Light) {
+fn draw_land(edit pass: RenderPass, shop: Workshop, relief: Relief, lighting: Light) {
   (beds, time) = (shop.quarry.cliff.beds, shop.seconds())
   pass.fill(pixel => {
     at = pixel.position_2d()
@@ -59,7 +59,7 @@ fn draw_land(edit pass: RenderPass, shop: Workshop, carving: Relief, lighting: L
     var color = black
     if rock < 1 { color = desert.backdrop_at(at, lighting, time) }
     if rock > 0 {
-      color = color.mix(sandstone.face_at(at, beds, carving, lighting, time), rock)
+      color = color.mix(sandstone.face_at(at, beds, relief, lighting, time), rock)
     }
 
     light.expose(color)

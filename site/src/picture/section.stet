@@ -24,16 +24,16 @@ const half_thickness: F32 = 0.7
 
 pub fn draw(
   canvas: HTMLCanvasElement,
-  site: Quarry,
+  quarry: Quarry,
   held: Nozzle,
   cores: gpu.Buffer<u32>,
   grains: gpu.Buffer<Grain>,
 ) {
-  beds = site.cliff.beds
+  beds = quarry.cliff.beds
   Frame(canvas).render_to_screen(air, (edit pass) => {
     pass.camera = camera
     pass.fill(pixel => color_at(place_of(pixel.position_2d(), held), cores.items(), beds))
-    draw_shields(edit pass, site.shields, held)
+    draw_shields(edit pass, quarry.shields, held)
     pass.draw_quads(
       grains,
       :alpha,

@@ -44,10 +44,10 @@ pub fn Quarry.restore(
   take scars: List<u8>,
   take sand: Drift,
 ) -> Quarry? {
-  var site = Quarry(beds)
-  worn = try site.cliff.worn_to(cores, scars)
-  if site.whole - worn.bit_count() != sand.total() { return none }
-  Quarry { ..site, cliff: worn, drift: sand }
+  var quarry = Quarry(beds)
+  worn = try quarry.cliff.worn_to(cores, scars)
+  if quarry.whole - worn.bit_count() != sand.total() { return none }
+  Quarry { ..quarry, cliff: worn, drift: sand }
 }
 
 // The drift as it would be if the rock in the air dropped straight into it, and chipped no more.

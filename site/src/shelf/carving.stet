@@ -9,9 +9,7 @@ import ../rules/quarry { Quarry }
 import ../rules/shield { Shield, laid_by_person }
 import ../rules/slab
 import ../rules/strata { Strata }
-
-// A cliff with its sand and its shields, and whoever has a design to finish on it.
-pub data Site { quarry: Quarry, mason: Mason? }
+import ../workshop/site { Site }
 
 // This may have come from anywhere, so only `restore` turns it back into a site.
 pub data Carving {
@@ -99,18 +97,18 @@ pub fn Carving.restore(self) -> Site? {
       and laid_by_person(@shields).size <= 10
   }
 
-  var worker: Mason? = none
-  if @plan is some(plan) { worker = try Mason.resume(plan) }
+  var mason: Mason? = none
+  if @plan is some(plan) { mason = try Mason.resume(plan) }
 
   own_count = laid_by_person(@shields).size
-  if own_count > most_shields or @shields.size - own_count > (worker?.most_shields() else 0) {
+  if own_count > most_shields or @shields.size - own_count > (mason?.most_shields() else 0) {
     return none
   }
 
   if not @shields.all(could_be_laid) { return none }
   var quarry = try Quarry.restore(@beds, @cores, @scars, try @drift())
   quarry.shields = @shields
-  Site { quarry, mason: worker }
+  Site { quarry, mason }
 }
 
 // These bounds take in the mason's shields, since a person can copy those.

@@ -7,14 +7,14 @@ const sky = 0
 
 // The Treasury, two seconds in, with sand in the air and a disc of the person's.
 pub fn busy_site() -> Site {
-  var quarry = Quarry(Strata { seed: 1 }), worker = Mason(:treasury)
+  var quarry = Quarry(Strata { seed: 1 }), mason = Mason(:treasury)
   quarry.shields = [Shield(:disc, vec2(192, 80))]
   for _ in 0..120 {
-    worker.step(edit quarry)
+    mason.step(edit quarry)
     quarry.step()
   }
 
-  Site { quarry, mason: worker }
+  Site { quarry, mason }
 }
 
 test "a site comes back with its rock, its shields and its mason, and all of its sand landed" {
@@ -30,14 +30,14 @@ test "a site comes back with its rock, its shields and its mason, and all of its
 test "whatever the mason has got to comes back, on any cliff" {
   set_time_limit(5m)
   (design, seed) = each((Design.treasury, 0), (Design.arcade, 77), (Design.rose_gate, 255))
-  var quarry = Quarry(Strata { seed: u8(seed) }), worker = Mason(design), steps = 0
-  while worker.doing() is not none {
+  var quarry = Quarry(Strata { seed: u8(seed) }), mason = Mason(design), steps = 0
+  while mason.doing() is not none {
     if steps % 200 == 0 {
-      back = Carving.of(Site { quarry, mason: worker }).restore() else panic("it was refused")
-      expect back.mason?.doing() == worker.doing() and back.quarry.cliff == quarry.cliff
+      back = Carving.of(Site { quarry, mason }).restore() else panic("it was refused")
+      expect back.mason?.doing() == mason.doing() and back.quarry.cliff == quarry.cliff
     }
 
-    worker.step(edit quarry)
+    mason.step(edit quarry)
     quarry.step()
     steps += 1
   }

@@ -4,12 +4,13 @@ import page
 import worker
 import widgets/toasts
 import ../session
+import ../workshop/site { Site }
 import ../workshop/workshop { CliffId, Snapshot, Workshop }
-import ./carving { Carving, Site }
+import ./carving { Carving }
 import ./listing
 import ./names { Name }
 import ./store
-import ./work { Body, Label, Work }
+import ./work { Body, Label, Work, holds_the_like_of }
 
 pub const retry_pause = 3s
 
@@ -45,8 +46,8 @@ var stored = Map<Text, Label?>()
 var damaged = Set<Text>()
 
 live not_saved: Map<Text, Label> = Map.of(
-  @ties.values().filter_map(tie => if tie.has_failed and tie.unsaved is some(draft) {
-    some((tie.id, draft.label))
+  @ties.values().filter_map(tie => if tie.has_failed and tie.unsaved is some(work) {
+    some((tie.id, work.label))
   } else {
     none
   }),
@@ -82,43 +83,41 @@ pub fn catch_up() {
 }
 
 // Packing and checking a carving would each hold up a few frames, so a worker does them if it can.
-fn packed(kept: Frozen<Carving>, name: Name) -> Work {
+fn packed(carving: Frozen<Carving>, name: Name) -> Work {
   now = Clock.now()
-  await worker.run(() => Work.of(kept.value, name, now)) else Work.of(kept.value, name, now)
+  await worker.run(() => Work.of(carving.value, name, now)) else Work.of(carving.value, name, now)
 }
 
-fn unpacked(contents: Work) -> Site? {
-  await worker.run(() => contents.site()) else contents.site()
-}
+fn unpacked(work: Work) -> Site? { await worker.run(() => work.site()) else work.site() }
 
-fn is_unchanged_since(earlier: Body?, kept: Frozen<Carving>) -> Bool {
+fn is_unchanged_since(earlier: Body?, carving: Frozen<Carving>) -> Bool {
   body = earlier else return false
-  await worker.run(() => work.holds_the_like_of(body, kept.value))
-    else work.holds_the_like_of(body, kept.value)
+  await worker.run(() => holds_the_like_of(body, carving.value))
+    else holds_the_like_of(body, carving.value)
 }
 
-action take_in(cliff_id: CliffId, kept: Frozen<Carving>) {
+action take_in(cliff_id: CliffId, carving: Frozen<Carving>) {
   queue if running
 
   // A jet that misses has the work drafted too, but mustn't give it a later time or split it.
   before = copy @ties.get(cliff_id)
-  if await is_unchanged_since(before?.unsaved?.body else before?.base, kept) { return }
+  if await is_unchanged_since(before?.unsaved?.body else before?.base, carving) { return }
 
   // A new work's name is settled by `write`, which can see the whole shelf.
   name = before?.name else names.free_name(none, @not_saved.map((_, label) => label.name))
-  var draft = await packed(kept, name)
+  var work = await packed(carving, name)
 
   // If all that wasn't saved has been taken back, there's nothing to write.
   if before?.unsaved is not none
       and before?.base is some(base)
-      and await is_unchanged_since(base, kept) {
-    draft.body = base
+      and await is_unchanged_since(base, carving) {
+    work.body = base
   }
 
   if @deleted.has(cliff_id) { return }
   edit tie = @ties.get_or_insert(cliff_id, Tie { id: page.uuid(), name })
-  draft.label.name = tie.name  // It may have been renamed meanwhile.
-  tie.unsaved = draft
+  work.label.name = tie.name  // It may have been renamed meanwhile.
+  tie.unsaved = work
   write_out()
 }
 
@@ -199,9 +198,9 @@ fn write(cliff_id: CliffId) {
   }
 
   tie = copy @ties.get(cliff_id) else return
-  draft = tie.unsaved else return
-  if draft.body != tie.base {
-    label = await store.save(tie.id, tie.base, draft) else {
+  work = tie.unsaved else return
+  if work.body != tie.base {
+    label = await store.save(tie.id, tie.base, work) else {
       // What's stored isn't what this was carved from, so this becomes a work of its own.
       @ties[cliff_id] = Tie {
         ..@ties[cliff_id],
@@ -219,8 +218,8 @@ fn write(cliff_id: CliffId) {
   }
 
   edit latest = @ties[cliff_id]
-  (latest.base, latest.has_failed, latest.has_split) = (draft.body, false, false)
-  if latest.unsaved?.body == draft.body { latest.unsaved = none }
+  (latest.base, latest.has_failed, latest.has_split) = (work.body, false, false)
+  if latest.unsaved?.body == work.body { latest.unsaved = none }
 }
 
 fn tell_of_split(name: Name) {
@@ -238,7 +237,7 @@ fn note_name(id: Str, name: Name) {
   for _, edit tie in @ties {
     if tie.id != id { continue }
     tie.name = name
-    if edit tie.unsaved is some(draft) { draft.label.name = name }
+    if edit tie.unsaved is some(work) { work.label.name = name }
   }
 }
 
@@ -261,8 +260,8 @@ task note_the_last_work {
 // Has the work that was last in hand ready for the first frame, if it can be read.
 pub fn reopen() {
   id = store.last_in_hand() else return
-  (contents, site) = await fetch(id) catch _ { return }
-  bring(Tie { id, name: contents.label.name, base: contents.body }, site)
+  (work, site) = await fetch(id) catch _ { return }
+  bring(Tie { id, name: work.label.name, base: work.body }, site)
 }
 
 // The cliff that's a later state of this work than the browser holds.
@@ -274,8 +273,8 @@ fn unsaved_cliff(id: Str) -> CliffId? {
 // Reads a work at its latest, and checks all of it. The list then follows what was found.
 pub fn fetch(id: Str) -> (Work, Site) {
   found: store.Found = if unsaved_cliff(id) is some(cliff_id)
-      and @ties[cliff_id].unsaved is some(draft) {
-    :found(draft)
+      and @ties[cliff_id].unsaved is some(work) {
+    :found(work)
   } else {
     await store.read(id) catch _ { fail Mishap.refused }
   }
@@ -285,9 +284,9 @@ pub fn fetch(id: Str) -> (Work, Site) {
     fail Mishap.gone
   }
 
-  if found is :found(contents) and await unpacked(contents) is some(site) {
+  if found is :found(work) and await unpacked(work) is some(site) {
     _ = @damaged.swap_remove(id)
-    return (contents, site)
+    return (work, site)
   }
 
   @damaged.add(id)
@@ -308,29 +307,29 @@ fn bring(take tie: Tie, take site: Site) {
 // The person mustn't be able to carve or undo meanwhile.
 pub fn open(id: Str) {
   unsaved = unsaved_cliff(id)
-  (contents, site) = await fetch(id)
+  (work, site) = await fetch(id)
   in_hand = session.status.cliff_id
-  if unsaved == in_hand or (@id_in_hand == id and @ties[in_hand].base == contents.body) {
+  if unsaved == in_hand or (@id_in_hand == id and @ties[in_hand].base == work.body) {
     // It's in hand already, and may have moved on since it was drafted.
     session.give(:pick(:nozzle))
     session.give(:clear_history)
   } else if unsaved is some(cliff_id) {
     @arriving = Snapshot { cliff_id, site }
   } else {
-    bring(Tie { id, name: contents.label.name, base: contents.body }, site)
+    bring(Tie { id, name: work.label.name, base: work.body }, site)
   }
 }
 
 // Gives none if the file is damaged, or the rules couldn't have made what's in it.
 pub fn read_file(file: File) -> (Name, Site)? {
-  given = try await store.work_in(file)
-  (given.label.name, try await unpacked(given))
+  work = try await store.work_in(file)
+  (work.label.name, try await unpacked(work))
 }
 
 // Shelves what a file held as a new work, whose label is made afresh, and opens it.
 pub fn adopt(name: Name, take site: Site) {
-  contents = await packed(Frozen.of(Carving.of(site)), name)
-  bring(Tie { id: page.uuid(), name, unsaved: contents }, site)
+  work = await packed(Frozen.of(Carving.of(site)), name)
+  bring(Tie { id: page.uuid(), name, unsaved: work }, site)
   write_out()
 }
 
@@ -349,17 +348,13 @@ pub fn rename(id: Str, name: Name) {
   await store.exclusively(() => note(id, await store.rename(id, name) else fail store.Refused {}))
 }
 
-pub fn duplicate(take contents: Work) {
+pub fn duplicate(take work: Work) {
   id = page.uuid()
   await store.exclusively(() => {
     _ = await read_labels()
-    label = Label {
-      ..contents.label,
-      name: free_name(id, contents.label.name),
-      changed: Clock.now(),
-    }
+    label = Label { ..work.label, name: free_name(id, work.label.name), changed: Clock.now() }
 
-    note(id, await store.save(id, none, Work { ..contents, label }) else fail store.Refused {})
+    note(id, await store.save(id, none, Work { ..work, label }) else fail store.Refused {})
   })
 }
 

@@ -43,11 +43,11 @@ action run(errand: Errand) {
     :rename(entry, name) => await keeper.rename(entry.id, name) catch _ {
       complain("The new name couldn't be saved.")
     }
-    :duplicate(entry) => if await contents_of(entry, "duplicated") is some(contents) {
-      await keeper.duplicate(contents) catch _ { complain("The duplicate couldn't be saved.") }
+    :duplicate(entry) => if await work_of(entry, "duplicated") is some(work) {
+      await keeper.duplicate(work) catch _ { complain("The duplicate couldn't be saved.") }
     }
-    :download(entry) => if await contents_of(entry, "downloaded") is some(contents) {
-      Files.download(store.file_of(contents))
+    :download(entry) => if await work_of(entry, "downloaded") is some(work) {
+      Files.download(store.file_of(work))
     }
     :delete(entry) => await delete(entry)
     :close => @is_open = false
@@ -94,13 +94,13 @@ fn open_file(file: File) {
   @is_open = false
 }
 
-fn contents_of(entry: Entry, done: Str) -> Work? {
-  (contents, _) = await keeper.fetch(entry.id) catch mishap {
+fn work_of(entry: Entry, done: Str) -> Work? {
+  (work, _) = await keeper.fetch(entry.id) catch mishap {
     explain(mishap, entry.name(), done)
     return none
   }
 
-  contents
+  work
 }
 
 fn delete(entry: Entry) {

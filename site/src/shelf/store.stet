@@ -3,7 +3,7 @@ import browser
 import page
 import ./disk { Disk }
 import ./names { Name }
-import ./work { Body, Label, Work }
+import ./work { Body, Label, Work, label_reach, largest_file }
 
 const in_hand_key = "work in hand"
 
@@ -32,7 +32,7 @@ pub fn exclusively(change: fn() fails Refused) {
 
 // Each work's heading, by its id. One that the browser withholds doesn't hide the others.
 pub fn headings() -> List<(Text, Heading)> {
-  :listed(starts) = await Disk.list(work.label_reach) else fail Refused {}
+  :listed(starts) = await Disk.list(label_reach) else fail Refused {}
   starts.map(((id, start)) => (id, heading_in(start)))
 }
 
@@ -48,8 +48,8 @@ pub fn read(id: Str) -> Found {
   claim if succeeds and result is :damaged { Disk.read returned :read(_) }
   claim if succeeds and result is :missing { Disk.read returned :missing }
 
-  match await Disk.read(id, work.largest_file + 1) {
-    :read(file) if file.size > work.largest_file => :damaged
+  match await Disk.read(id, largest_file + 1) {
+    :read(file) if file.size > largest_file => :damaged
     :read(file) => :found(Work.read(file) else return :damaged)
     :missing => :missing
     else => fail Refused {}
@@ -58,13 +58,13 @@ pub fn read(id: Str) -> Found {
 
 // Gives none if the file is damaged.
 pub fn work_in(file: File) -> Work? {
-  if Files.size(file) > work.largest_file { return none }
+  if Files.size(file) > largest_file { return none }
   Work.read(await Files.read_bytes(file) else fail Refused {})
 }
 
 // Saves a work, and gives its label. But it gives none, and saves nothing, unless the carving
 // that's stored is `base`. A work that's new has no base, and needs an id that's unused.
-pub fn save(id: Str, base: Body?, take mine: Work) -> Label? {
+pub fn save(id: Str, base: Body?, take work: Work) -> Label? {
   claim before write(target, _) {
     last read(source) returned there and source == target and match there {
       :missing => base is none
@@ -76,12 +76,12 @@ pub fn save(id: Str, base: Body?, take mine: Work) -> Label? {
   match await read(id) {
     :missing if base is none => {}
     // Another tab may have renamed it.
-    :found(stored) if stored.body == base => mine.label.name = stored.label.name
+    :found(stored) if stored.body == base => work.label.name = stored.label.name
     else => return none
   }
 
-  await write(id, mine)
-  mine.label
+  await write(id, work)
+  work.label
 }
 
 // Gives the new label, or none if the work has gone or can't be read.
@@ -96,12 +96,12 @@ pub fn rename(id: Str, name: Name) -> Label? {
   label
 }
 
-fn write(id: Str, contents: Work) {
-  if await Disk.write(id, contents.file()) is not :done { fail Refused {} }
+fn write(id: Str, work: Work) {
+  if await Disk.write(id, work.file()) is not :done { fail Refused {} }
 }
 
-pub fn file_of(contents: Work) -> File {
-  Files.from_bytes("{contents.label.name}.carving", "application/octet-stream", contents.file())
+pub fn file_of(work: Work) -> File {
+  Files.from_bytes("{work.label.name}.carving", "application/octet-stream", work.file())
 }
 
 // A tab that's reloaded goes back to its own work, and a new one to the last that any tab had.

@@ -3,7 +3,8 @@
 import bytes { Bytes }
 import crc
 import ../picture/thumbnail { Thumbnail }
-import ./carving { Carving, Site }
+import ../workshop/site { Site }
+import ./carving { Carving }
 import ./names { Name }
 import ./squeezing
 
@@ -24,33 +25,33 @@ pub type Body = Frozen<List<u8>>
 
 pub data Work { label: Label, body: Body }
 
-pub fn Work.of(kept: Carving, name: Name, changed: Moment) -> Work {
-  picture = Frozen.of(thumbnail.paint(kept.beds, kept.cores))
-  label = Label { name, changed, carved: kept.bits_carved(), picture }
-  Work { label, body: Frozen.of(body_of(kept)) }
+pub fn Work.of(carving: Carving, name: Name, changed: Moment) -> Work {
+  picture = Frozen.of(thumbnail.paint(carving.beds, carving.cores))
+  label = Label { name, changed, carved: carving.bits_carved(), picture }
+  Work { label, body: Frozen.of(body_of(carving)) }
 }
 
 // Gives none if the body is damaged, or the rules couldn't have made what's in it.
 pub fn Work.site(self) -> Site? { (try carving_in(@body.value)).restore() }
 
-pub fn holds_the_like_of(body: Body, kept: Carving) -> Bool {
-  carving_in(body.value)?.is_like(kept) == true
+pub fn holds_the_like_of(body: Body, carving: Carving) -> Bool {
+  carving_in(body.value)?.is_like(carving) == true
 }
 
-fn body_of(kept: Carving) -> List<u8> { sealed(squeezing.squeeze(bytes.encode(kept))) }
+fn body_of(carving: Carving) -> List<u8> { sealed(squeezing.squeeze(bytes.encode(carving))) }
 
 fn carving_in(body: [u8]) -> Carving? {
   bytes.try_decode<Carving>(try squeezing.expand(try unsealed(body), largest_carving))
 }
 
-pub proof fn a_body_holds_its_carving(kept: Carving) {
-  claim if bytes.encode(kept).size <= largest_carving {
-    carving_in(body_of(kept)) is some(back) and identical(back, kept)
+pub proof fn a_body_holds_its_carving(carving: Carving) {
+  claim if bytes.encode(carving).size <= largest_carving {
+    carving_in(body_of(carving)) is some(back) and identical(back, carving)
   }
 }
 
-pub proof fn a_file_holds_its_work(contents: Work) {
-  claim if contents.file() returns file { Work.read(file) == contents }
+pub proof fn a_file_holds_its_work(work: Work) {
+  claim if work.file() returns file { Work.read(file) == work }
 }
 
 pub fn Work.file(self) -> List<u8> {

@@ -38,17 +38,17 @@ test "a work is drafted as it's left, and coming back to it is no change" {
   var shop = Workshop(1)
   blast(edit shop, vec2(100, 100))
   run(edit shop, 3)
-  work = snapshot_of(shop)
+  snapshot = snapshot_of(shop)
   shop.obey(each(Order.new_cliff, :commission(:arcade)))
   run(edit shop, 2)
-  expect save(edit shop) == [work]
+  expect save(edit shop) == [snapshot]
 
   shop.obey(:undo)
   run(edit shop, 1)
-  expect snapshot_of(shop) == work and save(edit shop).is_empty()
+  expect snapshot_of(shop) == snapshot and save(edit shop).is_empty()
   shop.obey(:undo)
   expect save(edit shop) is [bare]
-    and bare.cliff_id == work.cliff_id
+    and bare.cliff_id == snapshot.cliff_id
     and bare.site.quarry.carved() == 0
 }
 
@@ -69,12 +69,12 @@ test "a work opens at rest with nothing to undo, and looking it over leaves noth
 }
 
 // Choosing a shield only changes their order, and isn't saved by itself.
-fn kept_of(work: Snapshot) -> Carving {
-  var kept = Carving.of(work.site)
-  kept.shields.sort_by(
+fn kept_of(snapshot: Snapshot) -> Carving {
+  var carving = Carving.of(snapshot.site)
+  carving.shields.sort_by(
     piece => "{piece.center.x} {piece.center.y} {piece.half.x} {piece.half.y} {piece.turn} {piece.shape.name} {piece.is_stencil} {piece.owner.name}"
   )
-  kept
+  carving
 }
 
 test "the last draft of each work is that work as it was last seen" (
@@ -94,9 +94,9 @@ test "the last draft of each work is that work as it was last seen" (
   if shop.is_work() { seen[shop.cliff_id] = snapshot_of(shop) }
   for draft in save(edit shop) { saved[draft.cliff_id] = draft }
   expect saved.size == seen.size
-  for id, work in seen {
-    expect saved.get(id) is some(draft) and kept_of(draft) == kept_of(work)
-    expect Carving.of(work.site).restore() is not none
+  for id, snapshot in seen {
+    expect saved.get(id) is some(draft) and kept_of(draft) == kept_of(snapshot)
+    expect Carving.of(snapshot.site).restore() is not none
   }
 }
 

@@ -10,8 +10,8 @@ import ../rules/nozzle { Jet, Nozzle }
 import ../rules/quarry { Quarry }
 import ../rules/shield { laid_by_person }
 import ../rules/strata { Strata }
-import ../shelf/carving { Site }
 import ../sun { Sun }
+import ./site { Site }
 
 // The mason's finished work is shown for half a minute.
 const showing_steps = 30 * 60
@@ -54,6 +54,7 @@ type Activity =
 // Tells a cliff from the others that this page has had, whatever is done to it or undone.
 pub type CliffId = begun(Int) | opened(Int)
 
+// A site, and which cliff it is. One that's left for the keeper to save is called a draft.
 pub data Snapshot { cliff_id: CliffId, site: Site }
 
 // `mason` is whoever has a design to finish on this cliff. `works` has the cliffs that the person
@@ -112,13 +113,13 @@ spec fn Workshop.has_drafted(self, earlier: Workshop) -> Bool {
 pub fn Workshop.take_drafts(edit self) -> List<Snapshot> { replace(edit @drafts, []) }
 
 // Takes a work from the shelf in hand.
-pub fn Workshop.open(edit self, take work: Snapshot) {
-  claim identical(@snapshot(), work) and @is_saved()
+pub fn Workshop.open(edit self, take snapshot: Snapshot) {
+  claim identical(@snapshot(), snapshot) and @is_saved()
   claim @activity is :idle and @has_drafted(old self)
   claim every id in old @works { @works.has(id) }
 
   @draft()
-  @turn_to(work)
+  @turn_to(snapshot)
   @works.add(@cliff_id)
   @tool = :nozzle
   @history.clear()
@@ -126,8 +127,8 @@ pub fn Workshop.open(edit self, take work: Snapshot) {
 
 // The nozzle that's in use.
 pub fn Workshop.nozzle(self) -> Nozzle {
-  if @activity is :watching_the_mason and @mason is some(worker) {
-    worker.nozzle
+  if @activity is :watching_the_mason and @mason is some(mason) {
+    mason.nozzle
   } else {
     @own_nozzle
   }
@@ -305,10 +306,10 @@ fn Workshop.press(edit self, at: Vec2) {
   }
 }
 
-fn Workshop.start_over(edit self, take worker: Mason?) {
+fn Workshop.start_over(edit self, take mason: Mason?) {
   @draft()
   @quarry = Quarry(Strata { seed: @quarry.cliff.beds.seed +% 1 })
-  (@cliff_id, @mason, @tool, @activity) = (:begun(@cliffs_begun), worker, :nozzle, :idle)
+  (@cliff_id, @mason, @tool, @activity) = (:begun(@cliffs_begun), mason, :nozzle, :idle)
   @cliffs_begun += 1
   @recall_mason()
 }
@@ -320,8 +321,8 @@ spec fn Workshop.has_new_cliff(self) -> Bool {
 }
 
 fn Workshop.recall_mason(edit self) {
-  if edit @mason is some(worker) {
-    worker.return_to_work()
+  if edit @mason is some(mason) {
+    mason.return_to_work()
     (@tool, @activity) = (:nozzle, :watching_the_mason)
   }
 }
@@ -334,17 +335,18 @@ fn Workshop.remember(edit self) { @history.record(@snapshot()) }
 
 // Goes one step through the history, if `move` finds one.
 fn Workshop.travel(edit self, move: fn(edit History<Snapshot>, edit Snapshot) -> Bool) {
-  var moment = @snapshot()
-  if not move(edit @history, edit moment) { return }
+  var snapshot = @snapshot()
+  if not move(edit @history, edit snapshot) { return }
 
   // Another cliff comes back just as it was left, so that's no change to it.
-  if moment.cliff_id == @cliff_id { @changes += 1 } else { @draft() }
-  @turn_to(moment)
+  if snapshot.cliff_id == @cliff_id { @changes += 1 } else { @draft() }
+  @turn_to(snapshot)
 }
 
-fn Workshop.turn_to(edit self, take moment: Snapshot) {
+fn Workshop.turn_to(edit self, take snapshot: Snapshot) {
   @activity = :idle
-  (@cliff_id, @quarry, @mason) = (moment.cliff_id, take moment.site.quarry, take moment.site.mason)
+  (@cliff_id, @quarry, @mason) =
+    (snapshot.cliff_id, take snapshot.site.quarry, take snapshot.site.mason)
 }
 
 pub fn Workshop.step(edit self) {
@@ -415,12 +417,12 @@ pub fn Workshop.step(edit self) {
 }
 
 fn Workshop.let_mason_work(edit self) {
-  var worker = @mason.take() else return
-  worker.step(edit @quarry)
-  if worker.doing() is none {
-    (@tool, @activity) = (:light, :admiring(@steps + showing_steps, worker.design.next()))
+  var mason = @mason.take() else return
+  mason.step(edit @quarry)
+  if mason.doing() is none {
+    (@tool, @activity) = (:light, :admiring(@steps + showing_steps, mason.design.next()))
   } else {
-    @mason = worker
+    @mason = mason
   }
 }
 
@@ -464,7 +466,7 @@ fn Workshop.is_blowing(self) -> Bool {
 }
 
 fn Workshop.mason_status(self) -> MasonStatus {
-  worker = @mason else return :away
-  if @activity is not :watching_the_mason { return :waiting(worker.design) }
-  :working(worker.design, worker.doing() else return :away)
+  mason = @mason else return :away
+  if @activity is not :watching_the_mason { return :waiting(mason.design) }
+  :working(mason.design, mason.doing() else return :away)
 }
