@@ -54,7 +54,8 @@ pub fn Carving.bits_carved(self) -> Size { @piles_and_swept.sum() }
 // Sand that's in the air is kept in the drift, so nothing moves when a work is opened.
 pub fn Carving.of(site: Site) -> Carving {
   claim result.cores == site.quarry.cliff.cores and result.scars == site.quarry.cliff.scars
-  claim result.piles_and_swept.sum() == site.quarry.carved() == result.bits_carved()
+  claim result.piles_and_swept.sum() == site.quarry.carved()
+  claim if result.bits_carved() returns count { count == site.quarry.carved() }
 
   (rock, sand) = (site.quarry.cliff, site.quarry.drift_at_rest())
   Carving {

@@ -1,4 +1,5 @@
-// Everything that a person can do, and what it does. There's no page or GPU in here.
+// Everything that a person can do, and what it does. There's no page or GPU in here. The claims
+// name its rules, and promises.stet spells each one out.
 import shading { Vec2, vec2 }
 import extra/undo { History }
 import ../arranging { Change, Grip }
@@ -12,6 +13,8 @@ import ../rules/shield { laid_by_person }
 import ../rules/strata { Strata }
 import ../sun { Sun }
 import ./site { Site }
+
+part promises
 
 // The mason's finished work is shown for half a minute.
 const showing_steps = 30 * 60
@@ -91,8 +94,6 @@ pub fn Workshop.unsaved_changes(self) -> Size {
   if @is_work() { @changes } else { 0 }
 }
 
-spec fn Workshop.is_saved(self) -> Bool { @is_work() and @unsaved_changes() == 0 }
-
 // Leaves a draft of the work in hand, unless there's nothing new in it.
 pub fn Workshop.draft(edit self) {
   claim identical(self, Workshop { ..old self, changes: 0, drafts: @drafts })
@@ -100,14 +101,6 @@ pub fn Workshop.draft(edit self) {
 
   if @unsaved_changes() > 0 { @drafts.push(@snapshot()) }
   @changes = 0
-}
-
-spec fn Workshop.has_drafted(self, earlier: Workshop) -> Bool {
-  if earlier.unsaved_changes() > 0 {
-    identical(@drafts, earlier.drafts + [earlier.snapshot()])
-  } else {
-    identical(@drafts, earlier.drafts)
-  }
 }
 
 pub fn Workshop.take_drafts(edit self) -> List<Snapshot> { replace(edit @drafts, []) }
@@ -135,92 +128,17 @@ pub fn Workshop.nozzle(self) -> Nozzle {
 }
 
 pub fn Workshop.obey(edit self, order: Order) {
-  // Only undo, redo and a new cliff can put rock back. No other order touches it at all.
-  claim match order {
-    :undo | :redo => true
-    :new_cliff | :commission(_) => @has_new_cliff()
-    else => identical(@quarry.cliff, old @quarry.cliff) and @cliff_id == old @cliff_id
-  }
-
-  // Just these three things make a cliff a work, and nothing that's done or undone unmakes one.
-  claim every id: CliffId {
-    @works.has(id)
-      == ((old @works).has(id)
-        or (id == @cliff_id and match order {
-          :press(_) => old @tool == :nozzle
-          :arrange(_) =>
-            laid_by_person(@quarry.shields).size > laid_by_person(old @quarry.shields).size
-          :keep => true
-          else => false
-        }))
-  }
-
-  // A work that's left is drafted first. Any other change to one, but for choosing a shield, is
-  // counted as unsaved, and so is becoming one.
-  claim if @cliff_id != old @cliff_id or order is :new_cliff | :commission(_) {
-    @has_drafted(old self)
-  } else {
-    identical(@drafts, old @drafts)
-      and if @is_saved() {
-        old @is_saved()
-          and identical(@quarry.cliff, old @quarry.cliff)
-          and identical(@quarry.drift, old @quarry.drift)
-          and (order is :press(_)
-            or @quarry.shields == old @quarry.shields
-            or identical(@quarry.shields, old @quarry.shields))
-      }
-  }
-
-  // A sweep leaves no sand in front of the cliff, and no bank as high as its foot. It's offered
-  // just when there's sand there, and touches nothing else, not even the time left for a showing.
-  claim if order is :sweep {
-    @quarry.drift.is_bare_in_front()
-      and (old @status().can_sweep) == not (old @quarry.drift.is_bare_in_front())
-      and (not old @status().can_sweep or @quarry.drift.is_low())
-      and identical(@quarry.grains, old @quarry.grains)
-      and identical(self, Workshop {
-        ..old self,
-        quarry: @quarry,
-        history: @history,
-        changes: @changes,
-      })
-  }
-
-  // Keeping a cliff doesn't stop the mason.
-  claim if order is :keep {
-    identical(@activity, old @activity) and identical(@mason, old @mason)
-  }
-
-  // Working the nozzle or the sun never lifts or moves a shield, and one that's dragged doesn't
-  // change hands.
-  claim match order {
-    :arrange(_) | :new_cliff | :commission(_) | :undo | :redo => true
-    :point(_) | :press(_) if old @tool == :shields =>
-      laid_by_person(@quarry.shields).size == laid_by_person(old @quarry.shields).size
-    else => identical(@quarry.shields, old @quarry.shields)
-  }
-
-  // A click moves no shield, even if the pointer is reported again where it already is.
-  claim match order {
-    :press(at) =>
-      is_permutation(@quarry.shields, old @quarry.shields) and identical(@own_nozzle.aim, at)
-    :point(at) if at == old @own_nozzle.aim => identical(@quarry.shields, old @quarry.shields)
-    else => true
-  }
-
-  // No order starts the mason unasked, or starts the showing that ends with a new cliff.
-  claim if @activity is :watching_the_mason | :admiring(_, _) {
-    identical(@activity, old @activity)
-      or (@activity is :watching_the_mason and order is :commission(_) | :recall_mason)
-  }
-
-  // An order that starts no work, changes no shield and sweeps no sand leaves undo and redo as they
-  // were.
-  claim order is :undo | :redo | :new_cliff | :clear_history
-    or (order is :sweep and old @quarry.drift.can_be_swept())
-    or @activity is :blowing | :watching_the_mason
-    or @quarry.shields != old @quarry.shields
-    or identical(@history, old @history)
+  claim @puts_no_rock_back(old self, order)
+  claim @sweeps_the_ground_bare(old self, order)
+  claim @sweeps_only_the_drift(old self, order)
+  claim @moves_shields_only_as_asked(old self, order)
+  claim @moves_no_shield_at_a_click(old self, order)
+  claim @starts_no_mason_unasked(old self, order)
+  claim @keeps_without_stopping_the_mason(old self, order)
+  claim @records_no_idle_order(old self, order)
+  claim @makes_works_only_as_asked(old self, order)
+  claim @drafts_a_work_as_it_is_left(old self, order)
+  claim @marks_what_an_order_changes(old self, order)
 
   match order {
     :point(at) => @point(at)
@@ -314,12 +232,6 @@ fn Workshop.start_over(edit self, take mason: Mason?) {
   @recall_mason()
 }
 
-spec fn Workshop.has_new_cliff(self) -> Bool {
-  identical(@quarry.cliff, Cliff(@quarry.cliff.beds))
-    and @quarry.carved() == 0
-    and @quarry.shields.is_empty()
-}
-
 fn Workshop.recall_mason(edit self) {
   if edit @mason is some(mason) {
     mason.return_to_work()
@@ -350,57 +262,14 @@ fn Workshop.turn_to(edit self, take snapshot: Snapshot) {
 }
 
 pub fn Workshop.step(edit self) {
-  spec is_show_over = old (@activity is :admiring(until, _) and @steps + 1 >= until)
-  spec mason_moves_on = is_show_over and not old @is_work()
-
-  // Time only wears bare rock away, until the mason leaves a cliff that isn't a work.
-  claim if mason_moves_on {
-    @has_new_cliff()
-  } else {
-    @quarry.cliff.is_worn_from(old @quarry.cliff)
-      and @quarry.cliff.is_kept_behind(@quarry.shields, old @quarry.cliff)
-  }
-
-  // Time only takes the mason from work to a showing and back, and never takes over from a person.
-  claim match old @activity {
-    :watching_the_mason =>
-      @activity is :watching_the_mason or (@activity is :admiring(_, _) and @mason is none)
-    else => if mason_moves_on {
-      @activity is :watching_the_mason
-    } else {
-      identical(@activity, old @activity)
-    }
-  }
-
-  // The mason never sweeps, and nor does time.
-  claim mason_moves_on or @quarry.drift.has_only_grown(old @quarry.drift)
-
-  // Only the mason moves shields unasked.
-  claim mason_moves_on
-    or old @activity is :watching_the_mason
-    or identical(@quarry.shields, old @quarry.shields)
-
-  // Time makes no cliff a work, and takes none out of the person's hands.
-  claim identical(@works, old @works) and if old @is_work() { @cliff_id == old @cliff_id }
-
-  // Time drafts nothing, and whatever it does to a work is counted as unsaved.
-  claim identical(@drafts, old @drafts)
-  claim if old @is_work() and @is_saved() {
-    old @is_saved()
-      and identical(@quarry.cliff, old @quarry.cliff)
-      and identical(@quarry.drift, old @quarry.drift)
-      and identical(@quarry.shields, old @quarry.shields)
-      and identical(@mason, old @mason)
-  }
-
-  // While the cliff stands, time changes neither the person's shields nor the rock behind them.
-  claim if not mason_moves_on {
-    identical(laid_by_person(@quarry.shields), laid_by_person(old @quarry.shields))
-      and @quarry.cliff.is_kept_behind(laid_by_person(old @quarry.shields), old @quarry.cliff)
-  }
-
-  // However long the page is left, undo and redo bring back what they would have.
-  claim identical(@history, old @history)
+  claim @only_wears_bare_rock(old self)
+  claim @never_sweeps_unasked(old self)
+  claim @lets_only_the_mason_move_shields(old self)
+  claim @spares_the_persons_shields(old self)
+  claim @never_takes_over(old self)
+  claim @records_no_passing_time(old self)
+  claim @leaves_works_in_hand(old self)
+  claim @marks_what_time_changes(old self)
 
   @steps += 1
   if @activity is :blowing | :watching_the_mason or not @quarry.grains.is_empty() { @changes += 1 }
