@@ -36,7 +36,7 @@ pub action save_picture() {
 }
 
 task guard_the_work {
-  run while @status.has_unsaved_changes or keeper.is_behind
+  run while @status.needs_a_draft or keeper.is_behind
 
   await router.ask_before_leaving("Leave, and lose what isn't saved?")
 }
@@ -78,7 +78,7 @@ task play {
   loop {
     frame = await next_frame()
     for order in replace(edit @orders, []) { shop.obey(order) }
-    keeper.attend(edit shop, frame is not some(time) or pace.is_due(shop.unsaved_changes(), time))
+    keeper.attend(edit shop, frame is not some(time) or pace.is_due(shop.undrafted_touches(), time))
     if shop.status() != @status { @status = shop.status() }
     now = frame else continue
 

@@ -1,11 +1,11 @@
-// The tenths of a second at which a save falls due, if there's a change in each of the first few.
+// The tenths of a second at which a save falls due, if there's a touch in each of the first few.
 fn saves(busy_tenths: Int) -> List<Int> {
-  var pace = Pace(), changes = 0, due = List<Int>()
+  var pace = Pace(), touches = 0, due = List<Int>()
   for tenth in 0..600 {
-    if tenth < busy_tenths { changes += 1 }
-    if pace.is_due(changes, F64(tenth) * 100.0) {
+    if tenth < busy_tenths { touches += 1 }
+    if pace.is_due(touches, F64(tenth) * 100.0) {
       due.push(tenth)
-      changes = 0
+      touches = 0
     }
   }
 

@@ -41,7 +41,7 @@ spec fn Workshop.sweeps_only_the_drift(self, before: Workshop, order: Order) -> 
       ..before,
       quarry: @quarry,
       history: @history,
-      changes: @changes,
+      touches: @touches,
     }))
 }
 
@@ -66,9 +66,10 @@ spec fn Workshop.moves_shields_only_as_asked(self, before: Workshop, order: Orde
 // A click moves no shield, even if the pointer is reported again where it already is.
 spec fn Workshop.moves_no_shield_at_a_click(self, before: Workshop, order: Order) -> Bool {
   match order {
-    :press(at) =>
-      is_permutation(@quarry.shields, before.quarry.shields) and identical(@own_nozzle.aim, at)
-    :point(at) if at == before.own_nozzle.aim => identical(@quarry.shields, before.quarry.shields)
+    :press(at) => is_permutation(@quarry.shields, before.quarry.shields)
+      and identical(@pointer, at)
+      and identical(@own_nozzle.aim, at)
+    :point(at) if at == before.pointer => identical(@quarry.shields, before.quarry.shields)
     else => true
   }
 }
@@ -163,8 +164,8 @@ spec fn Workshop.drafts_a_work_as_it_is_left(self, before: Workshop, order: Orde
 // a work.
 spec fn Workshop.marks_what_an_order_changes(self, before: Workshop, order: Order) -> Bool {
   @has_left_the_cliff(before, order)
-    or not @is_saved()
-    or (before.is_saved()
+    or not @is_drafted()
+    or (before.is_drafted()
       and identical(@quarry.cliff, before.quarry.cliff)
       and identical(@quarry.drift, before.quarry.drift)
       and (order is :press(_)
@@ -173,8 +174,8 @@ spec fn Workshop.marks_what_an_order_changes(self, before: Workshop, order: Orde
 }
 
 spec fn Workshop.marks_what_time_changes(self, before: Workshop) -> Bool {
-  not (before.is_work() and @is_saved())
-    or (before.is_saved()
+  not (before.is_work() and @is_drafted())
+    or (before.is_drafted()
       and identical(@quarry.cliff, before.quarry.cliff)
       and identical(@quarry.drift, before.quarry.drift)
       and identical(@quarry.shields, before.quarry.shields)
@@ -198,10 +199,10 @@ spec fn Workshop.has_left_the_cliff(self, before: Workshop, order: Order) -> Boo
   @cliff_id != before.cliff_id or order is :new_cliff | :commission(_)
 }
 
-spec fn Workshop.is_saved(self) -> Bool { @is_work() and @unsaved_changes() == 0 }
+spec fn Workshop.is_drafted(self) -> Bool { @is_work() and @undrafted_touches() == 0 }
 
 spec fn Workshop.has_drafted(self, before: Workshop) -> Bool {
-  if before.unsaved_changes() > 0 {
+  if before.undrafted_touches() > 0 {
     identical(@drafts, before.drafts + [before.snapshot()])
   } else {
     identical(@drafts, before.drafts)

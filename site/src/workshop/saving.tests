@@ -52,6 +52,14 @@ test "a work is drafted as it's left, and coming back to it is no change" {
     and bare.site.quarry.carved() == 0
 }
 
+test "a jet that misses leaves a draft, in which the keeper will find no change" {
+  var shop = Workshop(1)
+  for order in [Order.new_cliff, :keep] { shop.obey(order) }
+  [first] = save(edit shop) else panic("keeping should leave a draft")
+  blast(edit shop, vec2(-60, 150))
+  expect save(edit shop) is [second] and Carving.of(second.site) == Carving.of(first.site)
+}
+
 test "a work opens at rest with nothing to undo, and looking it over leaves nothing to save" {
   var shop = Workshop(1)
   run(edit shop, 2)

@@ -9,7 +9,7 @@ import ../rules/cliff { Cliff }
 import ../rules/flight
 import ../rules/nozzle { Jet, Nozzle }
 import ../rules/quarry { Quarry }
-import ../rules/shield { laid_by_person }
+import ../rules/shield { Shield, laid_by_person }
 import ../rules/strata { Strata }
 import ../sun { Sun }
 import ./site { Site }
@@ -21,6 +21,8 @@ const showing_steps = 30 * 60
 
 // Each is a copy of the whole cliff, so only a few are kept.
 const undo_steps = 10
+
+const slab_middle = vec2(192, 120)
 
 // What the pointer holds.
 pub table Tool | label: Str {
@@ -61,18 +63,20 @@ pub type CliffId = begun(Int) | opened(Int)
 pub data Snapshot { cliff_id: CliffId, site: Site }
 
 // `mason` is whoever has a design to finish on this cliff. `works` has the cliffs that the person
-// has made their own, and undo doesn't reach it. `changes` counts those to this cliff that no draft
-// has yet, and `drafts` are waiting to be saved.
+// has made their own, and undo doesn't reach it. `touches` counts what may have changed this cliff
+// since its last draft, and `drafts` are waiting to be saved. `pointer` is where the pointer last
+// was, whichever tool it holds.
 pub type Workshop {
   pub readonly cliff_id: CliffId = :begun(0),
   pub readonly quarry: Quarry,
   pub readonly tool: Tool = :nozzle,
   pub readonly sun: Sun = Sun(),
-  own_nozzle: Nozzle = Nozzle { aim: vec2(192, 120) },
+  pointer: Vec2 = slab_middle,
+  own_nozzle: Nozzle = Nozzle { aim: slab_middle },
   mason: Mason?,
   cliffs_begun: Int = 1,
   works: Set<CliffId> = Set(),
-  changes: Size = 0,
+  touches: Size = 0,
   drafts: List<Snapshot> = [],
   activity: Activity = :watching_the_mason,
   history: History<Snapshot> = History<Snapshot>.new(undo_steps),
@@ -90,24 +94,24 @@ pub fn Workshop.seconds(self) -> F32 { F32(@steps) * flight.step_seconds }
 
 pub fn Workshop.is_work(self) -> Bool { @works.has(@cliff_id) }
 
-pub fn Workshop.unsaved_changes(self) -> Size {
-  if @is_work() { @changes } else { 0 }
+pub fn Workshop.undrafted_touches(self) -> Size {
+  if @is_work() { @touches } else { 0 }
 }
 
-// Leaves a draft of the work in hand, unless there's nothing new in it.
+// Leaves a draft of the work in hand, unless it's untouched since the last.
 pub fn Workshop.draft(edit self) {
-  claim identical(self, Workshop { ..old self, changes: 0, drafts: @drafts })
+  claim identical(self, Workshop { ..old self, touches: 0, drafts: @drafts })
   claim @has_drafted(old self)
 
-  if @unsaved_changes() > 0 { @drafts.push(@snapshot()) }
-  @changes = 0
+  if @undrafted_touches() > 0 { @drafts.push(@snapshot()) }
+  @touches = 0
 }
 
 pub fn Workshop.take_drafts(edit self) -> List<Snapshot> { replace(edit @drafts, []) }
 
 // Takes a work from the shelf in hand.
 pub fn Workshop.open(edit self, take snapshot: Snapshot) {
-  claim identical(@snapshot(), snapshot) and @is_saved()
+  claim identical(@snapshot(), snapshot) and @is_drafted()
   claim @activity is :idle and @has_drafted(old self)
   claim every id in old @works { @works.has(id) }
 
@@ -140,6 +144,56 @@ pub fn Workshop.obey(edit self, order: Order) {
   claim @drafts_a_work_as_it_is_left(old self, order)
   claim @marks_what_an_order_changes(old self, order)
 
+  before = @glance()
+  @carry_out(order)
+  if @was_touched_by(order, before) { @touches += 1 }
+}
+
+// Enough of a workshop to tell afterward what an order did, with no copy of its rock or sand.
+data Glance {
+  cliff_id: CliffId,
+  is_work: Bool,
+  shields: List<Shield>,
+  can_sweep: Bool,
+  can_undo: Bool,
+  can_redo: Bool,
+}
+
+fn Workshop.glance(self) -> Glance {
+  Glance {
+    cliff_id: @cliff_id,
+    is_work: @is_work(),
+    shields: @quarry.shields,
+    can_sweep: @quarry.drift.can_be_swept(),
+    can_undo: @history.can_undo(),
+    can_redo: @history.can_redo(),
+  }
+}
+
+// A touch is anything that may have changed the cliff in hand. It's quick to tell, and errs toward
+// saving: a jet that misses is a touch, and so is undoing one, though neither is a change. The last
+// word is with `keeper.take_in`, which compares each draft with the one before.
+fn Workshop.was_touched_by(self, order: Order, before: Glance) -> Bool {
+  // Another cliff is new, or has come back just as it was left.
+  if @cliff_id != before.cliff_id { return false }
+
+  match order {
+    :press(_) | :keep => @is_work() and not before.is_work
+    :point(_) | :arrange(_) => @quarry.shields != before.shields
+    :sweep => before.can_sweep
+    :undo => before.can_undo
+    :redo => before.can_redo
+    :release | :pick(_) | :set_jet(_) | :recall_mason | :clear_history => false
+    :new_cliff | :commission(_) => false
+  }
+}
+
+// Time touches the cliff whenever anything is going on there.
+fn Workshop.is_in_motion(self) -> Bool {
+  @activity is :blowing | :watching_the_mason or not @quarry.grains.is_empty()
+}
+
+fn Workshop.carry_out(edit self, order: Order) {
   match order {
     :point(at) => @point(at)
     :press(at) => @press(at)
@@ -163,7 +217,6 @@ pub fn Workshop.obey(edit self, order: Order) {
     :sweep => if @quarry.drift.can_be_swept() {
       @remember()
       @quarry.sweep()
-      @changes += 1
     }
     :undo => @travel((edit history, edit now) => history.undo(edit now))
     :redo => @travel((edit history, edit now) => history.redo(edit now))
@@ -171,14 +224,14 @@ pub fn Workshop.obey(edit self, order: Order) {
   }
 }
 
-fn Workshop.keep(edit self) {
-  if not @is_work() { @changes += 1 }
-  @works.add(@cliff_id)
-}
+fn Workshop.keep(edit self) { @works.add(@cliff_id) }
 
 fn Workshop.point(edit self, at: Vec2) {
   // A shield that's dragged falls into line, but one that's only pressed on mustn't.
-  if at == @own_nozzle.aim { return }
+  if at == @pointer { return }
+  @pointer = at
+
+  // The nozzle follows even while it's put away, so it's there when it's next picked up.
   @own_nozzle.pull_to(at)
   if @activity is :leading_the_sun { @sun.hold(at) }
   if @activity is :holding(grip, has_moved) {
@@ -189,23 +242,20 @@ fn Workshop.point(edit self, at: Vec2) {
     // A whole drag is one step of undo, and a click that only chooses a shield is none.
     if not has_moved { @remember() }
     (@quarry.shields, @activity) = (shields, :holding(grip, true))
-    @changes += 1
   }
 }
 
 fn Workshop.arrange(edit self, change: Change) {
   var shields = @quarry.shields
   arranging.apply(edit shields, change)
-  if shields != @quarry.shields {
-    @remember()
-    @changes += 1
-  }
-
+  if shields != @quarry.shields { @remember() }
   if laid_by_person(shields).size > laid_by_person(@quarry.shields).size { @keep() }
   (@quarry.shields, @activity) = (shields, :idle)
 }
 
 fn Workshop.press(edit self, at: Vec2) {
+  @pointer = at
+
   // A finger that lands somewhere new hasn't pulled the nozzle there, so its heading stays.
   @own_nozzle.aim = at
   match @tool {
@@ -249,9 +299,7 @@ fn Workshop.remember(edit self) { @history.record(@snapshot()) }
 fn Workshop.travel(edit self, move: fn(edit History<Snapshot>, edit Snapshot) -> Bool) {
   var snapshot = @snapshot()
   if not move(edit @history, edit snapshot) { return }
-
-  // Another cliff comes back just as it was left, so that's no change to it.
-  if snapshot.cliff_id == @cliff_id { @changes += 1 } else { @draft() }
+  if snapshot.cliff_id != @cliff_id { @draft() }
   @turn_to(snapshot)
 }
 
@@ -272,7 +320,7 @@ pub fn Workshop.step(edit self) {
   claim @marks_what_time_changes(old self)
 
   @steps += 1
-  if @activity is :blowing | :watching_the_mason or not @quarry.grains.is_empty() { @changes += 1 }
+  if @is_in_motion() { @touches += 1 }
   match @activity {
     :blowing => @quarry.blow(@own_nozzle)
     :watching_the_mason => @let_mason_work()
@@ -301,7 +349,7 @@ pub type MasonStatus = away | waiting(Design) | working(design: Design, doing: T
 pub data Status {
   cliff_id: CliffId = :begun(0),
   is_work: Bool = false,
-  has_unsaved_changes: Bool = false,
+  needs_a_draft: Bool = false,
   tool: Tool = :nozzle,
   shield_count: Int = 0,
   own_shield_count: Int = 0,
@@ -317,7 +365,7 @@ pub fn Workshop.status(self) -> Status {
   Status {
     cliff_id: @cliff_id,
     is_work: @is_work(),
-    has_unsaved_changes: @unsaved_changes() > 0,
+    needs_a_draft: @undrafted_touches() > 0,
     tool: @tool,
     shield_count: @quarry.shields.size,
     own_shield_count: laid_by_person(@quarry.shields).size,
