@@ -1,16 +1,16 @@
 // Saves the workshop's drafts, and knows which work on the shelf each of its cliffs is.
 import browser
 import page
-import worker
 import widgets/toasts
 import ../session
 import ../workshop/site { Site }
 import ../workshop/workshop { CliffId, Snapshot, Workshop }
 import ./carving { Carving }
-import ./listing
+import ./listing { Card }
 import ./names { Name }
-import ./store
-import ./work { Body, Label, Work, holds_the_like_of }
+import ./packing
+import ./store { Mishap }
+import ./work { Body, Label, Work }
 
 pub const retry_pause = 3s
 
@@ -27,9 +27,6 @@ data Tie {
   has_split: Bool = false,
 }
 
-// Why a work couldn't be had. Only `damaged` says anything about the work itself.
-pub type Mishap = damaged | gone | refused
-
 var ties = Map<CliffId, Tie>()
 var works_opened = 0
 var last_work: CliffId? = none
@@ -42,8 +39,7 @@ var arriving: Snapshot? = none
 var wants_draft = false
 
 // What the browser held when it was last asked, and has been given since.
-var stored = Map<Text, Label?>()
-var damaged = Set<Text>()
+var cards = Map<Text, Card>()
 
 live not_saved: Map<Text, Label> = Map.of(
   @ties.values().filter_map(tie => if tie.has_failed and tie.unsaved is some(work) {
@@ -55,7 +51,7 @@ live not_saved: Map<Text, Label> = Map.of(
 )
 
 pub live is_failing = not @not_saved.is_empty()
-pub live entries = listing.entries(@stored, @damaged, @not_saved)
+pub live entries = listing.entries(@cards, @not_saved)
 pub live id_in_hand: Text? = @ties.get(session.status.cliff_id)?.id
 pub live is_behind = take_in.running or @ties.any((_, tie) => tie.unsaved is not none)
 
@@ -82,35 +78,22 @@ pub fn catch_up() {
   await until not @wants_draft and not take_in.running and not write_out.running
 }
 
-// Packing and checking a carving would each hold up a few frames, so a worker does them if it can.
-fn packed(carving: Frozen<Carving>, name: Name) -> Work {
-  now = Clock.now()
-  await worker.run(() => Work.of(carving.value, name, now)) else Work.of(carving.value, name, now)
-}
-
-fn unpacked(work: Work) -> Site? { await worker.run(() => work.site()) else work.site() }
-
-fn is_unchanged_since(earlier: Body?, carving: Frozen<Carving>) -> Bool {
-  body = earlier else return false
-  await worker.run(() => holds_the_like_of(body, carving.value))
-    else holds_the_like_of(body, carving.value)
-}
-
 action take_in(cliff_id: CliffId, carving: Frozen<Carving>) {
   queue if running
 
   // A jet that misses has the work drafted too, but mustn't give it a later time or split it.
   before = copy @ties.get(cliff_id)
-  if await is_unchanged_since(before?.unsaved?.body else before?.base, carving) { return }
+  latest = before?.unsaved?.body else before?.base
+  if latest is some(body) and await packing.is_unchanged_since(body, carving) { return }
 
   // A new work's name is settled by `write`, which can see the whole shelf.
   name = before?.name else names.free_name(none, @not_saved.map((_, label) => label.name))
-  var work = await packed(carving, name)
+  var work = await packing.pack(carving, name)
 
   // If all that wasn't saved has been taken back, there's nothing to write.
   if before?.unsaved is not none
       and before?.base is some(base)
-      and await is_unchanged_since(base, carving) {
+      and await packing.is_unchanged_since(base, carving) {
     work.body = base
   }
 
@@ -124,7 +107,7 @@ action take_in(cliff_id: CliffId, carving: Frozen<Carving>) {
 // Reads the labels afresh, and gives false unless the browser handed over them all. For any that it
 // refused, what's known is still the best that there is.
 pub fn look_again() -> Bool {
-  await store.exclusively(() => if not await read_labels() { fail store.Refused {} }) catch _ {
+  await store.exclusively(() => if not await read_labels() { fail Mishap.refused }) catch _ {
     return false
   }
 
@@ -134,19 +117,13 @@ pub fn look_again() -> Bool {
 // This needs the lock, so that none of this tab's own writes comes between.
 fn read_labels() -> Bool {
   headings = await store.headings()
-  known = replace(edit @stored, Map())
+  known = replace(edit @cards, Map())
   for (id, heading) in headings {
-    match heading {
-      :label(label) => note(id, label)
-      :withheld => @stored[id] = known.get(id) else none
-      :damaged => {
-        @stored[id] = none
-        @damaged.add(id)
-      }
-    }
+    @cards[id] = listing.card_after_a_look(known.get(id), heading)
+    if heading is :labeled(label) { note_name(id, label.name) }
   }
 
-  headings.all(((_, heading)) => heading is not :withheld)
+  headings.all(((_, heading)) => heading is not :refused)
 }
 
 action write_out() {
@@ -181,7 +158,7 @@ task try_again {
 fn free_name(id: Str, wanted: Name) -> Name {
   names.free_name(
     wanted,
-    @entries.filter(entry => entry.id != id).filter_map(entry => entry.label?.name),
+    @entries.filter(entry => entry.id != id).filter_map(entry => entry.heading.label()?.name),
   )
 }
 
@@ -229,7 +206,7 @@ fn tell_of_split(name: Name) {
 }
 
 fn note(id: Str, label: Label) {
-  @stored[id] = label
+  @cards[id] = listing.card_after_a_look(@cards.get(id), :labeled(label))
   note_name(id, label.name)
 }
 
@@ -272,25 +249,29 @@ fn unsaved_cliff(id: Str) -> CliffId? {
 
 // Reads a work at its latest, and checks all of it. The list then follows what was found.
 pub fn fetch(id: Str) -> (Work, Site) {
-  found: store.Found = if unsaved_cliff(id) is some(cliff_id)
-      and @ties[cliff_id].unsaved is some(work) {
-    :found(work)
+  fetched = await read_through(id) catch mishap {
+    match mishap {
+      :damaged =>
+        @cards.get_or_insert(id, Card { heading: :damaged(none), is_listed: false }).note_damage()
+      :missing => _ = @cards.swap_remove(id)
+      :refused => {}
+    }
+
+    fail mishap
+  }
+
+  if edit @cards.get(id) is some(card) { card.note_soundness() }
+  fetched
+}
+
+fn read_through(id: Str) -> (Work, Site) {
+  work = if unsaved_cliff(id) is some(cliff_id) and @ties[cliff_id].unsaved is some(unsaved) {
+    copy unsaved
   } else {
-    await store.read(id) catch _ { fail Mishap.refused }
+    await store.read(id)
   }
 
-  if found is :missing {
-    _ = @stored.swap_remove(id)
-    fail Mishap.gone
-  }
-
-  if found is :found(work) and await unpacked(work) is some(site) {
-    _ = @damaged.swap_remove(id)
-    return (work, site)
-  }
-
-  @damaged.add(id)
-  fail Mishap.damaged
+  (work, await packing.unpack(work))
 }
 
 fn bring(take tie: Tie, take site: Site) {
@@ -320,15 +301,15 @@ pub fn open(id: Str) {
   }
 }
 
-// Gives none if the file is damaged, or the rules couldn't have made what's in it.
-pub fn read_file(file: File) -> (Name, Site)? {
-  work = try await store.work_in(file)
-  (work.label.name, try await unpacked(work))
+// A file counts as damaged too if the rules couldn't have made what's in it.
+pub fn read_file(file: File) -> (Name, Site) {
+  work = await store.work_in(file)
+  (work.label.name, await packing.unpack(work))
 }
 
 // Shelves what a file held as a new work, whose label is made afresh, and opens it.
 pub fn adopt(name: Name, take site: Site) {
-  work = await packed(Frozen.of(Carving.of(site)), name)
+  work = await packing.pack(Frozen.of(Carving.of(site)), name)
   bring(Tie { id: page.uuid(), name, unsaved: work }, site)
   write_out()
 }
@@ -345,7 +326,7 @@ pub fn rename(id: Str, name: Name) {
     return note_name(id, name)
   }
 
-  await store.exclusively(() => note(id, await store.rename(id, name) else fail store.Refused {}))
+  await store.exclusively(() => note(id, await store.rename(id, name)))
 }
 
 pub fn duplicate(take work: Work) {
@@ -354,7 +335,7 @@ pub fn duplicate(take work: Work) {
     _ = await read_labels()
     label = Label { ..work.label, name: free_name(id, work.label.name), changed: Clock.now() }
 
-    note(id, await store.save(id, none, Work { ..work, label }) else fail store.Refused {})
+    note(id, await store.save(id, none, Work { ..work, label }) else fail Mishap.refused)
   })
 }
 
@@ -376,5 +357,5 @@ fn forget(id: Str) {
   }
 
   @ties.retain((_, tie) => tie.id != id)
-  _ = @stored.swap_remove(id)
+  _ = @cards.swap_remove(id)
 }

@@ -8,10 +8,10 @@ import widgets/relative_time { RelativeTime }
 import widgets/toasts
 import ../picture/thumbnail { Thumbnail }
 import ./disk
-import ./keeper { Mishap }
+import ./keeper
 import ./listing { Entry }
 import ./names { Name }
-import ./store
+import ./store { Mishap }
 import ./work { Work }
 
 type Errand =
@@ -60,7 +60,7 @@ fn complain(message: Str) { toasts.show(message, kind: :error) }
 fn explain(mishap: Mishap, name: Str, done: Str) {
   complain(match mishap {
     :damaged => "“{name}” can't be read."
-    :gone => "“{name}” is no longer on the shelf."
+    :missing => "“{name}” is no longer on the shelf."
     :refused => "“{name}” couldn't be {done}. The browser wouldn't hand it over, so try again soon."
   })
 }
@@ -81,13 +81,12 @@ fn open(entry: Entry) {
 }
 
 fn open_file(file: File) {
-  held = await keeper.read_file(file) catch _ {
-    return explain(:refused, Files.name(file), "opened")
+  (name, site) = await keeper.read_file(file) catch mishap {
+    if mishap is not :damaged { return explain(mishap, Files.name(file), "opened") }
+    return complain(
+      "“{Files.name(file)}” wasn't opened. It's damaged, or isn't a carving that could be made here."
+    )
   }
-
-  (name, site) = held else return complain(
-    "“{Files.name(file)}” wasn't opened. It's damaged, or isn't a carving that could be made here."
-  )
 
   if not await may_open_another() { return }
   await keeper.adopt(name, site)
@@ -202,7 +201,7 @@ view Row(entry: Entry) {
   live is_in_hand = keeper.id_in_hand == entry.id
 
   <li aria-current={@is_in_hand}>
-    if not entry.is_damaged and entry.label is some(label) {
+    if entry.heading is :labeled(label) {
       <canvas
         key={label.changed}
         width={thumbnail.width}
@@ -214,9 +213,9 @@ view Row(entry: Entry) {
     }
     <div class="about">
       <h3>{entry.name()}</h3>
-      if entry.is_damaged {
+      if entry.heading is :damaged(_) {
         <span class="badge danger">"Can't be read"</span>
-      } else if entry.label is some(label) {
+      } else if entry.heading is :labeled(label) {
         <p class="carved">
           "{label.carved.with_commas()} {if label.carved == 1 { "bit" } else { "bits" }} carved"
         </p>
@@ -228,7 +227,7 @@ view Row(entry: Entry) {
       if not entry.is_saved { <span class="badge danger">"Not saved"</span> }
     </div>
     <div class="row">
-      if not entry.is_damaged {
+      if entry.heading is not :damaged(_) {
         <RowButton verb="Open" entry={entry} on.click={run(:open(entry))}/>
         <RowButton verb="Rename" entry={entry} on.click={@is_renaming = true}/>
         <RowButton verb="Duplicate" entry={entry} on.click={run(:duplicate(entry))}/>
