@@ -1,4 +1,4 @@
-// Saves the workshop's drafts, and knows which work on the shelf each of its cliffs is.
+// Saves the workshop's drafts.
 import browser
 import page
 import widgets/toasts
@@ -10,29 +10,14 @@ import ./listing { Card }
 import ./names { Name }
 import ./packing
 import ./store { Mishap }
-import ./work { Body, Label, Work }
+import ./tie { Tie }
+import ./ties
+import ./work { Label, Work }
 
 pub const retry_pause = 3s
 
-// `base` is the carving as this tab opened it or last saved it, and `unsaved` is a later one.
-// That's held until it's saved or deleted, whatever is in hand by then. Until a work is first
-// saved, the page may pick it another name, unless it `is_named` by the person.
-data Tie {
-  id: Text,
-  name: Name,
-  base: Body? = none,
-  unsaved: Work? = none,
-  is_named: Bool = false,
-  has_failed: Bool = false,
-  has_split: Bool = false,
-}
-
-var ties = Map<CliffId, Tie>()
 var works_opened = 0
 var last_work: CliffId? = none
-
-// A draft that's on its way mustn't bring one of these back.
-var deleted = Set<CliffId>()
 
 // These two wait for the next frame.
 var arriving: Snapshot? = none
@@ -41,19 +26,9 @@ var wants_draft = false
 // What the browser held when it was last asked, and has been given since.
 var cards = Map<Text, Card>()
 
-live not_saved: Map<Text, Label> = Map.of(
-  @ties.values().filter_map(tie => if tie.has_failed and tie.unsaved is some(work) {
-    some((tie.id, work.label))
-  } else {
-    none
-  }),
-  pair => pair,
-)
-
-pub live is_failing = not @not_saved.is_empty()
-pub live entries = listing.entries(@cards, @not_saved)
-pub live id_in_hand: Text? = @ties.get(session.status.cliff_id)?.id
-pub live is_behind = take_in.running or @ties.any((_, tie) => tie.unsaved is not none)
+pub live is_failing = not ties.not_saved.is_empty()
+pub live entries = listing.entries(@cards, ties.not_saved)
+pub live is_behind = take_in.running or ties.by_cliff.any((_, tie) => not tie.is_saved())
 
 // The session calls this on every frame, since it alone has the workshop.
 pub fn attend(edit shop: Workshop, is_due: Bool) {
@@ -78,29 +53,28 @@ pub fn catch_up() {
   await until not @wants_draft and not take_in.running and not write_out.running
 }
 
+// This has the last word on what's a change. A jet that misses has the work drafted too, but
+// mustn't give it a later time or split it.
 action take_in(cliff_id: CliffId, carving: Frozen<Carving>) {
   queue if running
 
-  // A jet that misses has the work drafted too, but mustn't give it a later time or split it.
-  before = copy @ties.get(cliff_id)
-  latest = before?.unsaved?.body else before?.base
-  if latest is some(body) and await packing.is_unchanged_since(body, carving) { return }
+  before = copy ties.by_cliff.get(cliff_id)
+  if before is some(tie) and await packing.is_unchanged_since(tie.work.body, carving) { return }
 
   // A new work's name is settled by `write`, which can see the whole shelf.
-  name = before?.name else names.free_name(none, @not_saved.map((_, label) => label.name))
+  name = before?.name() else names.free_name(none, ties.not_saved.map((_, label) => label.name))
   var work = await packing.pack(carving, name)
 
   // If all that wasn't saved has been taken back, there's nothing to write.
-  if before?.unsaved is not none
-      and before?.base is some(base)
+  if before is some(tie)
+      and not tie.is_saved()
+      and tie.base() is some(base)
       and await packing.is_unchanged_since(base, carving) {
     work.body = base
   }
 
-  if @deleted.has(cliff_id) { return }
-  edit tie = @ties.get_or_insert(cliff_id, Tie { id: page.uuid(), name })
-  work.label.name = tie.name  // It may have been renamed meanwhile.
-  tie.unsaved = work
+  if ties.deleted.has(cliff_id) { return }
+  ties.hold(cliff_id, work)
   write_out()
 }
 
@@ -120,7 +94,7 @@ fn read_labels() -> Bool {
   known = replace(edit @cards, Map())
   for (id, heading) in headings {
     @cards[id] = listing.card_after_a_look(known.get(id), heading)
-    if heading is :labeled(label) { note_name(id, label.name) }
+    if heading is :labeled(label) { ties.follow_name(id, label.name) }
   }
 
   headings.all(((_, heading)) => heading is not :refused)
@@ -129,20 +103,20 @@ fn read_labels() -> Bool {
 action write_out() {
   queue if running
 
-  for cliff_id in @ties.keys() {
-    if @ties.get(cliff_id)?.unsaved is none { continue }
+  for cliff_id in ties.by_cliff.keys() {
+    if ties.by_cliff.get(cliff_id)?.is_saved() != false { continue }
     await store.exclusively(() => await write(cliff_id)) catch _ { note_failure(cliff_id) }
   }
 }
 
 fn note_failure(cliff_id: CliffId) {
-  if edit @ties.get(cliff_id) is some(tie) and tie.unsaved is not none { tie.has_failed = true }
+  ties.update(cliff_id, (edit tie) => tie.note_failure())
   settle_name(cliff_id)
 }
 
 // Lists as not saved each work that's still waiting for the browser.
 pub fn own_up() {
-  for cliff_id in @ties.keys() { note_failure(cliff_id) }
+  for cliff_id in ties.by_cliff.keys() { note_failure(cliff_id) }
 }
 
 task try_again {
@@ -163,40 +137,33 @@ fn free_name(id: Str, wanted: Name) -> Name {
 }
 
 fn settle_name(cliff_id: CliffId) {
-  tie = copy @ties.get(cliff_id) else return
-  if tie.base is none and not tie.is_named { note_name(tie.id, free_name(tie.id, tie.name)) }
+  if ties.by_cliff.get(cliff_id) is some(tie) and tie.needs_a_free_name() {
+    name = free_name(tie.id, tie.name())
+    ties.update(cliff_id, (edit it) => it.set_name(name))
+  }
 }
 
 // This needs the lock.
 fn write(cliff_id: CliffId) {
-  if @ties.get(cliff_id)?.base is none {
+  if ties.by_cliff.get(cliff_id)?.was_never_saved() == true {
     _ = await read_labels()
     settle_name(cliff_id)
   }
 
-  tie = copy @ties.get(cliff_id) else return
-  work = tie.unsaved else return
-  if work.body != tie.base {
-    label = await store.save(tie.id, tie.base, work) else {
-      // What's stored isn't what this was carved from, so this becomes a work of its own.
-      @ties[cliff_id] = Tie {
-        ..@ties[cliff_id],
-        id: page.uuid(),
-        base: none,
-        is_named: false,
-        has_split: true,
-      }
-
+  tie = copy ties.by_cliff.get(cliff_id) else return
+  if tie.work.body != tie.base() {
+    label = await store.save(tie.id, tie.base(), tie.work) else {
+      // What's stored isn't what this was carved from.
+      id = page.uuid()
+      ties.update(cliff_id, (edit it) => it.split_off(id))
       return write_out()
     }
 
     note(tie.id, label)
-    if tie.has_split { tell_of_split(label.name) }
+    if tie.has_split() { tell_of_split(label.name) }
   }
 
-  edit latest = @ties[cliff_id]
-  (latest.base, latest.has_failed, latest.has_split) = (work.body, false, false)
-  if latest.unsaved?.body == work.body { latest.unsaved = none }
+  ties.update(cliff_id, (edit it) => it.note_saved(tie.work.body))
 }
 
 fn tell_of_split(name: Name) {
@@ -207,21 +174,13 @@ fn tell_of_split(name: Name) {
 
 fn note(id: Str, label: Label) {
   @cards[id] = listing.card_after_a_look(@cards.get(id), :labeled(label))
-  note_name(id, label.name)
-}
-
-fn note_name(id: Str, name: Name) {
-  for _, edit tie in @ties {
-    if tie.id != id { continue }
-    tie.name = name
-    if edit tie.unsaved is some(work) { work.label.name = name }
-  }
+  ties.follow_name(id, label.name)
 }
 
 // A work that has never been saved couldn't be opened, so it isn't noted until it has been.
 live last_saved_work: Text? = if @last_work is some(cliff_id)
-    and @ties.get(cliff_id) is some(tie)
-    and tie.base is not none {
+    and ties.by_cliff.get(cliff_id) is some(tie)
+    and not tie.was_never_saved() {
   tie.id
 } else {
   none
@@ -238,13 +197,7 @@ task note_the_last_work {
 pub fn reopen() {
   id = store.last_in_hand() else return
   (work, site) = await fetch(id) catch _ { return }
-  bring(Tie { id, name: work.label.name, base: work.body }, site)
-}
-
-// The cliff that's a later state of this work than the browser holds.
-fn unsaved_cliff(id: Str) -> CliffId? {
-  @ties.keys()
-    .first_where(cliff_id => @ties[cliff_id].id == id and @ties[cliff_id].unsaved is not none)
+  bring(Tie.to_stored(id, work), site)
 }
 
 // Reads a work at its latest, and checks all of it. The list then follows what was found.
@@ -265,8 +218,8 @@ pub fn fetch(id: Str) -> (Work, Site) {
 }
 
 fn read_through(id: Str) -> (Work, Site) {
-  work = if unsaved_cliff(id) is some(cliff_id) and @ties[cliff_id].unsaved is some(unsaved) {
-    copy unsaved
+  work = if ties.unsaved_cliff(id) is some(cliff_id) {
+    copy ties.by_cliff[cliff_id].work
   } else {
     await store.read(id)
   }
@@ -275,29 +228,25 @@ fn read_through(id: Str) -> (Work, Site) {
 }
 
 fn bring(take tie: Tie, take site: Site) {
-  // Opening clears undo, so no other cliff can come back.
-  in_hand = session.status.cliff_id
-  @ties.retain((cliff_id, other) => cliff_id == in_hand or other.unsaved is not none)
-
   cliff_id = CliffId.opened(@works_opened)
   @works_opened += 1
-  @ties[cliff_id] = tie
+  ties.add_opened(cliff_id, tie)
   @arriving = Snapshot { cliff_id, site }
 }
 
 // The person mustn't be able to carve or undo meanwhile.
 pub fn open(id: Str) {
-  unsaved = unsaved_cliff(id)
+  unsaved = ties.unsaved_cliff(id)
   (work, site) = await fetch(id)
   in_hand = session.status.cliff_id
-  if unsaved == in_hand or (@id_in_hand == id and @ties[in_hand].base == work.body) {
+  if unsaved == in_hand or (ties.id_in_hand == id and ties.by_cliff[in_hand].base() == work.body) {
     // It's in hand already, and may have moved on since it was drafted.
     session.give(:pick(:nozzle))
     session.give(:clear_history)
   } else if unsaved is some(cliff_id) {
     @arriving = Snapshot { cliff_id, site }
   } else {
-    bring(Tie { id, name: work.label.name, base: work.body }, site)
+    bring(Tie.to_stored(id, work), site)
   }
 }
 
@@ -310,20 +259,13 @@ pub fn read_file(file: File) -> (Name, Site) {
 // Shelves what a file held as a new work, whose label is made afresh, and opens it.
 pub fn adopt(name: Name, take site: Site) {
   work = await packing.pack(Frozen.of(Carving.of(site)), name)
-  bring(Tie { id: page.uuid(), name, unsaved: work }, site)
+  bring(Tie.to_new(page.uuid(), work), site)
   write_out()
 }
 
-// The cliff of a work that has never been saved. The list can't tell, since the browser may have
-// refused it.
-fn never_saved_cliff(id: Str) -> CliffId? {
-  @ties.keys().first_where(cliff_id => @ties[cliff_id].id == id and @ties[cliff_id].base is none)
-}
-
 pub fn rename(id: Str, name: Name) {
-  if never_saved_cliff(id) is some(cliff_id) {
-    @ties[cliff_id].is_named = true
-    return note_name(id, name)
+  if ties.never_saved_cliff(id) is some(cliff_id) {
+    return ties.update(cliff_id, (edit tie) => tie.set_persons_name(name))
   }
 
   await store.exclusively(() => note(id, await store.rename(id, name)))
@@ -344,18 +286,14 @@ pub fn delete(id: Str) {
     await store.remove(id)
     forget(id)
   }) catch refusal {
-    if never_saved_cliff(id) is none { fail refusal }
+    if ties.never_saved_cliff(id) is none { fail refusal }
     forget(id)
   }
 }
 
 fn forget(id: Str) {
-  if @ties.get(session.status.cliff_id)?.id == id { session.give(:new_cliff) }
+  if ties.id_in_hand == id { session.give(:new_cliff) }
   session.give(:clear_history)
-  for cliff_id, tie in @ties {
-    if tie.id == id { @deleted.add(cliff_id) }
-  }
-
-  @ties.retain((_, tie) => tie.id != id)
+  ties.forget(id)
   _ = @cards.swap_remove(id)
 }

@@ -12,6 +12,7 @@ import ./keeper
 import ./listing { Entry }
 import ./names { Name }
 import ./store { Mishap }
+import ./ties
 import ./work { Work }
 
 type Errand =
@@ -198,7 +199,7 @@ view OpenShelf() {
 
 view Row(entry: Entry) {
   var is_renaming = false
-  live is_in_hand = keeper.id_in_hand == entry.id
+  live is_in_hand = ties.id_in_hand == entry.id
 
   <li aria-current={@is_in_hand}>
     if entry.heading is :labeled(label) {
