@@ -9,6 +9,7 @@ import ./picture/scene
 import ./rules/flight { step_seconds }
 import ./rules/quarry { Tally }
 import ./shelf/keeper
+import ./shelf/opener
 import ./shelf/pace { Pace }
 import ./workshop/workshop { Order, Status, Workshop }
 
@@ -69,7 +70,7 @@ fn next_frame() -> F64? {
 // Nothing that matters is kept on the GPU, so this waits out its loss and the carving is unharmed.
 task play {
   var shop = Workshop(1), pace = Pace()
-  await keeper.reopen()
+  await opener.reopen()
 
   // Until now there was no cliff to give orders for.
   @orders.retain(order => order is :set_jet(_))
@@ -78,7 +79,9 @@ task play {
   loop {
     frame = await next_frame()
     for order in replace(edit @orders, []) { shop.obey(order) }
-    keeper.attend(edit shop, frame is not some(time) or pace.is_due(shop.undrafted_touches(), time))
+    is_due = frame is not some(time) or pace.is_due(shop.undrafted_touches(), time)
+    opener.attend(edit shop)
+    keeper.attend(edit shop, is_due)
     if shop.status() != @status { @status = shop.status() }
     now = frame else continue
 

@@ -7,10 +7,13 @@ import widgets/dialog
 import widgets/relative_time { RelativeTime }
 import widgets/toasts
 import ../picture/thumbnail { Thumbnail }
+import ./catalog
+import ./chores
 import ./disk
 import ./keeper
 import ./listing { Entry }
 import ./names { Name }
+import ./opener
 import ./store { Mishap }
 import ./ties
 import ./work { Work }
@@ -41,11 +44,11 @@ action run(errand: Errand) {
   match errand {
     :open(entry) => await open(entry)
     :open_file(file) => await open_file(file)
-    :rename(entry, name) => await keeper.rename(entry.id, name) catch _ {
+    :rename(entry, name) => await chores.rename(entry.id, name) catch _ {
       complain("The new name couldn't be saved.")
     }
     :duplicate(entry) => if await work_of(entry, "duplicated") is some(work) {
-      await keeper.duplicate(work) catch _ { complain("The duplicate couldn't be saved.") }
+      await chores.duplicate(work) catch _ { complain("The duplicate couldn't be saved.") }
     }
     :download(entry) => if await work_of(entry, "downloaded") is some(work) {
       Files.download(store.file_of(work))
@@ -77,12 +80,12 @@ fn may_open_another() -> Bool {
 
 fn open(entry: Entry) {
   if not await may_open_another() { return }
-  await keeper.open(entry.id) catch mishap { return explain(mishap, entry.name(), "opened") }
+  await opener.open(entry.id) catch mishap { return explain(mishap, entry.name(), "opened") }
   @is_open = false
 }
 
 fn open_file(file: File) {
-  (name, site) = await keeper.read_file(file) catch mishap {
+  (name, site) = await opener.read_file(file) catch mishap {
     if mishap is not :damaged { return explain(mishap, Files.name(file), "opened") }
     return complain(
       "“{Files.name(file)}” wasn't opened. It's damaged, or isn't a carving that could be made here."
@@ -90,12 +93,12 @@ fn open_file(file: File) {
   }
 
   if not await may_open_another() { return }
-  await keeper.adopt(name, site)
+  await opener.adopt(name, site)
   @is_open = false
 }
 
 fn work_of(entry: Entry, done: Str) -> Work? {
-  (work, _) = await keeper.fetch(entry.id) catch mishap {
+  (work, _) = await catalog.fetch(entry.id) catch mishap {
     explain(mishap, entry.name(), done)
     return none
   }
@@ -111,7 +114,7 @@ fn delete(entry: Entry) {
     accept: "Delete",
     is_destructive: true,
   ) {
-    await keeper.delete(entry.id) catch _ { complain("The browser wouldn't delete it.") }
+    await chores.delete(entry.id) catch _ { complain("The browser wouldn't delete it.") }
   }
 }
 
@@ -143,7 +146,7 @@ view OpenShelf() {
 
   fn look_again() -> Bool {
     if @look == :unfinished { await keeper.catch_up() }
-    await keeper.look_again()
+    await catalog.look_again()
   }
 
   fn lose_patience() -> Bool {
@@ -159,8 +162,8 @@ view OpenShelf() {
     run while @look != :unfinished
     restart on @whole_looks
 
-    for id in keeper.entries.map(entry => entry.id) {
-      _ = await keeper.fetch(id) catch _ { continue }
+    for id in catalog.entries.map(entry => entry.id) {
+      _ = await catalog.fetch(id) catch _ { continue }
     }
   }
 
@@ -184,13 +187,13 @@ view OpenShelf() {
       }
       if @look == :unfinished {
         <p class="muted">"Looking…"</p>
-      } else if @look == :whole and keeper.entries.is_empty() {
+      } else if @look == :whole and catalog.entries.is_empty() {
         <p class="muted">
           "Nothing is here yet. Carve a cliff, lay a shield on it, or ask the mason to keep it."
         </p>
       } else {
         <ul>
-          for entry in keeper.entries { <Row entry={entry}/> }
+          for entry in catalog.entries { <Row entry={entry}/> }
         </ul>
       }
     </div>
