@@ -1,7 +1,5 @@
 // The shelf, as a person sees and uses it.
 import browser
-import runs
-import storage
 import uploads
 import widgets/dialog
 import widgets/relative_time { RelativeTime }
@@ -9,9 +7,9 @@ import widgets/toasts
 import ../picture/thumbnail { Thumbnail }
 import ./catalog
 import ./chores
-import ./disk
 import ./keeper
 import ./listing { Entry }
+import ./lookout
 import ./names { Name }
 import ./opener
 import ./store { Mishap }
@@ -26,12 +24,6 @@ type Errand =
   | download(Entry)
   | delete(Entry)
   | close
-
-// How the open shelf's last look at the browser's storage went.
-type Look = unfinished | failed | whole
-
-// A look that takes longer than this is said to have failed, though it goes on.
-const patience = 3s
 
 var is_open = false
 
@@ -127,45 +119,8 @@ pub view Shelf() {
 }
 
 view OpenShelf() {
-  var look = Look.unfinished
-  var whole_looks = 0
-  var outside_changes = 0
-  live other_tabs = storage.watch(disk.folder, on.outside_change: @outside_changes += 1)
-
-  task take_stock {
-    restart on @outside_changes
-
-    while not await runs.race(() => await look_again(), () => await lose_patience()) {
-      @look = :failed
-      await sleep(keeper.retry_pause)
-    }
-
-    @look = :whole
-    @whole_looks += 1
-  }
-
-  fn look_again() -> Bool {
-    if @look == :unfinished { await keeper.catch_up() }
-    await catalog.look_again()
-  }
-
-  fn lose_patience() -> Bool {
-    await sleep(patience)
-    keeper.own_up()
-    @look = :failed
-    await until false
-    false
-  }
-
-  // A label can be whole when the rest isn't, so each work is then read right through.
-  task read_through {
-    run while @look != :unfinished
-    restart on @whole_looks
-
-    for id in catalog.entries.map(entry => entry.id) {
-      _ = await catalog.fetch(id) catch _ { continue }
-    }
-  }
+  live watch = lookout.keep_looking()
+  live look = @watch.look
 
   <dialog.Dialog class="shelf" aria-label="Your shelf" on.close={run(:close)}>
     <header class="row">

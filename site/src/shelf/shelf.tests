@@ -282,6 +282,19 @@ test "a stored work that can't be read is listed as such, and left alone until i
   expect listed(tab).size == 1 and tab.stored_file(key) is none
 }
 
+test "an open shelf reads each work right through again when another tab has written" {
+  set_time_limit(5m)
+  tab = open_without_gpu()
+  keep_a_new_cliff(tab)
+  (key, file) = (last_key(tab), last_saved(tab).file())
+  open_shelf(tab)
+  for is_whole in [false, true] {
+    tab.store_file(key, if is_whole { file[..] } else { file[..file.size - 9] })
+    wait(1s)
+    expect listed(tab) == ["Cliff 1"] and tab.is_visible("Can't be read") != is_whole
+  }
+}
+
 test "a cliff that's kept is shelved while the mason goes on, and opens with the mason waiting" {
   set_time_limit(10m)
   tab = open_on_the_mason()
