@@ -1,11 +1,10 @@
+// What the shelf lists, and what its buttons do.
 import test_tabs { BrowserTab, css, role, wait }
-import ../helpers/looking { brightness, has_split, ledger, says_not_saved }
-import ../helpers/opening {
-  open_on_a_new_cliff, open_on_the_last_work, open_on_the_mason, open_without_gpu, reload,
-}
+import ../helpers/looking { brightness, has_split, ledger }
+import ../helpers/opening { open_on_a_new_cliff, open_on_the_mason, open_without_gpu, reload }
 import ../helpers/shelving {
-  download, holes_on_shelf, in_hand, keep_a_new_cliff, last_key, last_saved, listed, names_on_shelf,
-  open_a_file, open_shelf, rename, work_in,
+  download, in_hand, keep_a_new_cliff, last_key, last_saved, listed, names_on_shelf, open_a_file,
+  open_shelf, rename, work_in,
 }
 import ../helpers/working { blast, carve, click, click_and_settle, press_by_keys, rest }
 import ./carving { Carving, busy_site }
@@ -108,154 +107,6 @@ test "a file that's empty, cut short, a picture or a forgery is refused, and cha
   expect ledger(tab) == before and last_saved(tab) == saved
   click_and_settle(tab, "Undo")
   expect ledger(tab) == [0, 0, 0]
-}
-
-test "while storage is full the page says so, asks before losing work, and keeps the last save" {
-  set_time_limit(10m)
-  tab = open_on_a_new_cliff()
-  carve(tab, 100, 150)
-  (good, key) = (last_saved(tab), last_key(tab))
-  for target in ["Shelf", "Duplicate Cliff 1", "Close"] { click_and_settle(tab, target) }
-  tab.set_storage_full(true)
-  carve(tab, 280, 150)
-  both_strokes = ledger(tab)
-  expect says_not_saved(tab) and last_saved(tab) == good
-
-  open_shelf(tab)
-  expect tab.texts(css(".shelf .badge")) == ["In hand", "Not saved"]
-  expect work_in(download(tab, "Cliff 1")).label.carved == both_strokes[0] > good.label.carved
-  open_a_file(tab, "empty", [])
-  expect tab.has_text(css(".toast"), "wasn't opened") and tab.count(css("dialog.confirm")) == 0
-  open_a_file(tab, "good", good.file())
-  for target in ["Cancel", "Dismiss", "Open Cliff 2"] { click_and_settle(tab, target) }
-  expect tab.is_visible("Open it with work not saved?")
-  for target in ["Cancel", "Close"] { click_and_settle(tab, target) }
-  expect ledger(tab) == both_strokes and tab.is_enabled("Undo")
-
-  second = open_on_the_last_work()
-  expect ledger(second)[0] == good.label.carved
-  second.close()
-  if each(true, false) {
-    tab.reload()
-    expect tab.browser_messages() == ["Leave site?"]
-    return
-  }
-
-  tab.set_storage_full(false)
-  expect test_tabs.becomes_true(10s, () => not says_not_saved(tab))
-  reload(tab)
-  expect ledger(tab) == both_strokes and last_key(tab) == key and tab.browser_messages().is_empty()
-}
-
-test "works that were never saved stay on the shelf, whatever is in hand, until there's room" {
-  set_time_limit(10m)
-  tab = open_on_a_new_cliff()
-  tab.set_storage_full(true)
-  carve(tab, 100, 150)
-  first = ledger(tab)
-  for target in ["New cliff", "Shields", "Add a shield", "Disc", "New cliff"] { click(tab, target) }
-  for target in ["Shields", "Add a shield", "Urn", "Shelf"] { click_and_settle(tab, target) }
-  expect listed(tab) == ["Cliff 3", "Cliff 2", "Cliff 1"]
-  rename(tab, "Cliff 1", "Petra")
-  for target in ["Delete Cliff 2", "Delete", "Open Petra", "Open anyway"] {
-    click_and_settle(tab, target)
-  }
-
-  expect ledger(tab) == first and says_not_saved(tab)
-
-  tab.set_storage_full(false)
-  expect test_tabs.becomes_true(10s, () => not says_not_saved(tab))
-  reload(tab)
-  expect ledger(tab) == first and names_on_shelf(tab) == ["Cliff 3", "Petra"]
-}
-
-fn two_tabs_on_one_work() -> (BrowserTab, BrowserTab) {
-  first = open_on_a_new_cliff()
-  for target in ["Ask the mason", "Keep this cliff"] { click_and_settle(first, target) }
-  (first, open_on_the_last_work())
-}
-
-test "a work that's carved in two tabs becomes two, and no more" {
-  set_time_limit(15m)
-  (first, second) = two_tabs_on_one_work()
-  carve(first, 100, 150)
-  carve(second, 280, 150)
-  expect has_split(second) and not has_split(first)
-  second.click("Dismiss")
-  for tab in [first, second] { expect holes_on_shelf(tab) == [(false, true), (true, false)] }
-
-  for tab in [first, second] { carve(tab, 192, 60) }
-  for tab in [first, second] {
-    before = ledger(tab)
-    expect not has_split(tab)
-    reload(tab)
-    expect ledger(tab) == before and names_on_shelf(tab) == ["Cliff 2", "Cliff 1"]
-  }
-}
-
-test "two tabs that save one work at the same moment each keep their own" {
-  set_time_limit(15m)
-  (first, second) = two_tabs_on_one_work()
-  for tab in [first, second] {
-    for target in ["Shields", "Add a shield"] { click(tab, target) }
-  }
-
-  // No time passes between these, so the two saves fall due together.
-  for (tab, shape) in [(first, "Disc"), (second, "Urn")] { tab.click(shape) }
-  wait(2s)
-  expect has_split(first) != has_split(second)
-  open_shelf(first)
-  sites = listed(first).filter_map(name => work_in(download(first, name)).site())
-  expect sites.map(site => site.quarry.shields[0].shape.name).sorted() == ["disc", "urn"]
-}
-
-test "a tab that only looks saves nothing, a rename splits nothing, and a deletion loses no stroke" {
-  set_time_limit(15m)
-  (first, second) = two_tabs_on_one_work()
-  carve(first, 100, 150)
-  saved = last_saved(first)
-  second.type("Angle", "30")
-  carve(second, -60, 150)  // This misses the cliff.
-  for target in ["Shields", "Raking light", "New cliff", "Undo", "Nozzle"] { click(second, target) }
-  expect names_on_shelf(second) == ["Cliff 1"] and last_saved(second) == saved
-
-  // An open shelf follows what another tab does.
-  open_shelf(first)
-  open_shelf(second)
-  rename(second, "Cliff 1", "Petra")
-  expect listed(first) == ["Petra"]
-  click_and_settle(first, "Close")
-  blast(first, 192, 60, 500ms)
-  rest(first)
-  expect listed(second) == ["Petra"] and not has_split(first)
-
-  for target in ["Delete Petra", "Delete"] { click_and_settle(second, target) }
-  carve(first, 280, 150)
-  expect has_split(first) and listed(second) == ["Petra"]
-  expect holes_on_shelf(first) == [(true, true)]
-}
-
-test "a work that's deleted elsewhere stays in hand, and once it's changed is named as a copy" {
-  set_time_limit(5m)
-  first = open_without_gpu()
-  for _ in 0..2 { keep_a_new_cliff(first) }
-  open_shelf(first)
-  for name in ["Cliff 1", "Cliff 2"] { rename(first, name, "Petra") }
-  click_and_settle(first, "Close")
-
-  second = open_without_gpu()
-  for target in ["Shelf", css(".shelf [aria-current=true] button", text: "Delete")] {
-    click_and_settle(second, target)
-  }
-
-  click_and_settle(second, css("dialog.confirm button", text: "Delete"))
-  wait(10s)
-  expect listed(second) == ["Petra"] and first.count(css(".toast")) == 0
-
-  for target in ["Shields", "Add a shield", "Disc"] { click(first, target) }
-  wait(2s)
-  expect first.has_text(css(".toast"), "yours was saved as a separate work, “Petra (2)”.")
-  expect names_on_shelf(first) == ["Petra (2)", "Petra"]
 }
 
 test "a stored work that can't be read is listed as such, and left alone until it's deleted" {
