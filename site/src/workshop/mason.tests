@@ -28,6 +28,7 @@ test "a press takes the nozzle from the mason, who waits to be called back" {
   expect shop.status().shield_count == 7 and shop.quarry.carved() > carved
   shop.obey(:undo)
   expect shop.status().shield_count == 0 and shop.quarry.carved() == carved
+  expect shop.status().mason == :waiting(:treasury)
 }
 
 test "the mason shows a finished carving, and then begins the next on a new cliff" {
