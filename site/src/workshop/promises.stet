@@ -144,11 +144,13 @@ spec fn Workshop.makes_works_only_as_asked(self, before: Workshop, order: Order)
   }
 }
 
-// Time makes no cliff a work, takes none out of the person's hands, and drafts none.
+// Time makes no cliff a work, and takes none out of the person's hands.
 spec fn Workshop.leaves_works_in_hand(self, before: Workshop) -> Bool {
-  identical(@works, before.works)
-    and (not before.is_work() or @cliff_id == before.cliff_id)
-    and identical(@drafts, before.drafts)
+  identical(@works, before.works) and (not before.is_work() or @cliff_id == before.cliff_id)
+}
+
+spec fn Workshop.drafts_nothing_unasked(self, before: Workshop) -> Bool {
+  identical(@drafts, before.drafts)
 }
 
 // A work that's left is drafted first, and no other order leaves a draft.

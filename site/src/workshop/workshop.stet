@@ -317,6 +317,7 @@ pub fn Workshop.step(edit self) {
   claim @never_takes_over(old self)
   claim @records_no_passing_time(old self)
   claim @leaves_works_in_hand(old self)
+  claim @drafts_nothing_unasked(old self)
   claim @marks_what_time_changes(old self)
 
   @steps += 1
