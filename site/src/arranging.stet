@@ -55,6 +55,8 @@ pub fn turning_handle(chosen: Shield) -> Vec2 { chosen.from_local(vec2(0, -chose
 
 // Takes hold of a handle, or of the topmost shield that's at a place, which comes to the top.
 pub fn grab(edit shields: List<Shield>, at: Vec2) -> Grip? {
+  claim laid_by_person(shields).size == laid_by_person(old shields).size
+
   top = try shields.last()
   if (at - sizing_handle(top)).length() < handle_reach {
     return :sizing(top.half - top.to_local(at))
@@ -71,6 +73,8 @@ pub fn grab(edit shields: List<Shield>, at: Vec2) -> Grip? {
 }
 
 pub fn drag(edit shields: List<Shield>, grip: Grip, to: Vec2) {
+  claim laid_by_person(shields).size == laid_by_person(old shields).size
+
   var held = shields.pop() else return
   match grip {
     :moving(offset) => held.center = lined_up(on_slab(to + offset), shields)
