@@ -19,7 +19,7 @@ It's now on the **Shelf** as "Cliff 1". To work without a mouse, tab to the clif
 
 ## The rules
 
-A rule that's *proved* holds for every input, and `stet prove` checks that. One that's *only tested* has been tried on examples, by `stet test --scripts`, which takes about half an hour.
+A rule that's *proved* holds for every input, and `stet prove` checks that. One that's *only tested* has been tried on examples, by `stet test --scripts`, which can take half an hour.
 
 ### Rock and sand
 
